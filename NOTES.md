@@ -1,0 +1,16 @@
+# Notes
+
+## Open questions about the spec
+- **Which sectors does "the sum of its sectors" expect?** Without a list, it expects every sector that the item is reported with anywhere in the input, so a sector that one currency leaves out is missing there. A sector that's left out everywhere can only be noticed by a rule that lists the sectors.
+- **Do ranges that only touch overlap?** Yes. The spec doesn't say which way a half is rounded, so 100 and 101 could both be 100.5, and `100 = 101` passes for figures that are rounded to 1.
+- **What does an inequality do when rounding leaves it in doubt?** It passes, as an equality does. It fails only if no true values could satisfy it.
+- **What is the outcome if a divisor could be zero?** The evaluation lacks data, since that side has no bounded range.
+- **What if the same figure is submitted twice?** If both rows give the same range, it counts once. If they differ, the input is refused, since picking one would hide the conflict.
+
+## Rules that must always hold
+1. Figures are paired only when they agree on every dimension that the check doesn't explicitly vary.
+2. Rounding alone never fails a check: a side's range holds every value that it could truly have.
+3. An equality fails when the two sides' exact ranges don't overlap, and only then.
+4. Each distinct group is evaluated once: none is repeated, and none is left out.
+5. A missing figure is zero only if the check says so. Otherwise the evaluation lacks data.
+6. The report shows the figures that each evaluation used, and the order of the rows doesn't change an outcome.
