@@ -1,0 +1,43 @@
+// The figures that a team submits.
+import ./range { Range }
+import ./tags { Tags }
+
+pub data Source { file: Text, line: Int }
+
+pub fn Source.text(self) -> Text { "{@file}:{@line}" }
+
+// A number as it was written, and the true values that it could stand for.
+pub data Amount { written: Text, range: Range }
+
+// `amount` is none if the row's value was left blank.
+pub data Figure { item: Text, tags: Tags, amount: Amount?, source: Source }
+
+// The same figure was already submitted, at `earlier`, with another range.
+pub data Conflict { earlier: Source }
+
+// Holds at most one figure for each item and tags, so that nothing can be counted twice.
+pub type Submission { by_item: Map<Text, Map<Tags, Figure>> }
+
+pub fn Submission.new() -> Submission { Submission { by_item: Map() } }
+
+pub fn Submission.add(edit self, take figure: Figure) {
+  if @find(figure.item, figure.tags) is some(earlier) and earlier.amount is some(known) {
+    if figure.amount is some(amount) and not amount.range.is_same(known.range) {
+      fail Conflict { earlier: earlier.source }
+    }
+
+    return
+  }
+
+  @by_item.get_or_insert(figure.item, Map()).put(figure.tags, figure)
+}
+
+pub fn Submission.find(self, item: Str, tags: Tags) -> read Figure? {
+  (try @by_item.get(item)).get(tags)
+}
+
+// Returns the tags of each of the item's figures.
+pub fn Submission.tags_of(self, item: Str) -> List<Tags> {
+  figures = @by_item.get(item) else return []
+  figures.keys()
+}

@@ -1,0 +1,54 @@
+// The dimensions that tell one figure of an item from another, such as its period and currency.
+
+pub data Tag { dimension: Text, value: Text }
+Tag is Ordered
+
+// A value for each of some dimensions. The list is kept in one order, so that `==` and a Map don't
+// depend on the order of a file's columns.
+pub type Tags { pub readonly list: List<Tag> }
+Tags is Ordered
+
+pub fn Tags.new() -> Tags { Tags { list: [] } }
+
+pub fn Tags.get(self, dimension: Str) -> Str? {
+  tag = try @list.first_where(tag => tag.dimension == dimension)
+  tag.value
+}
+
+// Returns these tags with `dimension` set to `value`, or left out if that's none.
+pub fn Tags.setting(self, dimension: Str, value: Str?) -> Tags {
+  var list = @list.filter(tag => tag.dimension != dimension)
+  if value is some(text) {
+    at = list.count(tag => (rank(tag.dimension), tag.dimension[..]) < (rank(dimension), dimension))
+    list.insert(at, Tag { dimension, value: text })
+  }
+
+  Tags { list }
+}
+
+pub fn Tags.without(self, dimensions: [Text]) -> Tags {
+  Tags { list: @list.filter(tag => not dimensions.has(tag.dimension)) }
+}
+
+// The period and the currency come first, and then the rest by name.
+table rank(dimension: Str) -> Int {
+  "period"   => 0
+  "currency" => 1
+  else       => 2
+}
+
+pub fn Tags.text(self) -> Text { @list.map(tag => "{tag.dimension} = {tag.value}").join(", ") }
+
+test "the order in which dimensions are set doesn't matter" {
+  one = Tags.new().setting("country", "FR").setting("currency", "EUR").setting("period", "2026")
+  other = Tags.new().setting("period", "2026").setting("country", "FR").setting("currency", "EUR")
+  expect one == other
+  expect one.text() == "period = 2026, currency = EUR, country = FR"
+}
+
+test "a dimension is replaced or left out" {
+  tags = Tags.new().setting("sector", "banks").setting("period", "2026")
+  expect tags.setting("sector", "firms").text() == "period = 2026, sector = firms"
+  expect tags.setting("sector", none) == tags.without(["sector"])
+  expect tags.get("sector") == "banks" and tags.get("country") is none
+}
