@@ -1,0 +1,214 @@
+// Reads a file of checks. README.md describes the language.
+import scan
+import ./checks { Check, Formula, Override, Reference }
+import ./expression { Operator }
+import ./fraction { Fraction }
+import ./range { Comparison }
+
+const name_bytes = ascii_set_where(c => c is 'a'..='z' | 'A'..='Z' | '0'..='9' | '_' | '.')
+
+// A label is a check's name or a dimension's value. No arithmetic can follow one, so it may have
+// hyphens, as 2026-12-31 does.
+const label_bytes = ascii_set_where(c => name_bytes.has(c) or c == '-')
+
+const reserved_words: List<Text> = ["check", "none", "or"]
+
+type Parser { input: scan.Scanner }
+
+pub fn parse(text: Str) -> List<Check> {
+  input = scan.new(text.trim_prefix("\u{feff}"), scan.Comments { line: "#" })
+  var parser = Parser { input }
+  parser.file() catch TooDeep(_) { fail parser.input.error("this is nested too deeply") }
+}
+
+fn Parser.file(edit self) -> List<Check> {
+  var checks = List<Check>(), names = Set<Text>()
+  while checks.is_empty() or @input.skip_to_token() is not none {
+    if not @eat_keyword("check") { fail @input.error("expected \"check\"") }
+    start = @next_offset()
+    name = @word(label_bytes, "a name for the check")
+    if names.has(name) { fail @input.error_at(start, "another check has this name") }
+    names.add(name)
+    checks.push(@check(name))
+  }
+
+  checks
+}
+
+fn Parser.check(edit self, name: Str) -> Check {
+  @input.expect_token(":")
+  start = @next_offset()
+  left = @sum()
+  comparison = @comparison()
+  right = @sum()
+  Check { name, text: on_one_line(@input.text_since(start)), left, comparison, right }
+}
+
+// Joins a condition's lines, without their comments.
+fn on_one_line(source: Str) -> Text {
+  var parts = List<Str>()
+  for line in source.lines() {
+    var end = 0, is_quoted = false
+    while end < line.size and (is_quoted or line[end] != '#') {
+      if line[end] == '"' { is_quoted = not is_quoted }
+      end += 1
+    }
+
+    if not line[..end].is_blank() { parts.push(line[..end].trim()) }
+  }
+
+  parts.join(" ")
+}
+
+fn Parser.comparison(edit self) -> Comparison {
+  for comparison in Comparison.all {
+    if @input.eat_token(comparison.symbol) { return comparison }
+  }
+
+  fail @input.error("expected =, <=, >=, < or >")
+}
+
+fn Parser.sum(edit self) -> Formula {
+  var operands: List<Formula> = [@product()]
+  loop {
+    if @input.eat_token("+") {
+      operands.push(@product())
+    } else if @input.eat_token("-") {
+      operands.push(:unary(:negated, @product()))
+    } else {
+      return combined(:sum, operands)
+    }
+  }
+}
+
+fn Parser.product(edit self) -> Formula {
+  var operands: List<Formula> = [@operand()]
+  loop {
+    if @input.eat_token("*") {
+      operands.push(@operand())
+    } else if @input.eat_token("/") {
+      operands.push(:unary(:reciprocal, @operand()))
+    } else {
+      return combined(:product, operands)
+    }
+  }
+}
+
+fn combined(operator: Operator, take operands: List<Formula>) -> Formula {
+  if operands.size == 1 { operands.remove(0) } else { :combined(operator, operands) }
+}
+
+fn Parser.operand(edit self) -> Formula {
+  max_depth 1000  // This only keeps the stack from overflowing.
+
+  if @input.eat_token("-") { return :unary(:negated, @operand()) }
+  if @input.eat_token("(") { return @rest_of_parentheses() }
+  if @input.peek_byte() is some(byte) and byte.is_digit() { return :constant(@number()) }
+
+  start = @input.offset()
+  name = @word(name_bytes, "an item, a number or \"(\"")
+  if not @input.eat_token("(") { return :figure(@reference(name)) }
+  match name[..] {
+    "abs" => :unary(:absolute, @rest_of_parentheses())
+    "sum" => @arguments(:sum)
+    "min" => @arguments(:min)
+    "max" => @arguments(:max)
+    else => fail @input.error_at(start, "the only functions are sum, min, max and abs")
+  }
+}
+
+fn Parser.rest_of_parentheses(edit self) -> Formula {
+  inner = @sum()
+  @input.expect_token(")")
+  inner
+}
+
+fn Parser.arguments(edit self, operator: Operator) -> Formula {
+  var operands: List<Formula> = [@sum()]
+  while @input.eat_token(",") { operands.push(@sum()) }
+  @input.expect_token(")")
+  combined(operator, operands)
+}
+
+fn Parser.number(edit self) -> Fraction {
+  start = @input.offset()
+  written = fraction.parse(@input.eat_while(name_bytes))
+    else fail @input.error_at(start, "this isn't a number, and an item like this needs quotes")
+  if @input.eat_token("%") { written.number.times(Fraction.one_over(100)) } else { written.number }
+}
+
+fn Parser.reference(edit self, item: Str) -> Reference {
+  var reference = Reference { item }
+  if @input.eat_token("[") {
+    loop {
+      @selector(edit reference)
+      if not @input.eat_token(",") { break }
+    }
+
+    @input.expect_token("]")
+  }
+
+  if @eat_keyword("or") {
+    if not @eat_keyword("0") { fail @input.error("expected 0") }
+    reference.is_zero_if_missing = true
+  }
+
+  reference
+}
+
+fn Parser.selector(edit self, edit reference: Reference) {
+  start = @next_offset()
+  dimension = @dimension()
+  if reference.overrides.any(other => other.dimension == dimension) {
+    fail @input.error_at(start, "this dimension is named twice")
+  }
+
+  @input.expect_token("=")
+  value: Text? = if @input.eat_keyword("none", label_bytes) { none } else { @value() }
+  reference.overrides.push(Override { dimension, value })
+}
+
+// A dimension is a column's name, whose case doesn't matter.
+fn Parser.dimension(edit self) -> Text { @word(name_bytes, "a dimension").lower_ascii() }
+
+fn Parser.value(edit self) -> Text { @word(label_bytes, "a value") }
+
+// Reads a run of `bytes`, or else any text in quotes.
+fn Parser.word(edit self, bytes: AsciiSet, expected: Str) -> Text {
+  start = @next_offset()
+  if @input.eat("\"") { return @rest_of_quotes(start) }
+  word = @input.eat_while(bytes)
+  if word.is_empty() or reserved_words.has(word) {
+    fail @input.error_at(start, "expected {expected}")
+  }
+
+  word
+}
+
+// As in CSV, two quotes stand for one.
+fn Parser.rest_of_quotes(edit self, start: Size) -> Text {
+  stops = ascii_set("\"\n")
+  var text = ""
+  loop {
+    text.add(@input.eat_until_one_of(stops))
+    if not @input.eat("\"") {
+      fail @input.error_at(start, "this quote isn't closed on its line")
+    }
+
+    if not @input.eat("\"") { break }
+    text.push('"')
+  }
+
+  if text.is_empty() {
+    fail @input.error_at(start, "there's nothing in these quotes")
+  }
+
+  text
+}
+
+fn Parser.eat_keyword(edit self, keyword: Str) -> Bool { @input.eat_keyword(keyword, name_bytes) }
+
+fn Parser.next_offset(edit self) -> Size {
+  _ = @input.skip_to_token()
+  @input.offset()
+}

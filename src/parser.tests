@@ -1,0 +1,54 @@
+// Writes a formula with its structure in plain view.
+fn shape(formula: Formula) -> Text {
+  match formula {
+    :constant(number) => number.text()
+    :figure(reference) => {
+      overrides = reference.overrides.map(o => "[{o.dimension}={o.value else "-"}]").join("")
+      "{reference.item}{overrides}{if reference.is_zero_if_missing { "?" } else { "" }}"
+    }
+    :unary(unary, operand) => "{unary.name}({shape(operand)})"
+    :combined(operator, operands) => "{operator.name}({operands.map(o => shape(o)).join(" ")})"
+  }
+}
+
+fn parsed(formula: Str) -> Text { shape(parse("check c: {formula} = 0")[0].left) }
+
+fn refusal(text: Str) -> Text {
+  _ = parse(text) catch e { return "{e.line}:{e.column}: {e.message}" }
+  "accepted"
+}
+
+test "arithmetic has the usual precedence" {
+  expect parsed("a - b - c * 2.5 / d") == "sum(a negated(b) negated(product(c 2.5 reciprocal(d))))"
+  expect parsed("-(a+b) * 8%") == "product(negated(sum(a b)) 0.08)"
+  expect parsed("max(a, abs(b), min(sum(c, d), 0))") == "max(a absolute(b) min(sum(c d) 0))"
+}
+
+test "a reference picks values for dimensions, and may be zero if it's missing" {
+  expect parsed("F01.r10[Period = 2026-12-31, sector = none] or 0 + order")
+    == "sum(F01.r10[period=2026-12-31][sector=-]? order)"
+  expect parsed(`"net ""A"" loans"["risk class" = "none"]`) == `net "A" loans[risk class=none]`
+  expect parsed("sum + a[b = none-of-these]") == "sum(sum a[b=none-of-these])"
+}
+
+test "a file has checks over several lines, with comments" {
+  checks = parse("\u{feff}# top\r\ncheck v-1:\r\n a # x\r\n\r\n <= \"#\"\r\n# y\r\ncheck b: a>1")
+  expect checks.map(check => "{check.name} {check.comparison.name} {check.text}")
+    == ["v-1 at_most a <= \"#\"", "b above a>1"]
+}
+
+test "a mistake is refused with its position" {
+  expect refusal("# nothing\n") == `2:1: expected "check"`
+  expect refusal("check a: x = y z") == `1:16: expected "check"`
+  expect refusal("check a: x = y\ncheck a: x = y") == "2:7: another check has this name"
+  expect refusal("check a: x y") == "1:12: expected =, <=, >=, < or >"
+  expect refusal("check a: x =\ncheck b: x = y") == `2:1: expected an item, a number or "("`
+  expect refusal("check a: avg(x) = 1") == "1:10: the only functions are sum, min, max and abs"
+  expect refusal("check a: 1x = 1")
+    == "1:10: this isn't a number, and an item like this needs quotes"
+  expect refusal("check a: x or 0.5 = 1") == "1:15: expected 0"
+  expect refusal("check a: x[s = a, S = b] = 1") == "1:19: this dimension is named twice"
+  expect refusal("check a: x[s = \"\"] = 1") == "1:16: there's nothing in these quotes"
+  expect refusal("check a: \"x\n\" = 1") == "1:10: this quote isn't closed on its line"
+  expect refusal("check a: {"(".repeat(5000)}").ends_with("this is nested too deeply")
+}
