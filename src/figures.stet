@@ -33,6 +33,8 @@ pub fn Submission.add(edit self, take figure: Figure) {
 }
 
 pub fn Submission.find(self, item: Str, tags: Tags) -> read Figure? {
+  from self
+
   (try @by_item.get(item)).get(tags)
 }
 

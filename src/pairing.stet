@@ -1,0 +1,54 @@
+// Finds the groups of figures that a check applies to, and evaluates it on each.
+import ./checks { Reference }
+import ./expression { Verdict }
+import ./figures { Figure, Submission }
+import ./fraction { Fraction }
+import ./plan { Plan }
+import ./range { Range }
+import ./tags { Tags }
+
+// Returns, in order, each group in which the check finds at least one figure. A group is the tags
+// that its figures share.
+pub fn groups(plan: Plan, submission: Submission) -> List<Tags> {
+  var candidates = Set<Tags>()
+  for item in Set.of(plan.references.map(reference => reference.item)) {
+    for tags in submission.tags_of(item) { candidates.add(tags.without(plan.varied)) }
+  }
+
+  candidates.keys().filter(group => has_figure(plan, submission, group)).sorted()
+}
+
+fn has_figure(plan: Plan, submission: Submission, group: Tags) -> Bool {
+  plan.references.any(reference => find(reference, submission, group) is not none)
+}
+
+// The figure has to have exactly the group's tags, apart from what the reference overrides.
+fn find(reference: Reference, submission: Submission, group: Tags) -> read Figure? {
+  from submission
+
+  var tags = group
+  for override in reference.overrides { tags = tags.setting(override.dimension, override.value) }
+  submission.find(reference.item, tags)
+}
+
+// What one reference stands for in one group. `range` is none if that's unknown.
+pub data Input { figure: Figure?, range: Range? }
+
+fn input(reference: Reference, submission: Submission, group: Tags) -> Input {
+  figure = find(reference, submission, group)
+  if figure is some(found) and found.amount is some(amount) {
+    return Input { figure: found, range: amount.range }
+  }
+
+  range: Range? = if reference.is_zero_if_missing { Range.exactly(Fraction.whole(0)) } else { none }
+  Input { figure, range }
+}
+
+// `inputs` are in the order of the plan's references.
+pub data Evaluation { group: Tags, inputs: List<Input>, verdict: Verdict }
+
+pub fn evaluate(plan: Plan, submission: Submission, group: Tags) -> Evaluation {
+  inputs = plan.references.map(reference => input(reference, submission, group))
+  verdict = plan.condition.judge(inputs.map(each_input => each_input.range))
+  Evaluation { group, inputs, verdict }
+}
