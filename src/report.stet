@@ -1,0 +1,88 @@
+// The report that people read.
+import printf
+import unicode
+import ./checks { Check, Reference }
+import ./expression { Outcome }
+import ./pairing { Evaluation, Input }
+import ./plan { Plan }
+import ./range { Range }
+
+pub fn heading(check: Check) -> Text {
+  "{printf.replace_control_chars("{check.name}: {check.text}")}\n\n"
+}
+
+table label(outcome: Outcome) -> Str {
+  :passed       => "PASSED"
+  :failed       => "FAILED"
+  :lacking_data => "LACKING DATA"
+}
+
+// Stands in for the evaluations of a check that has no groups.
+pub fn unmatched() -> Text { "  {label(:lacking_data)}  no figures match this check\n\n" }
+
+pub fn entry(plan: Plan, evaluation: Evaluation) -> Text {
+  var rows = List<List<Text>>()
+  for at, input in evaluation.inputs {
+    rows.push([figure_name(plan, plan.references[at])] + input_cells(input))
+  }
+
+  rows.push(["left side", "", side(evaluation.verdict.left)])
+  rows.push(["right side", "", side(evaluation.verdict.right)])
+
+  group = printf.replace_control_chars(evaluation.group.text())
+  title = "{label(evaluation.verdict.outcome)}  {group}"
+  var text = "  {title.trim_end()}\n"
+  for line in unicode.format_table(rows, [:left, :right]).lines() { text.add("    {line}\n") }
+  if explanation(evaluation) is some(reason) { text.add("    {reason}\n") }
+  text + "\n"
+}
+
+// Names every dimension that the group doesn't give, so that the reader can find the figure.
+fn figure_name(plan: Plan, reference: Reference) -> Text {
+  var parts = reference.overrides.map(o => "{o.dimension} = {o.value else "none"}")
+  for dimension in plan.varied {
+    if not reference.overrides.any(o => o.dimension == dimension) {
+      parts.push("{dimension} = none")
+    }
+  }
+
+  if parts.is_empty() { reference.item } else { "{reference.item}[{parts.join(", ")}]" }
+}
+
+// The value, its range and where it's from.
+fn input_cells(input: Input) -> List<Text> {
+  fallback: Text = if input.range is none { "" } else { "taken as 0" }
+  figure = input.figure else return ["missing", fallback]
+  amount = figure.amount else return ["blank", fallback, figure.source.text()]
+  [amount.written, amount.range.text(), figure.source.text()]
+}
+
+fn side(range: Range?) -> Text { range?.text() else "unknown" }
+
+fn explanation(evaluation: Evaluation) -> Text? {
+  verdict = evaluation.verdict
+  if verdict.outcome == :passed { return none }
+  if verdict.left is some(left) and verdict.right is some(right) {
+    gap = left.gap(right)
+    if gap.sign() == 0 { return "At best, the sides are equal." }
+    return "The sides are at least {gap.text()} apart."
+  }
+
+  missing = evaluation.inputs.count(input => input.range is none)
+  if missing == 0 { return "A divisor could be zero." }
+  "{missing.with_noun("figure is", "figures are")} missing."
+}
+
+pub data Tally { passed: Int = 0, failed: Int = 0, lacking_data: Int = 0 }
+
+pub fn Tally.add(edit self, outcome: Outcome) {
+  match outcome {
+    :passed => @passed += 1
+    :failed => @failed += 1
+    :lacking_data => @lacking_data += 1
+  }
+}
+
+pub fn summary(tally: Tally) -> Text {
+  "{tally.passed} passed, {tally.failed} failed, {tally.lacking_data} lacking data\n"
+}
