@@ -1,2 +1,2 @@
 check loans_by_sector:
-  loans = loans[sector = households] + loans[sector = companies]
+  loans = sum(loans over sector)

@@ -2,12 +2,49 @@
 import ./expression { Operator, Unary }
 import ./fraction { Fraction }
 import ./range { Comparison }
+import ./tags { Tags }
 
-// `[sector = banks]`, or `[sector = none]` for a figure without that dimension.
-pub data Override { dimension: Text, value: Text? }
+pub type Choice =
+  | value(Text)  // [sector = banks]
+  | absent       // [sector = none], for a figure without the dimension
+  | unreported   // stands for a breakdown of which nothing was submitted, and finds no figure
+
+pub fn Choice.text(self) -> Text {
+  match self {
+    :value(value) => value
+    :absent => "none"
+    :unreported => "*"
+  }
+}
+
+pub data Override { dimension: Text, choice: Choice }
+
+pub fn Override.admits(self, tags: Tags) -> Bool {
+  match @choice {
+    :value(value) => tags.get(@dimension) == value
+    :absent => tags.get(@dimension) is none
+    :unreported => false
+  }
+}
 
 // Names one figure in each group.
 pub data Reference { item: Text, overrides: List<Override> = [], is_zero_if_missing: Bool = false }
+
+pub fn Reference.has_override(self, dimension: Str) -> Bool {
+  @overrides.any(override => override.dimension == dimension)
+}
+
+// `sector in (banks, firms)` or `sector except (total)`. A bare `sector` excepts nothing.
+pub type Values = listed(List<Text>) | except(List<Text>)
+pub data Span { dimension: Text, values: Values }
+
+pub fn Span.admits(self, tags: Tags) -> Bool {
+  value = tags.get(@dimension) else return false
+  match @values {
+    :listed(values) => values.has(value)
+    :except(values) => not values.has(value)
+  }
+}
 
 // A difference is a sum with a negated operand, and a quotient is a product with a reciprocal.
 pub type Formula =
@@ -15,6 +52,25 @@ pub type Formula =
   | figure(Reference)
   | unary(Unary, Formula)
   | combined(Operator, List<Formula>)
+  | over(Operator, Formula, List<Span>)
+
+// Returns the references that leave all of these dimensions to an `over` around the formula.
+pub fn Formula.references_open_to(self, spans: [Span]) -> List<Reference> {
+  match self {
+    :constant(_) => []
+    :figure(reference) => if spans.any(span => reference.has_override(span.dimension)) {
+      []
+    } else {
+      [reference]
+    }
+    :unary(_, operand) => operand.references_open_to(spans)
+    :combined(_, operands) => operands.flat_map(operand => operand.references_open_to(spans))
+    :over(_, body, inner) => {
+      is_taken = spans.any(span => inner.any(other => other.dimension == span.dimension))
+      if is_taken { [] } else { body.references_open_to(spans) }
+    }
+  }
+}
 
 // `text` is the condition as it was written.
 pub data Check { name: Text, text: Text, left: Formula, comparison: Comparison, right: Formula }

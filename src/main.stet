@@ -52,7 +52,7 @@ fn print_report(checks: [Check], submission: Submission, print: fn([u8]) fails i
   var tally = Tally {}
   for check in checks {
     print(report.heading(check))
-    plan = Plan(check)
+    plan = Plan(check, submission)
     groups = pairing.groups(plan, submission)
     if groups.is_empty() {
       tally.add(:lacking_data)

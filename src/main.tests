@@ -104,3 +104,9 @@ test "a reader that goes away ends the tool with 141" with scenarios {
     expect process.wait_for_exit(1m) == 141
   })
 }
+
+test "a breakdown that's wholly missing is named" with scenarios {
+  with_files("check c: a = sum(a over sector)", "item,sector,value\na,,5", () => {
+    expect run_command("checks a.csv").stdout.contains("a[sector = *]     missing\n")
+  })
+}

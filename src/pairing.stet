@@ -27,7 +27,14 @@ fn find(reference: Reference, submission: Submission, group: Tags) -> read Figur
   from submission
 
   var tags = group
-  for override in reference.overrides { tags = tags.setting(override.dimension, override.value) }
+  for override in reference.overrides {
+    tags = match override.choice {
+      :value(value) => tags.setting(override.dimension, value)
+      :absent => tags.setting(override.dimension, none)
+      :unreported => return none
+    }
+  }
+
   submission.find(reference.item, tags)
 }
 

@@ -5,7 +5,7 @@ import ./parser
 fn outcomes(check: Str, rows: [Str]) -> List<Text> {
   var submission = Submission.new()
   figures_csv.read_into(edit submission, "figures", rows.join("\n"))
-  plan = Plan(parser.parse("check c {check}")[0])
+  plan = Plan(parser.parse("check c {check}")[0], submission)
   groups(plan, submission).map(group => {
     outcome = evaluate(plan, submission, group).verdict.outcome
     "{group.list.map(tag => tag.value).join(" ")}: {outcome.name}"
@@ -44,4 +44,56 @@ test "a figure that's missing or blank is zero only where the check says so" {
   expect outcomes(": a = b", rows) == ["EUR: lacking_data", "USD: lacking_data"]
   expect outcomes(": a = b or 0", rows) == ["EUR: passed", "USD: failed"]
   expect outcomes(": a = b or 0 + 0 * b", rows) == ["EUR: lacking_data", "USD: lacking_data"]
+}
+
+const sectors: List<Str> = [
+  "item,currency,sector,value,rounding",
+  "loans,EUR,,30,exact",
+  "loans,EUR,banks,10,exact",
+  "loans,EUR,firms,20,exact",
+  "loans,USD,,10,exact",
+  "loans,USD,banks,10,exact",
+  "weight,EUR,banks,0.2,exact",
+  "weight,EUR,firms,1,exact",
+]
+
+test "a sum over a dimension expects every value that its item has anywhere" {
+  expect outcomes(": loans = sum(loans over sector)", sectors)
+    == ["EUR: passed", "USD: lacking_data"]
+  expect outcomes(": loans = sum(loans or 0 over sector)", sectors)
+    == ["EUR: passed", "USD: passed"]
+}
+
+test "a list says which values are expected, or which are left out" {
+  expect outcomes(": loans = sum(loans over sector in (banks, firms, states))", sectors)
+    == ["EUR: lacking_data", "USD: lacking_data"]
+  expect outcomes(
+    ": loans = sum(loans over sector {each("in (banks)", "except (firms)")})",
+    sectors,
+  ) == ["EUR: failed", "USD: passed"]
+}
+
+test "a breakdown that's wholly missing isn't zero unless the check says so" {
+  expect outcomes(": 0 * loans = sum(fees over sector)", sectors)
+    == ["EUR: lacking_data", "USD: lacking_data"]
+  expect outcomes(": 0 * loans = sum(fees or 0 + 1 over sector)", sectors)
+    == ["EUR: passed", "USD: passed"]
+}
+
+test "the figures inside an over are paired on its dimension too" {
+  formula = each(
+    "sum(loans * weight over sector)",
+    "max(loans over sector) + min(loans * weight over sector)",
+    "33 * max(loans / loans[sector = none] over sector)",
+    "33 * max(loans / sum(loans over sector) over sector)",
+  )
+  expect outcomes(": 22 = {formula}", sectors) == ["EUR: passed", "USD: lacking_data"]
+}
+
+test "an over of two dimensions expects only the combinations that are reported" {
+  rows: List<Str> = ["item,s,c,value", "a,,,111", "a,x,FR,1", "a,x,DE,10", "a,y,FR,100", "a,y,,7"]
+  expect outcomes(": a = {each("sum(a over s, c)", "sum(sum(a over s) over c)")}", rows)
+    == [": passed"]
+  expect outcomes(": a = sum(a over s, c in (FR, DE))", rows) == [": lacking_data"]
+  expect outcomes(": 10 = sum(a[c = DE] over s)", rows) == [": passed"]
 }

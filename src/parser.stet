@@ -1,6 +1,6 @@
 // Reads a file of checks. README.md describes the language.
 import scan
-import ./checks { Check, Formula, Override, Reference }
+import ./checks { Check, Choice, Formula, Override, Reference, Span, Values }
 import ./expression { Operator }
 import ./fraction { Fraction }
 import ./range { Comparison }
@@ -11,7 +11,7 @@ const name_bytes = ascii_set_where(c => c is 'a'..='z' | 'A'..='Z' | '0'..='9' |
 // hyphens, as 2026-12-31 does.
 const label_bytes = ascii_set_where(c => name_bytes.has(c) or c == '-')
 
-const reserved_words: List<Text> = ["check", "none", "or"]
+const reserved_words: List<Text> = ["check", "except", "in", "none", "or", "over"]
 
 type Parser { input: scan.Scanner }
 
@@ -126,8 +126,51 @@ fn Parser.rest_of_parentheses(edit self) -> Formula {
 fn Parser.arguments(edit self, operator: Operator) -> Formula {
   var operands: List<Formula> = [@sum()]
   while @input.eat_token(",") { operands.push(@sum()) }
+  var formula = combined(operator, operands)
+  start = @next_offset()
+  if @eat_keyword("over") {
+    spans = @spans()
+    if formula.references_open_to(spans).is_empty() {
+      fail @input.error_at(start, "no figure here is left to vary over these dimensions")
+    }
+
+    formula = :over(operator, formula, spans)
+  }
+
   @input.expect_token(")")
-  combined(operator, operands)
+  formula
+}
+
+fn Parser.spans(edit self) -> List<Span> {
+  var spans = List<Span>()
+  loop {
+    dimension = @dimension(spans.map(span => span.dimension))
+    values: Values = if @eat_keyword("in") {
+      :listed(@values())
+    } else if @eat_keyword("except") {
+      :except(@values())
+    } else {
+      :except([])
+    }
+
+    spans.push(Span { dimension, values })
+    if not @input.eat_token(",") { return spans }
+  }
+}
+
+fn Parser.values(edit self) -> List<Text> {
+  @input.expect_token("(")
+  var values = Set<Text>()
+  loop {
+    start = @next_offset()
+    value = @value()
+    if values.has(value) { fail @input.error_at(start, "this value is listed twice") }
+    values.add(value)
+    if not @input.eat_token(",") { break }
+  }
+
+  @input.expect_token(")")
+  values.keys()
 }
 
 fn Parser.number(edit self) -> Fraction {
@@ -157,19 +200,19 @@ fn Parser.reference(edit self, item: Str) -> Reference {
 }
 
 fn Parser.selector(edit self, edit reference: Reference) {
-  start = @next_offset()
-  dimension = @dimension()
-  if reference.overrides.any(other => other.dimension == dimension) {
-    fail @input.error_at(start, "this dimension is named twice")
-  }
-
+  dimension = @dimension(reference.overrides.map(override => override.dimension))
   @input.expect_token("=")
-  value: Text? = if @input.eat_keyword("none", label_bytes) { none } else { @value() }
-  reference.overrides.push(Override { dimension, value })
+  choice: Choice = if @input.eat_keyword("none", label_bytes) { :absent } else { :value(@value()) }
+  reference.overrides.push(Override { dimension, choice })
 }
 
 // A dimension is a column's name, whose case doesn't matter.
-fn Parser.dimension(edit self) -> Text { @word(name_bytes, "a dimension").lower_ascii() }
+fn Parser.dimension(edit self, already_named: [Text]) -> Text {
+  start = @next_offset()
+  dimension = @word(name_bytes, "a dimension").lower_ascii()
+  if already_named.has(dimension) { fail @input.error_at(start, "this dimension is named twice") }
+  dimension
+}
 
 fn Parser.value(edit self) -> Text { @word(label_bytes, "a value") }
 

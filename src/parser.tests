@@ -3,11 +3,15 @@ fn shape(formula: Formula) -> Text {
   match formula {
     :constant(number) => number.text()
     :figure(reference) => {
-      overrides = reference.overrides.map(o => "[{o.dimension}={o.value else "-"}]").join("")
+      overrides = reference.overrides.map(o => "[{o.dimension}={o.choice.text()}]").join("")
       "{reference.item}{overrides}{if reference.is_zero_if_missing { "?" } else { "" }}"
     }
     :unary(unary, operand) => "{unary.name}({shape(operand)})"
     :combined(operator, operands) => "{operator.name}({operands.map(o => shape(o)).join(" ")})"
+    :over(operator, body, spans) => {
+      dimensions = spans.map(span => "{span.dimension} {span.values}").join(" ")
+      "{operator.name}({shape(body)} over {dimensions})"
+    }
   }
 }
 
@@ -26,8 +30,10 @@ test "arithmetic has the usual precedence" {
 
 test "a reference picks values for dimensions, and may be zero if it's missing" {
   expect parsed("F01.r10[Period = 2026-12-31, sector = none] or 0 + order")
-    == "sum(F01.r10[period=2026-12-31][sector=-]? order)"
-  expect parsed(`"net ""A"" loans"["risk class" = "none"]`) == `net "A" loans[risk class=none]`
+    == "sum(F01.r10[period=2026-12-31][sector=none]? order)"
+  expect parsed(`"net ""A"" loans"["risk class" = "a b"]`) == `net "A" loans[risk class=a b]`
+  expect parse(`check c: a[b = "none"] = 0`)[0].left is :figure(reference)
+    and reference.overrides[0].choice == :value("none")
   expect parsed("sum + a[b = none-of-these]") == "sum(sum a[b=none-of-these])"
 }
 
@@ -48,6 +54,10 @@ test "a mistake is refused with its position" {
     == "1:10: this isn't a number, and an item like this needs quotes"
   expect refusal("check a: x or 0.5 = 1") == "1:15: expected 0"
   expect refusal("check a: x[s = a, S = b] = 1") == "1:19: this dimension is named twice"
+  expect refusal("check a: sum(x over s, s) = 1") == "1:24: this dimension is named twice"
+  expect refusal("check a: sum(x over s in (a, a)) = 1") == "1:30: this value is listed twice"
+  expect refusal("check a: sum(x[s = a] over s) = 1")
+    == "1:23: no figure here is left to vary over these dimensions"
   expect refusal("check a: x[s = \"\"] = 1") == "1:16: there's nothing in these quotes"
   expect refusal("check a: \"x\n\" = 1") == "1:10: this quote isn't closed on its line"
   expect refusal("check a: {"(".repeat(5000)}").ends_with("this is nested too deeply")

@@ -1,6 +1,9 @@
 // Turns a check into arithmetic on a flat list of references, which is the same for every group.
-import ./checks { Check, Formula, Reference }
-import ./expression { Condition, Expression }
+import ./checks { Check, Formula, Override, Reference, Span }
+import ./expression { Condition, Expression, Operator }
+import ./figures { Submission }
+import ./fraction { Fraction }
+import ./tags { Tags }
 
 pub data Plan {
   condition: Condition,
@@ -8,11 +11,11 @@ pub data Plan {
   varied: List<Text>,           // the dimensions in which a group's figures may differ
 }
 
-pub fn Plan.new(check: Check) -> Plan {
-  var positions = Map<Reference, Size>()
-  left = expand(check.left, edit positions)
-  right = expand(check.right, edit positions)
-  references = positions.keys()
+pub fn Plan.new(check: Check, submission: Submission) -> Plan {
+  var expander = Expander { submission, positions: Map() }
+  left = expander.expand(check.left, [])
+  right = expander.expand(check.right, [])
+  references = expander.positions.keys()
   varied = Set.of(references.flat_map(reference => reference.overrides.map(o => o.dimension)))
   Plan {
     condition: Condition { left, comparison: check.comparison, right },
@@ -22,15 +25,70 @@ pub fn Plan.new(check: Check) -> Plan {
 }
 
 // `positions` numbers the distinct references, in the order that they're met.
-fn expand(formula: Formula, edit positions: Map<Reference, Size>) -> Expression {
+type Expander { submission: read Submission, positions: Map<Reference, Size> }
+
+// `bound` is what each enclosing `over` has chosen for its dimensions.
+fn Expander.expand(edit self, formula: Formula, bound: [Override]) -> Expression {
   match formula {
     :constant(number) => :constant(number)
     :figure(reference) => {
-      next = positions.size
-      :input(positions.get_or_insert(reference, next))
+      next = @positions.size
+      :input(@positions.get_or_insert(bind(reference, bound), next))
     }
-    :unary(unary, operand) => :unary(unary, expand(operand, edit positions))
+    :unary(unary, operand) => :unary(unary, @expand(operand, bound))
     :combined(operator, operands) =>
-      expression.combine(operator, operands.map(operand => expand(operand, edit positions)))
+      expression.combine(operator, operands.map(operand => @expand(operand, bound)))
+    :over(operator, body, spans) => @expand_over(operator, body, spans, bound)
   }
+}
+
+fn Expander.expand_over(
+  edit self,
+  operator: Operator,
+  body: Formula,
+  spans: [Span],
+  bound: [Override],
+) -> Expression {
+  outer = bound.filter(override => not spans.any(span => span.dimension == override.dimension))
+  references = body.references_open_to(spans).map(reference => bind(reference, outer))
+  operands = members(spans, references, @submission).map(member => {
+    chosen =
+      member.list.map(tag => Override { dimension: tag.dimension, choice: :value(tag.value) })
+    @expand(body, chosen + outer)
+  })
+
+  if not operands.is_empty() { return expression.combine(operator, operands) }
+
+  // With no members the result is 0, but only if the body allows for its figures being missing.
+  unreported = spans.map(span => Override { dimension: span.dimension, choice: :unreported })
+  :binary(:product, :constant(Fraction.whole(0)), @expand(body, outer + unreported))
+}
+
+// A reference's own brackets win over an enclosing `over`.
+fn bind(reference: Reference, bound: [Override]) -> Reference {
+  inherited = bound.filter(override => not reference.has_override(override.dimension))
+  Reference { ..reference, overrides: reference.overrides + inherited }
+}
+
+// Returns what an `over` runs through: each listed value, with each combination of the other
+// dimensions that these references are reported with in any group.
+fn members(spans: [Span], references: [Reference], submission: Submission) -> List<Tags> {
+  unlisted = spans.filter(span => span.values is :except(_)).map(span => span.dimension)
+  var found = Set<Tags>()
+  if unlisted.is_empty() { found.add(Tags.new()) }
+  for reference in references {
+    for tags in submission.tags_of(reference.item) {
+      if spans.all(span => span.admits(tags)) and reference.overrides.all(o => o.admits(tags)) {
+        found.add(tags.only(unlisted))
+      }
+    }
+  }
+
+  var all = found.keys().sorted()
+  for span in spans {
+    :listed(values) = span.values else continue
+    all = all.flat_map(member => values.map(value => member.setting(span.dimension, value)))
+  }
+
+  all
 }

@@ -39,11 +39,9 @@ pub fn entry(plan: Plan, evaluation: Evaluation) -> Text {
 
 // Names every dimension that the group doesn't give, so that the reader can find the figure.
 fn figure_name(plan: Plan, reference: Reference) -> Text {
-  var parts = reference.overrides.map(o => "{o.dimension} = {o.value else "none"}")
+  var parts = reference.overrides.map(o => "{o.dimension} = {o.choice.text()}")
   for dimension in plan.varied {
-    if not reference.overrides.any(o => o.dimension == dimension) {
-      parts.push("{dimension} = none")
-    }
+    if not reference.has_override(dimension) { parts.push("{dimension} = none") }
   }
 
   if parts.is_empty() { reference.item } else { "{reference.item}[{parts.join(", ")}]" }

@@ -30,6 +30,10 @@ pub fn Tags.without(self, dimensions: [Text]) -> Tags {
   Tags { list: @list.filter(tag => not dimensions.has(tag.dimension)) }
 }
 
+pub fn Tags.only(self, dimensions: [Text]) -> Tags {
+  Tags { list: @list.filter(tag => dimensions.has(tag.dimension)) }
+}
+
 // The period and the currency come first, and then the rest by name.
 table rank(dimension: Str) -> Int {
   "period"   => 0
