@@ -72,5 +72,11 @@ pub fn Formula.references_open_to(self, spans: [Span]) -> List<Reference> {
   }
 }
 
-// `text` is the condition as it was written.
-pub data Check { name: Text, text: Text, left: Formula, comparison: Comparison, right: Formula }
+pub data Check {
+  name: Text,
+  text: Text,         // the check as it was written, from its name on
+  scope: List<Span>,  // its `for each`
+  left: Formula,
+  comparison: Comparison,
+  right: Formula,
+}

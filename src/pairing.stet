@@ -7,19 +7,20 @@ import ./plan { Plan }
 import ./range { Range }
 import ./tags { Tags }
 
-// Returns, in order, each group in which the check finds at least one figure. A group is the tags
-// that its figures share.
+// Returns, in order, each group in scope where the check finds at least one figure. A group is the
+// tags that its figures share.
 pub fn groups(plan: Plan, submission: Submission) -> List<Tags> {
   var candidates = Set<Tags>()
   for item in Set.of(plan.references.map(reference => reference.item)) {
     for tags in submission.tags_of(item) { candidates.add(tags.without(plan.varied)) }
   }
 
-  candidates.keys().filter(group => has_figure(plan, submission, group)).sorted()
+  candidates.keys().filter(group => applies(plan, submission, group)).sorted()
 }
 
-fn has_figure(plan: Plan, submission: Submission, group: Tags) -> Bool {
-  plan.references.any(reference => find(reference, submission, group) is not none)
+fn applies(plan: Plan, submission: Submission, group: Tags) -> Bool {
+  plan.scope.all(span => span.admits(group))
+    and plan.references.any(reference => find(reference, submission, group) is not none)
 }
 
 // The figure has to have exactly the group's tags, apart from what the reference overrides.

@@ -97,3 +97,14 @@ test "an over of two dimensions expects only the combinations that are reported"
   expect outcomes(": a = sum(a over s, c in (FR, DE))", rows) == [": lacking_data"]
   expect outcomes(": 10 = sum(a[c = DE] over s)", rows) == [": passed"]
 }
+
+test "for each limits a check to some groups" {
+  scope = each("currency in (EUR, GBP)", "currency except (USD)")
+  expect outcomes("for each {scope}: loans = sum(loans over sector)", sectors) == ["EUR: passed"]
+}
+
+test "for each compares each member of a breakdown with its total" {
+  total = each("loans[sector = none]", "sum(loans or 0 over sector)")
+  expect outcomes("for each sector: loans <= 50% * {total}", sectors)
+    == ["EUR banks: passed", "EUR firms: failed", "USD banks: failed"]
+}

@@ -29,22 +29,27 @@ fn Parser.file(edit self) -> List<Check> {
     name = @word(label_bytes, "a name for the check")
     if names.has(name) { fail @input.error_at(start, "another check has this name") }
     names.add(name)
-    checks.push(@check(name))
+    checks.push(@check(name, start))
   }
 
   checks
 }
 
-fn Parser.check(edit self, name: Str) -> Check {
+fn Parser.check(edit self, name: Str, start: Size) -> Check {
+  var scope = List<Span>()
+  if @eat_keyword("for") {
+    if not @eat_keyword("each") { fail @input.error("expected \"each\"") }
+    scope = @spans()
+  }
+
   @input.expect_token(":")
-  start = @next_offset()
   left = @sum()
   comparison = @comparison()
   right = @sum()
-  Check { name, text: on_one_line(@input.text_since(start)), left, comparison, right }
+  Check { name, text: on_one_line(@input.text_since(start)), scope, left, comparison, right }
 }
 
-// Joins a condition's lines, without their comments.
+// Joins a check's lines, without their comments.
 fn on_one_line(source: Str) -> Text {
   var parts = List<Str>()
   for line in source.lines() {

@@ -39,14 +39,15 @@ test "a reference picks values for dimensions, and may be zero if it's missing" 
 
 test "a file has checks over several lines, with comments" {
   checks = parse("\u{feff}# top\r\ncheck v-1:\r\n a # x\r\n\r\n <= \"#\"\r\n# y\r\ncheck b: a>1")
-  expect checks.map(check => "{check.name} {check.comparison.name} {check.text}")
-    == ["v-1 at_most a <= \"#\"", "b above a>1"]
+  expect checks.map(check => "{check.name} {check.comparison.name} ({check.text})")
+    == ["v-1 at_most (v-1: a <= \"#\")", "b above (b: a>1)"]
 }
 
 test "a mistake is refused with its position" {
   expect refusal("# nothing\n") == `2:1: expected "check"`
   expect refusal("check a: x = y z") == `1:16: expected "check"`
   expect refusal("check a: x = y\ncheck a: x = y") == "2:7: another check has this name"
+  expect refusal("check a for s: x = y") == `1:13: expected "each"`
   expect refusal("check a: x y") == "1:12: expected =, <=, >=, < or >"
   expect refusal("check a: x =\ncheck b: x = y") == `2:1: expected an item, a number or "("`
   expect refusal("check a: avg(x) = 1") == "1:10: the only functions are sum, min, max and abs"

@@ -9,6 +9,7 @@ pub data Plan {
   condition: Condition,
   references: List<Reference>,  // one for each of the condition's inputs
   varied: List<Text>,           // the dimensions in which a group's figures may differ
+  scope: List<Span>,            // what a group's tags have to satisfy
 }
 
 pub fn Plan.new(check: Check, submission: Submission) -> Plan {
@@ -17,10 +18,14 @@ pub fn Plan.new(check: Check, submission: Submission) -> Plan {
   right = expander.expand(check.right, [])
   references = expander.positions.keys()
   varied = Set.of(references.flat_map(reference => reference.overrides.map(o => o.dimension)))
+
+  // A dimension of the `for each` stays in the group, even if some references look elsewhere in it.
   Plan {
     condition: Condition { left, comparison: check.comparison, right },
     references,
-    varied: varied.keys(),
+    varied: varied.keys()
+      .filter(dimension => not check.scope.any(span => span.dimension == dimension)),
+    scope: check.scope,
   }
 }
 
@@ -54,7 +59,7 @@ fn Expander.expand_over(
   operands = members(spans, references, @submission).map(member => {
     chosen =
       member.list.map(tag => Override { dimension: tag.dimension, choice: :value(tag.value) })
-    @expand(body, chosen + outer)
+    @expand(body, chosen + copy outer)
   })
 
   if not operands.is_empty() { return expression.combine(operator, operands) }

@@ -7,9 +7,7 @@ import ./pairing { Evaluation, Input }
 import ./plan { Plan }
 import ./range { Range }
 
-pub fn heading(check: Check) -> Text {
-  "{printf.replace_control_chars("{check.name}: {check.text}")}\n\n"
-}
+pub fn heading(check: Check) -> Text { "{printf.replace_control_chars(check.text)}\n\n" }
 
 table label(outcome: Outcome) -> Str {
   :passed       => "PASSED"
