@@ -1,18 +1,21 @@
 // Checks as they're written, before they meet any figures.
 import ./expression { Operator, Unary }
 import ./fraction { Fraction }
+import ./period
 import ./range { Comparison }
 import ./tags { Tags }
 
 pub type Choice =
-  | value(Text)  // [sector = banks]
-  | absent       // [sector = none], for a figure without the dimension
-  | unreported   // stands for a breakdown of which nothing was submitted, and finds no figure
+  | value(Text)             // [sector = banks]
+  | absent                  // [sector = none], for a figure without the dimension
+  | earlier(period.Months)  // [period - 1 quarter]
+  | unreported              // for a breakdown of which nothing was submitted
 
 pub fn Choice.text(self) -> Text {
   match self {
     :value(value) => value
     :absent => "none"
+    :earlier(months) => "{months.with_noun("month", "months")} earlier"
     :unreported => "*"
   }
 }
@@ -23,8 +26,20 @@ pub fn Override.admits(self, tags: Tags) -> Bool {
   match @choice {
     :value(value) => tags.get(@dimension) == value
     :absent => tags.get(@dimension) is none
+    :earlier(_) => tags.get(@dimension) is not none
     :unreported => false
   }
+}
+
+// Turns a step back into the period that it reaches from this group, if there is one.
+pub fn Override.choice_in(self, group: Tags) -> Choice {
+  if @choice is :earlier(months)
+      and group.get(@dimension) is some(later)
+      and period.earlier(later, months) is some(value) {
+    return :value(value)
+  }
+
+  @choice
 }
 
 // Names one figure in each group.
@@ -32,6 +47,11 @@ pub data Reference { item: Text, overrides: List<Override> = [], is_zero_if_miss
 
 pub fn Reference.has_override(self, dimension: Str) -> Bool {
   @overrides.any(override => override.dimension == dimension)
+}
+
+// Returns whether the reference steps back to no period at all, as a month before 2026-Q4 does.
+pub fn Reference.has_bad_step(self, group: Tags) -> Bool {
+  @overrides.any(override => override.choice_in(group) is :earlier(_))
 }
 
 // `sector in (banks, firms)` or `sector except (total)`. A bare `sector` excepts nothing.

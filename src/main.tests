@@ -110,3 +110,12 @@ test "a breakdown that's wholly missing is named" with scenarios {
     expect run_command("checks a.csv").stdout.contains("a[sector = *]     missing\n")
   })
 }
+
+test "the report names the period that a step reaches, or says that there's none" with scenarios {
+  figures = "item,period,value\na,2026-Q1,5\na,2026,5"
+  with_files("check c: a >= a[period - 1 quarter]", figures, () => {
+    stdout = run_command("checks a.csv").stdout
+    expect stdout.contains("a[period = 2025-Q4]  missing\n")
+    expect stdout.contains("The check can't step back")
+  })
+}

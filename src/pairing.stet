@@ -3,6 +3,7 @@ import ./checks { Reference }
 import ./expression { Verdict }
 import ./figures { Figure, Submission }
 import ./fraction { Fraction }
+import ./period
 import ./plan { Plan }
 import ./range { Range }
 import ./tags { Tags }
@@ -15,7 +16,34 @@ pub fn groups(plan: Plan, submission: Submission) -> List<Tags> {
     for tags in submission.tags_of(item) { candidates.add(tags.without(plan.varied)) }
   }
 
+  candidates.extend(later_groups(plan, candidates.keys()))
   candidates.keys().filter(group => applies(plan, submission, group)).sorted()
+}
+
+// Moves groups forward to each reported period that steps back to them. Otherwise a currency that
+// has dropped out since the last period would never be checked against its opening balance.
+fn later_groups(plan: Plan, known: [Tags]) -> List<Tags> {
+  var steps = Set<period.Months>()
+  for reference in plan.references {
+    for override in reference.overrides {
+      if override.choice is :earlier(months) { steps.add(months) }
+    }
+  }
+
+  var by_period = Map<Text, List<Tags>>()
+  for group in known {
+    by_period.get_or_insert(group.get(period.dimension) else continue, []).push(group)
+  }
+
+  var moved = List<Tags>()
+  for months in steps {
+    for later, _ in by_period {
+      opening = by_period.get(period.earlier(later, months) else continue) else continue
+      moved.append(opening.map(group => group.setting(period.dimension, later)))
+    }
+  }
+
+  moved
 }
 
 fn applies(plan: Plan, submission: Submission, group: Tags) -> Bool {
@@ -29,10 +57,10 @@ fn find(reference: Reference, submission: Submission, group: Tags) -> read Figur
 
   var tags = group
   for override in reference.overrides {
-    tags = match override.choice {
+    tags = match override.choice_in(group) {
       :value(value) => tags.setting(override.dimension, value)
       :absent => tags.setting(override.dimension, none)
-      :unreported => return none
+      :earlier(_) | :unreported => return none
     }
   }
 
@@ -48,7 +76,9 @@ fn input(reference: Reference, submission: Submission, group: Tags) -> Input {
     return Input { figure: found, range: amount.range }
   }
 
-  range: Range? = if reference.is_zero_if_missing { Range.exactly(Fraction.whole(0)) } else { none }
+  // A step that reaches no period names no figure, so there's none to take as zero.
+  is_zero = reference.is_zero_if_missing and not reference.has_bad_step(group)
+  range: Range? = if is_zero { Range.exactly(Fraction.whole(0)) } else { none }
   Input { figure, range }
 }
 

@@ -108,3 +108,27 @@ test "for each compares each member of a breakdown with its total" {
   expect outcomes("for each sector: loans <= 50% * {total}", sectors)
     == ["EUR banks: passed", "EUR firms: failed", "USD banks: failed"]
 }
+
+test "a balance rolls forward from the period before, even for a currency that has dropped out" {
+  rows: List<Str> = [
+    "item,period,currency,value",
+    "stock,2026-03-31,EUR,100",
+    "stock,2026-03-31,USD,40",
+    "stock,2026-06-30,EUR,130",
+    "flow,2026-06-30,EUR,30",
+    "stock,2026-12-31,EUR,130",
+  ]
+  expect outcomes(": stock or 0 = stock[period - 1 quarter] + flow or 0", rows) == [
+    "2026-03-31 EUR: lacking_data",
+    "2026-03-31 USD: lacking_data",
+    "2026-06-30 EUR: passed",
+    "2026-06-30 USD: failed",
+    "2026-12-31 EUR: lacking_data",
+  ]
+}
+
+test "a step that reaches no period isn't taken as zero" {
+  rows: List<Str> = ["item,period,value", "a,2026-12,0", "a,2026-Q4,0"]
+  expect outcomes(": a = a[period - 1 month] or 0", rows)
+    == ["2026-12: passed", "2026-Q4: lacking_data"]
+}

@@ -3,6 +3,7 @@ import scan
 import ./checks { Check, Choice, Formula, Override, Reference, Span, Values }
 import ./expression { Operator }
 import ./fraction { Fraction }
+import ./period
 import ./range { Comparison }
 
 const name_bytes = ascii_set_where(c => c is 'a'..='z' | 'A'..='Z' | '0'..='9' | '_' | '.')
@@ -13,7 +14,14 @@ const label_bytes = ascii_set_where(c => name_bytes.has(c) or c == '-')
 
 const reserved_words: List<Text> = ["check", "except", "in", "none", "or", "over"]
 
-type Parser { input: scan.Scanner }
+table Unit | months: Int {
+  month    | 1
+  quarter  | 3
+  year     | 12
+}
+
+// `steps_back` counts the selectors such as `period - 1 year` that have been read.
+type Parser { input: scan.Scanner, steps_back: Int = 0 }
 
 pub fn parse(text: Str) -> List<Check> {
   input = scan.new(text.trim_prefix("\u{feff}"), scan.Comments { line: "#" })
@@ -43,11 +51,20 @@ fn Parser.check(edit self, name: Str, start: Size) -> Check {
   }
 
   @input.expect_token(":")
+  steps_before = @steps_back
   left = @sum()
   comparison = @comparison()
   right = @sum()
+
+  // A step back starts from the group's period, so it implies `for each period`.
+  if @steps_back > steps_before and not has_period(scope) {
+    scope.push(Span { dimension: period.dimension, values: :except([]) })
+  }
+
   Check { name, text: on_one_line(@input.text_since(start)), scope, left, comparison, right }
 }
+
+fn has_period(spans: [Span]) -> Bool { spans.any(span => span.dimension == period.dimension) }
 
 // Joins a check's lines, without their comments.
 fn on_one_line(source: Str) -> Text {
@@ -129,6 +146,7 @@ fn Parser.rest_of_parentheses(edit self) -> Formula {
 }
 
 fn Parser.arguments(edit self, operator: Operator) -> Formula {
+  steps_before = @steps_back
   var operands: List<Formula> = [@sum()]
   while @input.eat_token(",") { operands.push(@sum()) }
   var formula = combined(operator, operands)
@@ -137,6 +155,10 @@ fn Parser.arguments(edit self, operator: Operator) -> Formula {
     spans = @spans()
     if formula.references_open_to(spans).is_empty() {
       fail @input.error_at(start, "no figure here is left to vary over these dimensions")
+    }
+
+    if @steps_back > steps_before and has_period(spans) {
+      fail @input.error_at(start, "a figure can't step back inside an \"over period\"")
     }
 
     formula = :over(operator, formula, spans)
@@ -206,9 +228,29 @@ fn Parser.reference(edit self, item: Str) -> Reference {
 
 fn Parser.selector(edit self, edit reference: Reference) {
   dimension = @dimension(reference.overrides.map(override => override.dimension))
+  reference.overrides.push(Override { dimension, choice: @choice(dimension) })
+}
+
+fn Parser.choice(edit self, dimension: Str) -> Choice {
+  if dimension == period.dimension and @input.eat_token("-") {
+    @steps_back += 1
+    return :earlier(@months())
+  }
+
   @input.expect_token("=")
-  choice: Choice = if @input.eat_keyword("none", label_bytes) { :absent } else { :value(@value()) }
-  reference.overrides.push(Override { dimension, choice })
+  if @input.eat_keyword("none", label_bytes) { :absent } else { :value(@value()) }
+}
+
+fn Parser.months(edit self) -> period.Months {
+  start = @next_offset()
+  digits = @input.eat_word(name_bytes)
+  unit_name = @input.eat_word(name_bytes).trim_suffix("s")
+  if digits.to_int() is some(count) and Unit.from_name(unit_name) is some(unit) {
+    return period.Months.of(i128(count) * i128(unit.months))
+      else fail @input.error_at(start, "a step is from 1 month to 10,000 years")
+  }
+
+  fail @input.error_at(start, "expected a number of months, quarters or years")
 }
 
 // A dimension is a column's name, whose case doesn't matter.

@@ -37,6 +37,17 @@ test "a reference picks values for dimensions, and may be zero if it's missing" 
   expect parsed("sum + a[b = none-of-these]") == "sum(sum a[b=none-of-these])"
 }
 
+test "a step back is counted in months" {
+  expect parsed("a[period-1 month] + a[period - 2 quarters] + a[period - 1 year]")
+    == "sum(a[period=1 month earlier] a[period=6 months earlier] a[period=12 months earlier])"
+  expect refusal("check a: x[period - 1 week] = 1")
+    == "1:21: expected a number of months, quarters or years"
+  expect refusal("check a: x[period - {each(0, 10_001, Int.max_value())} years] = 1")
+    == "1:21: a step is from 1 month to 10,000 years"
+  expect refusal("check a: sum(x - x[period - 1 year] over period) = 1")
+    == `1:37: a figure can't step back inside an "over period"`
+}
+
 test "a file has checks over several lines, with comments" {
   checks = parse("\u{feff}# top\r\ncheck v-1:\r\n a # x\r\n\r\n <= \"#\"\r\n# y\r\ncheck b: a>1")
   expect checks.map(check => "{check.name} {check.comparison.name} ({check.text})")

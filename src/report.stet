@@ -6,6 +6,7 @@ import ./expression { Outcome }
 import ./pairing { Evaluation, Input }
 import ./plan { Plan }
 import ./range { Range }
+import ./tags { Tags }
 
 pub fn heading(check: Check) -> Text { "{printf.replace_control_chars(check.text)}\n\n" }
 
@@ -21,7 +22,7 @@ pub fn unmatched() -> Text { "  {label(:lacking_data)}  no figures match this ch
 pub fn entry(plan: Plan, evaluation: Evaluation) -> Text {
   var rows = List<List<Text>>()
   for at, input in evaluation.inputs {
-    rows.push([figure_name(plan, plan.references[at])] + input_cells(input))
+    rows.push([figure_name(plan, plan.references[at], evaluation.group)] + input_cells(input))
   }
 
   rows.push(["left side", "", side(evaluation.verdict.left)])
@@ -31,13 +32,13 @@ pub fn entry(plan: Plan, evaluation: Evaluation) -> Text {
   title = "{label(evaluation.verdict.outcome)}  {group}"
   var text = "  {title.trim_end()}\n"
   for line in unicode.format_table(rows, [:left, :right]).lines() { text.add("    {line}\n") }
-  if explanation(evaluation) is some(reason) { text.add("    {reason}\n") }
+  if explanation(plan, evaluation) is some(reason) { text.add("    {reason}\n") }
   text + "\n"
 }
 
 // Names every dimension that the group doesn't give, so that the reader can find the figure.
-fn figure_name(plan: Plan, reference: Reference) -> Text {
-  var parts = reference.overrides.map(o => "{o.dimension} = {o.choice.text()}")
+fn figure_name(plan: Plan, reference: Reference, group: Tags) -> Text {
+  var parts = reference.overrides.map(o => "{o.dimension} = {o.choice_in(group).text()}")
   for dimension in plan.varied {
     if not reference.has_override(dimension) { parts.push("{dimension} = none") }
   }
@@ -55,13 +56,17 @@ fn input_cells(input: Input) -> List<Text> {
 
 fn side(range: Range?) -> Text { range?.text() else "unknown" }
 
-fn explanation(evaluation: Evaluation) -> Text? {
+fn explanation(plan: Plan, evaluation: Evaluation) -> Text? {
   verdict = evaluation.verdict
   if verdict.outcome == :passed { return none }
   if verdict.left is some(left) and verdict.right is some(right) {
     gap = left.gap(right)
     if gap.sign() == 0 { return "At best, the sides are equal." }
     return "The sides are at least {gap.text()} apart."
+  }
+
+  if plan.references.any(reference => reference.has_bad_step(evaluation.group)) {
+    return "The check can't step back by that much from a period of this form."
   }
 
   missing = evaluation.inputs.count(input => input.range is none)
