@@ -12,7 +12,7 @@ const name_bytes = ascii_set_where(c => c is 'a'..='z' | 'A'..='Z' | '0'..='9' |
 // hyphens, as 2026-12-31 does.
 const label_bytes = ascii_set_where(c => name_bytes.has(c) or c == '-')
 
-const reserved_words: List<Text> = ["check", "except", "in", "none", "or", "over"]
+const reserved_words: List<Text> = ["check", "except", "in", "list", "none", "or", "over"]
 
 table Unit | months: Int {
   month    | 1
@@ -20,8 +20,11 @@ table Unit | months: Int {
   year     | 12
 }
 
-// `steps_back` counts the selectors such as `period - 1 year` that have been read.
-type Parser { input: scan.Scanner, steps_back: Int = 0 }
+type Parser {
+  input: scan.Scanner,
+  lists: Map<Text, List<Text>> = Map(),
+  steps_back: Int = 0,  // how many selectors such as `period - 1 year` have been read
+}
 
 pub fn parse(text: Str) -> List<Check> {
   input = scan.new(text.trim_prefix("\u{feff}"), scan.Comments { line: "#" })
@@ -32,7 +35,12 @@ pub fn parse(text: Str) -> List<Check> {
 fn Parser.file(edit self) -> List<Check> {
   var checks = List<Check>(), names = Set<Text>()
   while checks.is_empty() or @input.skip_to_token() is not none {
-    if not @eat_keyword("check") { fail @input.error("expected \"check\"") }
+    if @eat_keyword("list") {
+      @define_list()
+      continue
+    }
+
+    if not @eat_keyword("check") { fail @input.error("expected \"check\" or \"list\"") }
     start = @next_offset()
     name = @word(label_bytes, "a name for the check")
     if names.has(name) { fail @input.error_at(start, "another check has this name") }
@@ -41,6 +49,15 @@ fn Parser.file(edit self) -> List<Check> {
   }
 
   checks
+}
+
+fn Parser.define_list(edit self) {
+  start = @next_offset()
+  name = @word(label_bytes, "a name for the list")
+  if @lists.has(name) { fail @input.error_at(start, "another list has this name") }
+  @input.expect_token("=")
+  values = @values()
+  @lists[name] = values
 }
 
 fn Parser.check(edit self, name: Str, start: Size) -> Check {
@@ -186,7 +203,12 @@ fn Parser.spans(edit self) -> List<Span> {
 }
 
 fn Parser.values(edit self) -> List<Text> {
-  @input.expect_token("(")
+  if not @input.eat_token("(") {
+    start = @input.offset()
+    name = @word(label_bytes, "values in parentheses, or a list's name")
+    return @lists.get(name) else fail @input.error_at(start, "no list above has this name")
+  }
+
   var values = Set<Text>()
   loop {
     start = @next_offset()

@@ -48,6 +48,13 @@ test "a step back is counted in months" {
     == `1:37: a figure can't step back inside an "over period"`
 }
 
+test "a list's name stands for its values" {
+  checks = parse("list l = (x, y)\ncheck a: sum(v over s in l) = sum(v over s in (x, y))")
+  expect shape(checks[0].left) == shape(checks[0].right)
+  expect refusal("check a: sum(v over s in l) = 1") == "1:26: no list above has this name"
+  expect refusal("list l = (x)\nlist l = (y)") == "2:6: another list has this name"
+}
+
 test "a file has checks over several lines, with comments" {
   checks = parse("\u{feff}# top\r\ncheck v-1:\r\n a # x\r\n\r\n <= \"#\"\r\n# y\r\ncheck b: a>1")
   expect checks.map(check => "{check.name} {check.comparison.name} ({check.text})")
@@ -55,8 +62,8 @@ test "a file has checks over several lines, with comments" {
 }
 
 test "a mistake is refused with its position" {
-  expect refusal("# nothing\n") == `2:1: expected "check"`
-  expect refusal("check a: x = y z") == `1:16: expected "check"`
+  expect refusal("# nothing\n") == `2:1: expected "check" or "list"`
+  expect refusal("check a: x = y z") == `1:16: expected "check" or "list"`
   expect refusal("check a: x = y\ncheck a: x = y") == "2:7: another check has this name"
   expect refusal("check a for s: x = y") == `1:13: expected "each"`
   expect refusal("check a: x y") == "1:12: expected =, <=, >=, < or >"
