@@ -38,6 +38,8 @@ pub fn Submission.find(self, item: Str, tags: Tags) -> read Figure? {
   (try @by_item.get(item)).get(tags)
 }
 
+pub fn Submission.has_item(self, item: Str) -> Bool { @by_item.has(item) }
+
 // Returns the tags of each of the item's figures.
 pub fn Submission.tags_of(self, item: Str) -> List<Tags> {
   figures = @by_item.get(item) else return []

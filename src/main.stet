@@ -18,6 +18,7 @@ import ./report { Tally }
 data Options {
   checks: cli.File,  // a file of checks
   figures: Files,    // CSV files with the columns item, value, rounding and any dimensions
+  problems: Bool,    // leave out the evaluations that passed
 }
 
 type Files = List<cli.File> where it.size > 0
@@ -48,26 +49,43 @@ fn read_text(file: cli.File) -> Text {
 }
 
 // Prints each evaluation as soon as it's made, since the report can be far larger than the input.
-fn print_report(checks: [Check], submission: Submission, print: fn([u8]) fails io.Error) -> Tally {
+fn print_report(
+  checks: [Check],
+  submission: Submission,
+  options: Options,
+  print: fn([u8]) fails io.Error,
+) -> Tally {
   var tally = Tally {}
   for check in checks {
-    print(report.heading(check))
     plan = Plan(check, submission)
+    warn_of_unknown_items(check, plan, submission)
     groups = pairing.groups(plan, submission)
     if groups.is_empty() {
       tally.add(:lacking_data)
-      print(report.unmatched())
+      print(report.heading(check) + report.unmatched())
     }
 
+    var needs_heading = true
     for group in groups {
       evaluation = pairing.evaluate(plan, submission, group)
       tally.add(evaluation.verdict.outcome)
+      if options.problems and evaluation.verdict.outcome == :passed { continue }
+      if replace(edit needs_heading, false) { print(report.heading(check)) }
       print(report.entry(plan, evaluation))
     }
   }
 
   print(report.summary(tally))
   tally
+}
+
+// With `or 0`, a misspelled item could otherwise pass unseen.
+fn warn_of_unknown_items(check: Check, plan: Plan, submission: Submission) {
+  for item in plan.items() {
+    if submission.has_item(item) { continue }
+    warning = "check {check.name} names the item \"{item}\", which no file has"
+    Log.line("crosscheck: warning: {system.unquoted_line(warning)}")
+  }
 }
 
 fn exit_code(tally: Tally) -> u8 {
@@ -78,7 +96,7 @@ fn run(options: Options) -> u8 {
   checks = read_checks(options.checks)
   submission = read_figures(options.figures)
   var tally = Tally {}
-  io.with_stdout(print => tally = print_report(checks, submission, print))
+  io.with_stdout(print => tally = print_report(checks, submission, options, print))
   exit_code(tally)
 }
 

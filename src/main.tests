@@ -119,3 +119,21 @@ test "the report names the period that a step reaches, or says that there's none
     expect stdout.contains("The check can't step back")
   })
 }
+
+test "--problems leaves out what passed, but still counts it" with scenarios {
+  with_files("check good: a > 0\ncheck mixed: a > 5", "item,s,value\na,x,9\na,y,1", () => {
+    result = run_command("--problems checks a.csv")
+    expect result.exit_code == 1
+    expect result.stdout.starts_with("mixed: a > 5\n\n  FAILED  s = y\n")
+    expect result.stdout.ends_with("apart.\n\n3 passed, 1 failed, 0 lacking data\n")
+  })
+}
+
+test "an item that no file has gets a warning" with scenarios {
+  with_files("check c: loans >= lones or 0", "item,value\nloans,1", () => {
+    expect run_command("--problems checks a.csv") == CommandResult {
+      stdout: "1 passed, 0 failed, 0 lacking data\n",
+      stderr: "crosscheck: warning: check c names the item \"lones\", which no file has\n",
+    }
+  })
+}

@@ -12,7 +12,7 @@ import ./tags { Tags }
 // tags that its figures share.
 pub fn groups(plan: Plan, submission: Submission) -> List<Tags> {
   var candidates = Set<Tags>()
-  for item in Set.of(plan.references.map(reference => reference.item)) {
+  for item in plan.items() {
     for tags in submission.tags_of(item) { candidates.add(tags.without(plan.varied)) }
   }
 

@@ -29,6 +29,8 @@ pub fn Plan.new(check: Check, submission: Submission) -> Plan {
   }
 }
 
+pub fn Plan.items(self) -> Set<Text> { Set.of(@references.map(reference => reference.item)) }
+
 // `positions` numbers the distinct references, in the order that they're met.
 type Expander { submission: read Submission, positions: Map<Reference, Size> }
 
