@@ -109,6 +109,13 @@ pub fn Fraction.text(self) -> Text {
   "{@with_point(@scaled(places).quotient, places)}..."
 }
 
+// Returns the whole decimal if it ends, and otherwise a ratio in lowest terms, such as 1/3.
+pub fn Fraction.exact_text(self) -> Text {
+  if @finite_decimal() is some(decimal) { return decimal }
+  (numerator, denominator) = without_common_factor(@numerator, @denominator)
+  "{numerator}/{denominator}"
+}
+
 fn Fraction.finite_decimal(self) -> Text? {
   // A decimal that ends needs a place for each factor of 2 or 5 in the denominator, at most.
   places = @denominator.magnitude.bit_length()

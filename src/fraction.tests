@@ -26,6 +26,11 @@ test "a decimal that never ends is marked, however small it is" {
   expect number("3").times(Fraction.one_over(3072)).text() == "0.0009765625"
 }
 
+test "the exact text of a decimal that never ends is a ratio" {
+  expect number("-0.60").reciprocal().exact_text() == "-5/3"
+  expect number("0.80").reciprocal().exact_text() == "1.25"
+}
+
 test "arithmetic adds no rounding" {
   expect number("0.1").plus(number("0.2")).compare(number("0.3")) == 0
   expect number("0.1").minus(number("0.25")).text() == "-0.15"

@@ -12,6 +12,7 @@ import ./pairing
 import ./parser
 import ./plan { Plan }
 import ./report { Tally }
+import ./report_json
 
 // Evaluates checks on reported figures, allowing for their rounding. Exits with 0 if all passed,
 // 1 if any failed, 3 if none failed but some lacked data, and 2 if it couldn't finish.
@@ -19,6 +20,7 @@ data Options {
   checks: cli.File,  // a file of checks
   figures: Files,    // CSV files with the columns item, value, rounding and any dimensions
   problems: Bool,    // leave out the evaluations that passed
+  json: Bool,        // print a line of JSON for each evaluation
 }
 
 type Files = List<cli.File> where it.size > 0
@@ -62,7 +64,7 @@ fn print_report(
     groups = pairing.groups(plan, submission)
     if groups.is_empty() {
       tally.add(:lacking_data)
-      print(report.heading(check) + report.unmatched())
+      print(if options.json { report_json.unmatched(check) } else { report.unmatched(check) })
     }
 
     var needs_heading = true
@@ -70,12 +72,16 @@ fn print_report(
       evaluation = pairing.evaluate(plan, submission, group)
       tally.add(evaluation.verdict.outcome)
       if options.problems and evaluation.verdict.outcome == :passed { continue }
-      if replace(edit needs_heading, false) { print(report.heading(check)) }
-      print(report.entry(plan, evaluation))
+      if options.json {
+        print(report_json.entry(check, plan, evaluation))
+      } else {
+        if replace(edit needs_heading, false) { print(report.heading(check)) }
+        print(report.entry(plan, evaluation))
+      }
     }
   }
 
-  print(report.summary(tally))
+  if not options.json { print(report.summary(tally)) }
   tally
 }
 

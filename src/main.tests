@@ -137,3 +137,21 @@ test "an item that no file has gets a warning" with scenarios {
     }
   })
 }
+
+test "--json prints each evaluation on a line, with exact ranges" with scenarios {
+  checks = "check c: a[s = none] / 3 = a[s = x] or 0 + a[s = y]\ncheck d: a[s = z] > 0"
+  with_files(checks, "item,period,s,value\na,2026,,10\na,2026,y,3.0", () => {
+    stdout = `{"check":"c","outcome":"failed","group":{"period":"2026"},`
+      + `"left":{"low":"19/6","high":"3.5"},"right":{"low":"2.95","high":"3.05"},"figures":[`
+      + `{"item":"a","varied":{"s":null},"value":"10","range":{"low":"9.5","high":"10.5"},`
+      + `"source":"a.csv:2"},`
+      + `{"item":"a","varied":{"s":"x"},"range":{"low":"0","high":"0"}},`
+      + `{"item":"a","varied":{"s":"y"},"value":"3.0","range":{"low":"2.95","high":"3.05"},`
+      + `"source":"a.csv:3"}],"reason":"The sides are at least 0.116666666666... apart."}`
+      + "\n"
+      + `{"check":"d","outcome":"lacking_data","figures":[],`
+      + `"reason":"No figures match this check."}`
+      + "\n"
+    expect run_command("--json checks a.csv") == CommandResult { exit_code: 1, stdout }
+  })
+}

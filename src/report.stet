@@ -17,7 +17,9 @@ table label(outcome: Outcome) -> Str {
 }
 
 // Stands in for the evaluations of a check that has no groups.
-pub fn unmatched() -> Text { "  {label(:lacking_data)}  no figures match this check\n\n" }
+pub fn unmatched(check: Check) -> Text {
+  "{heading(check)}  {label(:lacking_data)}  no figures match this check\n\n"
+}
 
 pub fn entry(plan: Plan, evaluation: Evaluation) -> Text {
   var rows = List<List<Text>>()
@@ -56,7 +58,7 @@ fn input_cells(input: Input) -> List<Text> {
 
 fn side(range: Range?) -> Text { range?.text() else "unknown" }
 
-fn explanation(plan: Plan, evaluation: Evaluation) -> Text? {
+pub fn explanation(plan: Plan, evaluation: Evaluation) -> Text? {
   verdict = evaluation.verdict
   if verdict.outcome == :passed { return none }
   if verdict.left is some(left) and verdict.right is some(right) {

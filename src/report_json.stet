@@ -1,0 +1,83 @@
+// The report that programs read: a line of JSON for each evaluation. Numbers are strings, since
+// most readers would round them.
+import json { Json }
+import ./checks { Check, Reference }
+import ./expression { Outcome }
+import ./pairing { Evaluation, Input }
+import ./plan { Plan }
+import ./range { Range }
+import ./report
+import ./tags { Tags }
+
+data Entry {
+  check: Text,
+  outcome: Text,
+  group: Map<Text, Text>?,
+  left: Bounds?,
+  right: Bounds?,
+  figures: List<UsedFigure>,
+  reason: Text?,
+}
+
+data Bounds { low: Text, high: Text }
+
+data UsedFigure {
+  item: Text,
+  varied: Map<Text, Text?>,
+  value: Text?,
+  range: Bounds?,
+  source: Text?,
+}
+
+Entry is Json
+
+pub fn unmatched(check: Check) -> Text {
+  line(Entry {
+    check: check.name,
+    outcome: Outcome.lacking_data.name,
+    group: none,
+    left: none,
+    right: none,
+    figures: [],
+    reason: "No figures match this check.",
+  })
+}
+
+pub fn entry(check: Check, plan: Plan, evaluation: Evaluation) -> Text {
+  var figures = List<UsedFigure>()
+  for at, input in evaluation.inputs {
+    figures.push(used_figure(plan.references[at], evaluation.group, input))
+  }
+
+  line(Entry {
+    check: check.name,
+    outcome: evaluation.verdict.outcome.name,
+    group: Map.of(evaluation.group.list, tag => (tag.dimension, tag.value)),
+    left: bounds(evaluation.verdict.left),
+    right: bounds(evaluation.verdict.right),
+    figures,
+    reason: report.explanation(plan, evaluation),
+  })
+}
+
+fn used_figure(reference: Reference, group: Tags, input: Input) -> UsedFigure {
+  var varied = Map<Text, Text?>()
+  for override in reference.overrides {
+    choice = override.choice_in(group)
+    varied[override.dimension] = if choice is :absent { none } else { choice.text() }
+  }
+
+  UsedFigure {
+    item: reference.item,
+    varied,
+    value: input.figure?.amount?.written,
+    range: bounds(input.range),
+    source: input.figure?.source.text(),
+  }
+}
+
+fn bounds(range: Range?) -> Bounds? {
+  range.map(known => Bounds { low: known.low.exact_text(), high: known.high.exact_text() })
+}
+
+fn line(fields: Entry) -> Text { json.encode(fields) + "\n" }
