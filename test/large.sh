@@ -1,0 +1,44 @@
+#!/bin/sh
+# Runs a large submission through the built program: 100,000 figures, and 200 checks.
+set -eu
+
+# 100 items, each in 10 periods and 10 currencies, with a total and 9 sectors. Each item has one
+# total that's too far out, and one sector that's left out.
+awk 'BEGIN {
+  print "item,period,currency,sector,value,rounding"
+  for (item = 0; item < 100; item++) for (year = 2017; year <= 2026; year++) for (c = 0; c < 10; c++) {
+    total = (year == 2026 && c == 0) ? 6 : 5
+    for (s = 1; s <= 9; s++) {
+      value = 1000 + item * year + c * s
+      total += value
+      if (year != 2025 || c != 0 || s != 9) print "i" item "," year ",C" c ",s" s "," value "000,1000"
+    }
+    print "i" item "," year ",C" c ",," total "000,1000"
+  }
+}' > figures.csv
+awk 'BEGIN {
+  for (item = 0; item < 100; item++) {
+    print "check total" item ": i" item " = sum(i" item " over sector)"
+    print "check share" item " for each sector: i" item " / i" item "[sector = none] < 50%"
+  }
+}' > checks
+
+code=0
+"$PROGRAM" checks figures.csv > out || code=$?
+test "$code" = 1
+test "$(tail -n 1 out)" = '99700 passed, 100 failed, 100 lacking data'
+test "$("$PROGRAM" --json --problems checks figures.csv | wc -l)" -eq 200
+
+# One group with 50,000 members, and one whose sum has 2,000 different denominators.
+awk 'BEGIN {
+  print "item,counterparty,value"
+  print "exposure,,350000"
+  for (n = 1; n <= 50000; n++) print "exposure,c" n ",7"
+  for (n = 1; n <= 2000; n++) print "limit,c" n "," 1000000 + n
+}' > wide.csv
+cat > checks <<'END'
+check total: exposure = sum(exposure over counterparty)
+check ratios: sum(1 / limit over counterparty) < 0.002
+END
+"$PROGRAM" checks wide.csv > out
+test "$(tail -n 1 out)" = '2 passed, 0 failed, 0 lacking data'
