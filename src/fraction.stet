@@ -1,17 +1,25 @@
 // Exact fractions of any size, so that the program adds no rounding of its own.
 import big { Integer, Nat }
 import system
+import ./ratio { Ratio }
 
 // A fraction isn't kept in lowest terms, so use `compare` and not `==`.
 pub type Fraction { pub readonly numerator: Integer, pub readonly denominator: Integer }
   claim @denominator.value() > 0
 
+pub spec fn Fraction.value(self) -> Ratio {
+  Ratio { top: @numerator.value(), bottom: @denominator.value() }
+}
+
 pub fn Fraction.whole(n: Int) -> Fraction {
+  claim result.value() == Ratio { top: n, bottom: 1 }
+
   Fraction { numerator: Integer.from_int(n), denominator: Integer.from_int(1) }
 }
 
 pub fn Fraction.one_over(n: Int) -> Fraction {
   require n > 0
+  claim result.value() == Ratio { top: 1, bottom: n }
 
   Fraction { numerator: Integer.from_int(1), denominator: Integer.from_int(n) }
 }
@@ -38,25 +46,40 @@ pub fn parse(text: Str) -> Written? {
 
 // Returns -1, 0 or 1, as this fraction is less than, equal to or greater than `other`.
 pub fn Fraction.compare(self, other: Fraction) -> Int {
+  claim (result <= 0) == @value().is_at_most(other.value())
+  claim (result >= 0) == other.value().is_at_most(@value())
+
   @numerator.mul(other.denominator).compare(other.numerator.mul(@denominator))
 }
 
-pub fn Fraction.sign(self) -> Int { @numerator.sign() }
+pub fn Fraction.sign(self) -> Int {
+  claim result == @value().top.sign()
+
+  @numerator.sign()
+}
 
 pub fn Fraction.min(self, other: Fraction) -> Fraction {
+  claim result.value() == @value().min(other.value())
+
   if @compare(other) <= 0 { self } else { other }
 }
 
 pub fn Fraction.max(self, other: Fraction) -> Fraction {
+  claim result.value() == @value().max(other.value())
+
   if @compare(other) >= 0 { self } else { other }
 }
 
 pub fn Fraction.negated(self) -> Fraction {
+  claim result.value() == @value().negated()
+
   Fraction { numerator: @numerator.neg(), denominator: @denominator }
 }
 
 // Adds over the least common denominator, which keeps a long sum of decimals small.
 pub fn Fraction.plus(self, other: Fraction) -> Fraction {
+  claim result.value().equals(@value().plus(other.value()))
+
   (own_part, other_part) = without_common_factor(@denominator, other.denominator)
   Fraction {
     numerator: @numerator.mul(other_part).add(other.numerator.mul(own_part)),
@@ -67,6 +90,8 @@ pub fn Fraction.plus(self, other: Fraction) -> Fraction {
 pub fn Fraction.minus(self, other: Fraction) -> Fraction { @plus(other.negated()) }
 
 pub fn Fraction.times(self, other: Fraction) -> Fraction {
+  claim result.value() == @value().times(other.value())
+
   Fraction {
     numerator: @numerator.mul(other.numerator),
     denominator: @denominator.mul(other.denominator),
@@ -75,6 +100,7 @@ pub fn Fraction.times(self, other: Fraction) -> Fraction {
 
 pub fn Fraction.reciprocal(self) -> Fraction {
   require @sign() != 0
+  claim @value().reciprocal() == result.value()
 
   numerator = if @sign() < 0 { @denominator.neg() } else { @denominator }
   Fraction { numerator, denominator: @numerator.abs() }
@@ -85,11 +111,16 @@ pub fn Fraction.is_multiple_of(self, step: Fraction) -> Bool {
 }
 
 fn exact_quotient(dividend: Integer, divisor: Integer) -> Integer? {
+  claim if result is some(quotient) { quotient.value() * divisor.value() == dividend.value() }
+
   division = try dividend.div_rem_floor(divisor)
   if division.remainder.is_zero() { division.quotient } else { none }
 }
 
 fn without_common_factor(a: Integer, b: Integer) -> (Integer, Integer) {
+  claim result.0.value() * b.value() == result.1.value() * a.value()
+  claim if b.value() > 0 { result.1.value() > 0 }
+
   factor = a.magnitude.gcd(b.magnitude).to_integer()
   (
     exact_quotient(a, factor) else panic("a common divisor divides both numbers"),
