@@ -1,14 +1,29 @@
 // The true values that a rounded number could stand for, and arithmetic on them.
+part range_lemmas
+
 import ./fraction { Fraction }
+import ./ratio { Ratio }
 
 // Both ends are included.
 pub type Range { pub readonly low: Fraction, pub readonly high: Fraction }
+  claim @low.value().is_at_most(@high.value())
 
-pub fn Range.exactly(number: Fraction) -> Range { Range { low: number, high: number } }
+pub spec fn Range.holds(self, x: Ratio) -> Bool {
+  @low.value().is_at_most(x) and x.is_at_most(@high.value())
+}
+
+pub fn Range.exactly(number: Fraction) -> Range {
+  claim every x: Ratio { result.holds(x) == x.equals(number.value()) }
+
+  Range { low: number, high: number }
+}
 
 // The values that `number` could have had before it was rounded to the nearest `step`.
 pub fn Range.rounded(number: Fraction, step: Fraction) -> Range {
   require step.sign() >= 0
+  spec half = step.value().times(Ratio { top: 1, bottom: 2 })
+  claim result.low.value().equals(number.value().plus(half.negated()))
+  claim result.high.value().equals(number.value().plus(half))
 
   half_step = step.times(Fraction.one_over(2))
   Range { low: number.minus(half_step), high: number.plus(half_step) }
@@ -18,29 +33,85 @@ pub fn Range.is_same(self, other: Range) -> Bool {
   @low.compare(other.low) == 0 and @high.compare(other.high) == 0
 }
 
-pub fn Range.negated(self) -> Range { Range { low: @high.negated(), high: @low.negated() } }
+pub fn Range.negated(self) -> Range {
+  claim every x: Ratio {
+    if @holds(x) { result.holds(x.negated()) }
+  }
+
+  Range { low: @high.negated(), high: @low.negated() }
+}
 
 pub fn Range.absolute(self) -> Range {
+  claim every x: Ratio {
+    if @holds(x) { result.holds(x.absolute()) }
+  }
+
   Range { low: @low.max(@high.negated()).max(Fraction.whole(0)), high: @high.max(@low.negated()) }
 }
 
 // Returns none if the range holds zero, since the reciprocals then have no bound.
 pub fn Range.reciprocal(self) -> Range? {
+  claim (result is none) == @holds(Ratio { top: 0, bottom: 1 })
+  claim every x: Ratio {
+    if @holds(x) and result is some(range) { x.reciprocal() is some(y) and range.holds(y) }
+  }
+
   if @low.sign() <= 0 and @high.sign() >= 0 { return none }
   Range { low: @high.reciprocal(), high: @low.reciprocal() }
 }
 
 pub fn Range.plus(self, other: Range) -> Range {
-  Range { low: @low.plus(other.low), high: @high.plus(other.high) }
+  claim every x: Ratio, y: Ratio {
+    if @holds(x) and other.holds(y) { result.holds(x.plus(y)) }
+  } by {
+    sums_keep_order(@low.value(), x, other.low.value(), y, result.low.value(), x.plus(y))
+    sums_keep_order(x, @high.value(), y, other.high.value(), x.plus(y), result.high.value())
+  }
+
+  low = @low.plus(other.low)
+  high = @high.plus(other.high)
+  proof sums_keep_order(
+    @low.value(),
+    @high.value(),
+    other.low.value(),
+    other.high.value(),
+    low.value(),
+    high.value(),
+  )
+  Range { low, high }
 }
 
 pub fn Range.times(self, other: Range) -> Range {
+  claim every x: Ratio, y: Ratio {
+    if @holds(x) and other.holds(y) { result.holds(x.times(y)) }
+  } by {
+    product_is_between(x, y, other)
+    prove @scaled(other.low).holds(x.times(other.low.value()))
+    prove @scaled(other.high).holds(x.times(other.high.value()))
+    hull_holds_between(
+      @scaled(other.low),
+      @scaled(other.high),
+      result,
+      x.times(other.low.value()),
+      x.times(other.high.value()),
+      x.times(y),
+    )
+  }
+
   by_low = @scaled(other.low)
   by_high = @scaled(other.high)
   Range { low: by_low.low.min(by_high.low), high: by_low.high.max(by_high.high) }
 }
 
 fn Range.scaled(self, factor: Fraction) -> Range {
+  claim every x: Ratio {
+    if @holds(x) { result.holds(x.times(factor.value())) }
+  } by {
+    ratio.scaling_keeps_or_reverses_order(@low.value(), x, factor.value())
+    ratio.scaling_keeps_or_reverses_order(x, @high.value(), factor.value())
+  }
+
+  proof ratio.scaling_keeps_or_reverses_order(@low.value(), @high.value(), factor.value())
   if factor.sign() >= 0 {
     Range { low: @low.times(factor), high: @high.times(factor) }
   } else {
@@ -49,10 +120,18 @@ fn Range.scaled(self, factor: Fraction) -> Range {
 }
 
 pub fn Range.min(self, other: Range) -> Range {
+  claim every x: Ratio, y: Ratio {
+    if @holds(x) and other.holds(y) { result.holds(x.min(y)) }
+  }
+
   Range { low: @low.min(other.low), high: @high.min(other.high) }
 }
 
 pub fn Range.max(self, other: Range) -> Range {
+  claim every x: Ratio, y: Ratio {
+    if @holds(x) and other.holds(y) { result.holds(x.max(y)) }
+  }
+
   Range { low: @low.max(other.low), high: @high.max(other.high) }
 }
 
@@ -74,8 +153,20 @@ pub table Comparison | symbol: Str {
   above              | ">"
 }
 
+pub spec fn Comparison.holds(self, x: Ratio, y: Ratio) -> Bool {
+  match self {
+    :equal => x.equals(y)
+    :at_most => x.is_at_most(y)
+    :at_least => y.is_at_most(x)
+    :below => not y.is_at_most(x)
+    :above => not x.is_at_most(y)
+  }
+}
+
 // Returns whether some value on the left and some value on the right satisfy the comparison.
 pub fn Comparison.could_hold(self, left: Range, right: Range) -> Bool {
+  claim result == any x: Ratio, y: Ratio { left.holds(x) and right.holds(y) and @holds(x, y) }
+
   match self {
     :equal => left.low.compare(right.high) <= 0 and left.high.compare(right.low) >= 0
     :at_most => left.low.compare(right.high) <= 0
