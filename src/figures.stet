@@ -17,6 +17,9 @@ pub data Conflict { earlier: Source }
 
 // Holds at most one figure for each item and tags, so that nothing can be counted twice.
 pub type Submission { by_item: Map<Text, Map<Tags, Figure>> }
+  claim every item, figures in @by_item {
+    every tags, figure in figures { figure.item == item and figure.tags == tags }
+  }
 
 pub fn Submission.new() -> Submission { Submission { by_item: Map() } }
 
@@ -34,6 +37,7 @@ pub fn Submission.add(edit self, take figure: Figure) {
 
 pub fn Submission.find(self, item: Str, tags: Tags) -> read Figure? {
   from self
+  claim if result is some(figure) { figure.item == item and figure.tags == tags }
 
   (try @by_item.get(item)).get(tags)
 }
@@ -42,6 +46,8 @@ pub fn Submission.has_item(self, item: Str) -> Bool { @by_item.has(item) }
 
 // Returns the tags of each of the item's figures.
 pub fn Submission.tags_of(self, item: Str) -> List<Tags> {
+  claim every tags: Tags { result.has(tags) == (@find(item, tags) is not none) }
+
   figures = @by_item.get(item) else return []
   figures.keys()
 }

@@ -6,18 +6,50 @@ import ./fraction { Fraction }
 import ./period
 import ./plan { Plan }
 import ./range { Range }
+import ./ratio { Ratio }
 import ./tags { Tags }
 
 // Returns, in order, each group in scope where the check finds at least one figure. A group is the
 // tags that its figures share.
 pub fn groups(plan: Plan, submission: Submission) -> List<Tags> {
-  var candidates = Set<Tags>()
-  for item in plan.items() {
-    for tags in submission.tags_of(item) { candidates.add(tags.without(plan.varied)) }
+  // No group is repeated.
+  claim every i in 0..result.size {
+    every j in 0..i { result[i] != result[j] }
   }
 
+  claim every group in result { applies(plan, submission, group) }
+
+  // No figure's group is left out, if the check applies to it.
+  claim every reference in plan.references {
+    every tags in submission.tags_of(reference.item) {
+      if applies(plan, submission, tags.without(plan.varied)) {
+        result.has(tags.without(plan.varied))
+      }
+    }
+  }
+
+  var candidates = reported_groups(plan, submission)
   candidates.extend(later_groups(plan, candidates.keys()))
   candidates.keys().filter(group => applies(plan, submission, group)).sorted()
+}
+
+// Returns the group of each figure of the check's items.
+fn reported_groups(plan: Plan, submission: Submission) -> Set<Tags> {
+  claim every reference in plan.references {
+    every tags in submission.tags_of(reference.item) { result.has(tags.without(plan.varied)) }
+  }
+
+  var found = Set<Tags>()
+  items = plan.items().keys()
+  for at, item in items {
+    invariant every done in items[..at] {
+      every tags in submission.tags_of(done) { found.has(tags.without(plan.varied)) }
+    }
+
+    found.extend(submission.tags_of(item).map(tags => tags.without(plan.varied)))
+  }
+
+  found
 }
 
 // Moves groups forward to each reported period that steps back to them. Otherwise a currency that
@@ -51,12 +83,26 @@ fn applies(plan: Plan, submission: Submission, group: Tags) -> Bool {
     and plan.references.any(reference => find(reference, submission, group) is not none)
 }
 
-// The figure has to have exactly the group's tags, apart from what the reference overrides.
+// The figure is of the reference's item, and agrees with the group on every dimension that the
+// reference doesn't override. That includes having no dimension that the group lacks.
+pub spec fn belongs(figure: Figure, reference: Reference, group: Tags) -> Bool {
+  figure.item == reference.item and every dimension: Text {
+    reference.overrides.any(override => override.dimension == dimension)
+      or figure.tags.get(dimension) == group.get(dimension)
+  }
+}
+
 fn find(reference: Reference, submission: Submission, group: Tags) -> read Figure? {
   from submission
+  claim if result is some(figure) { belongs(figure, reference, group) }
 
   var tags = group
-  for override in reference.overrides {
+  for at, override in reference.overrides {
+    invariant every dimension: Text {
+      reference.overrides[..at].any(done => done.dimension == dimension)
+        or tags.get(dimension) == group.get(dimension)
+    }
+
     tags = match override.choice_in(group) {
       :value(value) => tags.setting(override.dimension, value)
       :absent => tags.setting(override.dimension, none)
@@ -70,7 +116,17 @@ fn find(reference: Reference, submission: Submission, group: Tags) -> read Figur
 // What one reference stands for in one group. `range` is none if that's unknown.
 pub data Input { figure: Figure?, range: Range? }
 
+// A figure stands for its own range, and a missing one for 0 or for nothing.
+pub spec fn Input.is_faithful(self, reference: Reference) -> Bool {
+  if @figure?.amount is some(amount) { return @range == amount.range }
+  range = @range else return true
+  reference.is_zero_if_missing and every x: Ratio { range.holds(x) == (x.top == 0) }
+}
+
 fn input(reference: Reference, submission: Submission, group: Tags) -> Input {
+  claim if result.figure is some(figure) { belongs(figure, reference, group) }
+  claim result.is_faithful(reference)
+
   figure = find(reference, submission, group)
   if figure is some(found) and found.amount is some(amount) {
     return Input { figure: found, range: amount.range }
@@ -86,7 +142,15 @@ fn input(reference: Reference, submission: Submission, group: Tags) -> Input {
 pub data Evaluation { group: Tags, inputs: List<Input>, verdict: Verdict }
 
 pub fn evaluate(plan: Plan, submission: Submission, group: Tags) -> Evaluation {
+  claim result.group == group and result.inputs.size == plan.references.size
+  claim every at, used in result.inputs {
+    if used.figure is some(figure) { belongs(figure, plan.references[at], group) }
+  }
+
+  claim every at, used in result.inputs { used.is_faithful(plan.references[at]) }
+  claim result.verdict == plan.condition.judge(result.inputs.map(used => used.range))
+
   inputs = plan.references.map(reference => input(reference, submission, group))
-  verdict = plan.condition.judge(inputs.map(each_input => each_input.range))
+  verdict = plan.condition.judge(inputs.map(used => used.range))
   Evaluation { group, inputs, verdict }
 }

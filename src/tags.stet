@@ -17,6 +17,9 @@ pub fn Tags.get(self, dimension: Str) -> Str? {
 
 // Returns these tags with `dimension` set to `value`, or left out if that's none.
 pub fn Tags.setting(self, dimension: Str, value: Str?) -> Tags {
+  claim result.get(dimension) == value
+  claim every other: Text { other == dimension or result.get(other) == @get(other) }
+
   var list = @list.filter(tag => tag.dimension != dimension)
   if value is some(text) {
     at = list.count(tag => (rank(tag.dimension), tag.dimension[..]) < (rank(dimension), dimension))
