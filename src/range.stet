@@ -86,8 +86,6 @@ pub fn Range.times(self, other: Range) -> Range {
     if @holds(x) and other.holds(y) { result.holds(x.times(y)) }
   } by {
     product_is_between(x, y, other)
-    prove @scaled(other.low).holds(x.times(other.low.value()))
-    prove @scaled(other.high).holds(x.times(other.high.value()))
     hull_holds_between(
       @scaled(other.low),
       @scaled(other.high),

@@ -6,6 +6,7 @@ proof fn sums_keep_order(a: Ratio, b: Ratio, c: Ratio, d: Ratio, lower: Ratio, u
   require a.is_at_most(b), c.is_at_most(d), lower.equals(a.plus(c)), upper.equals(b.plus(d))
   claim lower.is_at_most(upper)
 
+  // lower = a + c <= b + d = upper
   ratio.sum_keeps_order(a, b, c, d)
   ratio.order_is_transitive(lower, a.plus(c), b.plus(d))
   ratio.order_is_transitive(lower, b.plus(d), upper)
