@@ -6,6 +6,7 @@
 - **What does an inequality do when rounding leaves it in doubt?** It passes, as an equality does. It fails only if no true values could satisfy it.
 - **What is the outcome if a divisor could be zero?** The evaluation lacks data, since that side has no bounded range.
 - **What if the same figure is submitted twice?** If both rows give the same range, it counts once. If they differ, the input is refused, since picking one would hide the conflict.
+- **How exact is a side's range if it uses one figure twice?** Each use is taken on its own, so `a - a` is a range around 0 and not 0 itself. That can only widen a range, so it may pass a narrow miss but never fails a true check.
 
 ## Rules that must always hold
 1. Figures are paired only when they agree on every dimension that the check doesn't explicitly vary.
@@ -14,3 +15,13 @@
 4. Each distinct group is evaluated once: none is repeated, and none is left out.
 5. A missing figure is zero only if the check says so. Otherwise the evaluation lacks data.
 6. The report shows the figures that each evaluation used, and the order of the rows doesn't change an outcome.
+
+## Other rules
+- A row with a blank value makes a group, and its sector is expected, like any other row's. A row with a number for the same figure replaces it.
+- A check that steps back leaves out figures that have no period. It's evaluated for the periods in which one of its items is reported, including for a group that only the earlier period has.
+- A step that lands on no period, such as a month before 2026-Q4, lacks data even with `or 0`.
+- An `over` with nothing to run through is 0 if every missing figure in it has `or 0`, and otherwise lacks data.
+- An `over` inside another runs only through the values that are reported with the outer one's value.
+- Checks are listed in the file's order, and groups in the text order of their tags.
+- A decimal that never ends is cut off after 12 significant digits and marked with `...`. Only the printed text is cut.
+- Formulas may nest 1,000 deep.
