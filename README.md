@@ -50,7 +50,7 @@ Figures come in UTF-8 CSV files, which may have different columns. The first row
 | Column | Meaning |
 |-|-|
 | `item` | What the figure is, such as `loans`. |
-| `value` | A plain number in whole units, such as `-1200.50`. If it's blank, the figure is missing. |
+| `value` | A plain number, such as `-1200.50`, written in full and not in thousands. If it's blank, the figure is missing. |
 | `rounding` | Optional. What the value was rounded to, such as `1000` or `0.01`, or `exact`. If it's blank, that's the last digit written, so `12.50` stands for 12.495 to 12.505. The value has to be a multiple of it. |
 | any other | A dimension, such as `period`, `currency` or `sector`. A blank cell means that the figure doesn't have it, as a total has no sector. |
 
