@@ -22,7 +22,7 @@
 - A step that lands on no period, such as a month before 2026-Q4, lacks data even with `or 0`.
 - An `over` with nothing to run through is 0 if every missing figure in it has `or 0`, and otherwise lacks data.
 - An `over` takes only the figures that have all of its dimensions, and a `for each` only the groups that do.
-- An `over` inside another runs only through the values that are reported with the outer one's value.
+- An `over` inside another runs only through the values that are reported with the outer one's value. That doesn't apply to a figure for which an inner `over` runs through the outer one's dimension again, as in a grand total.
 - Checks are listed in the file's order, and groups in the text order of their tags.
 - A decimal that never ends is cut off after 12 significant digits and marked with `...`. Only the printed text is cut.
 - Formulas may nest 1,000 deep.

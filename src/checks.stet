@@ -49,6 +49,12 @@ pub fn Reference.has_override(self, dimension: Str) -> Bool {
   @overrides.any(override => override.dimension == dimension)
 }
 
+// `bound` is what each enclosing `over` has chosen. The reference's own brackets win over that.
+pub fn Reference.within(self, bound: [Override]) -> Reference {
+  inherited = bound.filter(override => not @has_override(override.dimension))
+  Reference { ..self, overrides: @overrides + inherited }
+}
+
 // Returns whether the reference steps back to no period at all, as a month before 2026-Q4 does.
 pub fn Reference.has_bad_step(self, group: Tags) -> Bool {
   @overrides.any(override => override.choice_in(group) is :earlier(_))
@@ -66,6 +72,11 @@ pub fn Span.admits(self, tags: Tags) -> Bool {
   }
 }
 
+// Returns the choices that still hold inside an `over` of these spans.
+pub fn passed_through(bound: [Override], spans: [Span]) -> List<Override> {
+  bound.filter(override => not spans.any(span => span.dimension == override.dimension))
+}
+
 // A difference is a sum with a negated operand, and a quotient is a product with a reciprocal.
 pub type Formula =
   | constant(Fraction)
@@ -74,20 +85,21 @@ pub type Formula =
   | combined(Operator, List<Formula>)
   | over(Operator, Formula, List<Span>)
 
-// Returns the references that leave all of these dimensions to an `over` around the formula.
-pub fn Formula.references_open_to(self, spans: [Span]) -> List<Reference> {
+// Returns the references that leave all of these dimensions to an `over` around the formula. Each
+// has the choices in `bound` that reach it.
+pub fn Formula.references_open_to(self, spans: [Span], bound: [Override]) -> List<Reference> {
   match self {
     :constant(_) => []
     :figure(reference) => if spans.any(span => reference.has_override(span.dimension)) {
       []
     } else {
-      [reference]
+      [reference.within(bound)]
     }
-    :unary(_, operand) => operand.references_open_to(spans)
-    :combined(_, operands) => operands.flat_map(operand => operand.references_open_to(spans))
+    :unary(_, operand) => operand.references_open_to(spans, bound)
+    :combined(_, operands) => operands.flat_map(operand => operand.references_open_to(spans, bound))
     :over(_, body, inner) => {
       is_taken = spans.any(span => inner.any(other => other.dimension == span.dimension))
-      if is_taken { [] } else { body.references_open_to(spans) }
+      if is_taken { [] } else { body.references_open_to(spans, passed_through(bound, inner)) }
     }
   }
 }

@@ -1,212 +1,274 @@
-// Compares the whole program with a slow model of the spec, in a world of 24 possible figures. The
-// model tries every possible group, counts in halves, and calls none of the program's code.
-import json
-import server/scenarios { run_command }
-import ./main
+// A slow model of the spec, which model_cases.tests compares with the whole program. It tries every
+// possible group and member, and calls none of the program's code.
+import big { Integer }
 
-type Item = a | b
-type Currency = eur | usd
-type Sector = banks | firms
-type Year = Int where 2025 <= it <= 2026
-type Small = Int where -2 <= it <= 2
+pub type Item = a | b
 
-type Cell = left_out | unsent | blank | exact(Small) | to_one(Small) | to_two(Small)
-data Row { item: Item, year: Int, currency: Currency, sector: Sector?, cell: Cell }
+// These are in the order of a group's tags.
+pub type Dimension = period | currency | country | sector
 
-type Pick = plain | total | one(Sector) | reported_sectors | listed_sectors | last_year
-data Term { item: Item, pick: Pick, or_zero: Bool, is_negative: Bool }
-type Relation = equal | at_most | above
-data Rule { left: Term, relation: Relation, right: Term, extra: Term?, for_each_sector: Bool }
+pub fn Dimension.values(self) -> List<Int> {
+  if self == :period { [2025, 2026, 2027] } else { [1, 2, 3] }
+}
 
-const all_sectors: List<Sector?> = [none, Sector.banks, Sector.firms]
+pub type Place = Map<Dimension, Int>
 
-fn rows_of(cells: [Cell]) -> List<Row> {
-  var rows = List<Row>()
-  for at, cell in cells {
-    if cell is :left_out | :unsent { continue }
-    rows.push(Row {
-      item: Item.all[at % 2],
-      year: 2025 + at / 2 % 2,
-      currency: Currency.all[at / 4 % 2],
-      sector: all_sectors[at / 8],
-      cell,
-    })
+// `halves` are the ends of the figure's range, or none if it's blank.
+pub data Row { item: Item, place: Place, halves: (Int, Int)?, source: Text = "" }
+
+pub type Pick =
+  | value(Int)
+  | absent
+  | years_back(Int)
+  | unreported  // by an `over` that has no members
+  | swept       // by an `over` that has yet to choose
+
+pub type Picks = Map<Dimension, Pick>
+pub data Term { item: Item, picks: Picks, or_zero: Bool }
+
+// `values` are the ones that it takes if it's listed, and otherwise the ones that it excepts.
+pub data Sweep { dimension: Dimension, is_listed: Bool, values: List<Int> }
+
+pub type Operation = plus | minus | times | divided | min | max
+
+pub type Side =
+  | number(Int)
+  | term(Term)
+  | negated(Side)
+  | abs(Side)
+  | pair(Operation, Side, Side)
+  | over(Operation, Side, List<Sweep>)
+
+pub type Relation = equal | at_most | at_least | below | above
+pub data Rule { for_each: List<Sweep>, left: Side, relation: Relation, right: Side }
+
+// In lowest terms, with a positive bottom.
+pub data Number { top: Integer, bottom: Integer }
+
+pub fn Number.new(top: Integer, bottom: Integer) -> Number {
+  factor = top.magnitude.gcd(bottom.magnitude).to_integer().mul(Integer.from_int(bottom.sign()))
+  Number { top: divided(top, factor), bottom: divided(bottom, factor) }
+}
+
+fn divided(a: Integer, b: Integer) -> Integer {
+  (a.div_rem_floor(b) else panic("the model never divides by zero")).quotient
+}
+
+fn in_halves(n: Int) -> Number { Number(Integer.from_int(n), Integer.from_int(2)) }
+
+fn Number.is_below(self, other: Number) -> Bool {
+  @top.mul(other.bottom).compare(other.top.mul(@bottom)) < 0
+}
+
+fn Operation.of(self, x: Number, y: Number) -> Number {
+  match self {
+    :plus => Number(x.top.mul(y.bottom).add(y.top.mul(x.bottom)), x.bottom.mul(y.bottom))
+    :minus => Number(x.top.mul(y.bottom).sub(y.top.mul(x.bottom)), x.bottom.mul(y.bottom))
+    :times => Number(x.top.mul(y.top), x.bottom.mul(y.bottom))
+    :divided => Number(x.top.mul(y.bottom), x.bottom.mul(y.top))
+    :min => if x.is_below(y) { x } else { y }
+    :max => if x.is_below(y) { y } else { x }
   }
-
-  rows
 }
 
-fn csv_text(rows: [Row]) -> Text {
-  var text = "item,period,currency,sector,value,rounding\n"
-  for row in rows {
-    amount: Text = match row.cell {
-      :exact(n) => "{n},exact"
-      :to_one(n) => "{n},"
-      :to_two(n) => "{2 * n},2"
-      else => ","
-    }
+pub data Bounds { low: Number, high: Number }
 
-    text.add("{row.item.name},{row.year},{row.currency.name},{row.sector?.name else ""},{amount}\n")
-  }
+fn exactly(n: Int) -> Bounds { Bounds { low: in_halves(2 * n), high: in_halves(2 * n) } }
 
-  text
+fn Bounds.has_zero(self) -> Bool { @low.top.sign() <= 0 <= @high.top.sign() }
+
+fn hull(take numbers: List<Number>) -> Bounds {
+  numbers.sort_with((x, y) => x.is_below(y))
+  Bounds { low: numbers[0], high: numbers[numbers.size - 1] }
 }
 
-fn term_text(term: Term) -> Text {
-  item = term.item.name
-  fallback: Str = if term.or_zero { " or 0" } else { "" }
-  text: Text = match term.pick {
-    :plain => "{item}{fallback}"
-    :total => "{item}[sector = none]{fallback}"
-    :one(sector) => "{item}[sector = {sector.name}]{fallback}"
-    :reported_sectors => "sum({item}{fallback} over sector)"
-    :listed_sectors => "sum({item}{fallback} over sector in (banks, firms))"
-    :last_year => "{item}[period - 1 year]{fallback}"
-  }
-
-  if term.is_negative { "-{text}" } else { text }
+// Each operation has its extremes where its operands have theirs.
+fn Operation.bounds(self, left: Bounds?, right: Bounds?) -> Bounds? {
+  a = try left
+  b = try right
+  if self == :divided and b.has_zero() { return none }
+  hull([@of(a.low, b.low), @of(a.low, b.high), @of(a.high, b.low), @of(a.high, b.high)])
 }
 
-table symbol(relation: Relation) -> Str {
-  :equal   => "="
-  :at_most => "<="
-  :above   => ">"
+fn Bounds.absolute(self) -> Bounds {
+  ends = [@low, @high].map(end => Number(end.top.abs(), end.bottom))
+  hull(if @has_zero() { ends + [in_halves(0)] } else { ends })
 }
 
-fn Rule.right_terms(self) -> List<Term> {
-  if @extra is some(extra) { [@right, extra] } else { [@right] }
+fn Sweep.takes(self, place: Place) -> Bool {
+  place.get(@dimension) is some(value) and @values.has(value) == @is_listed
 }
 
-fn rule_text(rule: Rule) -> Text {
-  scope: Str = if rule.for_each_sector { " for each sector" } else { "" }
-  right = rule.right_terms().map(term => term_text(term)).join(" + ")
-  "check c{scope}: {term_text(rule.left)} {symbol(rule.relation)} {right}"
-}
-
-data Group { year: Year, currency: Currency, sector: Sector? }
-
-// One side of a check: its bounds in halves, and the lines of the figures that it found.
-data Side { low: Int = 0, high: Int = 0, is_known: Bool = true, lines: List<Int> = [] }
-
-fn side(terms: [Term], group: Group, rows: [Row]) -> Side {
-  var total = Side {}
-  for term in terms {
-    sectors: List<Sector?> = match term.pick {
-      :plain | :last_year => [group.sector]
-      :total => [none]
-      :one(sector) => [sector]
-      :listed_sectors => copy all_sectors[1..]
-      :reported_sectors =>
-        all_sectors[1..].filter(s => rows.any(row => row.item == term.item and row.sector == s))
-    }
-
-    if sectors.is_empty() and not term.or_zero { total.is_known = false }
-    year = if term.pick is :last_year { group.year - 1 } else { group.year }
-    for sector in sectors {
-      found = rows.find_where(row => {
-        (row.item, row.year, row.currency, row.sector) == (term.item, year, group.currency, sector)
-      })
-
-      if found is some(at) { total.lines.push(at + 2) }
-      (middle, doubt) = match found.map(at => rows[at].cell) {
-        some(:exact(n)) => (2 * n, 0)
-        some(:to_one(n)) => (2 * n, 1)
-        some(:to_two(n)) => (4 * n, 2)
-        else => {
-          if not term.or_zero { total.is_known = false }
-          (0, 0)
-        }
+// Every place that has no dimensions but these.
+fn places(dimensions: [Dimension]) -> List<Place> {
+  var all: List<Place> = [Map()]
+  for dimension in dimensions {
+    for place in copy all {
+      for value in dimension.values() {
+        all.push(Map.of_pairs(place.map((d, v) => (d, v)) + [(dimension, value)]))
       }
-
-      signed = if term.is_negative { -middle } else { middle }
-      total.low += signed - doubt
-      total.high += signed + doubt
     }
   }
 
-  total
+  all
 }
 
-fn outcome(relation: Relation, left: Side, right: Side) -> Str {
-  if not left.is_known or not right.is_known { return "lacking_data" }
-  for x in left.low..=left.high {
-    for y in right.low..=right.high {
-      holds = match relation {
-        :equal => x == y
-        :at_most => x <= y
-        :above => x > y
-      }
-
-      if holds { return "passed" }
-    }
+pub fn Side.terms(self) -> List<Term> {
+  match self {
+    :number(_) => []
+    :term(term) => [term]
+    :negated(side) | :abs(side) => side.terms()
+    :pair(_, a, b) => a.terms() + b.terms()
+    :over(_, body, sweeps) => body.terms().map(term => term.within(all_set_to(:swept, sweeps)))
   }
-
-  "failed"
 }
 
-fn expected_entries(rule: Rule, rows: [Row]) -> List<Text> {
-  terms = [rule.left] + rule.right_terms()
-  is_varied = terms.any(term => term.pick is not (:plain | :last_year))
-  sectors = all_sectors.filter(sector => {
-    if rule.for_each_sector { sector is not none } else { sector is none or not is_varied }
+fn all_set_to(pick: Pick, sweeps: [Sweep]) -> Picks { Map.of(sweeps, s => (s.dimension, pick)) }
+
+fn overlaid(inner: Picks, outer: Picks) -> Picks {
+  var picks = outer
+  for dimension, pick in inner { picks[dimension] = pick }
+  picks
+}
+
+fn Term.within(self, outer: Picks) -> Term { Term { ..self, picks: overlaid(@picks, outer) } }
+
+pub fn Term.is_open_to(self, sweeps: [Sweep]) -> Bool {
+  sweeps.all(sweep => not @picks.has(sweep.dimension))
+}
+
+pub fn Side.steps(self) -> List<Int> {
+  @terms()
+    .filter_map(term => if term.picks.get(:period) is some(:years_back(n)) { n } else { none })
+}
+
+fn Term.could_pick(self, row: Row) -> Bool {
+  row.item == @item and @picks.all((dimension, pick) => match pick {
+    :value(value) => row.place.get(dimension) == value
+    :absent => not row.place.has(dimension)
+    :years_back(_) => row.place.has(dimension)
+    :unreported => false
+    :swept => true
+  })
+}
+
+fn members(body: Side, sweeps: [Sweep], outer: Picks, rows: [Row]) -> List<Picks> {
+  var kept = outer
+  kept.retain((dimension, _) => sweeps.all(sweep => sweep.dimension != dimension))
+  terms = body.terms().filter(term => term.is_open_to(sweeps)).map(term => term.within(kept))
+  reported = rows.filter(row => {
+    sweeps.all(sweep => sweep.takes(row.place)) and terms.any(term => term.could_pick(row))
   })
 
-  named = rows.filter(row => terms.any(term => term.item == row.item))
-  var entries = List<Text>()
-  for year in 2025..=2026 {
-    for currency in Currency.all {
-      for sector in sectors {
-        // A group needs a row of one of the check's items, in this year or one that it steps to.
-        steps_back = terms.any(term => term.pick is :last_year)
-        has_row = named.any(row => {
-          (row.year == year or (steps_back and row.year == year - 1))
-            and row.currency == currency
-            and (row.sector == sector or (is_varied and not rule.for_each_sector))
-        })
+  unlisted = sweeps.filter(sweep => not sweep.is_listed).map(sweep => sweep.dimension)
+  places(sweeps.map(sweep => sweep.dimension))
+    .filter(place => sweeps.all(sweep => sweep.takes(place)))
+    .filter(place => {
+      unlisted.is_empty() or reported.any(row => unlisted.all(d => row.place[d] == place[d]))
+    })
+    .map(place => Map.of_pairs(place.map((dimension, value) => (dimension, Pick.value(value)))))
+}
 
-        group = Group { year, currency, sector }
-        left = side([rule.left], group, rows)
-        right = side(rule.right_terms(), group, rows)
-        lines = Set.of(left.lines + right.lines).keys().sorted()
-        if not has_row or not named.any(row => row.year == year) or lines.is_empty() { continue }
-        verdict = outcome(rule.relation, left, right)
-        entries.push("{year} {currency.name} {sector?.name else ""} {verdict} {lines}")
-      }
+// A figure that an evaluation asked for, and what it was taken to be.
+pub data Used { item: Item, picks: Picks, row: Row?, bounds: Bounds? }
+
+fn look_up(term: Term, group: Place, rows: [Row]) -> Used {
+  var picks = term.picks, place = group
+  if picks.get(:period) is some(:years_back(n)) { picks[:period] = :value(group[:period] - n) }
+  place.retain((dimension, _) => not picks.has(dimension))
+  for dimension, pick in picks {
+    if pick is :value(value) { place[dimension] = value }
+  }
+
+  is_named = picks.all((_, pick) => pick != :unreported)
+  row: Row? = rows.first_where(row => is_named and row.item == term.item and row.place == place)
+  bounds: Bounds? = match row?.halves {
+    some((low, high)) => Bounds { low: in_halves(low), high: in_halves(high) }
+    none => if term.or_zero { exactly(0) } else { none }
+  }
+
+  Used { item: term.item, picks, row, bounds }
+}
+
+type Evaluator { rows: [Row], group: Place, used: List<Used> = [] }
+
+fn Evaluator.bounds(edit self, side: Side, outer: Picks) -> Bounds? {
+  match side {
+    :number(n) => exactly(n)
+    :term(term) => {
+      used = look_up(term.within(outer), @group, @rows)
+      @used.push(used)
+      used.bounds
+    }
+    :negated(inner) => Operation.minus.bounds(exactly(0), @bounds(inner, outer))
+    :abs(inner) => @bounds(inner, outer)?.absolute()
+    :pair(operation, a, b) => operation.bounds(@bounds(a, outer), @bounds(b, outer))
+    :over(operation, body, sweeps) => {
+      parts = members(body, sweeps, outer, @rows).map(m => @bounds(body, overlaid(m, outer)))
+      var total = parts.first()
+        else return @bounds(body, overlaid(all_set_to(:unreported, sweeps), outer))
+          .map(_ => exactly(0))
+
+      for part in parts[1..] { total = operation.bounds(total, part) }
+      total
     }
   }
-
-  if entries.is_empty() { ["   lacking_data []"] } else { entries }
 }
 
-fn printed_entry(line: Str) -> Text {
-  entry = json.parse(line)
-  var lines = Set<Int>()
-  for figure in entry.at("figures").items() {
-    source = figure.at("source").opt_text() else continue
-    lines.add(source.trim_prefix("f:").to_int() else panic("a source ends with its line"))
+fn Relation.outcome(self, left: Bounds?, right: Bounds?) -> Str {
+  (some(a), some(b)) = (left, right) else return "lacking_data"
+  difference = Operation.minus.bounds(a, b) else panic("both sides are known")
+  could_hold = match self {
+    :equal => difference.has_zero()
+    :at_most => difference.low.top.sign() <= 0
+    :at_least => difference.high.top.sign() >= 0
+    :below => difference.low.top.sign() < 0
+    :above => difference.high.top.sign() > 0
   }
 
-  var tags = List<Text>()
-  for name in ["period", "currency", "sector"] {
-    tags.push(entry.at("group").at(name).as_text() else "")
-  }
-
-  "{tags.join(" ")} {entry.at("outcome").text()} {lines.keys().sorted()}"
+  if could_hold { "passed" } else { "failed" }
 }
 
-test "the groups, outcomes and figures match the model, in either order of the rows" (
-  rule: Rule,
-  cells: [Cell; 24],
-  is_reversed: Bool,
-) with scenarios {
-  rows = if is_reversed { rows_of(cells).reversed() } else { rows_of(cells) }
-  scenarios.run(
-    main.main,
-    autostart: false,
-    files: [("c", rule_text(rule)), ("f", csv_text(rows))],
-    () => {
-      printed = run_command("--json c f").stdout.lines().map(line => printed_entry(line))
-      expect printed == expected_entries(rule, rows)
-    },
-  )
+// The groups that the rule's items are reported in, or were a step before one of their periods.
+fn candidates(rule: Rule, rows: [Row]) -> List<Place> {
+  both = Side.pair(:minus, rule.left, rule.right)
+  terms = both.terms()
+  steps = both.steps()
+  named = rows.filter(row => terms.any(term => term.item == row.item))
+  shared = Dimension.all.filter(dimension => {
+    rule.for_each.any(sweep => sweep.dimension == dimension)
+      or (dimension == :period and not steps.is_empty())
+      or terms.all(term => not term.picks.has(dimension))
+  })
+
+  places(shared).filter(group => {
+    if not rule.for_each.all(sweep => sweep.takes(group)) { return false }
+    if steps.is_empty() {
+      return named.any(row => shared.all(d => row.place.get(d) == group.get(d)))
+    }
+
+    year = group.get(:period) else return false
+    named.any(row => row.place.get(:period) == year) and named.any(row => {
+      (steps + [0]).any(step => row.place.get(:period) == year - step)
+        and shared.all(d => d == :period or row.place.get(d) == group.get(d))
+    })
+  })
+}
+
+pub data Entry { group: Place, outcome: Text, left: Bounds?, right: Bounds?, used: List<Used> }
+
+pub fn entries(rule: Rule, rows: [Row]) -> List<Entry> {
+  found = candidates(rule, rows).filter_map(group => {
+    var evaluator = Evaluator { rows, group }
+    left = evaluator.bounds(rule.left, Map())
+    right = evaluator.bounds(rule.right, Map())
+    if evaluator.used.all(used => used.row is none) { return none }
+    Entry { group, outcome: rule.relation.outcome(left, right), left, right, used: evaluator.used }
+  })
+
+  if found.is_empty() {
+    return [Entry { group: Map(), outcome: "lacking_data", left: none, right: none, used: [] }]
+  }
+
+  found.sorted_by(entry => entry.group.map((dimension, value) => "{dimension.name} {value}"))
 }

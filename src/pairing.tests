@@ -98,6 +98,14 @@ test "an over of two dimensions expects only the combinations that are reported"
   expect outcomes(": 10 = sum(a[c = DE] over s)", rows) == [": passed"]
 }
 
+test "a grand total inside an over isn't cut down to what the outer member reports" {
+  rows: List<Str> = [
+    "item,s,c,value,rounding", "a,x,FR,10,exact", "a,y,FR,10,exact", "a,y,DE,80,exact",
+  ]
+  total = each("sum(a over s, c)", "sum(sum(a over c) over s)", "sum(sum(a over s) over c)")
+  expect outcomes(": min(sum(a over c) / {total} over s) = 10%", rows) == [": passed"]
+}
+
 test "for each limits a check to some groups" {
   scope = each("currency in (EUR, GBP)", "currency except (USD)")
   expect outcomes("for each {scope}: loans = sum(loans over sector)", sectors) == ["EUR: passed"]

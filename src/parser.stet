@@ -170,7 +170,7 @@ fn Parser.arguments(edit self, operator: Operator) -> Formula {
   start = @next_offset()
   if @eat_keyword("over") {
     spans = @spans()
-    if formula.references_open_to(spans).is_empty() {
+    if formula.references_open_to(spans, []).is_empty() {
       fail @input.error_at(start, "no figure here is left to vary over these dimensions")
     }
 

@@ -40,7 +40,7 @@ fn Expander.expand(edit self, formula: Formula, bound: [Override]) -> Expression
     :constant(number) => :constant(number)
     :figure(reference) => {
       next = @positions.size
-      :input(@positions.get_or_insert(bind(reference, bound), next))
+      :input(@positions.get_or_insert(reference.within(bound), next))
     }
     :unary(unary, operand) => :unary(unary, @expand(operand, bound))
     :combined(operator, operands) =>
@@ -56,8 +56,8 @@ fn Expander.expand_over(
   spans: [Span],
   bound: [Override],
 ) -> Expression {
-  outer = bound.filter(override => not spans.any(span => span.dimension == override.dimension))
-  references = body.references_open_to(spans).map(reference => bind(reference, outer))
+  outer = checks.passed_through(bound, spans)
+  references = body.references_open_to(spans, outer)
   operands = members(spans, references, @submission).map(member => {
     chosen =
       member.list.map(tag => Override { dimension: tag.dimension, choice: :value(tag.value) })
@@ -69,12 +69,6 @@ fn Expander.expand_over(
   // With no members the result is 0, but only if the body allows for its figures being missing.
   unreported = spans.map(span => Override { dimension: span.dimension, choice: :unreported })
   :binary(:product, :constant(Fraction.whole(0)), @expand(body, outer + unreported))
-}
-
-// A reference's own brackets win over an enclosing `over`.
-fn bind(reference: Reference, bound: [Override]) -> Reference {
-  inherited = bound.filter(override => not reference.has_override(override.dimension))
-  Reference { ..reference, overrides: reference.overrides + inherited }
 }
 
 // Returns what an `over` runs through: each listed value, with each combination of the other

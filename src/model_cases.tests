@@ -1,0 +1,288 @@
+// Draws checks and figures, and expects the whole program to say of them what the model does.
+import big { Integer, Nat }
+import json
+import random { Rng }
+import system
+import server/scenarios { run_command, write_file }
+import ./main
+import ./model {
+  Bounds, Dimension, Entry, Item, Number, Operation, Pick, Picks, Place, Relation, Row, Rule, Side,
+  Sweep, Term,
+}
+
+fn one_of<T: Copy>(edit rng: Rng, choices: [T]) -> T { choices[rng.below(choices.size)] }
+
+fn some_of<T: Copy>(edit rng: Rng, choices: [T], fewest: Int, most: Int) -> List<T> {
+  var shuffled = copy choices
+  rng.shuffle(edit shuffled)
+  copy shuffled[..rng.between(fewest, most)]
+}
+
+// The figures fill a grid with a few holes, since checks on scattered ones would all lack data.
+fn draw_places(edit rng: Rng, dimensions: [Dimension]) -> List<Place> {
+  var places: List<Place> = [Map()]
+  for dimension in dimensions {
+    var wider = if rng.chance(0.6) { copy places } else { List<Place>() }
+    for value in some_of(edit rng, dimension.values(), 2, if places.size > 4 { 2 } else { 3 }) {
+      for place in places {
+        wider.push(Map.of_pairs(place.map((d, v) => (d, v)) + [(dimension, value)]))
+      }
+    }
+
+    places = wider
+  }
+
+  places
+}
+
+// Returns the cells for the value and the rounding, and the range that they mean, in halves.
+fn draw_amount(edit rng: Rng) -> (Text, (Int, Int)?) {
+  n = rng.between(-2, 3)
+  match rng.below(3) {
+    0 => ("{n},exact", (2 * n, 2 * n))
+    1 => ("{n},", (2 * n - 1, 2 * n + 1))
+    else => ("{2 * n},2", (4 * n - 2, 4 * n + 2))
+  }
+}
+
+// Deals the rows in any order to two files, f0 and f1, whose columns are in any order too.
+fn draw_figures(edit rng: Rng, dimensions: [Dimension]) -> (List<Row>, List<Text>) {
+  columns = List.filled_by(2, _ => some_of(edit rng, Dimension.all, 4, 4))
+  var files = columns.map(names => "item,{names.map(d => d.name).join(",")},value,rounding\n")
+  var wanted = draw_places(edit rng, dimensions).flat_map(p => Item.all.map(item => (item, p)))
+  rng.shuffle(edit wanted)
+  holes = one_of(edit rng, [0.0, 0.0, 0.05, 0.3, 0.6, 0.8])
+  var rows = List<Row>()
+  for (item, place) in wanted {
+    if rng.chance(holes) { continue }
+    (amount, halves) = if rng.chance(holes / 2.0) { (",", none) } else { draw_amount(edit rng) }
+    at = rng.below(2)
+    tags = columns[at].map(dimension => place.get(dimension).map(value => "{value}") else "")
+    files[at].add("{item.name},{tags.join(",")},{amount}\n")
+    rows.push(Row { item, place, halves, source: "f{at}:{files[at].count("\n")}" })
+  }
+
+  (rows, files)
+}
+
+fn draw_sweeps(edit rng: Rng, dimensions: [Dimension]) -> List<Sweep> {
+  most = if rng.chance(0.5) { min(2, dimensions.size) } else { 1 }
+  some_of(edit rng, dimensions, 1, most).map(dimension => {
+    is_listed = rng.chance(0.3)
+    values = some_of(edit rng, dimension.values(), if is_listed { 1 } else { 0 }, 2)
+    Sweep { dimension, is_listed, values: if is_listed or rng.chance(0.5) { values } else { [] } }
+  })
+}
+
+fn draw_term(edit rng: Rng, dimensions: [Dimension]) -> Term {
+  var picks: Picks = Map()
+  for dimension in dimensions {
+    if dimension == :period and rng.chance(0.2) {
+      picks[dimension] = :years_back(one_of(edit rng, [1, 1, 2]))
+    } else if rng.chance(0.12) {
+      value = one_of(edit rng, dimension.values())
+      picks[dimension] = if rng.chance(0.4) { :absent } else { :value(value) }
+    }
+  }
+
+  Term { item: one_of(edit rng, Item.all), picks, or_zero: rng.chance(0.5) }
+}
+
+fn draw_side(edit rng: Rng, dimensions: [Dimension], depth: Int) -> Side {
+  if depth == 0 { return :term(draw_term(edit rng, dimensions)) }
+  inner = draw_side(edit rng, dimensions, depth - 1)
+  match rng.below(10) {
+    0 => :negated(inner)
+    1 => :abs(inner)
+    2 => :pair(one_of(edit rng, Operation.all), :number(rng.below(3)), inner)
+    3..=5 => {
+      other = draw_side(edit rng, dimensions, rng.below(depth))
+      :pair(one_of(edit rng, Operation.all), other, inner)
+    }
+    else => draw_over(edit rng, dimensions, inner)
+  }
+}
+
+fn draw_over(edit rng: Rng, dimensions: [Dimension], body: Side) -> Side {
+  // The parser refuses these two, as parser.tests shows.
+  sweeps = draw_sweeps(edit rng, dimensions)
+  if not body.terms().any(term => term.is_open_to(sweeps)) { return body }
+  if not body.steps().is_empty() and sweeps.any(s => s.dimension == :period) { return body }
+  :over(one_of(edit rng, [Operation.plus, :plus, :min, :max]), body, sweeps)
+}
+
+// Nests three deep, which `draw_side` seldom does. The term beside an inner `over` lets an outer
+// one run through the same dimension again.
+fn draw_nest(edit rng: Rng, dimensions: [Dimension]) -> Side {
+  var side = Side.term(draw_term(edit rng, dimensions))
+  for _ in 0..3 {
+    side = draw_over(edit rng, dimensions, side)
+    if rng.chance(0.6) {
+      side = :pair(:plus, side, :term(draw_term(edit rng, dimensions)))
+    }
+  }
+
+  side
+}
+
+fn draw_rule(edit rng: Rng, dimensions: [Dimension]) -> Rule {
+  Rule {
+    for_each: if rng.chance(0.3) { draw_sweeps(edit rng, dimensions) } else { [] },
+    left: draw_side(edit rng, dimensions, rng.below(2)),
+    relation: one_of(edit rng, Relation.all),
+    right: if rng.chance(0.3) {
+      draw_nest(edit rng, dimensions)
+    } else {
+      draw_side(edit rng, dimensions, rng.below(4))
+    },
+  }
+}
+
+fn sweeps_text(sweeps: [Sweep]) -> Text {
+  sweeps
+    .map(sweep => {
+      if sweep.values.is_empty() { return "{sweep.dimension.name}" }
+      values = sweep.values.map(value => "{value}").join(", ")
+      "{sweep.dimension.name} {if sweep.is_listed { "in" } else { "except" }} ({values})"
+    })
+    .join(", ")
+}
+
+fn pick_text(pick: Pick) -> Text {
+  match pick {
+    :value(value) => "= {value}"
+    :absent => "= none"
+    :years_back(years) => "- {years} years"
+    :unreported | :swept => "= *"
+  }
+}
+
+table operation_text(operation: Operation) -> Str {
+  :plus    => "+"
+  :minus   => "-"
+  :times   => "*"
+  :divided => "/"
+  :min     => "min"
+  :max     => "max"
+}
+
+table relation_text(relation: Relation) -> Str {
+  :equal    => "="
+  :at_most  => "<="
+  :at_least => ">="
+  :below    => "<"
+  :above    => ">"
+}
+
+fn side_text(side: Side) -> Text {
+  match side {
+    :number(n) => "{n}"
+    :term(term) => {
+      picks = term.picks.map((dimension, pick) => "{dimension.name} {pick_text(pick)}").join(", ")
+      brackets = if picks.is_empty() { "" } else { "[{picks}]" }
+      "{term.item.name}{brackets}{if term.or_zero { " or 0" } else { "" }}"
+    }
+    :negated(inner) => "-{side_text(inner)}"
+    :abs(inner) => "abs({side_text(inner)})"
+    :pair(operation, a, b) if operation is :min | :max =>
+      "{operation_text(operation)}({side_text(a)}, {side_text(b)})"
+    :pair(operation, a, b) => "({side_text(a)} {operation_text(operation)} {side_text(b)})"
+    :over(operation, body, sweeps) => {
+      name: Str = if operation == :plus { "sum" } else { operation_text(operation) }
+      "{name}({side_text(body)} over {sweeps_text(sweeps)})"
+    }
+  }
+}
+
+fn rule_text(rule: Rule) -> Text {
+  scope = if rule.for_each.is_empty() { "" } else { " for each {sweeps_text(rule.for_each)}" }
+  "check c{scope}: {side_text(rule.left)} {relation_text(rule.relation)} {side_text(rule.right)}"
+}
+
+fn bounds_text(bounds: Bounds?) -> Text {
+  known = bounds else return "unknown"
+  "{known.low.top}/{known.low.bottom} to {known.high.top}/{known.high.bottom}"
+}
+
+// What's compared of an evaluation. The order of its figures is left open.
+data Seen { group: List<Text>, outcome: Text, sides: (Text, Text), figures: Set<Text> }
+
+fn figure_text(item: Str, picks: [Text], source: Str?, bounds: Bounds?) -> Text {
+  "{item}{picks.sorted()} at {source else "no row"} is {bounds_text(bounds)}"
+}
+
+fn expected(entry: Entry) -> Seen {
+  Seen {
+    group: entry.group.map((dimension, value) => "{dimension.name} = {value}"),
+    outcome: entry.outcome,
+    sides: (bounds_text(entry.left), bounds_text(entry.right)),
+    figures: Set.of(entry.used.map(used => {
+      picks = used.picks.map((dimension, pick) => "{dimension.name} {pick_text(pick)}")
+      figure_text(used.item.name, picks, used.row?.source, used.bounds)
+    })),
+  }
+}
+
+data PrintedBounds { low: Text, high: Text }
+data PrintedFigure { item: Text, varied: Map<Text, Text?>, range: PrintedBounds?, source: Text? }
+
+data Printed {
+  outcome: Text,
+  group: Map<Text, Text> = Map(),
+  left: PrintedBounds?,
+  right: PrintedBounds?,
+  figures: List<PrintedFigure>,
+}
+
+Printed is json.Json
+
+fn integer(text: Str) -> Integer {
+  digits = Nat.parse_decimal(text.trim_prefix("-"), system.no_limit) else panic("that's a number")
+  Integer.from_sign_and_magnitude(text.starts_with("-"), digits)
+}
+
+// Reads a number such as 19/6 or -2.95.
+fn number(text: Str) -> Number {
+  if text.cut('/') is (top, some(bottom)) { return Number(integer(top), integer(bottom)) }
+  places = text.cut('.').1?.size else 0
+  Number(integer(text.replace(".", "")), integer("1{"0".repeat(places)}"))
+}
+
+fn read_bounds(printed: PrintedBounds?) -> Bounds? {
+  printed.map(ends => Bounds { low: number(ends.low), high: number(ends.high) })
+}
+
+fn seen(line: Str) -> Seen {
+  printed = json.decode<Printed>(line)
+  Seen {
+    group: printed.group.map((dimension, value) => "{dimension} = {value}"),
+    outcome: printed.outcome,
+    sides: (bounds_text(read_bounds(printed.left)), bounds_text(read_bounds(printed.right))),
+    figures: Set.of(printed.figures.map(figure => {
+      picks = figure.varied.map((dimension, value) => "{dimension} = {value else "none"}")
+      figure_text(figure.item, picks, figure.source, read_bounds(figure.range))
+    })),
+  }
+}
+
+fn exit_code(entries: [Entry]) -> Int {
+  outcomes = entries.map(entry => entry.outcome)
+  if outcomes.has("failed") { 1 } else if outcomes.has("lacking_data") { 3 } else { 0 }
+}
+
+test "the groups, outcomes, ranges and figures match the model" (seed: u64) with scenarios {
+  var rng = random.new(seed)
+  dimensions = some_of(edit rng, Dimension.all, 1, 4)
+  (rows, files) = draw_figures(edit rng, dimensions)
+  scenarios.run(main.main, autostart: false, files: [("f0", files[0]), ("f1", files[1])], () => {
+    for _ in 0..10 {
+      rule = draw_rule(edit rng, dimensions)
+      write_file("c", rule_text(rule))
+      result = run_command("--json c f0 f1")
+      entries = model.entries(rule, rows)
+      Log.line("{rule_text(rule)}")  // A failure shows this.
+      expect result.stdout.lines().map(line => seen(line)) == entries.map(entry => expected(entry))
+      expect result.exit_code == exit_code(entries)
+    }
+  })
+}
