@@ -21,9 +21,34 @@ pub type Submission { by_item: Map<Text, Map<Tags, Figure>> }
     every tags, figure in figures { figure.item == item and figure.tags == tags }
   }
 
-pub fn Submission.new() -> Submission { Submission { by_item: Map() } }
+pub spec fn Submission.holds(self, figure: Figure) -> Bool {
+  @find(figure.item, figure.tags) == figure
+}
+
+pub fn Submission.new() -> Submission {
+  claim every figure: Figure { not result.holds(figure) }
+
+  Submission { by_item: Map() }
+}
 
 pub fn Submission.add(edit self, take figure: Figure) {
+  spec added = old figure
+  spec before = (old self).find(added.item, added.tags)
+
+  // A figure is refused just when it already has a number, and this one's range is another.
+  claim fails
+    == (before?.amount is some(known)
+      and added.amount is some(amount)
+      and not amount.range.has_ends_of(known.range))
+
+  // From now on it's found, unless it already had a number, which then stays.
+  claim @find(added.item, added.tags) == if before?.amount is none { added } else { before }
+
+  // No other figure is lost or changed.
+  claim every item: Text, tags: Tags {
+    (item == added.item and tags == added.tags) or @find(item, tags) == (old self).find(item, tags)
+  }
+
   if @find(figure.item, figure.tags) is some(earlier) and earlier.amount is some(known) {
     if figure.amount is some(amount) and not amount.range.is_same(known.range) {
       fail Conflict { earlier: earlier.source }

@@ -29,7 +29,13 @@ pub fn Range.rounded(number: Fraction, step: Fraction) -> Range {
   Range { low: number.minus(half_step), high: number.plus(half_step) }
 }
 
+pub spec fn Range.has_ends_of(self, other: Range) -> Bool {
+  @low.value().equals(other.low.value()) and @high.value().equals(other.high.value())
+}
+
 pub fn Range.is_same(self, other: Range) -> Bool {
+  claim result == @has_ends_of(other)
+
   @low.compare(other.low) == 0 and @high.compare(other.high) == 0
 }
 
