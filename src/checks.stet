@@ -42,8 +42,11 @@ pub fn Override.choice_in(self, group: Tags) -> Choice {
   @choice
 }
 
-// Names one figure in each group.
+// Names one figure in each group. It overrides no dimension twice.
 pub data Reference { item: Text, overrides: List<Override> = [], is_zero_if_missing: Bool = false }
+  where every i in 0..overrides.size {
+    every j in 0..i { overrides[i].dimension != overrides[j].dimension }
+  }
 
 pub fn Reference.has_override(self, dimension: Str) -> Bool {
   @overrides.any(override => override.dimension == dimension)

@@ -1,5 +1,5 @@
 // Finds the groups of figures that a check applies to, and evaluates it on each.
-import ./checks { Reference }
+import ./checks { Override, Reference }
 import ./expression { Verdict }
 import ./figures { Figure, Submission }
 import ./fraction { Fraction }
@@ -83,25 +83,65 @@ fn applies(plan: Plan, submission: Submission, group: Tags) -> Bool {
     and plan.references.any(reference => find(reference, submission, group) is not none)
 }
 
-// The figure is of the reference's item, and agrees with the group on every dimension that the
-// reference doesn't override. That includes having no dimension that the group lacks.
-pub spec fn belongs(figure: Figure, reference: Reference, group: Tags) -> Bool {
-  figure.item == reference.item and every dimension: Text {
-    reference.overrides.any(override => override.dimension == dimension)
-      or figure.tags.get(dimension) == group.get(dimension)
+// The figure was submitted, and is the one that the reference names in this group. It has what the
+// reference asks for in each dimension that's overridden, and agrees with the group on all others.
+// That includes having no dimension that the group lacks.
+pub spec fn belongs(
+  figure: Figure,
+  reference: Reference,
+  submission: Submission,
+  group: Tags,
+) -> Bool {
+  submission.holds(figure)
+    and figure.item == reference.item
+    and obeys(figure.tags, reference.overrides, group)
+}
+
+pub spec fn obeys(tags: Tags, overrides: [Override], group: Tags) -> Bool {
+  (every override in overrides { is_chosen(tags.get(override.dimension), override, group) })
+    and every dimension: Text {
+      overrides.any(override => override.dimension == dimension)
+        or tags.get(dimension) == group.get(dimension)
+    }
+}
+
+pub spec fn is_chosen(value: Str?, override: Override, group: Tags) -> Bool {
+  match override.choice {
+    :value(chosen) => value == chosen
+    :absent => value is none
+    :earlier(_) => period_reached(override, group) is some(reached) and value == reached
+    :unreported => false
   }
+}
+
+pub spec fn period_reached(override: Override, group: Tags) -> Text? {
+  :earlier(months) = override.choice else return none
+  period.earlier(try group.get(override.dimension), months)
 }
 
 fn find(reference: Reference, submission: Submission, group: Tags) -> read Figure? {
   from submission
-  claim if result is some(figure) { belongs(figure, reference, group) }
+  claim if result is some(figure) { belongs(figure, reference, submission, group) }
+  claim every figure: Figure {
+    if belongs(figure, reference, submission, group) { result == figure }
+  }
+
+  wanted = try tags_named(reference, group)
+  submission.find(reference.item, wanted)
+}
+
+// Returns the only tags that obey the reference in this group, or none if there are no such tags.
+fn tags_named(reference: Reference, group: Tags) -> Tags? {
+  claim if result is some(named) { obeys(named, reference.overrides, group) }
+  claim every other: Tags {
+    if obeys(other, reference.overrides, group) { result == other }
+  } by {
+    if result is some(named) { obeying_is_unique(named, other, reference.overrides, group) }
+  }
 
   var tags = group
   for at, override in reference.overrides {
-    invariant every dimension: Text {
-      reference.overrides[..at].any(done => done.dimension == dimension)
-        or tags.get(dimension) == group.get(dimension)
-    }
+    invariant obeys(tags, reference.overrides[..at], group)
 
     tags = match override.choice_in(group) {
       :value(value) => tags.setting(override.dimension, value)
@@ -110,22 +150,43 @@ fn find(reference: Reference, submission: Submission, group: Tags) -> read Figur
     }
   }
 
-  submission.find(reference.item, tags)
+  tags
+}
+
+proof fn obeying_is_unique(a: Tags, b: Tags, overrides: [Override], group: Tags) {
+  require obeys(a, overrides, group), obeys(b, overrides, group)
+  claim a == b
+
+  tags.equal_if_they_agree(a, b)
 }
 
 // What one reference stands for in one group. `range` is none if that's unknown.
 pub data Input { figure: Figure?, range: Range? }
 
-// A figure stands for its own range, and a missing one for 0 or for nothing.
-pub spec fn Input.is_faithful(self, reference: Reference) -> Bool {
-  if @figure?.amount is some(amount) { return @range == amount.range }
-  range = @range else return true
-  reference.is_zero_if_missing and every x: Ratio { range.holds(x) == (x.top == 0) }
+// The input has the figure that belongs, if any does. A number stands for its own range. Without
+// one the input is 0 just when the check says so and each step back reaches a period.
+pub spec fn Input.is_faithful(
+  self,
+  reference: Reference,
+  submission: Submission,
+  group: Tags,
+) -> Bool {
+  is_zero = reference.is_zero_if_missing and every override in reference.overrides {
+    override.choice is not :earlier(_) or period_reached(override, group) is not none
+  }
+
+  (every figure: Figure {
+    (@figure == figure) == belongs(figure, reference, submission, group)
+  })
+    and match (@figure?.amount, @range) {
+      (some(amount), _) => @range == amount.range
+      (none, some(range)) => is_zero and every x: Ratio { range.holds(x) == (x.top == 0) }
+      (none, none) => not is_zero
+    }
 }
 
 fn input(reference: Reference, submission: Submission, group: Tags) -> Input {
-  claim if result.figure is some(figure) { belongs(figure, reference, group) }
-  claim result.is_faithful(reference)
+  claim result.is_faithful(reference, submission, group)
 
   figure = find(reference, submission, group)
   if figure is some(found) and found.amount is some(amount) {
@@ -143,11 +204,7 @@ pub data Evaluation { group: Tags, inputs: List<Input>, verdict: Verdict }
 
 pub fn evaluate(plan: Plan, submission: Submission, group: Tags) -> Evaluation {
   claim result.group == group and result.inputs.size == plan.references.size
-  claim every at, used in result.inputs {
-    if used.figure is some(figure) { belongs(figure, plan.references[at], group) }
-  }
-
-  claim every at, used in result.inputs { used.is_faithful(plan.references[at]) }
+  claim every at, used in result.inputs { used.is_faithful(plan.references[at], submission, group) }
   claim result.verdict == plan.condition.judge(result.inputs.map(used => used.range))
 
   inputs = plan.references.map(reference => input(reference, submission, group))
