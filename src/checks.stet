@@ -67,7 +67,15 @@ pub fn Reference.has_bad_step(self, group: Tags) -> Bool {
 pub type Values = listed(List<Text>) | except(List<Text>)
 pub data Span { dimension: Text, values: Values }
 
+pub spec fn Span.covers(self, tags: Tags) -> Bool {
+  tags.get(@dimension) is some(value)
+    and (@values is not :listed(listed) or listed.has(value))
+    and (@values is not :except(excepted) or not excepted.has(value))
+}
+
 pub fn Span.admits(self, tags: Tags) -> Bool {
+  claim result == @covers(tags)
+
   value = tags.get(@dimension) else return false
   match @values {
     :listed(values) => values.has(value)

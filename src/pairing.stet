@@ -1,4 +1,6 @@
 // Finds the groups of figures that a check applies to, and evaluates it on each.
+part pairing_groups
+
 import ./checks { Override, Reference }
 import ./expression { Verdict }
 import ./figures { Figure, Submission }
@@ -8,80 +10,6 @@ import ./plan { Plan }
 import ./range { Range }
 import ./ratio { Ratio }
 import ./tags { Tags }
-
-// Returns, in order, each group in scope where the check finds at least one figure. A group is the
-// tags that its figures share.
-pub fn groups(plan: Plan, submission: Submission) -> List<Tags> {
-  // No group is repeated.
-  claim every i in 0..result.size {
-    every j in 0..i { result[i] != result[j] }
-  }
-
-  claim every group in result { applies(plan, submission, group) }
-
-  // No figure's group is left out, if the check applies to it.
-  claim every reference in plan.references {
-    every tags in submission.tags_of(reference.item) {
-      if applies(plan, submission, tags.without(plan.varied)) {
-        result.has(tags.without(plan.varied))
-      }
-    }
-  }
-
-  var candidates = reported_groups(plan, submission)
-  candidates.extend(later_groups(plan, candidates.keys()))
-  candidates.keys().filter(group => applies(plan, submission, group)).sorted()
-}
-
-// Returns the group of each figure of the check's items.
-fn reported_groups(plan: Plan, submission: Submission) -> Set<Tags> {
-  claim every reference in plan.references {
-    every tags in submission.tags_of(reference.item) { result.has(tags.without(plan.varied)) }
-  }
-
-  var found = Set<Tags>()
-  items = plan.items().keys()
-  for at, item in items {
-    invariant every done in items[..at] {
-      every tags in submission.tags_of(done) { found.has(tags.without(plan.varied)) }
-    }
-
-    found.extend(submission.tags_of(item).map(tags => tags.without(plan.varied)))
-  }
-
-  found
-}
-
-// Moves groups forward to each reported period that steps back to them. Otherwise a currency that
-// has dropped out since the last period would never be checked against its opening balance.
-fn later_groups(plan: Plan, known: [Tags]) -> List<Tags> {
-  var steps = Set<period.Months>()
-  for reference in plan.references {
-    for override in reference.overrides {
-      if override.choice is :earlier(months) { steps.add(months) }
-    }
-  }
-
-  var by_period = Map<Text, List<Tags>>()
-  for group in known {
-    by_period.get_or_insert(group.get(period.dimension) else continue, []).push(group)
-  }
-
-  var moved = List<Tags>()
-  for months in steps {
-    for later, _ in by_period {
-      opening = by_period.get(period.earlier(later, months) else continue) else continue
-      moved.append(opening.map(group => group.setting(period.dimension, later)))
-    }
-  }
-
-  moved
-}
-
-fn applies(plan: Plan, submission: Submission, group: Tags) -> Bool {
-  plan.scope.all(span => span.admits(group))
-    and plan.references.any(reference => find(reference, submission, group) is not none)
-}
 
 // The figure was submitted, and is the one that the reference names in this group. It has what the
 // reference asks for in each dimension that's overridden, and agrees with the group on all others.

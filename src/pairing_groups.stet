@@ -1,0 +1,300 @@
+// Decides which groups a check is evaluated for.
+part of pairing
+
+// A check is evaluated for each group in its `for each` where it finds a figure, if the group is
+// reported or a step back brings it forward.
+pub spec fn is_due(group: Tags, plan: Plan, submission: Submission) -> Bool {
+  (every span in plan.scope { span.covers(group) })
+    and has_figure(group, plan, submission)
+    and (is_reported(group, plan, submission) or is_brought_forward(group, plan, submission))
+}
+
+pub spec fn has_figure(group: Tags, plan: Plan, submission: Submission) -> Bool {
+  opaque
+  any reference in plan.references {
+    any figure: Figure { belongs(figure, reference, submission, group) }
+  }
+}
+
+pub spec fn is_reported(group: Tags, plan: Plan, submission: Submission) -> Bool {
+  opaque
+  any reference in plan.references {
+    is_reported_for(reference.item, group, plan.varied, submission)
+  }
+}
+
+// A figure of the item has the group's tags, apart from the dimensions that are varied.
+pub spec fn is_reported_for(
+  item: Str,
+  group: Tags,
+  varied: [Text],
+  submission: Submission,
+) -> Bool {
+  opaque
+  any tags: Tags {
+    submission.find(item, tags) is not none and is_group_of(group, tags, varied)
+  }
+}
+
+pub spec fn is_group_of(group: Tags, tags: Tags, varied: [Text]) -> Bool {
+  every dimension: Text {
+    group.get(dimension) == if varied.has(dimension) { none } else { tags.get(dimension) }
+  }
+}
+
+// Something is reported in the group's period, and the group itself was reported a step earlier.
+pub spec fn is_brought_forward(group: Tags, plan: Plan, submission: Submission) -> Bool {
+  (any current: Tags {
+    is_reported(current, plan, submission) and have_same_period(current, group)
+  })
+    and any opening: Tags, months: period.Months {
+      is_reported(opening, plan, submission)
+        and steps_back(plan, months)
+        and follows(group, opening, months)
+    }
+}
+
+pub spec fn have_same_period(a: Tags, b: Tags) -> Bool {
+  a.get(period.dimension) == b.get(period.dimension)
+}
+
+pub spec fn steps_back(plan: Plan, months: period.Months) -> Bool {
+  opaque
+  any reference in plan.references {
+    any override in reference.overrides { override.choice == :earlier(months) }
+  }
+}
+
+pub spec fn follows(group: Tags, opening: Tags, months: period.Months) -> Bool {
+  opaque
+  group.get(period.dimension) is some(later)
+    and period.earlier(later, months) is some(reached)
+    and opening.get(period.dimension) == reached
+    and every dimension: Text {
+      dimension == period.dimension or group.get(dimension) == opening.get(dimension)
+    }
+}
+
+// So a comparison isn't made again for each value of a dimension that the check varies.
+pub proof fn has_no_varied_dimension(
+  group: Tags,
+  plan: Plan,
+  submission: Submission,
+  dimension: Text,
+) {
+  require plan.varied.has(dimension)
+  claim if is_due(group, plan, submission) { group.get(dimension) is none }
+
+  prove every other: Tags {
+    if is_reported(other, plan, submission) { other.get(dimension) is none }
+  }
+
+  prove every opening: Tags, months: period.Months {
+    if opening.get(dimension) is none and follows(group, opening, months) {
+      group.get(dimension) is none
+    }
+  }
+}
+
+// Returns, in order, each group that the check is evaluated for. A group is the tags that its
+// figures share.
+pub fn groups(plan: Plan, submission: Submission) -> List<Tags> {
+  // No group is left out, and none is made up.
+  claim every group: Tags { result.has(group) == is_due(group, plan, submission) }
+
+  // No group is repeated: any two differ in some dimension.
+  claim every i in 0..result.size {
+    every j in 0..i {
+      any dimension: Text { result[i].get(dimension) != result[j].get(dimension) }
+    }
+  } by {
+    tags.equal_if_they_agree(result[i], result[j])
+  }
+
+  found = candidates(plan, submission)
+  due = found.keys().filter(group => applies(plan, submission, group))
+  prove every group in due { is_due(group, plan, submission) }
+  prove every group: Tags {
+    if is_due(group, plan, submission) { found.has(group) and found.keys().has(group) }
+  }
+
+  prove every group: Tags {
+    if is_due(group, plan, submission) { due.has(group) }
+  }
+
+  due.sorted()
+}
+
+fn candidates(plan: Plan, submission: Submission) -> Set<Tags> {
+  claim every group: Tags {
+    result.has(group)
+      == (is_reported(group, plan, submission) or is_brought_forward(group, plan, submission))
+  }
+
+  var found = reported_groups(plan, submission)
+  reported = found.keys()
+  all_steps = steps(plan)
+  prove every group: Tags { reported.has(group) == is_reported(group, plan, submission) }
+  for at, months in all_steps {
+    invariant every group: Tags {
+      found.has(group)
+        == (reported.has(group)
+          or any done in all_steps[..at] { is_moved_from(reported, group, done) })
+    }
+
+    found.extend(later_groups(reported, months))
+  }
+
+  prove every group: Tags {
+    if is_brought_forward(group, plan, submission) {
+      any months in all_steps { is_moved_from(reported, group, months) }
+    }
+  }
+
+  prove every group: Tags, months: period.Months {
+    if all_steps.has(months) and is_moved_from(reported, group, months) {
+      is_brought_forward(group, plan, submission)
+    }
+  }
+
+  found
+}
+
+// Returns the group of each figure of the check's items.
+fn reported_groups(plan: Plan, submission: Submission) -> Set<Tags> {
+  claim every group: Tags { result.has(group) == is_reported(group, plan, submission) }
+
+  var found = Set<Tags>()
+  items = plan.items().keys()
+  for at, item in items {
+    invariant every group: Tags {
+      found.has(group)
+        == any done in items[..at] { is_reported_for(done, group, plan.varied, submission) }
+    }
+
+    found.extend(groups_of(item, plan.varied, submission))
+  }
+
+  found
+}
+
+fn groups_of(item: Str, varied: [Text], submission: Submission) -> List<Tags> {
+  claim every group: Tags {
+    result.has(group) == is_reported_for(item, group, varied, submission)
+  }
+
+  submission.tags_of(item).map(tags => group_of(tags, varied))
+}
+
+fn group_of(figure_tags: Tags, varied: [Text]) -> Tags {
+  claim is_group_of(result, figure_tags, varied)
+  claim every group: Tags {
+    if is_group_of(group, figure_tags, varied) { group == result }
+  } by {
+    tags.equal_if_they_agree(group, result)
+  }
+
+  figure_tags.without(varied)
+}
+
+fn steps(plan: Plan) -> List<period.Months> {
+  claim every months: period.Months { result.has(months) == steps_back(plan, months) }
+
+  overrides = plan.references.flat_map(reference => reference.overrides)
+  Set.of(overrides.filter_map(o => if o.choice is :earlier(months) { months } else { none })).keys()
+}
+
+spec fn is_moved_from(known: [Tags], group: Tags, months: period.Months) -> Bool {
+  (any current in known { have_same_period(current, group) }) and follows_any(group, known, months)
+}
+
+spec fn follows_any(group: Tags, openings: [Tags], months: period.Months) -> Bool {
+  opaque
+  any opening in openings { follows(group, opening, months) }
+}
+
+// Moves groups forward to each reported period that steps back to them. Otherwise a currency that
+// has dropped out since the last period would never be checked against its opening balance.
+fn later_groups(known: [Tags], months: period.Months) -> List<Tags> {
+  claim every group: Tags { result.has(group) == is_moved_from(known, group, months) }
+
+  by_period = group_by_period(known)
+  periods = by_period.keys()
+  var moved = List<Tags>()
+  for at, later in periods {
+    invariant every group: Tags {
+      moved.has(group)
+        == (group.get(period.dimension) is some(own)
+          and periods[..at].has(own)
+          and follows_any(group, known, months))
+    }
+
+    moved.append(moved_to(later, months, by_period, proof_only(known)))
+  }
+
+  prove every group: Tags {
+    if follows_any(group, known, months) { group.get(period.dimension) is not none }
+  }
+
+  prove every name: Text { periods.has(name) == by_period.has(name) }
+  moved
+}
+
+spec fn is_by_period(by_period: Map<Text, List<Tags>>, known: [Tags]) -> Bool {
+  every name: Text, group: Tags {
+    (by_period.get(name) is some(listed) and listed.has(group))
+      == (known.has(group) and group.get(period.dimension) == name)
+  }
+}
+
+fn group_by_period(known: [Tags]) -> Map<Text, List<Tags>> {
+  claim is_by_period(result, known)
+  claim every name: Text {
+    result.has(name) == any group in known { group.get(period.dimension) == name }
+  }
+
+  var by_period = Map<Text, List<Tags>>()
+  for group in known {
+    by_period.get_or_insert(group.get(period.dimension) else continue, []).push(group)
+  }
+
+  by_period
+}
+
+// Returns the groups that a step back from `later` reaches, with `later` as their period.
+fn moved_to(
+  later: Str,
+  months: period.Months,
+  by_period: Map<Text, List<Tags>>,
+  known: ProofOnly<List<Tags>>,
+) -> List<Tags> {
+  proved require is_by_period(by_period, known)
+  claim every group in result {
+    group.get(period.dimension) == later and follows_any(group, known, months)
+  }
+
+  claim every group: Tags, opening: Tags {
+    if known.has(opening)
+        and group.get(period.dimension) == later
+        and follows(group, opening, months) {
+      result.has(group)
+    }
+  } by {
+    tags.equal_if_they_agree(group, opening.setting(period.dimension, later))
+  }
+
+  openings = by_period.get(period.earlier(later, months) else return []) else return []
+  prove every opening in openings {
+    known.has(opening) and follows(opening.setting(period.dimension, later), opening, months)
+  }
+
+  openings.map(group => group.setting(period.dimension, later))
+}
+
+fn applies(plan: Plan, submission: Submission, group: Tags) -> Bool {
+  claim result
+    == ((every span in plan.scope { span.covers(group) }) and has_figure(group, plan, submission))
+
+  plan.scope.all(span => span.admits(group))
+    and plan.references.any(reference => find(reference, submission, group) is not none)
+}
