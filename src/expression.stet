@@ -1,4 +1,6 @@
 // The arithmetic of a check, once each figure in it has been given a position in a list of inputs.
+part expression_lemmas
+
 import ./fraction { Fraction }
 import ./range { Comparison, Range }
 import ./ratio { Ratio }
@@ -56,12 +58,54 @@ pub spec fn Expression.needs_missing(self, inputs: [Range?]) -> Bool {
   }
 }
 
-pub spec fn Expression.divides(self) -> Bool {
+// A value for an expression, and for each of its operands in turn.
+pub spec data Working { value: Ratio, operands: List<Working> }
+
+// Each use of an input has some value in that input's range, and the arithmetic is right.
+pub spec fn Expression.allows(self, working: Working, inputs: [Range?]) -> Bool {
+  match self {
+    :constant(number) => working.value.equals(number.value())
+    :input(at) => inputs.get(at) is some(some(range)) and range.holds(working.value)
+    :unary(unary, operand) =>
+      working.operands is [x] and operand.allows(x, inputs) and unary.gives(x.value, working.value)
+    :binary(operator, a, b) => working.operands is [x, y]
+      and a.allows(x, inputs)
+      and b.allows(y, inputs)
+      and operator.gives(x.value, y.value, working.value)
+  }
+}
+
+pub spec fn Expression.can_be(self, z: Ratio, inputs: [Range?]) -> Bool {
+  opaque
+  any working: Working { working.value == z and @allows(working, inputs) }
+}
+
+pub spec fn Unary.gives(self, x: Ratio, z: Ratio) -> Bool {
+  opaque
+  @true_value(x) is some(y) and y.equals(z)
+}
+
+pub spec fn Operator.gives(self, x: Ratio, y: Ratio, z: Ratio) -> Bool {
+  opaque
+  @true_value(x, y).equals(z)
+}
+
+pub spec fn Expression.can_divide_by_zero(self, inputs: [Range?]) -> Bool {
   match self {
     :constant(_) | :input(_) => false
-    :unary(unary, operand) => unary == :reciprocal or operand.divides()
-    :binary(_, a, b) => a.divides() or b.divides()
+    :unary(unary, operand) => operand.can_divide_by_zero(inputs)
+      or (unary == :reciprocal and operand.can_be(Ratio { top: 0, bottom: 1 }, inputs))
+    :binary(_, a, b) => a.can_divide_by_zero(inputs) or b.can_divide_by_zero(inputs)
   }
+}
+
+// The range holds just the values that the expression can be. It's unknown just if an input is
+// missing or a divisor could be zero.
+pub spec fn Expression.has_range(self, range: Range?, inputs: [Range?]) -> Bool {
+  (range is none) == (@needs_missing(inputs) or @can_divide_by_zero(inputs))
+    and if range is some(known) {
+      every z: Ratio { known.holds(z) == @can_be(z, inputs) }
+    }
 }
 
 // Joins the operands in a balanced tree, so that a sum of very many is still shallow.
@@ -81,8 +125,9 @@ fn Expression.range(self, inputs: [Range?]) -> Range? {
     }
   }
 
-  claim if @needs_missing(inputs) { result is none }
-  claim if result is none { @needs_missing(inputs) or @divides() }
+  claim @has_range(result, inputs)
+
+  proof can_be_by_operands(self, inputs)
 
   match self {
     :constant(number) => Range.exactly(number)
@@ -97,6 +142,25 @@ fn Unary.apply(self, operand: Range) -> Range? {
     if operand.holds(x) and result is some(range) { @true_value(x) is some(y) and range.holds(y) }
   }
 
+  claim (result is none) == (self == :reciprocal and operand.holds(Ratio { top: 0, bottom: 1 }))
+  claim every x: Ratio, z: Ratio {
+    if result is some(range) and operand.holds(x) and @gives(x, z) { range.holds(z) }
+  } by {
+    if result is some(range) and @true_value(x) is some(y) { range.holds_equal(y, z) }
+  }
+
+  claim every z: Ratio {
+    if result is some(range) and range.holds(z) {
+      any x: Ratio { operand.holds(x) and @gives(x, z) }
+    }
+  } by {
+    match self {
+      :negated => { prove @gives(z.negated(), z) }
+      :absolute => { prove @gives(z, z) and @gives(z.negated(), z) }
+      :reciprocal => { prove z.reciprocal() is some(x) and @gives(x, z) }
+    }
+  }
+
   match self {
     :negated => operand.negated()
     :absolute => operand.absolute()
@@ -107,6 +171,37 @@ fn Unary.apply(self, operand: Range) -> Range? {
 fn Operator.apply(self, a: Range, b: Range) -> Range {
   claim every x: Ratio, y: Ratio {
     if a.holds(x) and b.holds(y) { result.holds(@true_value(x, y)) }
+  }
+
+  claim every x: Ratio, y: Ratio, z: Ratio {
+    if a.holds(x) and b.holds(y) and @gives(x, y, z) { result.holds(z) }
+  } by {
+    result.holds_equal(@true_value(x, y), z)
+  }
+
+  claim every z: Ratio {
+    if result.holds(z) {
+      any x: Ratio, y: Ratio { a.holds(x) and b.holds(y) and @gives(x, y, z) }
+    }
+  } by {
+    match self {
+      :sum => {
+        prove every x: Ratio, y: Ratio { @gives(x, y, z) == x.plus(y).equals(z) }
+      }
+      :product => {
+        prove every x: Ratio, y: Ratio { @gives(x, y, z) == x.times(y).equals(z) }
+      }
+      :min => {
+        prove a.holds(a.high.value()) and b.holds(b.high.value())
+        prove (a.holds(z) and @gives(z, b.high.value(), z))
+          or (b.holds(z) and @gives(a.high.value(), z, z))
+      }
+      :max => {
+        prove a.holds(a.low.value()) and b.holds(b.low.value())
+        prove (a.holds(z) and @gives(z, b.low.value(), z))
+          or (b.holds(z) and @gives(a.low.value(), z, z))
+      }
+    }
   }
 
   match self {
@@ -139,6 +234,9 @@ pub fn Condition.judge(self, inputs: [Range?]) -> Verdict {
     if are_possible(truths, inputs) and @is_true(truths) { result.outcome != :failed }
   }
 
+  // Each side's range is exact, so it's no wider than it need be.
+  claim @left.has_range(result.left, inputs) and @right.has_range(result.right, inputs)
+
   // A check passes exactly when some value of each side satisfies it. For an equality, that's when
   // the sides overlap.
   claim if result.left is some(a) and result.right is some(b) {
@@ -146,11 +244,11 @@ pub fn Condition.judge(self, inputs: [Range?]) -> Verdict {
       == any x: Ratio, y: Ratio { a.holds(x) and b.holds(y) and @comparison.holds(x, y) }
   }
 
-  // It lacks data if an input is missing, and otherwise only for a division.
+  // It lacks data if an input is missing, and otherwise only if a divisor could be zero.
   claim (result.outcome == :lacking_data) == (result.left is none or result.right is none)
   claim if @needs_missing(inputs) { result.outcome == :lacking_data }
   claim if result.outcome == :lacking_data {
-    @needs_missing(inputs) or @left.divides() or @right.divides()
+    @needs_missing(inputs) or @left.can_divide_by_zero(inputs) or @right.can_divide_by_zero(inputs)
   }
 
   left = @left.range(inputs)

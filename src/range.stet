@@ -12,6 +12,13 @@ pub spec fn Range.holds(self, x: Ratio) -> Bool {
   @low.value().is_at_most(x) and x.is_at_most(@high.value())
 }
 
+pub proof fn Range.holds_equal(self, x: Ratio, y: Ratio) {
+  claim if @holds(x) and x.equals(y) { @holds(y) }
+
+  ratio.order_is_transitive(@low.value(), x, y)
+  ratio.order_is_transitive(y, x, @high.value())
+}
+
 pub fn Range.exactly(number: Fraction) -> Range {
   claim every x: Ratio { result.holds(x) == x.equals(number.value()) }
 
@@ -44,12 +51,20 @@ pub fn Range.negated(self) -> Range {
     if @holds(x) { result.holds(x.negated()) }
   }
 
+  claim every z: Ratio {
+    if result.holds(z) { @holds(z.negated()) }
+  }
+
   Range { low: @high.negated(), high: @low.negated() }
 }
 
 pub fn Range.absolute(self) -> Range {
   claim every x: Ratio {
     if @holds(x) { result.holds(x.absolute()) }
+  }
+
+  claim every z: Ratio {
+    if result.holds(z) { z.top >= 0 and (@holds(z) or @holds(z.negated())) }
   }
 
   Range { low: @low.max(@high.negated()).max(Fraction.whole(0)), high: @high.max(@low.negated()) }
@@ -62,6 +77,10 @@ pub fn Range.reciprocal(self) -> Range? {
     if @holds(x) and result is some(range) { x.reciprocal() is some(y) and range.holds(y) }
   }
 
+  claim every z: Ratio {
+    if result is some(range) and range.holds(z) { z.reciprocal() is some(x) and @holds(x) }
+  }
+
   if @low.sign() <= 0 and @high.sign() >= 0 { return none }
   Range { low: @high.reciprocal(), high: @low.reciprocal() }
 }
@@ -72,6 +91,16 @@ pub fn Range.plus(self, other: Range) -> Range {
   } by {
     sums_keep_order(@low.value(), x, other.low.value(), y, result.low.value(), x.plus(y))
     sums_keep_order(x, @high.value(), y, other.high.value(), x.plus(y), result.high.value())
+  }
+
+  claim every z: Ratio {
+    if result.holds(z) {
+      any x: Ratio, y: Ratio { @holds(x) and other.holds(y) and x.plus(y).equals(z) }
+    }
+  } by {
+    ratio.order_is_transitive(@low.value().plus(other.low.value()), result.low.value(), z)
+    ratio.order_is_transitive(z, result.high.value(), @high.value().plus(other.high.value()))
+    sum_is_reached(self, other, z)
   }
 
   low = @low.plus(other.low)
@@ -87,6 +116,10 @@ pub fn Range.plus(self, other: Range) -> Range {
   Range { low, high }
 }
 
+pub spec fn is_product(z: Ratio, a: Range, b: Range) -> Bool {
+  any x: Ratio, y: Ratio { a.holds(x) and b.holds(y) and x.times(y).equals(z) }
+}
+
 pub fn Range.times(self, other: Range) -> Range {
   claim every x: Ratio, y: Ratio {
     if @holds(x) and other.holds(y) { result.holds(x.times(y)) }
@@ -100,6 +133,12 @@ pub fn Range.times(self, other: Range) -> Range {
       x.times(other.high.value()),
       x.times(y),
     )
+  }
+
+  claim every z: Ratio {
+    if result.holds(z) { is_product(z, self, other) }
+  } by {
+    product_is_reached(self, other, z)
   }
 
   by_low = @scaled(other.low)
@@ -128,12 +167,26 @@ pub fn Range.min(self, other: Range) -> Range {
     if @holds(x) and other.holds(y) { result.holds(x.min(y)) }
   }
 
+  claim every z: Ratio {
+    if result.holds(z) {
+      (@holds(z) and z.is_at_most(other.high.value()))
+        or (other.holds(z) and z.is_at_most(@high.value()))
+    }
+  }
+
   Range { low: @low.min(other.low), high: @high.min(other.high) }
 }
 
 pub fn Range.max(self, other: Range) -> Range {
   claim every x: Ratio, y: Ratio {
     if @holds(x) and other.holds(y) { result.holds(x.max(y)) }
+  }
+
+  claim every z: Ratio {
+    if result.holds(z) {
+      (@holds(z) and other.low.value().is_at_most(z))
+        or (other.holds(z) and @low.value().is_at_most(z))
+    }
   }
 
   Range { low: @low.max(other.low), high: @high.max(other.high) }

@@ -39,3 +39,69 @@ proof fn hull_holds_between(a: Range, b: Range, hull: Range, x: Ratio, y: Ratio,
   ratio.order_is_transitive(z, x, hull.high.value())
   ratio.order_is_transitive(z, y, hull.high.value())
 }
+
+// Either `a` stays at its low end while `b` makes up the rest, or `b` stays at its high end.
+proof fn sum_is_reached(a: Range, b: Range, z: Ratio) {
+  require a.low.value().plus(b.low.value()).is_at_most(z),
+    z.is_at_most(a.high.value().plus(b.high.value()))
+  claim any x: Ratio, y: Ratio { a.holds(x) and b.holds(y) and x.plus(y).equals(z) }
+
+  low = a.low.value()
+  high = b.high.value()
+  if z.is_at_most(low.plus(high)) {
+    y = z.plus(low.negated())
+    prove a.holds(low) and b.holds(y) and low.plus(y).equals(z)
+  } else {
+    x = z.plus(high.negated())
+    prove a.holds(x) and b.holds(high) and x.plus(high).equals(z)
+  }
+}
+
+// Whatever lies between two multiples of `factor` is a multiple of something in between.
+proof fn multiple_is_reached(range: Range, factor: Ratio, z: Ratio) {
+  require is_between(z, range.low.value().times(factor), range.high.value().times(factor))
+  claim any x: Ratio { range.holds(x) and x.times(factor).equals(z) }
+
+  low = range.low.value()
+  high = range.high.value()
+  ratio.scaling_keeps_or_reverses_order(low, high, factor)
+  if factor.reciprocal() is some(inverse) {
+    x = z.times(inverse)
+    ratio.order_is_transitive(z, low.times(factor), high.times(factor))
+    ratio.order_is_transitive(low.times(factor), high.times(factor), z)
+    ratio.order_is_transitive(z, high.times(factor), low.times(factor))
+    ratio.order_is_transitive(high.times(factor), low.times(factor), z)
+    prove x.times(factor).equals(z)
+    prove range.holds(x)
+  } else {
+    prove range.holds(low) and low.times(factor).equals(z)
+  }
+}
+
+// Walks from corner to corner, moving one factor at a time.
+proof fn product_is_reached(a: Range, b: Range, z: Ratio) {
+  spec corners = [
+    a.low.value().times(b.low.value()),
+    a.high.value().times(b.low.value()),
+    a.low.value().times(b.high.value()),
+    a.high.value().times(b.high.value()),
+  ]
+
+  require any corner in corners { corner.is_at_most(z) }
+  require any corner in corners { z.is_at_most(corner) }
+
+  claim is_product(z, a, b)
+
+  if is_between(z, corners[0], corners[1]) {
+    multiple_is_reached(a, b.low.value(), z)
+    prove b.holds(b.low.value())
+  } else if is_between(z, corners[2], corners[3]) {
+    multiple_is_reached(a, b.high.value(), z)
+    prove b.holds(b.high.value())
+  } else {
+    prove is_between(z, corners[0], corners[2])
+    multiple_is_reached(b, a.low.value(), z)
+    prove a.holds(a.low.value())
+    prove every y: Ratio { y.times(a.low.value()) == a.low.value().times(y) }
+  }
+}
