@@ -22,7 +22,17 @@ pub fn Choice.text(self) -> Text {
 
 pub data Override { dimension: Text, choice: Choice }
 
+// In some group, a figure with these tags has what the override asks for.
+pub spec fn Override.could_pick(self, tags: Tags) -> Bool {
+  match tags.get(@dimension) {
+    some(value) => @choice == :value(value) or @choice is :earlier(_)
+    none => @choice == :absent
+  }
+}
+
 pub fn Override.admits(self, tags: Tags) -> Bool {
+  claim result == @could_pick(tags)
+
   match @choice {
     :value(value) => tags.get(@dimension) == value
     :absent => tags.get(@dimension) is none
@@ -42,6 +52,10 @@ pub fn Override.choice_in(self, group: Tags) -> Choice {
   @choice
 }
 
+pub spec fn sets(overrides: [Override], dimension: Str) -> Bool {
+  any override in overrides { override.dimension == dimension }
+}
+
 // Names one figure in each group. It overrides no dimension twice.
 pub data Reference { item: Text, overrides: List<Override> = [], is_zero_if_missing: Bool = false }
   where every i in 0..overrides.size {
@@ -54,6 +68,13 @@ pub fn Reference.has_override(self, dimension: Str) -> Bool {
 
 // `bound` is what each enclosing `over` has chosen. The reference's own brackets win over that.
 pub fn Reference.within(self, bound: [Override]) -> Reference {
+  claim result.item == @item and result.is_zero_if_missing == @is_zero_if_missing
+  claim every override: Override {
+    result.overrides.has(override)
+      == (@overrides.has(override)
+        or (bound.has(override) and not sets(@overrides, override.dimension)))
+  }
+
   inherited = bound.filter(override => not @has_override(override.dimension))
   Reference { ..self, overrides: @overrides + inherited }
 }
@@ -83,8 +104,16 @@ pub fn Span.admits(self, tags: Tags) -> Bool {
   }
 }
 
+pub spec fn includes(spans: [Span], dimension: Str) -> Bool {
+  any span in spans { span.dimension == dimension }
+}
+
 // Returns the choices that still hold inside an `over` of these spans.
 pub fn passed_through(bound: [Override], spans: [Span]) -> List<Override> {
+  claim every override: Override {
+    result.has(override) == (bound.has(override) and not includes(spans, override.dimension))
+  }
+
   bound.filter(override => not spans.any(span => span.dimension == override.dimension))
 }
 
@@ -96,9 +125,27 @@ pub type Formula =
   | combined(Operator, List<Formula>)
   | over(Operator, Formula, List<Span>)
 
+// `open` is one of the formula's references, with the choices in `bound` that reach it. Neither its
+// brackets nor an inner `over` takes a dimension of `spans`.
+pub spec fn Formula.leaves_open(self, open: Reference, spans: [Span], bound: [Override]) -> Bool {
+  match self {
+    :constant(_) => false
+    :figure(reference) => (every span in spans { not sets(reference.overrides, span.dimension) })
+      and reference.within(bound) returns _
+      and open == reference.within(bound)
+    :unary(_, operand) => operand.leaves_open(open, spans, bound)
+    :combined(_, operands) => any operand in operands { operand.leaves_open(open, spans, bound) }
+    :over(_, body, inner) => (every span in spans { not includes(inner, span.dimension) })
+      and passed_through(bound, inner) returns _
+      and body.leaves_open(open, spans, passed_through(bound, inner))
+  }
+}
+
 // Returns the references that leave all of these dimensions to an `over` around the formula. Each
 // has the choices in `bound` that reach it.
 pub fn Formula.references_open_to(self, spans: [Span], bound: [Override]) -> List<Reference> {
+  claim every open: Reference { result.has(open) == @leaves_open(open, spans, bound) }
+
   match self {
     :constant(_) => []
     :figure(reference) => if spans.any(span => reference.has_override(span.dimension)) {

@@ -3,7 +3,7 @@ import ./checks { Check, Formula, Override, Reference, Span }
 import ./expression { Condition, Expression, Operator }
 import ./figures { Submission }
 import ./fraction { Fraction }
-import ./tags { Tags }
+import ./members
 
 pub data Plan {
   condition: Condition,
@@ -57,8 +57,7 @@ fn Expander.expand_over(
   bound: [Override],
 ) -> Expression {
   outer = checks.passed_through(bound, spans)
-  references = body.references_open_to(spans, outer)
-  operands = members(spans, references, @submission).map(member => {
+  operands = members.of(body, spans, outer, @submission).map(member => {
     chosen =
       member.list.map(tag => Override { dimension: tag.dimension, choice: :value(tag.value) })
     @expand(body, chosen + copy outer)
@@ -69,27 +68,4 @@ fn Expander.expand_over(
   // With no members the result is 0, but only if the body allows for its figures being missing.
   unreported = spans.map(span => Override { dimension: span.dimension, choice: :unreported })
   :binary(:product, :constant(Fraction.whole(0)), @expand(body, outer + unreported))
-}
-
-// Returns what an `over` runs through: each listed value, with each combination of the other
-// dimensions that these references are reported with in any group.
-fn members(spans: [Span], references: [Reference], submission: Submission) -> List<Tags> {
-  unlisted = spans.filter(span => span.values is :except(_)).map(span => span.dimension)
-  var found = Set<Tags>()
-  if unlisted.is_empty() { found.add(Tags.new()) }
-  for reference in references {
-    for tags in submission.tags_of(reference.item) {
-      if spans.all(span => span.admits(tags)) and reference.overrides.all(o => o.admits(tags)) {
-        found.add(tags.only(unlisted))
-      }
-    }
-  }
-
-  var all = found.keys().sorted()
-  for span in spans {
-    :listed(values) = span.values else continue
-    all = all.flat_map(member => values.map(value => member.setting(span.dimension, value)))
-  }
-
-  all
 }
