@@ -162,6 +162,17 @@ pub fn Formula.references_open_to(self, spans: [Span], bound: [Override]) -> Lis
   }
 }
 
+// The formula names the dimension in brackets or after `over`.
+pub spec fn Formula.varies(self, dimension: Str) -> Bool {
+  match self {
+    :constant(_) => false
+    :figure(reference) => sets(reference.overrides, dimension)
+    :unary(_, operand) => operand.varies(dimension)
+    :combined(_, operands) => any operand in operands { operand.varies(dimension) }
+    :over(_, body, spans) => includes(spans, dimension) or body.varies(dimension)
+  }
+}
+
 pub data Check {
   name: Text,
   text: Text,         // the check as it was written, from its name on

@@ -108,9 +108,32 @@ pub spec fn Expression.has_range(self, range: Range?, inputs: [Range?]) -> Bool 
     }
 }
 
+pub spec fn Expression.has_input(self, at: Int) -> Bool {
+  match self {
+    :constant(_) => false
+    :input(own) => own == at
+    :unary(_, operand) => operand.has_input(at)
+    :binary(_, a, b) => a.has_input(at) or b.has_input(at)
+  }
+}
+
+// The operands, in order, if the expression joins `count` of them by this operator.
+pub spec fn Expression.operands(self, operator: Operator, count: Int) -> List<Expression>? {
+  claim if result is some(parts) { parts.size == count }
+
+  if count == 1 { return [self] }
+  :binary(joiner, a, b) = self else return none
+  if joiner != operator { return none }
+  (try a.operands(operator, count / 2)) + (try b.operands(operator, count - count / 2))
+}
+
 // Joins the operands in a balanced tree, so that a sum of very many is still shallow.
 pub fn combine(operator: Operator, operands: [Expression]) -> Expression {
   require operands.size > 0
+  claim result.operands(operator, operands.size) is some(parts) and parts == operands
+  claim every at: Size {
+    result.has_input(at) == any operand in operands { operand.has_input(at) }
+  }
 
   if operands.size == 1 { return operands[0] }
   half = operands.size / 2

@@ -1,9 +1,12 @@
 // Turns a check into arithmetic on a flat list of references, which is the same for every group.
+part plan_lemmas
+
 import ./checks { Check, Formula, Override, Reference, Span }
 import ./expression { Condition, Expression, Operator }
 import ./figures { Submission }
 import ./fraction { Fraction }
 import ./members
+import ./tags { Tags }
 
 pub data Plan {
   condition: Condition,
@@ -12,60 +15,235 @@ pub data Plan {
   scope: List<Span>,            // what a group's tags have to satisfy
 }
 
-pub fn Plan.new(check: Check, submission: Submission) -> Plan {
-  var expander = Expander { submission, positions: Map() }
-  left = expander.expand(check.left, [])
-  right = expander.expand(check.right, [])
-  references = expander.positions.keys()
-  varied = Set.of(references.flat_map(reference => reference.overrides.map(o => o.dimension)))
+// Where each distinct reference is in a plan's list.
+pub type Positions = Map<Reference, Size>
 
-  // A dimension of the `for each` stays in the group, even if some references look elsewhere in it.
+// The expression is the formula, with each `over` replaced by its body once for each member.
+// `bound` is what each enclosing `over` has chosen, and `positions` gives each reference's input.
+pub spec fn is_written_out(
+  expression: Expression,
+  formula: Formula,
+  bound: [Override],
+  submission: Submission,
+  positions: Positions,
+) -> Bool {
+  match formula {
+    :constant(number) => expression == :constant(number)
+    :figure(reference) => expression is :input(at)
+      and reference.within(bound) returns _
+      and positions.get(reference.within(bound)) == at
+    :unary(unary, operand) => expression is :unary(applied, part)
+      and applied == unary
+      and is_written_out(part, operand, bound, submission, positions)
+    :combined(operator, operands) => expression.operands(operator, operands.size) is some(parts)
+      and every at, operand in operands {
+        is_written_out(parts[at], operand, bound, submission, positions)
+      }
+    :over(operator, body, spans) => {
+      if not (passes(body, spans, bound, submission) returns _) { return false }
+      all = passes(body, spans, bound, submission)
+      if all.is_empty() {
+        return expression is :binary(:product, :constant(zero), part)
+          and zero.value().top == 0
+          and empty_pass(spans, bound) returns _
+          and is_written_out(part, body, empty_pass(spans, bound), submission, positions)
+      }
+
+      expression.operands(operator, all.size) is some(parts) and every at, inner in all {
+        is_written_out(parts[at], body, inner, submission, positions)
+      }
+    }
+  }
+}
+
+pub spec fn numbers(positions: Positions, references: [Reference]) -> Bool {
+  every reference, at in positions { references.get(at) == reference }
+}
+
+pub fn Plan.new(check: Check, submission: Submission) -> Plan {
+  claim result.condition.comparison == check.comparison and result.scope == check.scope
+  claim any positions: Positions {
+    numbers(positions, result.references)
+      and is_written_out(result.condition.left, check.left, [], submission, positions)
+      and is_written_out(result.condition.right, check.right, [], submission, positions)
+  }
+
+  claim every at in 0..result.references.size {
+    result.condition.left.has_input(at) or result.condition.right.has_input(at)
+  }
+
+  // A figure is taken from outside its group only in a dimension that the check itself varies.
+  claim every reference in result.references {
+    every override in reference.overrides {
+      check.left.varies(override.dimension) or check.right.varies(override.dimension)
+    }
+  }
+
+  claim every dimension: Text {
+    result.varied.has(dimension)
+      == (not checks.includes(check.scope, dimension)
+        and any reference in result.references { checks.sets(reference.overrides, dimension) })
+  }
+
+  var positions: Positions = Map()
+  left = expand(check.left, [], submission, edit positions)
+  spec after_left = positions
+  right = expand(check.right, [], submission, edit positions)
+  proof stays_written_out(left, check.left, [], submission, after_left, positions)
+  references = positions.keys()
+  prove numbers(positions, references)
   Plan {
     condition: Condition { left, comparison: check.comparison, right },
     references,
-    varied: varied.keys()
-      .filter(dimension => not check.scope.any(span => span.dimension == dimension)),
+    varied: varied_by(references, check.scope),
     scope: check.scope,
   }
+}
+
+// A dimension of the `for each` stays in the group, even if some references look elsewhere in it.
+fn varied_by(references: [Reference], scope: [Span]) -> List<Text> {
+  claim every dimension: Text {
+    result.has(dimension)
+      == (not checks.includes(scope, dimension)
+        and any reference in references { checks.sets(reference.overrides, dimension) })
+  }
+
+  overrides = references.flat_map(reference => reference.overrides)
+  prove every dimension: Text {
+    checks.sets(overrides, dimension)
+      == any reference in references { checks.sets(reference.overrides, dimension) }
+  }
+
+  dimensions = Set.of(overrides.map(override => override.dimension)).keys()
+  prove every dimension: Text {
+    dimensions.has(dimension) == checks.sets(overrides, dimension)
+  }
+
+  dimensions.filter(dimension => not scope.any(span => span.dimension == dimension))
 }
 
 pub fn Plan.items(self) -> Set<Text> { Set.of(@references.map(reference => reference.item)) }
 
 // `positions` numbers the distinct references, in the order that they're met.
-type Expander { submission: read Submission, positions: Map<Reference, Size> }
+fn expand(
+  formula: Formula,
+  bound: [Override],
+  submission: Submission,
+  edit positions: Positions,
+) -> Expression {
+  proved require is_in_order(positions)
+  claim is_in_order(positions) and extends(positions, old positions)
+  claim is_written_out(result, formula, bound, submission, positions)
+  claim adds_only_inputs([result], positions, old positions)
+  claim adds_only_varied(formula, bound, positions, old positions)
 
-// `bound` is what each enclosing `over` has chosen for its dimensions.
-fn Expander.expand(edit self, formula: Formula, bound: [Override]) -> Expression {
   match formula {
     :constant(number) => :constant(number)
     :figure(reference) => {
-      next = @positions.size
-      :input(@positions.get_or_insert(reference.within(bound), next))
+      next = positions.size
+      :input(positions.get_or_insert(reference.within(bound), next))
     }
-    :unary(unary, operand) => :unary(unary, @expand(operand, bound))
-    :combined(operator, operands) =>
-      expression.combine(operator, operands.map(operand => @expand(operand, bound)))
-    :over(operator, body, spans) => @expand_over(operator, body, spans, bound)
+    :unary(unary, operand) => :unary(unary, expand(operand, bound, submission, edit positions))
+    :combined(operator, operands) => {
+      var parts = List<Expression>()
+      for at, operand in operands {
+        invariant parts.size == at and is_in_order(positions) and extends(positions, old positions)
+        invariant every i in 0..at {
+          is_written_out(parts[i], operands[i], bound, submission, positions)
+        }
+
+        invariant adds_only_inputs(parts, positions, old positions)
+        invariant adds_only_varied(formula, bound, positions, old positions)
+
+        spec before = positions
+        parts.push(expand(operand, bound, submission, edit positions))
+        prove every i in 0..at {
+          is_written_out(parts[i], operands[i], bound, submission, positions)
+        } by {
+          stays_written_out(parts[i], operands[i], bound, submission, before, positions)
+        }
+      }
+
+      expression.combine(operator, parts)
+    }
+    :over(operator, body, spans) => {
+      all = passes(body, spans, bound, submission)
+
+      // With no members the result is 0, but only if the body allows for its figures being missing.
+      if all.is_empty() {
+        part = expand(body, empty_pass(spans, bound), submission, edit positions)
+        return :binary(:product, :constant(Fraction.whole(0)), part)
+      }
+
+      var parts = List<Expression>()
+      for at, inner in all {
+        invariant parts.size == at and is_in_order(positions) and extends(positions, old positions)
+        invariant every i in 0..at {
+          is_written_out(parts[i], body, all[i], submission, positions)
+        }
+
+        invariant adds_only_inputs(parts, positions, old positions)
+        invariant adds_only_varied(formula, bound, positions, old positions)
+
+        spec before = positions
+        parts.push(expand(body, inner, submission, edit positions))
+        prove every i in 0..at {
+          is_written_out(parts[i], body, all[i], submission, positions)
+        } by {
+          stays_written_out(parts[i], body, all[i], submission, before, positions)
+        }
+      }
+
+      expression.combine(operator, parts)
+    }
   }
 }
 
-fn Expander.expand_over(
-  edit self,
-  operator: Operator,
+// Returns what's bound inside an `over`, for each of its members in turn: the member's values for
+// the `over`'s own dimensions, and what was already bound for the others.
+pub fn passes(
   body: Formula,
   spans: [Span],
   bound: [Override],
-) -> Expression {
+  submission: Submission,
+) -> List<List<Override>> {
+  spec all = members.of(body, spans, checks.passed_through(bound, spans), submission)
+  claim result.size == all.size
+  claim every at, inner in result {
+    every override: Override {
+      inner.has(override)
+        == if checks.includes(spans, override.dimension) {
+          override.choice is :value(value) and all[at].get(override.dimension) == value
+        } else {
+          bound.has(override)
+        }
+    }
+  }
+
   outer = checks.passed_through(bound, spans)
-  operands = members.of(body, spans, outer, @submission).map(member => {
-    chosen =
-      member.list.map(tag => Override { dimension: tag.dimension, choice: :value(tag.value) })
-    @expand(body, chosen + copy outer)
-  })
+  members.of(body, spans, outer, submission).map(member => choices(member) + copy outer)
+}
 
-  if not operands.is_empty() { return expression.combine(operator, operands) }
+fn choices(member: Tags) -> List<Override> {
+  claim every override: Override {
+    result.has(override)
+      == (override.choice is :value(value) and member.get(override.dimension) == value)
+  }
 
-  // With no members the result is 0, but only if the body allows for its figures being missing.
+  member.list.map(tag => Override { dimension: tag.dimension, choice: :value(tag.value) })
+}
+
+// Returns what's bound inside an `over` that has no members.
+pub fn empty_pass(spans: [Span], bound: [Override]) -> List<Override> {
+  claim every override: Override {
+    result.has(override)
+      == if checks.includes(spans, override.dimension) {
+        override.choice == :unreported
+      } else {
+        bound.has(override)
+      }
+  }
+
   unreported = spans.map(span => Override { dimension: span.dimension, choice: :unreported })
-  :binary(:product, :constant(Fraction.whole(0)), @expand(body, outer + unreported))
+  checks.passed_through(bound, spans) + unreported
 }

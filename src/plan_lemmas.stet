@@ -1,0 +1,68 @@
+// What writing out a formula does to the references' positions, for the proofs in plan.stet.
+part of plan
+
+spec fn is_in_order(positions: Positions) -> Bool {
+  every at, entry in positions.entry_list() { entry.value == at }
+}
+
+spec fn extends(after: Positions, before: Positions) -> Bool {
+  every reference, at in before { after.get(reference) == at }
+}
+
+spec fn adds_only_inputs(parts: [Expression], after: Positions, before: Positions) -> Bool {
+  every reference, at in after {
+    before.has(reference) or any part in parts { part.has_input(at) }
+  }
+}
+
+spec fn adds_only_varied(
+  formula: Formula,
+  bound: [Override],
+  after: Positions,
+  before: Positions,
+) -> Bool {
+  every reference, _ in after {
+    before.has(reference) or every override in reference.overrides {
+      formula.varies(override.dimension) or checks.sets(bound, override.dimension)
+    }
+  }
+}
+
+proof fn stays_written_out(
+  expression: Expression,
+  formula: Formula,
+  bound: [Override],
+  submission: Submission,
+  before: Positions,
+  after: Positions,
+) {
+  require extends(after, before), is_written_out(expression, formula, bound, submission, before)
+  claim is_written_out(expression, formula, bound, submission, after)
+
+  match formula {
+    :constant(_) | :figure(_) => {}
+    :unary(_, operand) => if expression is :unary(_, part) {
+      stays_written_out(part, operand, bound, submission, before, after)
+    }
+    :combined(operator, operands) => if expression.operands(operator, operands.size)
+        is some(parts) {
+      prove every at, operand in operands {
+        is_written_out(parts[at], operand, bound, submission, after)
+      } by {
+        stays_written_out(parts[at], operand, bound, submission, before, after)
+      }
+    }
+    :over(operator, body, spans) => {
+      all = passes(body, spans, bound, submission)
+      if all.is_empty() and expression is :binary(_, _, part) {
+        stays_written_out(part, body, empty_pass(spans, bound), submission, before, after)
+      } else if expression.operands(operator, all.size) is some(parts) {
+        prove every at, inner in all {
+          is_written_out(parts[at], body, inner, submission, after)
+        } by {
+          stays_written_out(parts[at], body, inner, submission, before, after)
+        }
+      }
+    }
+  }
+}
