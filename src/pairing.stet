@@ -1,7 +1,7 @@
 // Finds the groups of figures that a check applies to, and evaluates it on each.
 part pairing_groups
 
-import ./checks { Override, Reference }
+import ./checks { Check, Override, Reference }
 import ./expression { Verdict }
 import ./figures { Figure, Submission }
 import ./fraction { Fraction }
@@ -138,4 +138,22 @@ pub fn evaluate(plan: Plan, submission: Submission, group: Tags) -> Evaluation {
   inputs = plan.references.map(reference => input(reference, submission, group))
   verdict = plan.condition.judge(inputs.map(used => used.range))
   Evaluation { group, inputs, verdict }
+}
+
+// From a check as it was written to the figures that are compared: on a dimension that it doesn't
+// vary, each has its group's value, so no euros are ever set against dollars.
+pub proof fn paired_figures_agree(
+  check: Check,
+  submission: Submission,
+  group: Tags,
+  dimension: Text,
+) {
+  require not check.left.varies(dimension), not check.right.varies(dimension)
+  claim if Plan(check, submission) returns plan {
+    if evaluate(plan, submission, group) returns evaluation {
+      every used in evaluation.inputs {
+        if used.figure is some(figure) { figure.tags.get(dimension) == group.get(dimension) }
+      }
+    }
+  }
 }
