@@ -62,3 +62,26 @@ test "a bad row is refused with its line" {
   expect refusal("item,value\n\ncash,1,2").starts_with("3: ")
   expect refusal("item,value,Value\n").starts_with("1: ")
 }
+
+type Places = Int where 0 <= it <= 6
+type Step = Int where 1 <= it <= 5000
+
+// Writes `units` with its last `places` digits after the point.
+fn decimal(units: Int, places: Int) -> Text {
+  digits = units.abs().zero_pad(places + 1)
+  point = digits.size - places
+  "{if units < 0 { "-" } else { "" }}{digits[..point]}{if places > 0 { "." } else { "" }}{digits[point..]}"
+}
+
+// The proofs start from a figure's range, so this is what ties that to the cells.
+test "a range is half a step on each side of the value" (steps: i32, step: Step?, places: Places) {
+  size = step else 1
+  units = Int(steps) * size
+  rounding = step.map(n => decimal(n, places)) else ""
+  submission = submitted(["item,value,rounding\ncash,{decimal(units, places)},{rounding}"])
+  range = submission.find("cash", Tags.new())?.amount?.range else panic("it was just submitted")
+
+  half_unit = Fraction.one_over(2 * 10.pow(places))
+  expect range.low.compare(Fraction.whole(2 * units - size).times(half_unit)) == 0
+  expect range.high.compare(Fraction.whole(2 * units + size).times(half_unit)) == 0
+}

@@ -265,6 +265,37 @@ fn seen(line: Str) -> Seen {
   }
 }
 
+// The title of each evaluation in the plain report, with the rows that it cites.
+fn cited(report: Str) -> List<(Text, Set<Text>)> {
+  var all = List<(Text, Set<Text>)>()
+  for line in report.lines() {
+    if line.starts_with("    ") {
+      last_word = line.cut_last(' ').1 else ""
+      if last_word.contains(":") { all[all.size - 1].1.add(last_word) }
+    } else if line.starts_with("  ") {
+      all.push((line.trim(), Set()))
+    }
+  }
+
+  all
+}
+
+fn to_cite(entry: Entry) -> (Text, Set<Text>) {
+  group = if entry.used.is_empty() {
+    "no figures match this check"
+  } else {
+    expected(entry).group.join(", ")
+  }
+
+  title = "{entry.outcome.upper_ascii().replace("_", " ")}  {group}"
+  (title.trim(), Set.of(entry.used.filter_map(used => used.row?.source)))
+}
+
+fn summary(entries: [Entry]) -> Text {
+  counts = ["passed", "failed", "lacking_data"].map(name => entries.count(e => e.outcome == name))
+  "{counts[0]} passed, {counts[1]} failed, {counts[2]} lacking data"
+}
+
 fn exit_code(entries: [Entry]) -> Int {
   outcomes = entries.map(entry => entry.outcome)
   if outcomes.has("failed") { 1 } else if outcomes.has("lacking_data") { 3 } else { 0 }
@@ -283,6 +314,11 @@ test "the groups, outcomes, ranges and figures match the model" (seed: u64) with
       Log.line("{rule_text(rule)}")  // A failure shows this.
       expect result.stdout.lines().map(line => seen(line)) == entries.map(entry => expected(entry))
       expect result.exit_code == exit_code(entries)
+
+      plain = run_command("c f0 f1")
+      expect cited(plain.stdout) == entries.map(entry => to_cite(entry))
+      expect plain.stdout.lines().last() == summary(entries)
+      expect plain.exit_code == exit_code(entries)
     }
   })
 }

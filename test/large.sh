@@ -42,3 +42,14 @@ check ratios: sum(1 / limit over counterparty) < 0.002
 END
 "$PROGRAM" checks wide.csv > out
 test "$(tail -n 1 out)" = '2 passed, 0 failed, 0 lacking data'
+
+# Formulas that nest almost as deep as they may.
+printf 'item,s,value,rounding\na,,1,exact\na,x,1,exact\n' > deep.csv
+awk 'function repeat(text, times,  all) { while (times-- > 0) all = all text; return all }
+BEGIN {
+  print "check signs: " repeat("-", 998) "a[s = x] = 1"
+  print "check sums: " repeat("(1 + ", 998) "a[s = x]" repeat(")", 998) " = 999"
+  print "check overs: " repeat("sum(a + ", 998) "a" repeat(" over s)", 998) " = 999"
+}' > checks
+"$PROGRAM" checks deep.csv > out
+test "$(tail -n 1 out)" = '3 passed, 0 failed, 0 lacking data'
