@@ -177,6 +177,7 @@ fn Unary.apply(self, operand: Range) -> Range? {
       any x: Ratio { operand.holds(x) and @gives(x, z) }
     }
   } by {
+    // Undoing the operation gives the operand.
     match self {
       :negated => { prove @gives(z.negated(), z) }
       :absolute => { prove @gives(z, z) and @gives(z.negated(), z) }
@@ -207,6 +208,7 @@ fn Operator.apply(self, a: Range, b: Range) -> Range {
       any x: Ratio, y: Ratio { a.holds(x) and b.holds(y) and @gives(x, y, z) }
     }
   } by {
+    // For a minimum or a maximum, one operand is z and the other stays at its far end.
     match self {
       :sum => {
         prove every x: Ratio, y: Ratio { @gives(x, y, z) == x.plus(y).equals(z) }

@@ -16,10 +16,6 @@ proof fn can_be_by_operands(expression: Expression, inputs: [Range?]) {
         } by {
           prove expression.allows(Working { value: z, operands: [x] }, inputs)
         }
-
-        prove every x: Working {
-          if operand.allows(x, inputs) { operand.can_be(x.value, inputs) }
-        }
       }
       :binary(operator, a, b) => {
         prove every x: Working, y: Working {
@@ -28,14 +24,6 @@ proof fn can_be_by_operands(expression: Expression, inputs: [Range?]) {
           }
         } by {
           prove expression.allows(Working { value: z, operands: [x, y] }, inputs)
-        }
-
-        prove every x: Working {
-          if a.allows(x, inputs) { a.can_be(x.value, inputs) }
-        }
-
-        prove every y: Working {
-          if b.allows(y, inputs) { b.can_be(y.value, inputs) }
         }
       }
     }

@@ -104,10 +104,9 @@ pub fn of(body: Formula, spans: [Span], outer: [Override], submission: Submissio
         }
       }
     }
-
-    prove stems.has(stem)
   }
 
+  // The set keeps a value that's listed twice from counting twice.
   Set.of(all).keys()
 }
 
@@ -117,7 +116,8 @@ fn are_distinct(spans: [Span]) -> Bool {
   Set.of(spans.map(span => span.dimension)).size == spans.size
 }
 
-// Returns, in order, each combination of values that's reported for the `unlisted` dimensions.
+// Returns, in order, each combination of values that's reported for the `unlisted` dimensions. Such
+// a stem becomes a member once the listed dimensions are added.
 fn reported_stems(
   body: Formula,
   spans: [Span],
@@ -282,13 +282,6 @@ proof fn grows_by_one(member: Tags, stem: Tags, spans: [Span], at: Int) {
     }
 
   span = spans[at]
-  prove every dimension: Text {
-    lists(spans[..at + 1], dimension)
-      == (lists(spans[..at], dimension)
-        or (dimension == span.dimension and span.values is :listed(_)))
-  }
-
-  prove not lists(spans[..at], span.dimension)
   before = member.setting(span.dimension, stem.get(span.dimension))
   prove if span.values is :listed(_) and grows_from(member, stem, spans[..at + 1]) {
     grows_from(before, stem, spans[..at]) and takes_value(member, before, span)

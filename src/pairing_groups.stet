@@ -84,16 +84,6 @@ pub proof fn has_no_varied_dimension(
 ) {
   require plan.varied.has(dimension)
   claim if is_due(group, plan, submission) { group.get(dimension) is none }
-
-  prove every other: Tags {
-    if is_reported(other, plan, submission) { other.get(dimension) is none }
-  }
-
-  prove every opening: Tags, months: period.Months {
-    if opening.get(dimension) is none and follows(group, opening, months) {
-      group.get(dimension) is none
-    }
-  }
 }
 
 // Returns, in order, each group that the check is evaluated for. A group is the tags that its
@@ -111,18 +101,7 @@ pub fn groups(plan: Plan, submission: Submission) -> List<Tags> {
     tags.equal_if_they_agree(result[i], result[j])
   }
 
-  found = candidates(plan, submission)
-  due = found.keys().filter(group => applies(plan, submission, group))
-  prove every group in due { is_due(group, plan, submission) }
-  prove every group: Tags {
-    if is_due(group, plan, submission) { found.has(group) and found.keys().has(group) }
-  }
-
-  prove every group: Tags {
-    if is_due(group, plan, submission) { due.has(group) }
-  }
-
-  due.sorted()
+  candidates(plan, submission).keys().filter(group => applies(plan, submission, group)).sorted()
 }
 
 fn candidates(plan: Plan, submission: Submission) -> Set<Tags> {
@@ -143,12 +122,6 @@ fn candidates(plan: Plan, submission: Submission) -> Set<Tags> {
     }
 
     found.extend(later_groups(reported, months))
-  }
-
-  prove every group: Tags {
-    if is_brought_forward(group, plan, submission) {
-      any months in all_steps { is_moved_from(reported, group, months) }
-    }
   }
 
   prove every group: Tags, months: period.Months {

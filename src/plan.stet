@@ -115,10 +115,6 @@ fn varied_by(references: [Reference], scope: [Span]) -> List<Text> {
   }
 
   dimensions = Set.of(overrides.map(override => override.dimension)).keys()
-  prove every dimension: Text {
-    dimensions.has(dimension) == checks.sets(overrides, dimension)
-  }
-
   dimensions.filter(dimension => not scope.any(span => span.dimension == dimension))
 }
 
@@ -148,12 +144,13 @@ fn expand(
       var parts = List<Expression>()
       for at, operand in operands {
         invariant parts.size == at and is_in_order(positions) and extends(positions, old positions)
+
+        // Numbering more references leaves the earlier parts right.
         invariant every i in 0..at {
           is_written_out(parts[i], operands[i], bound, submission, positions)
         }
 
         invariant adds_only_inputs(parts, positions, old positions)
-        invariant adds_only_varied(formula, bound, positions, old positions)
 
         spec before = positions
         parts.push(expand(operand, bound, submission, edit positions))
@@ -178,6 +175,8 @@ fn expand(
       var parts = List<Expression>()
       for at, inner in all {
         invariant parts.size == at and is_in_order(positions) and extends(positions, old positions)
+
+        // There's one part for each member so far.
         invariant every i in 0..at {
           is_written_out(parts[i], body, all[i], submission, positions)
         }

@@ -14,9 +14,6 @@ pub spec fn Range.holds(self, x: Ratio) -> Bool {
 
 pub proof fn Range.holds_equal(self, x: Ratio, y: Ratio) {
   claim if @holds(x) and x.equals(y) { @holds(y) }
-
-  ratio.order_is_transitive(@low.value(), x, y)
-  ratio.order_is_transitive(y, x, @high.value())
 }
 
 pub fn Range.exactly(number: Fraction) -> Range {
@@ -99,7 +96,6 @@ pub fn Range.plus(self, other: Range) -> Range {
     }
   } by {
     ratio.order_is_transitive(@low.value().plus(other.low.value()), result.low.value(), z)
-    ratio.order_is_transitive(z, result.high.value(), @high.value().plus(other.high.value()))
     sum_is_reached(self, other, z)
   }
 

@@ -8,8 +8,6 @@ proof fn sums_keep_order(a: Ratio, b: Ratio, c: Ratio, d: Ratio, lower: Ratio, u
 
   // lower = a + c <= b + d = upper
   ratio.sum_keeps_order(a, b, c, d)
-  ratio.order_is_transitive(lower, a.plus(c), b.plus(d))
-  ratio.order_is_transitive(lower, b.plus(d), upper)
 }
 
 spec fn is_between(z: Ratio, a: Ratio, b: Ratio) -> Bool {
@@ -94,14 +92,10 @@ proof fn product_is_reached(a: Range, b: Range, z: Ratio) {
 
   if is_between(z, corners[0], corners[1]) {
     multiple_is_reached(a, b.low.value(), z)
-    prove b.holds(b.low.value())
   } else if is_between(z, corners[2], corners[3]) {
     multiple_is_reached(a, b.high.value(), z)
-    prove b.holds(b.high.value())
   } else {
-    prove is_between(z, corners[0], corners[2])
     multiple_is_reached(b, a.low.value(), z)
-    prove a.holds(a.low.value())
     prove every y: Ratio { y.times(a.low.value()) == a.low.value().times(y) }
   }
 }
