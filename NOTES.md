@@ -2,6 +2,7 @@
 
 ## Open questions about the spec
 - **Which sectors does "the sum of its sectors" expect?** Without a list, it expects every sector that the item is reported with anywhere in the input, so a sector that one currency leaves out is missing there. A sector that's left out everywhere can only be noticed by a rule that lists the sectors.
+- **Does a list after `for each` say which groups have to be there?** No, it only picks among the groups that the check's items are reported in. `for each sector in (banks, firms)` says nothing of firms if no item of the check has that sector, even if it names a total that's there.
 - **Do ranges that only touch overlap?** Yes. The spec doesn't say which way a half is rounded, so 100 and 101 could both be 100.5, and `100 = 101` passes for figures that are rounded to 1.
 - **What does an inequality do when rounding leaves it in doubt?** It passes, as an equality does. It fails only if no true values could satisfy it.
 - **What is the outcome if a divisor could be zero?** The evaluation lacks data, since that side has no bounded range.
@@ -10,18 +11,20 @@
 
 ## Rules that must always hold
 1. Figures are paired only when they agree on every dimension that the check doesn't explicitly vary.
-2. Rounding alone never fails a check: a side's range holds every value that it could truly have.
+2. Rounding alone never fails a check: a side's range holds every value that it could truly have. It's no wider than that, with each use of a figure taken on its own.
 3. An equality fails when the two sides' exact ranges don't overlap, and only then.
 4. Each distinct group is evaluated once: none is repeated, and none is left out.
-5. A missing figure is zero only if the check says so. Otherwise the evaluation lacks data.
-6. The report shows the figures that each evaluation used, and the order of the rows doesn't change an outcome.
+5. A figure that was submitted is found. A missing one is zero only if the check says so, and otherwise the evaluation lacks data.
+6. An `over` counts each of its members exactly once.
+7. The report shows the figures that each evaluation used, and the order of the rows doesn't change an outcome.
 
 ## Other rules
 - A row with a blank value makes a group, and its sector is expected, like any other row's. A row with a number for the same figure replaces it.
 - A check that steps back leaves out figures that have no period. It's evaluated for the periods in which one of its items is reported, including for a group that only the earlier period has.
 - A step that lands on no period, such as a month before 2026-Q4, lacks data even with `or 0`.
-- An `over` with nothing to run through is 0 if every missing figure in it has `or 0`, and otherwise lacks data.
+- An `over` with nothing to run through is 0 if every missing figure in it has `or 0` and no divisor in it could then be zero. Otherwise it lacks data.
 - An `over` takes only the figures that have all of its dimensions, and a `for each` only the groups that do.
+- An `over` gets its unlisted values only from the items that leave all of its dimensions to it, and only from figures that have a listed value for each of its lists.
 - An `over` inside another runs only through the values that are reported with the outer one's value. That doesn't apply to a figure for which an inner `over` runs through the outer one's dimension again, as in a grand total.
 - Checks are listed in the file's order, and groups in the text order of their tags.
 - A decimal that never ends is cut off after 12 significant digits and marked with `...`. Only the printed text is cut.
