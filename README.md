@@ -94,12 +94,12 @@ Items and the values of dimensions are compared as text, and their case matters.
 Proved, for the calls that return:
 - **Rounding alone never fails a check.** If true values within the figures' ranges satisfy it, it isn't failed. The arithmetic is exact.
 - **A side's range is no wider than it need be.** It holds just the values that the side can come to, if each use of a figure may take any value in that figure's range. A figure that's used twice is taken twice, so `a - a` isn't exactly 0.
-- **Outcomes.** A check lacks data just when a figure that it needs is unknown or a divisor could be zero. Otherwise it passes exactly when some value of each side satisfies it, so an equality fails exactly when the ranges don't overlap.
+- **Outcomes.** An evaluation lacks data just when a figure that it needs is unknown or a divisor could be zero. Otherwise it passes exactly when some value of each side satisfies it, so an equality fails exactly when the ranges don't overlap.
 - **A submitted figure is found.** Once a row has been read, no later row loses or changes its number. A second number for it is refused just when the range differs.
 - **Pairing.** An item in a check gets the one figure that has what its brackets and each `over` around it ask for, and agrees with the group on every other dimension. It gets none only if there's no such figure. A check varies no dimension that it doesn't name.
 - **Zero.** A figure with a number stands for its own range. One without counts as 0 just when it has `or 0` and any step back reaches a period.
 - **Groups.** The groups are just those within the `for each` where the check finds a figure, and where one of its items is reported or a step back brings a reported group forward to a reported period. Any two differ in the value of some dimension.
-- **Over.** Its body counts exactly once for each member, and the members are just the listed values and the reported ones that aren't excepted. With no members it's 0 times its body, whose figures for those dimensions are missing.
+- **Over.** Its body counts exactly once for each member, and the members are just the listed values and the reported ones that aren't excepted. With no members it's 0 times its body, in which the figures that it would have picked are missing.
 
 Those proofs start from checks and rows that have been read, and end at each group's evaluation. The rest is only tested:
 - reading checks, and reading a row into its tags and its range
@@ -107,6 +107,6 @@ Those proofs start from checks and rows that have been read, and end at each gro
 - that the command evaluates every group that was found, and its report, totals and exit code
 - that the order of rows and columns doesn't matter
 
-One test compares the whole program with a slow, separate model: the groups, outcomes, ranges, figures and exit code. It draws every kind of formula, with an `over` up to three deep, on small whole numbers in four dimensions whose periods are years.
+One test compares the whole program with a slow, separate model: the groups, outcomes, ranges, figures and exit code. It draws every operation, with an `over` up to three deep, on small whole numbers in four dimensions whose periods are years.
 
 Checked on every call, and not proved: that a common divisor of two denominators divides both, and that no dimension is set twice for one figure or named twice in one `over`.
