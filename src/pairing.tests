@@ -80,6 +80,12 @@ test "a breakdown that's wholly missing isn't zero unless the check says so" {
     == ["EUR: passed", "USD: passed"]
 }
 
+test "the least of buffers that are all taken as 0 still falls short of what's required" {
+  rows: List<Str> = ["item,unit,value", "required,,100"]
+  expect outcomes(": min(buffer or 0 - required[unit = none] over unit) >= 0", rows) == [": failed"]
+  expect outcomes(": max(loss or 0 - required[unit = none] over unit) < 0", rows) == [": passed"]
+}
+
 test "the figures inside an over are paired on its dimension too" {
   formula = each(
     "sum(loans * weight over sector)",
