@@ -205,10 +205,12 @@ fn Evaluator.bounds(edit self, side: Side, outer: Picks) -> Bounds? {
     :pair(operation, a, b) => operation.bounds(@bounds(a, outer), @bounds(b, outer))
     :over(operation, body, sweeps) => {
       parts = members(body, sweeps, outer, @rows).map(m => @bounds(body, overlaid(m, outer)))
-      var total = parts.first()
-        else return @bounds(body, overlaid(all_set_to(:unreported, sweeps), outer))
-          .map(_ => exactly(0))
+      if parts.is_empty() {
+        unreported = @bounds(body, overlaid(all_set_to(:unreported, sweeps), outer))
+        return if operation == :plus { unreported.map(_ => exactly(0)) } else { unreported }
+      }
 
+      var total = parts[0]
       for part in parts[1..] { total = operation.bounds(total, part) }
       total
     }

@@ -86,6 +86,20 @@ test "the least of buffers that are all taken as 0 still falls short of what's r
   expect outcomes(": max(loss or 0 - required[unit = none] over unit) < 0", rows) == [": passed"]
 }
 
+fn left_sides(formula: Str, rows: Str) -> List<Text?> {
+  var submission = Submission.new()
+  figures_csv.read_into(edit submission, "figures", rows)
+  plan = Plan(parser.parse("check c: {formula} = 0")[0], submission)
+  groups(plan, submission).map(group => evaluate(plan, submission, group).verdict.left?.text())
+}
+
+test "a min or max is the same whether its zeros are reported or taken as 0" (b: i8, n: u8) {
+  (one, other) = (each("+", "-", "*", "/"), each("+", "*"))
+  formula = "{each("min", "max")}((a or 0 {one} b[s = none]) {other} {n} over s)"
+  rows = "item,s,value,rounding\nb,,{b},\n"
+  expect left_sides(formula, rows) == left_sides(formula, rows + "a,x,0,exact")
+}
+
 test "the figures inside an over are paired on its dimension too" {
   formula = each(
     "sum(loans * weight over sector)",

@@ -43,10 +43,17 @@ pub spec fn is_written_out(
       if not (passes(body, spans, bound, submission) returns _) { return false }
       all = passes(body, spans, bound, submission)
       if all.is_empty() {
+        if not (empty_pass(spans, bound) returns _) { return false }
+        inner = empty_pass(spans, bound)
+
+        // Only a sum can come to a value that its body never has.
+        if operator != :sum {
+          return is_written_out(expression, body, inner, submission, positions)
+        }
+
         return expression is :binary(:product, :constant(zero), part)
           and zero.value().top == 0
-          and empty_pass(spans, bound) returns _
-          and is_written_out(part, body, empty_pass(spans, bound), submission, positions)
+          and is_written_out(part, body, inner, submission, positions)
       }
 
       expression.operands(operator, all.size) is some(parts) and every at, inner in all {
