@@ -22,7 +22,7 @@
 - A row with a blank value makes a group, and its sector is expected, like any other row's. A row with a number for the same figure replaces it.
 - A check that steps back leaves out figures that have no period. It's evaluated for the periods in which one of its items is reported, including for a group that only the earlier period has.
 - A step that lands on no period, such as a month before 2026-Q4, lacks data even with `or 0`.
-- An `over` with nothing to run through is 0 if every missing figure in it has `or 0` and no divisor in it could then be zero. Otherwise it lacks data.
+- An `over` with nothing to run through lacks data, unless every missing figure in it has `or 0` and no divisor in it could then be zero. A `sum` is then 0, and a `min` or `max` is what its body comes to with those zeros.
 - An `over` takes only the figures that have all of its dimensions, and a `for each` only the groups that do.
 - An `over` gets its unlisted values only from the items that leave all of its dimensions to it, and only from figures that have a listed value for each of its lists.
 - An `over` inside another runs only through the values that are reported with the outer one's value. That doesn't apply to a figure for which an inner `over` runs through the outer one's dimension again, as in a grand total.

@@ -99,7 +99,7 @@ Proved, for the calls that return:
 - **Pairing.** An item in a check gets the one figure that has what its brackets and each `over` around it ask for, and agrees with the group on every other dimension. It gets none only if there's no such figure. A check varies no dimension that it doesn't name.
 - **Zero.** A figure with a number stands for its own range. One without counts as 0 just when it has `or 0` and any step back reaches a period.
 - **Groups.** The groups are just those within the `for each` where the check finds a figure, and where one of its items is reported or a step back brings a reported group forward to a reported period. Any two differ in the value of some dimension.
-- **Over.** Its body counts exactly once for each member, and the members are just the listed values and the reported ones that aren't excepted. With no members it's 0 times its body, in which the figures that it would have picked are missing.
+- **Over.** Its body counts exactly once for each member, and the members are just the listed values and the reported ones that aren't excepted. With no members, the figures that it would have picked are missing: a `min` or `max` is then its body, and a `sum` is 0 times its body.
 
 Those proofs start from checks and rows that have been read, and end at each group's evaluation. The rest is only tested:
 - reading checks, and reading a row into its tags and its range

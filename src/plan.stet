@@ -173,9 +173,11 @@ fn expand(
     :over(operator, body, spans) => {
       all = passes(body, spans, bound, submission)
 
-      // With no members the result is 0, but only if the body allows for its figures being missing.
+      // With no members, the body is taken with its figures missing. That's the min and the max. A
+      // sum is 0, but only if the body allows for those figures being missing.
       if all.is_empty() {
         part = expand(body, empty_pass(spans, bound), submission, edit positions)
+        if operator != :sum { return part }
         return :binary(:product, :constant(Fraction.whole(0)), part)
       }
 

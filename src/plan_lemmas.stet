@@ -54,7 +54,9 @@ proof fn stays_written_out(
     }
     :over(operator, body, spans) => {
       all = passes(body, spans, bound, submission)
-      if all.is_empty() and expression is :binary(_, _, part) {
+      if all.is_empty() and operator != :sum {
+        stays_written_out(expression, body, empty_pass(spans, bound), submission, before, after)
+      } else if all.is_empty() and expression is :binary(_, _, part) {
         stays_written_out(part, body, empty_pass(spans, bound), submission, before, after)
       } else if expression.operands(operator, all.size) is some(parts) {
         prove every at, inner in all {
