@@ -61,6 +61,11 @@ test "a file has checks over several lines, with comments" {
     == ["v-1 at_most (v-1: a <= \"#\")", "b above (b: a>1)"]
 }
 
+test "a comment ends at a carriage return" {
+  checks = parse("check a: x > 0 # a note\rcheck b: x < 0\r")
+  expect checks.map(check => check.text) == ["a: x > 0", "b: x < 0"]
+}
+
 test "a mistake is refused with its position" {
   expect refusal("# nothing\n") == `2:1: expected "check" or "list"`
   expect refusal("check a: x = y z") == `1:16: expected "check" or "list"`
