@@ -66,6 +66,34 @@ test "a comment ends at a carriage return" {
   expect checks.map(check => check.text) == ["a: x > 0", "b: x < 0"]
 }
 
+table LineEnd | characters: Str {
+  lf          | "\n"
+  crlf        | "\r\n"
+  cr          | "\r"
+}
+
+// What comes between two lines of a file.
+data Gap { comment: Text?, end: LineEnd }
+
+fn Gap.text(self) -> Text {
+  comment = @comment.map(words => " #{words.replace("\n", "").replace("\r", "")}") else ""
+  "{comment}{@end.characters}"
+}
+
+test "each check is read whole, whatever ends its lines" (
+  first: (Gap, Gap),
+  rest: List<(Gap, Gap)>,
+) {
+  gaps = [first] + rest
+  var file = ""
+  for at, (inside, after) in gaps {
+    file.add("check c{at}: x{inside.text()}= {at}{after.text()}")
+  }
+
+  expect parse(file).map(check => check.text) == List.filled_by(gaps.size, at => "c{at}: x = {at}")
+  expect refusal("{file}?") == "{2 * gaps.size + 1}:1: expected \"check\" or \"list\""
+}
+
 test "a mistake is refused with its position" {
   expect refusal("# nothing\n") == `2:1: expected "check" or "list"`
   expect refusal("check a: x = y z") == `1:16: expected "check" or "list"`
