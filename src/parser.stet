@@ -27,7 +27,9 @@ type Parser {
 }
 
 pub fn parse(text: Str) -> List<Check> {
-  input = scan.new(text.trim_prefix("\u{feff}"), scan.Comments { line: "#" })
+  // The scanner ends a comment, and counts a line, only at LF.
+  lines = text.trim_prefix("\u{feff}").replace("\r\n", "\n").replace("\r", "\n")
+  input = scan.new(lines, scan.Comments { line: "#" })
   var parser = Parser { input }
   parser.file() catch TooDeep(_) { fail parser.input.error("this is nested too deeply") }
 }
