@@ -33,6 +33,13 @@ test "a figure with a dimension doesn't pair with one that lacks it" {
   expect outcomes(": a[country = FR] = b[country = none]", rows) == ["EUR: passed"]
 }
 
+test "a column's name may be in any case, in any alphabet" {
+  (column, named) = each(("WÄHRUNG", "währung"), ("catégorie", "CATÉGORIE"), ("GRÖSSE", "Größe"))
+  rows: List<Text> = ["item,{column},value", "limit,,10", "a,x,50"]
+  expect outcomes(": sum(a or 0 over \"{named}\") <= limit", rows.map(row => row[..]))
+    == [": failed"]
+}
+
 test "a figure that the check doesn't pick makes no group" {
   rows: List<Str> = ["item,currency,country,value", "a,EUR,FR,5", "a,USD,DE,5"]
   expect outcomes(": a[country = FR] > 0", rows) == ["EUR: passed"]
