@@ -28,5 +28,6 @@
 - An `over` inside another runs only through the values that are reported with the outer one's value. That doesn't apply to a figure for which an inner `over` runs through the outer one's dimension again, as in a grand total.
 - Checks are listed in the file's order, and groups in the text order of their tags.
 - A decimal that never ends is cut off after 12 significant digits and marked with `...`. Only the printed text is cut.
+- The report names a dimension in Unicode's folded case, so the column `Größe` is `grösse`.
 - A line of checks may end in LF, CR LF or CR.
 - Formulas may nest 1,000 deep.

@@ -19,7 +19,7 @@ pub fn read_into(edit submission: Submission, file: Str, text: Str) {
 
 fn add_rows(edit submission: Submission, file: Str, text: Str) {
   var reader = csv.named_reader(text, ',')
-  reader.rename_columns(name => unicode.trim(name).lower_ascii())
+  reader.rename_columns(name => unicode.name_key(name))
   for column in ["item", "value"] {
     if not reader.names.has(column) {
       fail BadRow { line: 1, message: "the first row has to name a column \"{column}\"" }

@@ -1,5 +1,6 @@
 // Reads a file of checks. README.md describes the language.
 import scan
+import unicode
 import ./checks { Check, Choice, Formula, Override, Reference, Span, Values }
 import ./expression { Operator }
 import ./fraction { Fraction }
@@ -280,7 +281,7 @@ fn Parser.months(edit self) -> period.Months {
 // A dimension is a column's name, whose case doesn't matter.
 fn Parser.dimension(edit self, already_named: [Text]) -> Text {
   start = @next_offset()
-  dimension = @word(name_bytes, "a dimension").lower_ascii()
+  dimension = unicode.name_key(@word(name_bytes, "a dimension"))
   if already_named.has(dimension) { fail @input.error_at(start, "this dimension is named twice") }
   dimension
 }
