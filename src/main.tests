@@ -120,6 +120,21 @@ test "the report names the period that a step reaches, or says that there's none
   })
 }
 
+test "a figure is listed and counted once, however the check reaches it" with scenarios {
+  check = each(
+    "sum(sum(a over s) over c) = sum(sum(a over c) over s)",
+    "a[s = x, c = FR] = a[c = FR, s = x]",
+    "a or 0 = a",
+    "b[s = none] = b + a[s = x] or 0",
+    "a[period - 1 year] = a[period = 2025] + a or 0",
+  )
+  with_files("check c: {check}", "item,period,s,c,value\na,2026,x,FR,", () => {
+    lines = run_command("checks a.csv").stdout.lines()
+    expect lines.count(line => line.ends_with("a.csv:2")) == 1
+    expect lines.has("    1 figure is missing.")
+  })
+}
+
 test "--problems leaves out what passed, but still counts it" with scenarios {
   with_files("check good: a > 0\ncheck mixed: a > 5", "item,s,value\na,x,9\na,y,1", () => {
     result = run_command("--problems checks a.csv")
