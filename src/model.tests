@@ -169,8 +169,9 @@ fn members(body: Side, sweeps: [Sweep], outer: Picks, rows: [Row]) -> List<Picks
     .map(place => Map.of_pairs(place.map((dimension, value) => (dimension, Pick.value(value)))))
 }
 
-// A figure that an evaluation asked for, and what it was taken to be.
-pub data Used { item: Item, picks: Picks, row: Row?, bounds: Bounds? }
+// A figure that an evaluation asked for, and what it was taken to be. `unreported` are the
+// dimensions of an `over` with no members.
+pub data Used { item: Item, place: Place, unreported: Set<Dimension>, row: Row?, bounds: Bounds? }
 
 fn look_up(term: Term, group: Place, rows: [Row]) -> Used {
   var picks = term.picks, place = group
@@ -180,24 +181,32 @@ fn look_up(term: Term, group: Place, rows: [Row]) -> Used {
     if pick is :value(value) { place[dimension] = value }
   }
 
-  is_named = picks.all((_, pick) => pick != :unreported)
+  unreported = Set.of(picks.filter((_, pick) => pick == :unreported).keys())
+  is_named = unreported.is_empty()
   row: Row? = rows.first_where(row => is_named and row.item == term.item and row.place == place)
   bounds: Bounds? = match row?.halves {
     some((low, high)) => Bounds { low: in_halves(low), high: in_halves(high) }
     none => if term.or_zero { exactly(0) } else { none }
   }
 
-  Used { item: term.item, picks, row, bounds }
+  Used { item: term.item, place, unreported, row, bounds }
 }
 
 type Evaluator { rows: [Row], group: Place, used: List<Used> = [] }
+
+// Each figure is noted once. It's unknown if any use of it is.
+fn Evaluator.note(edit self, used: Used) {
+  same = @used.find_where(other => Used { ..other, bounds: used.bounds } == used)
+  at = same else return @used.push(used)
+  if used.bounds is none { @used[at] = used }
+}
 
 fn Evaluator.bounds(edit self, side: Side, outer: Picks) -> Bounds? {
   match side {
     :number(n) => exactly(n)
     :term(term) => {
       used = look_up(term.within(outer), @group, @rows)
-      @used.push(used)
+      @note(used)
       used.bounds
     }
     :negated(inner) => Operation.minus.bounds(exactly(0), @bounds(inner, outer))

@@ -205,21 +205,31 @@ fn bounds_text(bounds: Bounds?) -> Text {
 }
 
 // What's compared of an evaluation. The order of its figures is left open.
-data Seen { group: List<Text>, outcome: Text, sides: (Text, Text), figures: Set<Text> }
+data Seen {
+  group: List<Text>,
+  outcome: Text,
+  sides: (Text, Text),
+  figures: List<Text>,
+  said_to_be_missing: Int,
+}
 
-fn figure_text(item: Str, picks: [Text], source: Str?, bounds: Bounds?) -> Text {
-  "{item}{picks.sorted()} at {source else "no row"} is {bounds_text(bounds)}"
+fn figure_text(item: Str, tags: [Text], source: Str?, bounds: Bounds?) -> Text {
+  "{item}{tags.sorted()} at {source else "no row"} is {bounds_text(bounds)}"
 }
 
 fn expected(entry: Entry) -> Seen {
+  figures = entry.used.map(used => {
+    tags = used.place.map((dimension, value) => "{dimension.name} = {value}")
+      + used.unreported.map(dimension => "{dimension.name} = *")
+    figure_text(used.item.name, tags, used.row?.source, used.bounds)
+  })
+
   Seen {
     group: entry.group.map((dimension, value) => "{dimension.name} = {value}"),
     outcome: entry.outcome,
     sides: (bounds_text(entry.left), bounds_text(entry.right)),
-    figures: Set.of(entry.used.map(used => {
-      picks = used.picks.map((dimension, pick) => "{dimension.name} {pick_text(pick)}")
-      figure_text(used.item.name, picks, used.row?.source, used.bounds)
-    })),
+    figures: figures.sorted(),
+    said_to_be_missing: entry.used.count(used => used.bounds is none),
   }
 }
 
@@ -232,6 +242,7 @@ data Printed {
   left: PrintedBounds?,
   right: PrintedBounds?,
   figures: List<PrintedFigure>,
+  reason: Text = "",
 }
 
 Printed is json.Json
@@ -254,33 +265,39 @@ fn read_bounds(printed: PrintedBounds?) -> Bounds? {
 
 fn seen(line: Str) -> Seen {
   printed = json.decode<Printed>(line)
+  figures = printed.figures.map(figure => {
+    shared = printed.group.filter((dimension, _) => not figure.varied.has(dimension))
+    tags = shared.map((dimension, value) => "{dimension} = {value}")
+      + figure.varied.filter_map((dimension, value) => "{dimension} = {try value}")
+    figure_text(figure.item, tags, figure.source, read_bounds(figure.range))
+  })
+
+  (first_word, _) = printed.reason.cut(' ')
   Seen {
     group: printed.group.map((dimension, value) => "{dimension} = {value}"),
     outcome: printed.outcome,
     sides: (bounds_text(read_bounds(printed.left)), bounds_text(read_bounds(printed.right))),
-    figures: Set.of(printed.figures.map(figure => {
-      picks = figure.varied.map((dimension, value) => "{dimension} = {value else "none"}")
-      figure_text(figure.item, picks, figure.source, read_bounds(figure.range))
-    })),
+    figures: figures.sorted(),
+    said_to_be_missing: first_word.to_int() else 0,
   }
 }
 
 // The title of each evaluation in the plain report, with the rows that it cites.
-fn cited(report: Str) -> List<(Text, Set<Text>)> {
-  var all = List<(Text, Set<Text>)>()
+fn cited(report: Str) -> List<(Text, List<Text>)> {
+  var all = List<(Text, List<Text>)>()
   for line in report.lines() {
     if line.starts_with("    ") {
       last_word = line.cut_last(' ').1 else ""
-      if last_word.contains(":") { all[all.size - 1].1.add(last_word) }
+      if last_word.contains(":") { all[all.size - 1].1.push(last_word) }
     } else if line.starts_with("  ") {
-      all.push((line.trim(), Set()))
+      all.push((line.trim(), []))
     }
   }
 
-  all
+  all.map(((title, rows)) => (title, rows.sorted()))
 }
 
-fn to_cite(entry: Entry) -> (Text, Set<Text>) {
+fn to_cite(entry: Entry) -> (Text, List<Text>) {
   group = if entry.used.is_empty() {
     "no figures match this check"
   } else {
@@ -288,7 +305,7 @@ fn to_cite(entry: Entry) -> (Text, Set<Text>) {
   }
 
   title = "{entry.outcome.upper_ascii().replace("_", " ")}  {group}"
-  (title.trim(), Set.of(entry.used.filter_map(used => used.row?.source)))
+  (title.trim(), entry.used.filter_map(used => used.row?.source).sorted())
 }
 
 fn summary(entries: [Entry]) -> Text {
