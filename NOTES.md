@@ -16,7 +16,7 @@
 4. Each distinct group is evaluated once: none is repeated, and none is left out.
 5. A figure that was submitted is found. A missing one is zero only if the check says so, and otherwise the evaluation lacks data.
 6. An `over` counts each of its members exactly once.
-7. The report shows the figures that each evaluation used, and the order of the rows doesn't change an outcome.
+7. The report shows each figure that an evaluation used, once, and the order of the rows doesn't change an outcome.
 
 ## Other rules
 - A row with a blank value makes a group, and its sector is expected, like any other row's. A row with a number for the same figure replaces it.
@@ -26,6 +26,7 @@
 - An `over` takes only the figures that have all of its dimensions, and a `for each` only the groups that do.
 - An `over` gets its unlisted values only from the items that leave all of its dimensions to it, and only from figures that have a listed value for each of its lists.
 - An `over` inside another runs only through the values that are reported with the outer one's value. That doesn't apply to a figure for which an inner `over` runs through the outer one's dimension again, as in a grand total.
+- A missing figure that has `or 0` in only some of its uses is listed as missing, and not as taken as 0.
 - Checks are listed in the file's order, and groups in the text order of their tags.
 - A decimal that never ends is cut off after 12 significant digits and marked with `...`. Only the printed text is cut.
 - The report names a dimension in Unicode's folded case, so the column `Größe` is `grösse`.

@@ -3,6 +3,7 @@ import printf
 import unicode
 import ./checks { Check, Reference }
 import ./expression { Outcome }
+import ./listing
 import ./pairing { Evaluation, Input }
 import ./plan { Plan }
 import ./range { Range }
@@ -23,8 +24,9 @@ pub fn unmatched(check: Check) -> Text {
 
 pub fn entry(plan: Plan, evaluation: Evaluation) -> Text {
   var rows = List<List<Text>>()
-  for at, input in evaluation.inputs {
-    rows.push([figure_name(plan, plan.references[at], evaluation.group)] + input_cells(input))
+  for at in listing.positions(plan, evaluation) {
+    name = figure_name(plan, plan.references[at], evaluation.group)
+    rows.push([name] + input_cells(evaluation.inputs[at]))
   }
 
   rows.push(["left side", "", side(evaluation.verdict.left)])
@@ -71,7 +73,7 @@ pub fn explanation(plan: Plan, evaluation: Evaluation) -> Text? {
     return "The check can't step back by that much from a period of this form."
   }
 
-  missing = evaluation.inputs.count(input => input.range is none)
+  missing = listing.positions(plan, evaluation).count(at => evaluation.inputs[at].range is none)
   if missing == 0 { return "A divisor could be zero." }
   "{missing.with_noun("figure is", "figures are")} missing."
 }

@@ -3,6 +3,7 @@
 import json { Json }
 import ./checks { Check, Reference }
 import ./expression { Outcome }
+import ./listing
 import ./pairing { Evaluation, Input }
 import ./plan { Plan }
 import ./range { Range }
@@ -44,10 +45,9 @@ pub fn unmatched(check: Check) -> Text {
 }
 
 pub fn entry(check: Check, plan: Plan, evaluation: Evaluation) -> Text {
-  var figures = List<UsedFigure>()
-  for at, input in evaluation.inputs {
-    figures.push(used_figure(plan.references[at], evaluation.group, input))
-  }
+  figures = listing.positions(plan, evaluation).map(at => {
+    used_figure(plan.references[at], evaluation.group, evaluation.inputs[at])
+  })
 
   line(Entry {
     check: check.name,
