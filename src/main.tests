@@ -135,6 +135,15 @@ test "a figure is listed and counted once, however the check reaches it" with sc
   })
 }
 
+test "the report tells a value called none from no value" with scenarios {
+  figures = "item,collateral,value\na,,10\na,none,4"
+  with_files("check c: a = sum(a over collateral)", figures, () => {
+    stdout = run_command("checks a.csv").stdout
+    expect stdout.contains("a[collateral = none]    10  9.5 to 10.5  a.csv:2\n")
+    expect stdout.contains("a[collateral = \"none\"]   4  3.5 to 4.5   a.csv:3\n")
+  })
+}
+
 test "--problems leaves out what passed, but still counts it" with scenarios {
   with_files("check good: a > 0\ncheck mixed: a > 5", "item,s,value\na,x,9\na,y,1", () => {
     result = run_command("--problems checks a.csv")
