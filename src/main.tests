@@ -1,4 +1,5 @@
 // These tests run the real main on a simulated machine.
+import random
 import server/scenarios { CommandResult, run_command, start_command, write_file }
 
 fn with_files(checks: Str, figures: Str, scene: fn()) {
@@ -141,6 +142,24 @@ test "the report tells a value called none from no value" with scenarios {
     stdout = run_command("checks a.csv").stdout
     expect stdout.contains("a[collateral = none]    10  9.5 to 10.5  a.csv:2\n")
     expect stdout.contains("a[collateral = \"none\"]   4  3.5 to 4.5   a.csv:3\n")
+  })
+}
+
+const odd_words: List<Text> = [
+  "none", "or", "*", "x", "2026-Q4", " ", ", t = ", "\"", "]", "#", "é",
+]
+
+test "a check can pick a figure by what the report calls it" (seed: u64) with scenarios {
+  var rng = random.new(seed)
+  words = List.filled_by(rng.between(1, 3), _ => odd_words[rng.below(odd_words.size)])
+  value: Text = if words.join("").is_blank() { "none" } else { words.join("") }
+  figures = "item,s,value\na,,1\na,\"{value.replace("\"", "\"\"")}\",2"
+  with_files("check c for each s: a >= sum(a over s)", figures, () => {
+    title = run_command("checks a.csv").stdout.lines()[2].trim_prefix("  PASSED  ")
+    write_file("checks", "check c: sum(a over s) = 2")
+    (name, _) = run_command("checks a.csv").stdout.lines()[3].cut_text("  2  1.5 to 2.5")
+    write_file("checks", "check title: a[{title}] = 2\ncheck name: {name} = 2")
+    expect run_command("--problems checks a.csv").stdout == "2 passed, 0 failed, 0 lacking data\n"
   })
 }
 
