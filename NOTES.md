@@ -29,6 +29,7 @@
 - A missing figure that has `or 0` in only some of its uses is listed as missing, and not as taken as 0.
 - Checks are listed in the file's order, and groups in the text order of their tags.
 - A decimal that never ends is cut off after 12 significant digits and marked with `...`. Only the printed text is cut.
+- The plain report writes a dimension's value as a check would, so `"none"` in quotes is a value and a bare `none` is the lack of one.
 - The report names a dimension in Unicode's folded case, so the column `Größe` is `grösse`.
 - A line of checks may end in LF, CR LF or CR.
 - Formulas may nest 1,000 deep.

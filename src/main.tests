@@ -78,7 +78,8 @@ test "the report explains a divisor of zero, and sides that only touch" with sce
 
 test "a cell can't forge a line of the report" with scenarios {
   with_files("check c: a > 0", "item,s,value\na,\"x\n  PASSED\u{1b}\",-5", () => {
-    expect run_command("checks a.csv").stdout.contains("FAILED  s = x\u{fffd}  PASSED\u{fffd}\n")
+    expect run_command("checks a.csv").stdout
+      .contains("FAILED  s = \"x\u{fffd}  PASSED\u{fffd}\"\n")
   })
 }
 

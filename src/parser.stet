@@ -6,14 +6,7 @@ import ./expression { Operator }
 import ./fraction { Fraction }
 import ./period
 import ./range { Comparison }
-
-const name_bytes = ascii_set_where(c => c is 'a'..='z' | 'A'..='Z' | '0'..='9' | '_' | '.')
-
-// A label is a check's name or a dimension's value. No arithmetic can follow one, so it may have
-// hyphens, as 2026-12-31 does.
-const label_bytes = ascii_set_where(c => name_bytes.has(c) or c == '-')
-
-const reserved_words: List<Text> = ["check", "except", "in", "list", "none", "or", "over"]
+import ./spelling { label_bytes, name_bytes, reserved_words }
 
 table Unit | months: Int {
   month    | 1

@@ -1,12 +1,13 @@
 // The report that people read.
 import printf
 import unicode
-import ./checks { Check, Reference }
+import ./checks { Check, Choice, Reference }
 import ./expression { Outcome }
 import ./listing
 import ./pairing { Evaluation, Input }
 import ./plan { Plan }
 import ./range { Range }
+import ./spelling
 import ./tags { Tags }
 
 pub fn heading(check: Check) -> Text { "{printf.replace_control_chars(check.text)}\n\n" }
@@ -42,12 +43,16 @@ pub fn entry(plan: Plan, evaluation: Evaluation) -> Text {
 
 // Names every dimension that the group doesn't give, so that the reader can find the figure.
 fn figure_name(plan: Plan, reference: Reference, group: Tags) -> Text {
-  var parts = reference.overrides.map(o => "{o.dimension} = {o.choice_in(group).text()}")
+  var parts = reference.overrides.map(o => "{o.dimension} = {spelled(o.choice_in(group))}")
   for dimension in plan.varied {
     if not reference.has_override(dimension) { parts.push("{dimension} = none") }
   }
 
   if parts.is_empty() { reference.item } else { "{reference.item}[{parts.join(", ")}]" }
+}
+
+fn spelled(choice: Choice) -> Text {
+  if choice is :value(value) { spelling.of_value(value) } else { choice.text() }
 }
 
 // The value, its range and where it's from.

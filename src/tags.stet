@@ -1,4 +1,5 @@
 // The dimensions that tell one figure of an item from another, such as its period and currency.
+import ./spelling
 
 pub data Tag { dimension: Text, value: Text }
 Tag is Ordered
@@ -73,7 +74,9 @@ table rank(dimension: Str) -> Int {
   else       => 2
 }
 
-pub fn Tags.text(self) -> Text { @list.map(tag => "{tag.dimension} = {tag.value}").join(", ") }
+pub fn Tags.text(self) -> Text {
+  @list.map(tag => "{tag.dimension} = {spelling.of_value(tag.value)}").join(", ")
+}
 
 test "the order in which dimensions are set doesn't matter" {
   one = Tags.new().setting("country", "FR").setting("currency", "EUR").setting("period", "2026")
