@@ -43,15 +43,6 @@ END
 "$PROGRAM" checks wide.csv > out
 test "$(tail -n 1 out)" = '2 passed, 0 failed, 0 lacking data'
 
-# The largest of 25,000 counterparties, each with four exposures. This takes a second or two.
-awk 'BEGIN {
-  print "item,counterparty,kind,value"
-  for (n = 1; n <= 25000; n++) for (k = 1; k <= 4; k++) print "exposure,c" n ",k" k "," n
-}' > nested.csv
-echo 'check largest: max(sum(exposure over kind) over counterparty) = 100000' > checks
-timeout 60 "$PROGRAM" checks nested.csv > out
-test "$(tail -n 1 out)" = '1 passed, 0 failed, 0 lacking data'
-
 # Formulas that nest almost as deep as they may.
 printf 'item,s,value,rounding\na,,1,exact\na,x,1,exact\n' > deep.csv
 awk 'function repeat(text, times,  all) { while (times-- > 0) all = all text; return all }

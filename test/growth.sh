@@ -1,0 +1,32 @@
+#!/bin/sh
+# Each way of nesting an `over` has to take seconds on 100,000 figures. Work that grew with the
+# square of the 25,000 counterparties would take minutes.
+set -eu
+
+# Counterparty n has an exposure of n of each of four kinds, and shares a parent with four others.
+awk 'BEGIN {
+  print "item,period,parent,counterparty,kind,value,rounding"
+  for (n = 1; n <= 25000; n++) for (k = 1; k <= 4; k++) {
+    print "exposure,2026,p" int((n + 4) / 5) ",c" n ",k" k "," n ",exact"
+  }
+}' > parents.csv
+cut -d , -f 1,2,4- parents.csv > figures.csv
+
+expect_pass() {
+  echo "check c: $2" > checks
+  summary=$(timeout 60 "$PROGRAM" --problems checks "$1") || true
+  if [ "$summary" != '1 passed, 0 failed, 0 lacking data' ]; then
+    echo "$2: this took over 60 s, or didn't pass"
+    exit 1
+  fi
+}
+
+expect_pass figures.csv 'max(sum(exposure over kind) over counterparty) = 100000'
+expect_pass figures.csv 'sum(max(exposure over counterparty) over kind) = 100000'
+expect_pass figures.csv 'max(sum(exposure over kind except (k1)) over counterparty) = 75000'
+expect_pass figures.csv 'max(sum(exposure[period = 2026] over kind) over counterparty) = 100000'
+expect_pass figures.csv 'max(min(sum(exposure over kind) over period) over counterparty) = 100000'
+expect_pass figures.csv 'max(max(sum(exposure over kind) over counterparty) over period) = 100000'
+expect_pass figures.csv 'max(sum(exposure over period) over counterparty, kind) = 25000'
+expect_pass parents.csv 'max(sum(exposure over counterparty, kind) over parent) = 499960'
+expect_pass parents.csv 'max(max(sum(exposure over kind) over counterparty) over parent) = 100000'
