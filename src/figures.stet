@@ -1,6 +1,6 @@
 // The figures that a team submits.
 import ./range { Range }
-import ./tags { Tags }
+import ./tags { Tag, Tags }
 
 pub data Source { file: Text, line: Int }
 
@@ -16,10 +16,43 @@ pub data Figure { item: Text, tags: Tags, amount: Amount?, source: Source }
 pub data Conflict { earlier: Source }
 
 // Holds at most one figure for each item and tags, so that nothing can be counted twice.
-pub type Submission { by_item: Map<Text, Map<Tags, Figure>> }
-  claim every item, figures in @by_item {
-    every tags, figure in figures { figure.item == item and figure.tags == tags }
+pub type Submission { by_item: Map<Text, ItemFigures> }
+  claim every item, own in @by_item {
+    every tags, figure in own.by_tags { figure.item == item and figure.tags == tags }
   }
+
+// `by_tag` has the positions in `by_tags` of the figures that have each tag.
+type ItemFigures { by_tags: Map<Tags, Figure>, by_tag: Map<Tag, List<Size>> }
+  claim every at in 0..@by_tags.size {
+    every tag in @by_tags.key_at(at).list { is_indexed(@by_tag, tag, at) }
+  }
+
+spec fn is_indexed(by_tag: Map<Tag, List<Size>>, tag: Tag, at: Int) -> Bool {
+  by_tag.get(tag) is some(positions) and positions.has(at)
+}
+
+fn ItemFigures.new() -> ItemFigures { ItemFigures { by_tags: Map(), by_tag: Map() } }
+
+fn ItemFigures.put(edit self, take figure: Figure) {
+  if not @by_tags.has(figure.tags) { add_to_index(edit @by_tag, figure.tags.list, @by_tags.size) }
+  @by_tags.put(figure.tags, figure)
+}
+
+fn add_to_index(edit by_tag: Map<Tag, List<Size>>, tags: [Tag], position: Size) {
+  claim every tag: Tag, at: Size {
+    is_indexed(by_tag, tag, at)
+      == (is_indexed(old by_tag, tag, at) or (at == position and tags.has(tag)))
+  }
+
+  for done, added in tags {
+    invariant every tag: Tag, at: Size {
+      is_indexed(by_tag, tag, at)
+        == (is_indexed(old by_tag, tag, at) or (at == position and tags[..done].has(tag)))
+    }
+
+    by_tag.get_or_insert(added, []).push(position)
+  }
+}
 
 pub spec fn Submission.holds(self, figure: Figure) -> Bool {
   @find(figure.item, figure.tags) == figure
@@ -57,14 +90,14 @@ pub fn Submission.add(edit self, take figure: Figure) {
     return
   }
 
-  @by_item.get_or_insert(figure.item, Map()).put(figure.tags, figure)
+  @by_item.get_or_insert(figure.item, ItemFigures.new()).put(figure)
 }
 
 pub fn Submission.find(self, item: Str, tags: Tags) -> read Figure? {
   from self
   claim if result is some(figure) { figure.item == item and figure.tags == tags }
 
-  (try @by_item.get(item)).get(tags)
+  (try @by_item.get(item)).by_tags.get(tags)
 }
 
 pub fn Submission.has_item(self, item: Str) -> Bool { @by_item.has(item) }
@@ -73,6 +106,30 @@ pub fn Submission.has_item(self, item: Str) -> Bool { @by_item.has(item) }
 pub fn Submission.tags_of(self, item: Str) -> List<Tags> {
   claim every tags: Tags { result.has(tags) == (@find(item, tags) is not none) }
 
-  figures = @by_item.get(item) else return []
-  figures.keys()
+  own = @by_item.get(item) else return []
+  own.by_tags.keys()
+}
+
+// Returns the tags of each of the item's figures that has all of `wanted`. It looks only at those
+// that have the rarest of them.
+pub fn Submission.tags_having(self, item: Str, wanted: [Tag]) -> List<Tags> {
+  claim every tags: Tags {
+    result.has(tags)
+      == (@find(item, tags) is not none and every tag in wanted { tags.list.has(tag) })
+  }
+
+  own = @by_item.get(item) else return []
+  rarest = wanted.min_by(tag => own.by_tag.get(tag)?.size else 0) else return own.by_tags.keys()
+  prove every tags: Tags {
+    if own.by_tags.has(tags) and tags.list.has(rarest) {
+      own.by_tags.position(tags) is some(at)
+        and own.by_tags.key_at(at) == tags
+        and is_indexed(own.by_tag, rarest, at)
+    }
+  }
+
+  positions = own.by_tag.get(rarest) else return []
+  positions
+    .filter(at => wanted.all(tag => own.by_tags.key_at(at).list.has(tag)))
+    .map(at => own.by_tags.key_at(at))
 }

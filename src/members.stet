@@ -1,7 +1,7 @@
 // Finds what an `over` runs through.
 import ./checks { Formula, Override, Reference, Span }
 import ./figures { Submission }
-import ./tags { Tags }
+import ./tags { Tag, Tags }
 
 // A member has a value for each of the spans, and nothing else. Its values for those without a list
 // have to be reported together, by a figure that the body could pick in some group.
@@ -175,7 +175,12 @@ fn stems_of(
     result.has(stem) == gives_stem(reference, stem, spans, submission, unlisted)
   }
 
-  picked = submission.tags_of(reference.item).filter(tags => {
+  // An inner `over` comes here for each outer member, so it mustn't go through all of the figures.
+  fixed = reference.overrides.filter_map(o => {
+    if o.choice is :value(value) { Tag { dimension: o.dimension, value } } else { none }
+  })
+
+  picked = submission.tags_having(reference.item, fixed).filter(tags => {
     spans.all(span => span.admits(tags)) and reference.overrides.all(o => o.admits(tags))
   })
 
