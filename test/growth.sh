@@ -14,9 +14,9 @@ cut -d , -f 1,2,4- parents.csv > figures.csv
 
 expect_pass() {
   echo "check c: $2" > checks
-  summary=$(timeout 60 "$PROGRAM" --problems checks "$1") || true
+  summary=$(timeout 30 "$PROGRAM" --problems checks "$1") || true
   if [ "$summary" != '1 passed, 0 failed, 0 lacking data' ]; then
-    echo "$2: this took over 60 s, or didn't pass"
+    echo "$2: this took over 30 s, or didn't pass"
     exit 1
   fi
 }
@@ -30,3 +30,7 @@ expect_pass figures.csv 'max(max(sum(exposure over kind) over counterparty) over
 expect_pass figures.csv 'max(sum(exposure over period) over counterparty, kind) = 25000'
 expect_pass parents.csv 'max(sum(exposure over counterparty, kind) over parent) = 499960'
 expect_pass parents.csv 'max(max(sum(exposure over kind) over counterparty) over parent) = 100000'
+
+# A total inside an `over` is the same for each member. This one is 1250050000.
+own='sum(exposure over kind)'
+expect_pass figures.csv "sum($own / sum(exposure over counterparty, kind) over counterparty) = 1"
