@@ -31,6 +31,17 @@ expect_pass figures.csv 'max(sum(exposure over period) over counterparty, kind) 
 expect_pass parents.csv 'max(sum(exposure over counterparty, kind) over parent) = 499960'
 expect_pass parents.csv 'max(max(sum(exposure over kind) over counterparty) over parent) = 100000'
 
-# A total inside an `over` is the same for each member. This one is 1250050000.
+# A total inside an `over` is the same for each member, however it's written.
 own='sum(exposure over kind)'
-expect_pass figures.csv "sum($own / sum(exposure over counterparty, kind) over counterparty) = 1"
+for total in \
+  'sum(exposure over counterparty, kind)' \
+  "sum($own over counterparty)" \
+  'sum(sum(exposure over counterparty) over kind)' \
+  'sum(4 * exposure[kind = k1] over counterparty)'
+do
+  expect_pass figures.csv "sum($own / $total over counterparty) = 1"
+done
+
+# A subtotal is the same for some of the members, and not for others.
+expect_pass figures.csv 'sum(exposure / sum(exposure over counterparty) over counterparty, kind) = 4'
+expect_pass figures.csv 'sum(sum(exposure / sum(exposure over counterparty) over kind) over counterparty) = 4'
