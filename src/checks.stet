@@ -162,6 +162,39 @@ pub fn Formula.references_open_to(self, spans: [Span], bound: [Override]) -> Lis
   }
 }
 
+// One of the formula's references takes the dimension from an `over` around the formula.
+pub spec fn Formula.inherits(self, dimension: Str) -> Bool {
+  match self {
+    :constant(_) => false
+    :figure(reference) => not sets(reference.overrides, dimension)
+    :unary(_, operand) => operand.inherits(dimension)
+    :combined(_, operands) => any operand in operands { operand.inherits(dimension) }
+    :over(_, body, spans) => not includes(spans, dimension) and body.inherits(dimension)
+  }
+}
+
+fn Formula.depends_on(self, dimension: Str) -> Bool {
+  claim result == @inherits(dimension)
+
+  match self {
+    :constant(_) => false
+    :figure(reference) => not reference.has_override(dimension)
+    :unary(_, operand) => operand.depends_on(dimension)
+    :combined(_, operands) => operands.any(operand => operand.depends_on(dimension))
+    :over(_, body, spans) =>
+      not spans.any(span => span.dimension == dimension) and body.depends_on(dimension)
+  }
+}
+
+// Returns the choices in `bound` that reach one of the formula's references.
+pub fn Formula.inherited(self, bound: [Override]) -> List<Override> {
+  claim every override: Override {
+    result.has(override) == (bound.has(override) and @inherits(override.dimension))
+  }
+
+  bound.filter(override => @depends_on(override.dimension))
+}
+
 // The formula names the dimension in brackets or after `over`.
 pub spec fn Formula.varies(self, dimension: Str) -> Bool {
   match self {

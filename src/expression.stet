@@ -13,6 +13,7 @@ pub type Expression =
   | input(Size)
   | unary(Unary, Expression)
   | binary(Operator, Expression, Expression)
+  | shared(Size, Frozen<Expression>)  // a part that's used many times, and its number
 
 // What the expression comes to if its inputs truly have these values.
 pub spec fn Expression.true_value(self, truths: [Ratio]) -> Ratio? {
@@ -22,6 +23,7 @@ pub spec fn Expression.true_value(self, truths: [Ratio]) -> Ratio? {
     :unary(unary, operand) => unary.true_value(try operand.true_value(truths))
     :binary(operator, a, b) =>
       operator.true_value(try a.true_value(truths), try b.true_value(truths))
+    :shared(_, part) => part.true_value(truths)
   }
 }
 
@@ -55,6 +57,7 @@ pub spec fn Expression.needs_missing(self, inputs: [Range?]) -> Bool {
     :input(at) => inputs.get(at) is not some(some(_))
     :unary(_, operand) => operand.needs_missing(inputs)
     :binary(_, a, b) => a.needs_missing(inputs) or b.needs_missing(inputs)
+    :shared(_, part) => part.needs_missing(inputs)
   }
 }
 
@@ -72,6 +75,7 @@ pub spec fn Expression.allows(self, working: Working, inputs: [Range?]) -> Bool 
       and a.allows(x, inputs)
       and b.allows(y, inputs)
       and operator.gives(x.value, y.value, working.value)
+    :shared(_, part) => part.allows(working, inputs)
   }
 }
 
@@ -96,6 +100,7 @@ pub spec fn Expression.can_divide_by_zero(self, inputs: [Range?]) -> Bool {
     :unary(unary, operand) => operand.can_divide_by_zero(inputs)
       or (unary == :reciprocal and operand.can_be(Ratio { top: 0, bottom: 1 }, inputs))
     :binary(_, a, b) => a.can_divide_by_zero(inputs) or b.can_divide_by_zero(inputs)
+    :shared(_, part) => part.can_divide_by_zero(inputs)
   }
 }
 
@@ -114,6 +119,25 @@ pub spec fn Expression.has_input(self, at: Int) -> Bool {
     :input(own) => own == at
     :unary(_, operand) => operand.has_input(at)
     :binary(_, a, b) => a.has_input(at) or b.has_input(at)
+    :shared(_, part) => part.has_input(at)
+  }
+}
+
+pub type SharedParts = List<Frozen<Expression>>
+
+// Each shared part of the expression is the one that has its number in `parts`.
+pub spec fn Expression.draws_on(self, parts: [Frozen<Expression>]) -> Bool {
+  every at: Size, part: Frozen<Expression> {
+    if @shares(at, part) { parts.get(at) == part }
+  }
+}
+
+pub spec fn Expression.shares(self, at: Size, part: Frozen<Expression>) -> Bool {
+  match self {
+    :constant(_) | :input(_) => false
+    :unary(_, operand) => operand.shares(at, part)
+    :binary(_, a, b) => a.shares(at, part) or b.shares(at, part)
+    :shared(number, own) => (number == at and own == part) or own.shares(at, part)
   }
 }
 
@@ -135,28 +159,61 @@ pub fn combine(operator: Operator, operands: [Expression]) -> Expression {
     result.has_input(at) == any operand in operands { operand.has_input(at) }
   }
 
+  claim every at: Size, part: Frozen<Expression> {
+    result.shares(at, part) == any operand in operands { operand.shares(at, part) }
+  }
+
   if operands.size == 1 { return operands[0] }
   half = operands.size / 2
   :binary(operator, combine(operator, operands[..half]), combine(operator, operands[half..]))
 }
 
-// Returns none if an input that it needs is missing, or a divisor could be zero.
-fn Expression.range(self, inputs: [Range?]) -> Range? {
-  claim every truths: List<Ratio> {
-    if are_possible(truths, inputs) and result is some(range) {
+spec fn Expression.is_bounded_by(self, bounds: Range?, inputs: [Range?]) -> Bool {
+  every truths: List<Ratio> {
+    if are_possible(truths, inputs) and bounds is some(range) {
       @true_value(truths) is some(x) and range.holds(x)
     }
   }
+}
 
-  claim @has_range(result, inputs)
+// The range of each shared part that has been worked out, by its number.
+type Worked = Map<Size, Range?>
+
+spec fn is_right(worked: Worked, parts: [Frozen<Expression>], inputs: [Range?]) -> Bool {
+  every at, range in worked {
+    parts.get(at) is some(part)
+      and part.is_bounded_by(range, inputs)
+      and part.has_range(range, inputs)
+  }
+}
+
+// Returns none if an input that it needs is missing, or a divisor could be zero.
+fn Expression.range(
+  self,
+  inputs: [Range?],
+  parts: ProofOnly<SharedParts>,
+  edit worked: Worked,
+) -> Range? {
+  proved require @draws_on(parts) and is_right(worked, parts, inputs)
+  claim @is_bounded_by(result, inputs) and @has_range(result, inputs)
+  claim is_right(worked, parts, inputs)
 
   proof can_be_by_operands(self, inputs)
 
   match self {
     :constant(number) => Range.exactly(number)
     :input(at) => inputs[at]
-    :unary(unary, operand) => unary.apply(try operand.range(inputs))
-    :binary(operator, a, b) => operator.apply(try a.range(inputs), try b.range(inputs))
+    :unary(unary, operand) => unary.apply(try operand.range(inputs, parts, edit worked))
+    :binary(operator, a, b) => {
+      first = try a.range(inputs, parts, edit worked)
+      operator.apply(first, try b.range(inputs, parts, edit worked))
+    }
+    :shared(at, part) => {
+      if worked.get(at) is some(earlier) { return earlier }
+      range = part.range(inputs, parts, edit worked)
+      worked[at] = range
+      range
+    }
   }
 }
 
@@ -237,7 +294,24 @@ fn Operator.apply(self, a: Range, b: Range) -> Range {
   }
 }
 
-pub data Condition { left: Expression, comparison: Comparison, right: Expression }
+pub type Condition {
+  pub readonly left: Expression,
+  pub readonly comparison: Comparison,
+  pub readonly right: Expression,
+  parts: SharedParts,
+}
+  claim @left.draws_on(@parts) and @right.draws_on(@parts)
+
+pub fn Condition.new(
+  take left: Expression,
+  comparison: Comparison,
+  take right: Expression,
+  take parts: SharedParts,
+) -> Condition {
+  proved require left.draws_on(parts) and right.draws_on(parts)
+
+  Condition { left, comparison, right, parts }
+}
 
 pub spec fn Condition.is_true(self, truths: [Ratio]) -> Bool {
   @left.true_value(truths) is some(x)
@@ -276,8 +350,9 @@ pub fn Condition.judge(self, inputs: [Range?]) -> Verdict {
     @needs_missing(inputs) or @left.can_divide_by_zero(inputs) or @right.can_divide_by_zero(inputs)
   }
 
-  left = @left.range(inputs)
-  right = @right.range(inputs)
+  var worked: Worked = Map()
+  left = @left.range(inputs, proof_only(@parts), edit worked)
+  right = @right.range(inputs, proof_only(@parts), edit worked)
   outcome: Outcome = if left is some(a) and right is some(b) {
     if @comparison.could_hold(a, b) { :passed } else { :failed }
   } else {

@@ -26,6 +26,7 @@ proof fn can_be_by_operands(expression: Expression, inputs: [Range?]) {
           prove expression.allows(Working { value: z, operands: [x, y] }, inputs)
         }
       }
+      :shared(_, _) => {}
     }
   }
 }
@@ -38,5 +39,6 @@ spec fn can_be_given_operands(expression: Expression, z: Ratio, inputs: [Range?]
     :binary(operator, a, b) => any x: Ratio, y: Ratio {
       a.can_be(x, inputs) and b.can_be(y, inputs) and operator.gives(x, y, z)
     }
+    :shared(_, part) => part.can_be(z, inputs)
   }
 }

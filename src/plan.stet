@@ -2,7 +2,7 @@
 part plan_lemmas
 
 import ./checks { Check, Formula, Override, Reference, Span }
-import ./expression { Condition, Expression, Operator }
+import ./expression { Condition, Expression, Operator, SharedParts }
 import ./figures { Submission }
 import ./fraction { Fraction }
 import ./members
@@ -17,6 +17,10 @@ pub data Plan {
 
 // Where each distinct reference is in a plan's list.
 pub type Positions = Map<Reference, Size>
+
+// Each `over` that has been written out for several members of an outer one to share. It's found by
+// its formula and the choices that reach it.
+type Shared { numbers: Map<(Formula, List<Override>), Size> = Map(), parts: SharedParts = [] }
 
 // The expression is the formula, with each `over` replaced by its body once for each member.
 // `bound` is what each enclosing `over` has chosen, and `positions` gives each reference's input.
@@ -40,6 +44,12 @@ pub spec fn is_written_out(
         is_written_out(parts[at], operand, bound, submission, positions)
       }
     :over(operator, body, spans) => {
+      if not (formula.inherited(bound) returns _) { return false }
+      if formula.inherited(bound).size < bound.size {
+        return expression is :shared(_, part)
+          and is_written_out(part.value, formula, formula.inherited(bound), submission, positions)
+      }
+
       if not (passes(body, spans, bound, submission) returns _) { return false }
       all = passes(body, spans, bound, submission)
       if all.is_empty() {
@@ -92,15 +102,15 @@ pub fn Plan.new(check: Check, submission: Submission) -> Plan {
         and any reference in result.references { checks.sets(reference.overrides, dimension) })
   }
 
-  var positions: Positions = Map()
-  left = expand(check.left, [], submission, edit positions)
+  var positions: Positions = Map(), shared = Shared {}
+  left = expand(check.left, [], submission, edit positions, edit shared)
   spec after_left = positions
-  right = expand(check.right, [], submission, edit positions)
+  right = expand(check.right, [], submission, edit positions, edit shared)
   proof stays_written_out(left, check.left, [], submission, after_left, positions)
   references = positions.keys()
   prove numbers(positions, references)
   Plan {
-    condition: Condition { left, comparison: check.comparison, right },
+    condition: Condition(left, check.comparison, right, shared.parts),
     references,
     varied: varied_by(references, check.scope),
     scope: check.scope,
@@ -133,9 +143,12 @@ fn expand(
   bound: [Override],
   submission: Submission,
   edit positions: Positions,
+  edit shared: Shared,
 ) -> Expression {
-  proved require is_in_order(positions)
+  proved require is_in_order(positions) and is_kept_right(shared, submission, positions)
   claim is_in_order(positions) and extends(positions, old positions)
+  claim is_kept_right(shared, submission, positions) and keeps_parts(shared, old shared)
+  claim result.draws_on(shared.parts)
   claim is_written_out(result, formula, bound, submission, positions)
   claim adds_only_inputs([result], positions, old positions)
   claim adds_only_varied(formula, bound, positions, old positions)
@@ -144,9 +157,12 @@ fn expand(
     :constant(number) => :constant(number)
     :figure(reference) => {
       next = positions.size
-      :input(positions.get_or_insert(reference.within(bound), next))
+      at = positions.position_or_insert(reference.within(bound), next)
+      proof stays_kept_right(shared, submission, old positions, positions)
+      :input(at)
     }
-    :unary(unary, operand) => :unary(unary, expand(operand, bound, submission, edit positions))
+    :unary(unary, operand) =>
+      :unary(unary, expand(operand, bound, submission, edit positions, edit shared))
     :combined(operator, operands) => {
       var parts = List<Expression>()
       for at, operand in operands {
@@ -158,9 +174,11 @@ fn expand(
         }
 
         invariant adds_only_inputs(parts, positions, old positions)
+        invariant is_kept_right(shared, submission, positions) and keeps_parts(shared, old shared)
+        invariant every part in parts { part.draws_on(shared.parts) }
 
         spec before = positions
-        parts.push(expand(operand, bound, submission, edit positions))
+        parts.push(expand(operand, bound, submission, edit positions, edit shared))
         prove every i in 0..at {
           is_written_out(parts[i], operands[i], bound, submission, positions)
         } by {
@@ -171,12 +189,18 @@ fn expand(
       expression.combine(operator, parts)
     }
     :over(operator, body, spans) => {
+      // A total that ignores an outer `over`'s choice would be the same for each of its members.
+      inherited = formula.inherited(bound)
+      if inherited.size < bound.size {
+        return expand_once(formula, inherited, submission, edit positions, edit shared)
+      }
+
       all = passes(body, spans, bound, submission)
 
       // With no members, the body is taken with its figures missing. That's the min and the max. A
       // sum is 0, but only if the body allows for those figures being missing.
       if all.is_empty() {
-        part = expand(body, empty_pass(spans, bound), submission, edit positions)
+        part = expand(body, empty_pass(spans, bound), submission, edit positions, edit shared)
         if operator != :sum { return part }
         return :binary(:product, :constant(Fraction.whole(0)), part)
       }
@@ -191,10 +215,12 @@ fn expand(
         }
 
         invariant adds_only_inputs(parts, positions, old positions)
+        invariant is_kept_right(shared, submission, positions) and keeps_parts(shared, old shared)
+        invariant every part in parts { part.draws_on(shared.parts) }
         invariant adds_only_varied(formula, bound, positions, old positions)
 
         spec before = positions
-        parts.push(expand(body, inner, submission, edit positions))
+        parts.push(expand(body, inner, submission, edit positions, edit shared))
         prove every i in 0..at {
           is_written_out(parts[i], body, all[i], submission, positions)
         } by {
@@ -205,6 +231,33 @@ fn expand(
       expression.combine(operator, parts)
     }
   }
+}
+
+// Writes the formula out the first time, and after that returns the same part.
+fn expand_once(
+  formula: Formula,
+  bound: [Override],
+  submission: Submission,
+  edit positions: Positions,
+  edit shared: Shared,
+) -> Expression {
+  proved require is_in_order(positions) and is_kept_right(shared, submission, positions)
+  claim is_in_order(positions) and extends(positions, old positions)
+  claim is_kept_right(shared, submission, positions) and keeps_parts(shared, old shared)
+  claim result.draws_on(shared.parts)
+  claim result is :shared(_, part)
+    and is_written_out(part.value, formula, bound, submission, positions)
+  claim adds_only_inputs([result], positions, old positions)
+  claim adds_only_varied(formula, bound, positions, old positions)
+
+  key = (copy formula, copy bound)
+  if shared.numbers.get(key) is some(at) { return :shared(at, shared.parts[at]) }
+
+  part = Frozen.of(expand(formula, bound, submission, edit positions, edit shared))
+  at = shared.parts.size
+  shared.numbers[key] = at
+  shared.parts.push(part)
+  :shared(at, part)
 }
 
 // Returns what's bound inside an `over`, for each of its members in turn: the member's values for

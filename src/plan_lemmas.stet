@@ -9,6 +9,18 @@ spec fn extends(after: Positions, before: Positions) -> Bool {
   every reference, at in before { after.get(reference) == at }
 }
 
+spec fn is_kept_right(shared: Shared, submission: Submission, positions: Positions) -> Bool {
+  every key, at in shared.numbers {
+    shared.parts.get(at) is some(part)
+      and part.draws_on(shared.parts)
+      and is_written_out(part.value, key.0, key.1, submission, positions)
+  }
+}
+
+spec fn keeps_parts(after: Shared, before: Shared) -> Bool {
+  every at, part in before.parts { after.parts.get(at) == part }
+}
+
 spec fn adds_only_inputs(parts: [Expression], after: Positions, before: Positions) -> Bool {
   every reference, at in after {
     before.has(reference) or any part in parts { part.has_input(at) }
@@ -53,6 +65,15 @@ proof fn stays_written_out(
       }
     }
     :over(operator, body, spans) => {
+      inherited = formula.inherited(bound)
+      if inherited.size < bound.size {
+        if expression is :shared(_, part) {
+          stays_written_out(part.value, formula, inherited, submission, before, after)
+        }
+
+        return
+      }
+
       all = passes(body, spans, bound, submission)
       if all.is_empty() and operator != :sum {
         stays_written_out(expression, body, empty_pass(spans, bound), submission, before, after)
@@ -66,5 +87,21 @@ proof fn stays_written_out(
         }
       }
     }
+  }
+}
+
+proof fn stays_kept_right(
+  shared: Shared,
+  submission: Submission,
+  before: Positions,
+  after: Positions,
+) {
+  require extends(after, before), is_kept_right(shared, submission, before)
+  claim is_kept_right(shared, submission, after)
+
+  prove every key, at in shared.numbers {
+    is_written_out(shared.parts[at].value, key.0, key.1, submission, after)
+  } by {
+    stays_written_out(shared.parts[at].value, key.0, key.1, submission, before, after)
   }
 }
