@@ -45,3 +45,9 @@ done
 # A subtotal is the same for some of the members, and not for others.
 expect_pass figures.csv 'sum(exposure / sum(exposure over counterparty) over counterparty, kind) = 4'
 expect_pass figures.csv 'sum(sum(exposure / sum(exposure over counterparty) over kind) over counterparty) = 4'
+
+# An inner `over` gets members from a figure that's the same for each outer member.
+{ cat figures.csv; for k in 1 2 3 4; do echo "exposure,2026,,k$k,312512500,exact"; done; } > totals.csv
+share='exposure / exposure[counterparty = none]'
+expect_pass totals.csv "sum(sum($share over kind) over counterparty) = 4"
+expect_pass totals.csv "sum(sum(sum($share over kind) over counterparty) over period) = 4"
