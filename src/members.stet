@@ -48,28 +48,67 @@ pub spec fn could_pick(
     and every override in reference.overrides { override.could_pick(reported) }
 }
 
-// `outer` is what the enclosing `over`s have chosen for other dimensions.
-pub fn of(body: Formula, spans: [Span], outer: [Override], submission: Submission) -> List<Tags> {
-  require are_distinct(spans)
-
-  // Each member is there, just once.
-  claim every member: Tags {
-    result.has(member) == is_member(member, body, spans, outer, submission)
-  }
-
-  claim every i in 0..result.size {
-    every j in 0..i {
-      any dimension: Text { result[i].get(dimension) != result[j].get(dimension) }
+// Each member is there, just once.
+pub spec fn are_all(
+  all: [Tags],
+  body: Formula,
+  spans: [Span],
+  outer: [Override],
+  submission: Submission,
+) -> Bool {
+  opaque
+  (every member: Tags {
+    all.has(member) == is_member(member, body, spans, outer, submission)
+  })
+    and every i in 0..all.size {
+      every j in 0..i {
+        any dimension: Text { all[i].get(dimension) != all[j].get(dimension) }
+      }
     }
-  } by {
-    tags.equal_if_they_agree(result[i], result[j])
+}
+
+// What `stems_of` has given so far. A reference that ignores an outer `over` is asked about again
+// for each of its members.
+pub type Searches { stems: Map<Search, List<Tags>> = Map() }
+type Search { reference: Reference, spans: List<Span>, unlisted: List<Text> }
+
+pub fn Searches.new() -> Searches { Searches {} }
+
+pub spec fn Searches.are_of(self, submission: Submission) -> Bool {
+  every search, stems in @stems {
+    every stem: Tags {
+      stems.has(stem)
+        == gives_stem(search.reference, stem, search.spans, submission, search.unlisted)
+    }
+  }
+}
+
+// `outer` is what the enclosing `over`s have chosen for other dimensions.
+pub fn of(
+  body: Formula,
+  spans: [Span],
+  outer: [Override],
+  submission: Submission,
+  edit searches: Searches,
+) -> List<Tags> {
+  require are_distinct(spans)
+  proved require searches.are_of(submission)
+  claim searches.are_of(submission)
+  claim are_all(result, body, spans, outer, submission) by {
+    prove every i in 0..result.size {
+      every j in 0..i {
+        any dimension: Text { result[i].get(dimension) != result[j].get(dimension) }
+      }
+    } by {
+      tags.equal_if_they_agree(result[i], result[j])
+    }
   }
 
   unlisted = spans.filter(span => span.values is :except(_)).map(span => span.dimension)
   stems = if unlisted.is_empty() {
     [Tags.new()]
   } else {
-    reported_stems(body, spans, outer, submission, unlisted)
+    reported_stems(body, spans, outer, submission, unlisted, edit searches)
   }
 
   all = with_listed(stems, spans)
@@ -124,7 +163,10 @@ fn reported_stems(
   outer: [Override],
   submission: Submission,
   unlisted: [Text],
+  edit searches: Searches,
 ) -> List<Tags> {
+  proved require searches.are_of(submission)
+  claim searches.are_of(submission)
   claim every stem: Tags {
     result.has(stem) == any reported: Tags {
       is_offered(reported, body, spans, outer, submission) and is_stem_of(stem, reported, unlisted)
@@ -139,7 +181,14 @@ fn reported_stems(
         == any done in references[..at] { gives_stem(done, stem, spans, submission, unlisted) }
     }
 
-    found.extend(stems_of(reference, spans, submission, unlisted))
+    invariant searches.are_of(submission)
+
+    search = Search { reference, spans: copy spans, unlisted: copy unlisted }
+    if not searches.stems.has(search) {
+      searches.stems[search] = stems_of(reference, spans, submission, unlisted)
+    }
+
+    found.extend(searches.stems[search])
   }
 
   found.keys().sorted()
@@ -188,7 +237,7 @@ fn stems_of(
     picked.has(reported) == could_pick(reference, reported, spans, submission)
   }
 
-  picked.map(reported => stem_of(reported, unlisted))
+  Set.of(picked.map(reported => stem_of(reported, unlisted))).keys()
 }
 
 fn stem_of(reported: Tags, unlisted: [Text]) -> Tags {

@@ -5,7 +5,7 @@ import ./checks { Check, Formula, Override, Reference, Span }
 import ./expression { Condition, Expression, Operator, SharedParts }
 import ./figures { Submission }
 import ./fraction { Fraction }
-import ./members
+import ./members { Searches }
 import ./tags { Tags }
 
 pub data Plan {
@@ -18,9 +18,13 @@ pub data Plan {
 // Where each distinct reference is in a plan's list.
 pub type Positions = Map<Reference, Size>
 
-// Each `over` that has been written out for several members of an outer one to share. It's found by
-// its formula and the choices that reach it.
-type Shared { numbers: Map<(Formula, List<Override>), Size> = Map(), parts: SharedParts = [] }
+// The work that several members of an `over` share.
+type Shared {
+  searches: Searches = Searches.new(),
+  parts: SharedParts = [],
+  // each part's, by what it was written from
+  numbers: Map<(Formula, List<Override>), Size> = Map(),
+}
 
 // The expression is the formula, with each `over` replaced by its body once for each member.
 // `bound` is what each enclosing `over` has chosen, and `positions` gives each reference's input.
@@ -50,26 +54,67 @@ pub spec fn is_written_out(
           and is_written_out(part.value, formula, formula.inherited(bound), submission, positions)
       }
 
-      if not (passes(body, spans, bound, submission) returns _) { return false }
-      all = passes(body, spans, bound, submission)
-      if all.is_empty() {
-        if not (empty_pass(spans, bound) returns _) { return false }
-        inner = empty_pass(spans, bound)
-
-        // Only a sum can come to a value that its body never has.
-        if operator != :sum {
-          return is_written_out(expression, body, inner, submission, positions)
-        }
-
-        return expression is :binary(:product, :constant(zero), part)
-          and zero.value().top == 0
-          and is_written_out(part, body, inner, submission, positions)
-      }
-
-      expression.operands(operator, all.size) is some(parts) and every at, inner in all {
-        is_written_out(parts[at], body, inner, submission, positions)
+      any all: List<List<Override>> {
+        are_passes(all, body, spans, bound, submission)
+          and joins(expression, operator, body, spans, all, bound, submission, positions)
       }
     }
+  }
+}
+
+// The expression is an `over` whose body is written out for each of `all` in turn.
+pub spec fn joins(
+  expression: Expression,
+  operator: Operator,
+  body: Formula,
+  spans: [Span],
+  all: [List<Override>],
+  bound: [Override],
+  submission: Submission,
+  positions: Positions,
+) -> Bool {
+  if all.is_empty() {
+    if not (empty_pass(spans, bound) returns _) { return false }
+    inner = empty_pass(spans, bound)
+
+    // Only a sum can come to a value that its body never has.
+    if operator != :sum {
+      return is_written_out(expression, body, inner, submission, positions)
+    }
+
+    return expression is :binary(:product, :constant(zero), part)
+      and zero.value().top == 0
+      and is_written_out(part, body, inner, submission, positions)
+  }
+
+  expression.operands(operator, all.size) is some(parts) and every at, inner in all {
+    is_written_out(parts[at], body, inner, submission, positions)
+  }
+}
+
+// `all` is what's bound inside an `over`, for each of its members in turn: the member's values for
+// the `over`'s own dimensions, and what was already bound for the others.
+pub spec fn are_passes(
+  all: [List<Override>],
+  body: Formula,
+  spans: [Span],
+  bound: [Override],
+  submission: Submission,
+) -> Bool {
+  opaque
+  checks.passed_through(bound, spans) returns _ and any found: List<Tags> {
+    members.are_all(found, body, spans, checks.passed_through(bound, spans), submission)
+      and all.size == found.size
+      and every at, inner in all {
+        every override: Override {
+          inner.has(override)
+            == if checks.includes(spans, override.dimension) {
+              override.choice is :value(value) and found[at].get(override.dimension) == value
+            } else {
+              bound.has(override)
+            }
+        }
+      }
   }
 }
 
@@ -195,7 +240,7 @@ fn expand(
         return expand_once(formula, inherited, submission, edit positions, edit shared)
       }
 
-      all = passes(body, spans, bound, submission)
+      all = passes(body, spans, bound, submission, edit shared.searches)
 
       // With no members, the body is taken with its figures missing. That's the min and the max. A
       // sum is 0, but only if the body allows for those figures being missing.
@@ -260,29 +305,19 @@ fn expand_once(
   :shared(at, part)
 }
 
-// Returns what's bound inside an `over`, for each of its members in turn: the member's values for
-// the `over`'s own dimensions, and what was already bound for the others.
-pub fn passes(
+fn passes(
   body: Formula,
   spans: [Span],
   bound: [Override],
   submission: Submission,
+  edit searches: Searches,
 ) -> List<List<Override>> {
-  spec all = members.of(body, spans, checks.passed_through(bound, spans), submission)
-  claim result.size == all.size
-  claim every at, inner in result {
-    every override: Override {
-      inner.has(override)
-        == if checks.includes(spans, override.dimension) {
-          override.choice is :value(value) and all[at].get(override.dimension) == value
-        } else {
-          bound.has(override)
-        }
-    }
-  }
+  proved require searches.are_of(submission)
+  claim searches.are_of(submission) and are_passes(result, body, spans, bound, submission)
 
   outer = checks.passed_through(bound, spans)
-  members.of(body, spans, outer, submission).map(member => choices(member) + copy outer)
+  members.of(body, spans, outer, submission, edit searches)
+    .map(member => choices(member) + copy outer)
 }
 
 fn choices(member: Tags) -> List<Override> {

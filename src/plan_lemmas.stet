@@ -10,7 +10,7 @@ spec fn extends(after: Positions, before: Positions) -> Bool {
 }
 
 spec fn is_kept_right(shared: Shared, submission: Submission, positions: Positions) -> Bool {
-  every key, at in shared.numbers {
+  shared.searches.are_of(submission) and every key, at in shared.numbers {
     shared.parts.get(at) is some(part)
       and part.draws_on(shared.parts)
       and is_written_out(part.value, key.0, key.1, submission, positions)
@@ -74,16 +74,21 @@ proof fn stays_written_out(
         return
       }
 
-      all = passes(body, spans, bound, submission)
-      if all.is_empty() and operator != :sum {
-        stays_written_out(expression, body, empty_pass(spans, bound), submission, before, after)
-      } else if all.is_empty() and expression is :binary(_, _, part) {
-        stays_written_out(part, body, empty_pass(spans, bound), submission, before, after)
-      } else if expression.operands(operator, all.size) is some(parts) {
-        prove every at, inner in all {
-          is_written_out(parts[at], body, inner, submission, after)
-        } by {
-          stays_written_out(parts[at], body, inner, submission, before, after)
+      prove every all: List<List<Override>> {
+        if joins(expression, operator, body, spans, all, bound, submission, before) {
+          joins(expression, operator, body, spans, all, bound, submission, after)
+        }
+      } by {
+        if all.is_empty() and operator != :sum {
+          stays_written_out(expression, body, empty_pass(spans, bound), submission, before, after)
+        } else if all.is_empty() and expression is :binary(_, _, part) {
+          stays_written_out(part, body, empty_pass(spans, bound), submission, before, after)
+        } else if expression.operands(operator, all.size) is some(parts) {
+          prove every at, inner in all {
+            is_written_out(parts[at], body, inner, submission, after)
+          } by {
+            stays_written_out(parts[at], body, inner, submission, before, after)
+          }
         }
       }
     }
