@@ -199,3 +199,38 @@ test "--json prints each evaluation on a line, with exact ranges" with scenarios
     expect run_command("--json checks a.csv") == CommandResult { exit_code: 1, stdout }
   })
 }
+
+// `stet test --thorough` damages these two files, so they have every part of their formats.
+test "a return that uses the whole language" with scenarios {
+  checks = """
+    # The sectors of the return.
+    list sectors = (households, "central banks")
+    check by_sector: loans = sum(loans over sector in sectors)
+    check others: loans >= sum(loans or 0 over sector except (households), country)
+    check share for each sector: loans / loans[sector = none] < 80%
+    check largest: max(loans / sum(loans over sector) over sector) > 0.8
+    check euro for each currency in (EUR): abs(-"net flow") <= min(2 * loans[sector = none], 50)
+    check roll-1 for each period except (2026-09-30):
+      stock = stock[period - 1 quarter] + "net flow"
+    """
+  figures = """
+    Item,Period,Currency,Sector,Country,Value,Rounding
+    loans,2026-12-31,EUR,,,121000,1000
+    loans,2026-12-31,EUR,households,,90000,1000
+    loans,2026-12-31,EUR,"central banks",,30000.00,
+    stock,2026-09-30,EUR,,,100,exact
+    stock,2026-12-31,EUR,,,,
+    net flow,2026-12-31,EUR,,,-12.5,0.5
+    """
+  with_files(checks, figures, () => {
+    result = run_command("--problems checks a.csv")
+    titles = result.stdout.lines().filter(line => line.contains("period = 2026-12-31, currency"))
+    expect titles == [
+      "  FAILED  period = 2026-12-31, currency = EUR",
+      "  LACKING DATA  period = 2026-12-31, currency = EUR",
+    ]
+    expect result.stdout.starts_with("largest: ") and result.stdout.contains("\nroll-1 ")
+    expect result.stdout.ends_with("\n5 passed, 1 failed, 1 lacking data\n")
+    expect run_command("--json checks a.csv").stdout.lines().size == 7
+  })
+}
