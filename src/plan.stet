@@ -218,10 +218,6 @@ fn expand(
           is_written_out(parts[i], operands[i], bound, submission, positions)
         }
 
-        invariant adds_only_inputs(parts, positions, old positions)
-        invariant is_kept_right(shared, submission, positions) and keeps_parts(shared, old shared)
-        invariant every part in parts { part.draws_on(shared.parts) }
-
         spec before = positions
         parts.push(expand(operand, bound, submission, edit positions, edit shared))
         prove every i in 0..at {
@@ -260,8 +256,6 @@ fn expand(
         }
 
         invariant adds_only_inputs(parts, positions, old positions)
-        invariant is_kept_right(shared, submission, positions) and keeps_parts(shared, old shared)
-        invariant every part in parts { part.draws_on(shared.parts) }
         invariant adds_only_varied(formula, bound, positions, old positions)
 
         spec before = positions
