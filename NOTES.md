@@ -1,13 +1,16 @@
 # Notes
 
 ## Open questions about the spec
-- **Which sectors does "the sum of its sectors" expect?** Without a list, it expects every sector that the item is reported with anywhere in the input, so a sector that one currency leaves out is missing there. A sector that's left out everywhere can only be noticed by a rule that lists the sectors.
-- **Does a list after `for each` say which groups have to be there?** No, it only picks among the groups that the check's items are reported in. `for each sector in (banks, firms)` says nothing of firms if no item of the check has that sector, even if it names a total that's there.
+- **Which sectors does "the sum of its sectors" expect?** Without a list, it expects every sector that the item is reported with anywhere in the input, so a sector that one currency leaves out is missing there. A sector that's left out everywhere can only be noticed by a rule that lists the sectors. Without one, the total fails where it might have lacked data.
+- **Does a list after `for each` say which groups have to be there?** No, it only picks among the groups that the check's items are reported in. `for each sector in (banks, firms)` says nothing of firms if no item of the check has that sector, even if it names a total that's there. So `in (EUR, UDS)` can exit with 0 and leave the dollars unchecked. The alternative is to list each such value as lacking data.
+- **Should a misspelled dimension or value get a warning?** Only an unknown item does. With `or 0`, `a[sector = bnaks]` and `sum(a or 0 over secotr)` are 0, and a limit on them passes.
+- **Should `1,500` in a check be refused?** It is, except among a function's arguments, where `max(a, 1,500)` is the greatest of `a`, 1 and 500. Refusing that would also refuse `max(a * 2,100)`.
+- **Should a figure with no period lack data in a check that steps back?** It's left out without a word, since it may be a limit that holds for all periods. So is a row whose period was left blank by mistake.
 - **Do ranges that only touch overlap?** Yes. The spec doesn't say which way a half is rounded, so 100 and 101 could both be 100.5, and `100 = 101` passes for figures that are rounded to 1.
 - **What does an inequality do when rounding leaves it in doubt?** It passes, as an equality does. It fails only if no true values could satisfy it.
 - **What is the outcome if a divisor could be zero?** The evaluation lacks data, since that side has no bounded range.
 - **What if the same figure is submitted twice?** If both rows give the same range, it counts once. If they differ, the input is refused, since picking one would hide the conflict.
-- **How exact is a side's range if it uses one figure twice?** Each use is taken on its own, so `a - a` is a range around 0 and not 0 itself. That can only widen a range, so it may pass a narrow miss but never fails a true check.
+- **How exact is a side's range if it uses one figure twice?** Each use is taken on its own, so `a - a` is a range around 0 and not 0 itself. That can only widen a range, so it never fails a true check, but it can pass a false one. With figures of 1 and 2, rounded to 1, `a / (a + b) >= 60%` passes though the share is at most 50%. The two sides are taken on their own too, so `a > a` passes. The alternative is to cancel repeated figures, which is simple only where they're added and subtracted.
 
 ## Rules that must always hold
 1. Figures are paired only when they agree on every dimension that the check doesn't explicitly vary.
@@ -20,11 +23,11 @@
 
 ## Other rules
 - A row with a blank value makes a group, and its sector is expected, like any other row's. A row with a number for the same figure replaces it.
-- A check that steps back leaves out figures that have no period. It's evaluated for the periods in which one of its items is reported, including for a group that only the earlier period has.
+- A check that steps back is evaluated for the periods in which one of its items is reported, including for a group that only the earlier period has.
 - A step that lands on no period, such as a month before 2026-Q4, lacks data even with `or 0`.
 - An `over` with nothing to run through lacks data, unless every missing figure in it has `or 0` and no divisor in it could then be zero. A `sum` is then 0, and a `min` or `max` is what its body comes to with those zeros.
 - An `over` takes only the figures that have all of its dimensions, and a `for each` only the groups that do.
-- An `over` gets its unlisted values only from the items that leave all of its dimensions to it, and only from figures that have a listed value for each of its lists.
+- An `over` gets its unlisted values only from the items that leave all of its dimensions to it, and only from figures that have a listed value for each of its lists and what the item's own brackets ask for. So `sum(a over s)` expects an `s` that's only reported with a country, and `sum(a[country = none] over s)` doesn't.
 - An `over` inside another runs only through the values that are reported with the outer one's value. That doesn't apply to a figure for which an inner `over` runs through the outer one's dimension again, as in a grand total.
 - A missing figure that has `or 0` in only some of its uses is listed as missing, and not as taken as 0.
 - Checks are listed in the file's order, and groups in the text order of their tags.
@@ -32,4 +35,5 @@
 - The plain report writes a dimension's value as a check would, so `"none"` in quotes is a value and a bare `none` is the lack of one.
 - The report names a dimension in Unicode's folded case, so the column `Größe` is `grösse`.
 - A line of checks may end in LF, CR LF or CR.
-- Formulas may nest 1,000 deep.
+- In `--json`, a figure's `varied` has `"*"` for an `over` with nothing to run through, and a text such as `"1 month earlier"` for a step that lands on no period.
+- Formulas may nest 1,000 deep, counting the innermost item or number.

@@ -41,7 +41,7 @@ The example's one check is evaluated for three currencies:
 - `--problems` leaves out the evaluations that passed.
 - `--json` prints a line for each evaluation, with `check`, `outcome`, `group`, `left`, `right`, `figures` and `reason`. What's unknown is left out. Numbers are exact strings, such as `"2.95"` or `"19/6"`.
 
-It exits with 0 if everything passed, 1 if anything failed, 3 if nothing failed but something lacked data, and 2 for bad input or a report that couldn't be written. It warns of an item that a check names and no file has.
+It exits with 0 if everything passed, 1 if anything failed, 3 if nothing failed but something lacked data, and 2 for bad input or a report that couldn't be written. If its reader goes away, as with `| head`, it exits with 141. It warns of an item that a check names and no file has.
 
 ## Figures
 
@@ -80,14 +80,14 @@ Items and the values of dimensions are compared as text, and their case matters.
     check roll_forward: stock = stock[period - 1 quarter] + inflow - outflow or 0
     check across: assets[return = finrep] = assets[return = corep]
 
-- **Formulas** have `+ - * /`, parentheses, `sum`, `min`, `max` and `abs`, and are compared by `=`, `<=`, `>=`, `<` or `>`. A number in a check is exact. Put a name in quotes if it has spaces or is a keyword, or if it's an item with a hyphen or a leading digit.
+- **Formulas** have `+ - * /`, parentheses, `sum`, `min`, `max` and `abs`, and are compared by `=`, `<=`, `>=`, `<` or `>`. A number in a check is exact, and has no commas. Put a name in quotes if it's a keyword, or has anything but ASCII letters, digits, `_` and `.`, or if it's an item with a leading digit. A dimension's value or a check's name may have hyphens too.
 - **Varying.** A check varies the dimensions that it names in brackets or after `over`. An item that gives no value for one of those means the figure without it, so the first `loans` in `by_sector` is the total. Under `for each`, it means the group's own value.
 - **Groups.** A check is evaluated once for each combination of the other dimensions in which it finds at least one figure. If there's none, it's listed once, as lacking data.
 - **Over.** `sum`, `min` and `max` can run over dimensions. Without a list, they expect every value, or combination of values, that their items are reported with in any group.
 - **Steps back** are in months, quarters or years, from periods such as `2026-12-31`, `2026-12`, `2026-Q4` or `2026`. The end of a month steps back to the end of a month.
 - **Outcomes.** A check fails only if no values in the two sides' ranges satisfy it. It lacks data if a figure is missing, or a divisor could be zero.
 
-200 checks on 100,000 figures take a few seconds. The work grows with the number of groups times the figures in each, so with `for each` on thousands of values, compare with a reported total and not with a sum over those same values.
+200 checks on 100,000 figures take a few seconds, and a total inside an `over` is added up only once. The work grows with the number of groups times the figures in each, so with `for each` on thousands of values, compare with a reported total and not with a sum over those same values.
 
 ## What's proved, and what's tested
 
@@ -106,6 +106,7 @@ Those proofs start from checks and rows that have been read, and end at each gro
 - which period a step back reaches, which is compared with a plain calendar
 - that the command evaluates every group that was found, and its report, totals and exit code
 - that the order of rows and columns doesn't matter
+- how long it takes
 
 One test compares the whole program with a slow, separate model: the groups, outcomes, ranges, figures and exit code. It draws every operation, with an `over` up to three deep, on small whole numbers in four dimensions whose periods are years.
 

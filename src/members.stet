@@ -4,7 +4,7 @@ import ./figures { Submission }
 import ./tags { Tag, Tags }
 
 // A member has a value for each of the spans, and nothing else. Its values for those without a list
-// have to be reported together, by a figure that the body could pick in some group.
+// have to be reported together, by a figure that has what one of the body's references asks for.
 pub spec fn is_member(
   member: Tags,
   body: Formula,
