@@ -22,7 +22,7 @@ pub type Positions = Map<Reference, Size>
 type Shared {
   searches: Searches = Searches.new(),
   parts: SharedParts = [],
-  // each part's, by what it was written from
+  // Where each part is in `parts`, by its formula and the choices that reach it.
   numbers: Map<(Formula, List<Override>), Size> = Map(),
 }
 
@@ -48,6 +48,7 @@ pub spec fn is_written_out(
         is_written_out(parts[at], operand, bound, submission, positions)
       }
     :over(operator, body, spans) => {
+      // If some choices reach none of its figures, it's written out without them, and shared.
       if not (formula.inherited(bound) returns _) { return false }
       if formula.inherited(bound).size < bound.size {
         return expression is :shared(_, part)
