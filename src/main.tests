@@ -234,3 +234,85 @@ test "a return that uses the whole language" with scenarios {
     expect run_command("--json checks a.csv").stdout.lines().size == 7
   })
 }
+
+// The dollars are far over a limit of 2% of capital.
+const positions = """
+  item,period,currency,value
+  position,2026-12-31,EUR,10
+  capital,2026-12-31,EUR,1000
+  position,2026-12-31,USD,900
+  capital,2026-12-31,USD,1000
+  """
+
+test "a listed value that no evaluation has lacks data" with scenarios {
+  stdout = """
+    fx for each currency in (EUR, UDS): position <= 2% * capital
+
+      PASSED  period = 2026-12-31, currency = EUR
+        position      10  9.5 to 10.5      a.csv:2
+        capital     1000  999.5 to 1000.5  a.csv:3
+        left side         9.5 to 10.5
+        right side        19.99 to 20.01
+
+      LACKING DATA  no figures match currency = UDS
+
+    1 passed, 0 failed, 1 lacking data
+
+    """
+  with_files(
+    "check fx for each currency in (EUR, UDS): position <= 2% * capital",
+    positions,
+    () => {
+      result = run_command("checks a.csv")
+      expect result.stdout == stdout and result.exit_code == 3
+    },
+  )
+}
+
+test "each listed value is taken alone, in text order" with scenarios {
+  checks = """
+    list wanted = (USD, JPY, EUR, GBP)
+    check s for each sector in (banks, firms, households), currency in wanted: a <= 5
+    """
+  figures = """
+    item,sector,currency,value
+    a,banks,EUR,1
+    a,firms,USD,5
+    a,other,GBP,9
+    b,households,JPY,1
+    """
+  lines = [`"currency":"GBP"`, `"currency":"JPY"`, `"sector":"households"`].map(group => {
+    `{"check":"s","outcome":"lacking_data","group":{`
+      + group
+      + `},"figures":[],"reason":"No figures match this value."}`
+      + "\n"
+  })
+
+  with_files(checks, figures, () => {
+    expect run_command("--problems --json checks a.csv")
+      == CommandResult { exit_code: 3, stdout: lines.join("") }
+  })
+}
+
+test "a check with no evaluation has one entry, whatever it lists" with scenarios {
+  checks = """
+    check s for each sector in (banks, "central banks"): a <= t[sector = none]
+    check u for each sector in (firms, funds): a <= 5
+    """
+  stdout = """
+    s for each sector in (banks, "central banks"): a <= t[sector = none]
+
+      LACKING DATA  no figures match sector = "central banks"
+
+    u for each sector in (firms, funds): a <= 5
+
+      LACKING DATA  no figures match this check
+
+    1 passed, 0 failed, 2 lacking data
+
+    """
+  with_files(checks, "item,sector,value\na,banks,1\nt,,5", () => {
+    result = run_command("--problems checks a.csv")
+    expect result.stdout == stdout and result.exit_code == 3
+  })
+}
