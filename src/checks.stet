@@ -3,7 +3,7 @@ import ./expression { Operator, Unary }
 import ./fraction { Fraction }
 import ./period
 import ./range { Comparison }
-import ./tags { Tags }
+import ./tags { Tag, Tags }
 
 pub type Choice =
   | value(Text)             // [sector = banks]
@@ -213,4 +213,11 @@ pub data Check {
   left: Formula,
   comparison: Comparison,
   right: Formula,
+}
+
+// Its `for each` has the value after `in`.
+pub spec fn Check.lists(self, tag: Tag) -> Bool {
+  any span in @scope {
+    span.dimension == tag.dimension and span.values is :listed(values) and values.has(tag.value)
+  }
 }

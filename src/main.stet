@@ -13,6 +13,7 @@ import ./parser
 import ./plan { Plan }
 import ./report { Tally }
 import ./report_json
+import ./tags { Tag }
 
 // Evaluates checks on reported figures, allowing for their rounding. Exits with 0 if all passed,
 // 1 if any failed, 3 if none failed but some lacked data, and 2 if it couldn't finish.
@@ -57,6 +58,11 @@ fn print_report(
   options: Options,
   print: fn([u8]) fails io.Error,
 ) -> Tally {
+  // Something lacks data unless each value that a `for each` lists has an evaluation.
+  claim if succeeds and result.lacking_data <= 0 {
+    every check in checks { evaluates_all_listed(check, submission) }
+  }
+
   var tally = Tally {}
   for check in checks {
     plan = Plan(check, submission)
@@ -83,6 +89,14 @@ fn print_report(
 
   if not options.json { print(report.summary(tally)) }
   tally
+}
+
+spec fn evaluates_all_listed(check: Check, submission: Submission) -> Bool {
+  Plan(check, submission) returns _ and every tag: Tag {
+    if check.lists(tag) {
+      pairing.is_evaluated(tag, Plan(check, submission), submission)
+    }
+  }
 }
 
 // With `or 0`, a misspelled item could otherwise pass unseen.

@@ -277,9 +277,24 @@ pub fn entries(rule: Rule, rows: [Row]) -> List<Entry> {
     Entry { group, outcome: rule.relation.outcome(left, right), left, right, used: evaluator.used }
   })
 
-  if found.is_empty() {
-    return [Entry { group: Map(), outcome: "lacking_data", left: none, right: none, used: [] }]
+  if found.is_empty() { return [unmatched(Map())] }
+
+  var left_out = List<Entry>()
+  for sweep in rule.for_each {
+    for value in sweep.values {
+      if sweep.is_listed and found.all(entry => entry.group[sweep.dimension] != value) {
+        left_out.push(unmatched(Map.of_pairs([(sweep.dimension, value)])))
+      }
+    }
   }
 
-  found.sorted_by(entry => entry.group.map((dimension, value) => "{dimension.name} {value}"))
+  in_order(found) + in_order(left_out)
+}
+
+fn unmatched(group: Place) -> Entry {
+  Entry { group, outcome: "lacking_data", left: none, right: none, used: [] }
+}
+
+fn in_order(all: [Entry]) -> List<Entry> {
+  all.sorted_by(entry => entry.group.map((dimension, value) => "{dimension.name} {value}"))
 }

@@ -298,10 +298,13 @@ fn cited(report: Str) -> List<(Text, List<Text>)> {
 }
 
 fn to_cite(entry: Entry) -> (Text, List<Text>) {
-  group = if entry.used.is_empty() {
-    "no figures match this check"
-  } else {
-    expected(entry).group.join(", ")
+  var group = expected(entry).group.join(", ")
+  if entry.used.is_empty() {
+    group = if group.is_empty() {
+      "no figures match this check"
+    } else {
+      "no figures match {group}"
+    }
   }
 
   title = "{entry.outcome.upper_ascii().replace("_", " ")}  {group}"

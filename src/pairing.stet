@@ -9,7 +9,7 @@ import ./period
 import ./plan { Plan }
 import ./range { Range }
 import ./ratio { Ratio }
-import ./tags { Tags }
+import ./tags { Tag, Tags }
 
 // The figure was submitted, and is the one that the reference names in this group. It has what the
 // reference asks for in each dimension that's overridden, and agrees with the group on all others.

@@ -9,6 +9,13 @@ pub spec fn is_due(group: Tags, plan: Plan, submission: Submission) -> Bool {
     and (is_reported(group, plan, submission) or is_brought_forward(group, plan, submission))
 }
 
+// One of the check's evaluations has this value.
+pub spec fn is_evaluated(tag: Tag, plan: Plan, submission: Submission) -> Bool {
+  any group: Tags {
+    is_due(group, plan, submission) and group.get(tag.dimension) == tag.value
+  }
+}
+
 pub spec fn has_figure(group: Tags, plan: Plan, submission: Submission) -> Bool {
   opaque
   any reference in plan.references {
