@@ -83,6 +83,7 @@ Items and the values of dimensions are compared as text, and their case matters.
 - **Formulas** have `+ - * /`, parentheses, `sum`, `min`, `max` and `abs`, and are compared by `=`, `<=`, `>=`, `<` or `>`. A number in a check is exact, and has no commas. Put a name in quotes if it's a keyword, or has anything but ASCII letters, digits, `_` and `.`, or if it's an item with a leading digit. A dimension's value or a check's name may have hyphens too.
 - **Varying.** A check varies the dimensions that it names in brackets or after `over`. An item that gives no value for one of those means the figure without it, so the first `loans` in `by_sector` is the total. Under `for each`, it means the group's own value.
 - **Groups.** A check is evaluated once for each combination of the other dimensions in which it finds at least one figure. If there's none, it's listed once, as lacking data.
+- **Listed values.** Otherwise, each value that its `for each` lists with `in`, and that none of its evaluations has, gets an entry of its own: `LACKING DATA  no figures match currency = UDS`. Each value is taken alone, so two lists don't ask for every combination.
 - **Over.** `sum`, `min` and `max` can run over dimensions. Without a list, they expect every value, or combination of values, that their items are reported with in any group.
 - **Steps back** are in months, quarters or years, from periods such as `2026-12-31`, `2026-12`, `2026-Q4` or `2026`. The end of a month steps back to the end of a month.
 - **Outcomes.** A check fails only if no values in the two sides' ranges satisfy it. It lacks data if a figure is missing, or a divisor could be zero.
@@ -99,12 +100,13 @@ Proved, for the calls that return:
 - **Pairing.** An item in a check gets the one figure that has what its brackets and each `over` around it ask for, and agrees with the group on every other dimension. It gets none only if there's no such figure. A check varies no dimension that it doesn't name.
 - **Zero.** A figure with a number stands for its own range. One without counts as 0 just when it has `or 0` and any step back reaches a period.
 - **Groups.** The groups are just those within the `for each` where the check finds a figure, and where one of its items is reported or a step back brings a reported group forward to a reported period. Any two differ in the value of some dimension.
+- **Listed values.** If the totals count nothing as lacking data, each value that a `for each` lists is in one of that check's groups.
 - **Over.** Its body counts exactly once for each member, and the members are just the listed values and the reported ones that aren't excepted. With no members, the figures that it would have picked are missing: a `min` or `max` is then its body, and a `sum` is 0 times its body.
 
-Those proofs start from checks and rows that have been read, and end at each group's evaluation. The rest is only tested:
+Those proofs start from checks and rows that have been read, and most end at each group's evaluation. The rest is only tested:
 - reading checks, and reading a row into its tags and its range
 - which period a step back reaches, which is compared with a plain calendar
-- that the command evaluates every group that was found, and its report, totals and exit code
+- that the command evaluates every group that was found, and its report, its exit code and the rest of its totals
 - that the order of rows and columns doesn't matter
 - how long it takes
 

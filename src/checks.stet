@@ -221,3 +221,19 @@ pub spec fn Check.lists(self, tag: Tag) -> Bool {
     span.dimension == tag.dimension and span.values is :listed(values) and values.has(tag.value)
   }
 }
+
+// Returns, in text order, each value that its `for each` lists and that none of the groups has.
+pub fn Check.listed_outside(self, groups: [Tags]) -> List<Tag> {
+  claim every tag: Tag {
+    result.has(tag)
+      == (@lists(tag) and every group in groups { group.get(tag.dimension) != tag.value })
+  }
+
+  @scope.flat_map(span => span.listed_outside(groups)).sorted()
+}
+
+fn Span.listed_outside(self, groups: [Tags]) -> List<Tag> {
+  :listed(values) = @values else return []
+  found = Set.of(groups.filter_map(group => group.get(@dimension)))
+  values.filter(value => not found.has(value)).map(value => Tag { dimension: @dimension, value })
+}

@@ -64,31 +64,53 @@ fn print_report(
   }
 
   var tally = Tally {}
-  for check in checks {
-    plan = Plan(check, submission)
-    warn_of_unknown_items(check, plan, submission)
-    groups = pairing.groups(plan, submission)
-    if groups.is_empty() {
-      tally.add(:lacking_data)
-      print(if options.json { report_json.unmatched(check) } else { report.unmatched(check) })
-    }
+  for check in checks { print_check(check, submission, options, edit tally, print) }
+  if not options.json { print(report.summary(tally)) }
+  tally
+}
 
-    var needs_heading = true
-    for group in groups {
-      evaluation = pairing.evaluate(plan, submission, group)
-      tally.add(evaluation.verdict.outcome)
-      if options.problems and evaluation.verdict.outcome == :passed { continue }
-      if options.json {
-        print(report_json.entry(check, plan, evaluation))
-      } else {
-        if replace(edit needs_heading, false) { print(report.heading(check)) }
-        print(report.entry(plan, evaluation))
-      }
+fn print_check(
+  check: Check,
+  submission: Submission,
+  options: Options,
+  edit tally: Tally,
+  print: fn([u8]) fails io.Error,
+) {
+  claim tally.lacking_data >= old tally.lacking_data
+  claim if succeeds and tally.lacking_data == old tally.lacking_data {
+    evaluates_all_listed(check, submission)
+  }
+
+  plan = Plan(check, submission)
+  warn_of_unknown_items(check, plan, submission)
+  groups = pairing.groups(plan, submission)
+  if groups.is_empty() {
+    tally.add(:lacking_data)
+    return print(if options.json { report_json.unmatched(check) } else { report.unmatched(check) })
+  }
+
+  var needs_heading = true
+  for group in groups {
+    evaluation = pairing.evaluate(plan, submission, group)
+    tally.add(evaluation.verdict.outcome)
+    if options.problems and evaluation.verdict.outcome == :passed { continue }
+    if options.json {
+      print(report_json.entry(check, plan, evaluation))
+    } else {
+      if replace(edit needs_heading, false) { print(report.heading(check)) }
+      print(report.entry(plan, evaluation))
     }
   }
 
-  if not options.json { print(report.summary(tally)) }
-  tally
+  for tag in check.listed_outside(groups) {
+    tally.add(:lacking_data)
+    if options.json {
+      print(report_json.unmatched_value(check, tag))
+    } else {
+      if replace(edit needs_heading, false) { print(report.heading(check)) }
+      print(report.unmatched_value(tag))
+    }
+  }
 }
 
 spec fn evaluates_all_listed(check: Check, submission: Submission) -> Bool {

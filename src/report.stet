@@ -8,7 +8,7 @@ import ./pairing { Evaluation, Input }
 import ./plan { Plan }
 import ./range { Range }
 import ./spelling
-import ./tags { Tags }
+import ./tags { Tag, Tags }
 
 pub fn heading(check: Check) -> Text { "{printf.replace_control_chars(check.text)}\n\n" }
 
@@ -21,6 +21,11 @@ table label(outcome: Outcome) -> Str {
 // Stands in for the evaluations of a check that has no groups.
 pub fn unmatched(check: Check) -> Text {
   "{heading(check)}  {label(:lacking_data)}  no figures match this check\n\n"
+}
+
+// Stands in for the evaluations of a value that a `for each` lists, and that no group has.
+pub fn unmatched_value(tag: Tag) -> Text {
+  "  {label(:lacking_data)}  no figures match {printf.replace_control_chars(tag.text())}\n\n"
 }
 
 pub fn entry(plan: Plan, evaluation: Evaluation) -> Text {

@@ -8,7 +8,7 @@ import ./pairing { Evaluation, Input }
 import ./plan { Plan }
 import ./range { Range }
 import ./report
-import ./tags { Tags }
+import ./tags { Tag, Tags }
 
 data Entry {
   check: Text,
@@ -33,14 +33,22 @@ data UsedFigure {
 Entry is Json
 
 pub fn unmatched(check: Check) -> Text {
+  without_figures(check, none, "No figures match this check.")
+}
+
+pub fn unmatched_value(check: Check, tag: Tag) -> Text {
+  without_figures(check, Map.of_pairs([(tag.dimension, tag.value)]), "No figures match this value.")
+}
+
+fn without_figures(check: Check, group: Map<Text, Text>?, reason: Str) -> Text {
   line(Entry {
     check: check.name,
     outcome: Outcome.lacking_data.name,
-    group: none,
+    group,
     left: none,
     right: none,
     figures: [],
-    reason: "No figures match this check.",
+    reason,
   })
 }
 

@@ -74,9 +74,9 @@ table rank(dimension: Str) -> Int {
   else       => 2
 }
 
-pub fn Tags.text(self) -> Text {
-  @list.map(tag => "{tag.dimension} = {spelling.of_value(tag.value)}").join(", ")
-}
+pub fn Tag.text(self) -> Text { "{@dimension} = {spelling.of_value(@value)}" }
+
+pub fn Tags.text(self) -> Text { @list.map(tag => tag.text()).join(", ") }
 
 test "the order in which dimensions are set doesn't matter" {
   one = Tags.new().setting("country", "FR").setting("currency", "EUR").setting("period", "2026")
