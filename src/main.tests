@@ -6,6 +6,10 @@ fn with_files(checks: Str, figures: Str, scene: fn()) {
   scenarios.run(main, autostart: false, files: [("checks", checks), ("a.csv", figures)], scene)
 }
 
+fn warned(warnings: [Str]) -> Text {
+  warnings.map(warning => "crosscheck: warning: {warning}\n").join("")
+}
+
 test "each outcome is listed with the figures that it used" with scenarios {
   figures = """
     item,currency,sector,value,rounding
@@ -64,7 +68,8 @@ test "a check that matches nothing lacks data" with scenarios {
   with_files("check c: a[s = y] > 0", "item,s,value\na,x,5", () => {
     stdout = "c: a[s = y] > 0\n\n  LACKING DATA  no figures match this check\n\n"
       + "0 passed, 0 failed, 1 lacking data\n"
-    expect run_command("checks a.csv") == CommandResult { exit_code: 3, stdout }
+    stderr = warned(["check c names s = y, which no row has"])
+    expect run_command("checks a.csv") == CommandResult { exit_code: 3, stdout, stderr }
   })
 }
 
@@ -196,7 +201,9 @@ test "--json prints each evaluation on a line, with exact ranges" with scenarios
       + `{"check":"d","outcome":"lacking_data","figures":[],`
       + `"reason":"No figures match this check."}`
       + "\n"
-    expect run_command("--json checks a.csv") == CommandResult { exit_code: 1, stdout }
+    stderr =
+      warned(["check c names s = x, which no row has", "check d names s = z, which no row has"])
+    expect run_command("--json checks a.csv") == CommandResult { exit_code: 1, stdout, stderr }
   })
 }
 
@@ -259,14 +266,11 @@ test "a listed value that no evaluation has lacks data" with scenarios {
     1 passed, 0 failed, 1 lacking data
 
     """
-  with_files(
-    "check fx for each currency in (EUR, UDS): position <= 2% * capital",
-    positions,
-    () => {
-      result = run_command("checks a.csv")
-      expect result.stdout == stdout and result.exit_code == 3
-    },
-  )
+  check = "check fx for each currency in (EUR, UDS): position <= 2% * capital"
+  with_files(check, positions, () => {
+    stderr = warned(["check fx names currency = UDS, which no row has"])
+    expect run_command("checks a.csv") == CommandResult { exit_code: 3, stdout, stderr }
+  })
 }
 
 test "each listed value is taken alone, in text order" with scenarios {
@@ -312,7 +316,49 @@ test "a check with no evaluation has one entry, whatever it lists" with scenario
 
     """
   with_files(checks, "item,sector,value\na,banks,1\nt,,5", () => {
-    result = run_command("--problems checks a.csv")
-    expect result.stdout == stdout and result.exit_code == 3
+    stderr = warned([
+      `check s names sector = "central banks", which no row has`,
+      "check u names sector = firms, which no row has",
+      "check u names sector = funds, which no row has",
+    ])
+    expect run_command("--problems checks a.csv") == CommandResult { exit_code: 3, stdout, stderr }
+  })
+}
+
+test "a value that no row has gets a warning" with scenarios {
+  check = "check fx: position[currency = UDS] or 0 <= 2% * capital[currency = USD]"
+  with_files(check, positions, () => {
+    expect run_command("--problems checks a.csv") == CommandResult {
+      stdout: "1 passed, 0 failed, 0 lacking data\n",
+      stderr: warned(["check fx names currency = UDS, which no row has"]),
+    }
+  })
+}
+
+test "a dimension that no row has gets a warning, and its values don't" with scenarios {
+  values = each("", " in (EUR, USD)", " except (EUR)")
+  with_files("check fx: sum(position or 0 over curency{values}) <= 2% * capital", positions, () => {
+    expect run_command("--problems checks a.csv") == CommandResult {
+      stdout: "2 passed, 0 failed, 0 lacking data\n",
+      stderr: warned([`check fx names the dimension "curency", which no row has`]),
+    }
+  })
+}
+
+test "each check warns once of each name that it uses and no row has" with scenarios {
+  checks = """
+    list unused = (w)
+    list used = (x, y, z)
+    check c for each s in used: a[s = z] + a[s = none] + a[period - 1 year] = a[s = "none"]
+    check d: sum(a over s except used) = a[s = 2026, T = none]
+    """
+  with_files(checks, "item,period,s,t,value\na,2026,x,,1\nb,2026,y,,", () => {
+    expect run_command("{each("", "--json ")}checks a.csv").stderr == warned([
+      "check c names s = z, which no row has",
+      `check c names s = "none", which no row has`,
+      "check d names s = z, which no row has",
+      "check d names s = 2026, which no row has",
+      `check d names the dimension "t", which no row has`,
+    ])
   })
 }
