@@ -298,3 +298,44 @@ fn unmatched(group: Place) -> Entry {
 fn in_order(all: [Entry]) -> List<Entry> {
   all.sorted_by(entry => entry.group.map((dimension, value) => "{dimension.name} {value}"))
 }
+
+fn Side.sweeps(self) -> List<Sweep> {
+  match self {
+    :number(_) | :term(_) => []
+    :negated(side) | :abs(side) => side.sweeps()
+    :pair(_, a, b) => a.sweeps() + b.sweeps()
+    :over(_, body, sweeps) => body.sweeps() + sweeps
+  }
+}
+
+// What the warnings say after the check's name, in text order.
+pub fn warnings(rule: Rule, rows: [Row]) -> List<Text> {
+  both = Side.pair(:minus, rule.left, rule.right)
+  terms = both.terms()
+  sweeps = rule.for_each + both.sweeps()
+  var all = List<Text>()
+  for item in Item.all {
+    if terms.any(term => term.item == item) and rows.all(row => row.item != item) {
+      all.push("names the item \"{item.name}\", which no file has")
+    }
+  }
+
+  for dimension in Dimension.all {
+    own = sweeps.filter(sweep => sweep.dimension == dimension)
+    picks = terms.filter_map(term => term.picks.get(dimension))
+    if own.is_empty() and picks.is_empty() { continue }
+    if rows.all(row => not row.place.has(dimension)) {
+      all.push("names the dimension \"{dimension.name}\", which no row has")
+      continue
+    }
+
+    for value in dimension.values() {
+      is_named = picks.has(:value(value)) or own.any(sweep => sweep.values.has(value))
+      if is_named and rows.all(row => row.place.get(dimension) != value) {
+        all.push("names {dimension.name} = {value}, which no row has")
+      }
+    }
+  }
+
+  all.sorted()
+}

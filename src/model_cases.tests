@@ -321,24 +321,34 @@ fn exit_code(entries: [Entry]) -> Int {
   if outcomes.has("failed") { 1 } else if outcomes.has("lacking_data") { 3 } else { 0 }
 }
 
-test "the groups, outcomes, ranges and figures match the model" (seed: u64) with scenarios {
+test "the groups, outcomes, ranges, figures and warnings match the model" (seed: u64)
+    with scenarios {
   var rng = random.new(seed)
   dimensions = some_of(edit rng, Dimension.all, 1, 4)
   (rows, files) = draw_figures(edit rng, dimensions)
   scenarios.run(main.main, autostart: false, files: [("f0", files[0]), ("f1", files[1])], () => {
-    for _ in 0..10 {
-      rule = draw_rule(edit rng, dimensions)
+    // The last two checks may name dimensions that no row has.
+    for round in 0..12 {
+      rule = if round < 10 {
+        draw_rule(edit rng, dimensions)
+      } else {
+        draw_rule(edit rng, Dimension.all)
+      }
+
       write_file("c", rule_text(rule))
       result = run_command("--json c f0 f1")
       entries = model.entries(rule, rows)
       Log.line("{rule_text(rule)}")  // A failure shows this.
       expect result.stdout.lines().map(line => seen(line)) == entries.map(entry => expected(entry))
       expect result.exit_code == exit_code(entries)
+      expect result.stderr.lines().map(line => copy line).sorted()
+        == model.warnings(rule, rows).map(warning => "crosscheck: warning: check c {warning}")
 
       plain = run_command("c f0 f1")
       expect cited(plain.stdout) == entries.map(entry => to_cite(entry))
       expect plain.stdout.lines().last() == summary(entries)
       expect plain.exit_code == exit_code(entries)
+      expect plain.stderr == result.stderr
     }
   })
 }
