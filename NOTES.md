@@ -2,7 +2,6 @@
 
 ## Open questions about the spec
 - **Which sectors does "the sum of its sectors" expect?** Without a list, it expects every sector that the item is reported with anywhere in the input, so a sector that one currency leaves out is missing there. A sector that's left out everywhere can only be noticed by a rule that lists the sectors. Without one, the total fails where it might have lacked data.
-- **Should a misspelled dimension or value get a warning?** Only an unknown item does. With `or 0`, `a[sector = bnaks]` and `sum(a or 0 over secotr)` are 0, and a limit on them passes.
 - **Should `1,500` in a check be refused?** It is, except among a function's arguments, where `max(a, 1,500)` is the greatest of `a`, 1 and 500. Refusing that would also refuse `max(a * 2,100)`.
 - **Should a figure with no period lack data in a check that steps back?** It's left out without a word, since it may be a limit that holds for all periods. So is a row whose period was left blank by mistake.
 - **Do ranges that only touch overlap?** Yes. The spec doesn't say which way a half is rounded, so 100 and 101 could both be 100.5, and `100 = 101` passes for figures that are rounded to 1.
@@ -20,6 +19,7 @@
 6. An `over` counts each of its members exactly once.
 7. The report shows each figure that an evaluation used, once, and the order of the rows doesn't change an outcome.
 8. A check never comes out all passed while a value that its `for each` lists went unevaluated.
+9. A dimension or value that a check names, and that no row has, always gets a warning, and one that a row has never does. The warning of an unknown dimension stands for its values too.
 
 ## Other rules
 - A row with a blank value makes a group, and its sector is expected, like any other row's. A row with a number for the same figure replaces it.
@@ -31,6 +31,8 @@
 - An `over` inside another runs only through the values that are reported with the outer one's value. That doesn't apply to a figure for which an inner `over` runs through the outer one's dimension again, as in a grand total.
 - A missing figure that has `or 0` in only some of its uses is listed as missing, and not as taken as 0.
 - Checks are listed in the file's order, and groups in the text order of their tags. The listed values that no evaluation has follow a check's evaluations, in text order of dimension and then value.
+- A check's warnings are written when the report gets to that check.
+- A column whose cells are all blank is a dimension that no row has. A step back names the dimension `period`, and a list that no check uses names nothing.
 - A decimal that never ends is cut off after 12 significant digits and marked with `...`. Only the printed text is cut.
 - The plain report writes a dimension's value as a check would, so `"none"` in quotes is a value and a bare `none` is the lack of one.
 - The report names a dimension in Unicode's folded case, so the column `Größe` is `grösse`.

@@ -41,7 +41,12 @@ The example's one check is evaluated for three currencies:
 - `--problems` leaves out the evaluations that passed.
 - `--json` prints a line for each evaluation, with `check`, `outcome`, `group`, `left`, `right`, `figures` and `reason`. What's unknown is left out. Numbers are exact strings, such as `"2.95"` or `"19/6"`.
 
-It exits with 0 if everything passed, 1 if anything failed, 3 if nothing failed but something lacked data, and 2 for bad input or a report that couldn't be written. If its reader goes away, as with `| head`, it exits with 141. It warns of an item that a check names and no file has.
+It exits with 0 if everything passed, 1 if anything failed, 3 if nothing failed but something lacked data, and 2 for bad input or a report that couldn't be written. If its reader goes away, as with `| head`, it exits with 141.
+
+Warnings go to standard error, and change neither the report nor the exit code. Each check warns once of each of these:
+- An item that it names and no file has.
+- A dimension that it names anywhere, and that no row has.
+- A value that it names, in brackets or after `in` or `except`, and that no row of any item has for that dimension. A row with a blank `value` counts. An unknown dimension's values get no warning of their own, and nor does a bare `none` or a period that a step back reaches.
 
 ## Figures
 
@@ -102,6 +107,7 @@ Proved, for the calls that return:
 - **Groups.** The groups are just those within the `for each` where the check finds a figure, and where one of its items is reported or a step back brings a reported group forward to a reported period. Any two differ in the value of some dimension.
 - **Listed values.** If the totals count nothing as lacking data, each value that a `for each` lists is in one of that check's groups.
 - **Over.** Its body counts exactly once for each member, and the members are just the listed values and the reported ones that aren't excepted. With no members, the figures that it would have picked are missing: a `min` or `max` is then its body, and a `sum` is 0 times its body.
+- **Unknown names.** The dimensions and values that are picked for a check's warnings are just those that it names and no row has, less the values of an unknown dimension. Printing them is only tested.
 
 Those proofs start from checks and rows that have been read, and most end at each group's evaluation. The rest is only tested:
 - reading checks, and reading a row into its tags and its range
@@ -110,6 +116,6 @@ Those proofs start from checks and rows that have been read, and most end at eac
 - that the order of rows and columns doesn't matter
 - how long it takes
 
-One test compares the whole program with a slow, separate model: the groups, outcomes, ranges, figures and exit code. It draws every operation, with an `over` up to three deep, on small whole numbers in four dimensions whose periods are years.
+One test compares the whole program with a slow, separate model: the groups, outcomes, ranges, figures, warnings and exit code. It draws every operation, with an `over` up to three deep, on small whole numbers in four dimensions whose periods are years.
 
 Checked on every call, and not proved: that a common divisor of two denominators divides both, and that no dimension is set twice for one figure or named twice in one `over`.

@@ -88,6 +88,12 @@ pub fn Reference.has_bad_step(self, group: Tags) -> Bool {
 pub type Values = listed(List<Text>) | except(List<Text>)
 pub data Span { dimension: Text, values: Values }
 
+pub fn Values.written(self) -> [Text] {
+  match self {
+    :listed(values) | :except(values) => values
+  }
+}
+
 pub spec fn Span.covers(self, tags: Tags) -> Bool {
   tags.get(@dimension) is some(value)
     and (@values is not :listed(listed) or listed.has(value))
@@ -206,6 +212,51 @@ pub spec fn Formula.varies(self, dimension: Str) -> Bool {
   }
 }
 
+// The formula names the value in brackets, or after `in` or `except`.
+pub spec fn Formula.names_value(self, tag: Tag) -> Bool {
+  match self {
+    :constant(_) => false
+    :figure(reference) => any override in reference.overrides {
+      override.dimension == tag.dimension and override.choice == :value(tag.value)
+    }
+    :unary(_, operand) => operand.names_value(tag)
+    :combined(_, operands) => any operand in operands { operand.names_value(tag) }
+    :over(_, body, spans) => includes_value(spans, tag) or body.names_value(tag)
+  }
+}
+
+pub spec fn includes_value(spans: [Span], tag: Tag) -> Bool {
+  any span in spans {
+    span.dimension == tag.dimension and span.values.written().has(tag.value)
+  }
+}
+
+// What a check can spell wrong, apart from an item.
+pub type Name = dimension(Text) | value(Tag)
+
+fn Override.names(self) -> List<Name> {
+  :value(value) = @choice else return [:dimension(@dimension)]
+  [:dimension(@dimension), :value(Tag { dimension: @dimension, value })]
+}
+
+fn Span.names(self) -> List<Name> {
+  values = @values.written().map(value => Name.value(Tag { dimension: @dimension, value }))
+  [Name.dimension(@dimension)] + values
+}
+
+fn Formula.names(self) -> List<Name> {
+  claim every dimension: Text { result.has(:dimension(dimension)) == @varies(dimension) }
+  claim every tag: Tag { result.has(:value(tag)) == @names_value(tag) }
+
+  match self {
+    :constant(_) => []
+    :figure(reference) => reference.overrides.flat_map(override => override.names())
+    :unary(_, operand) => operand.names()
+    :combined(_, operands) => operands.flat_map(operand => operand.names())
+    :over(_, body, spans) => body.names() + spans.flat_map(span => span.names())
+  }
+}
+
 pub data Check {
   name: Text,
   text: Text,         // the check as it was written, from its name on
@@ -213,6 +264,25 @@ pub data Check {
   left: Formula,
   comparison: Comparison,
   right: Formula,
+}
+
+pub spec fn Check.names_dimension(self, dimension: Str) -> Bool {
+  includes(@scope, dimension) or @left.varies(dimension) or @right.varies(dimension)
+}
+
+pub spec fn Check.names_value(self, tag: Tag) -> Bool {
+  includes_value(@scope, tag) or @left.names_value(tag) or @right.names_value(tag)
+}
+
+// Returns each use of a dimension or a value.
+pub fn Check.names(self) -> List<Name> {
+  claim every dimension: Text {
+    result.has(:dimension(dimension)) == @names_dimension(dimension)
+  }
+
+  claim every tag: Tag { result.has(:value(tag)) == @names_value(tag) }
+
+  @scope.flat_map(span => span.names()) + @left.names() + @right.names()
 }
 
 // Its `for each` has the value after `in`.

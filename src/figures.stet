@@ -16,7 +16,11 @@ pub data Figure { item: Text, tags: Tags, amount: Amount?, source: Source }
 pub data Conflict { earlier: Source }
 
 // Holds at most one figure for each item and tags, so that nothing can be counted twice.
-pub type Submission { by_item: Map<Text, ItemFigures> }
+pub type Submission {
+  by_item: Map<Text, ItemFigures>,
+  dimensions: Set<Text> = Set(),  // those of every row, whatever its item
+  all_tags: Set<Tag> = Set(),
+}
   claim every item, own in @by_item {
     every tags, figure in own.by_tags { figure.item == item and figure.tags == tags }
   }
@@ -60,6 +64,8 @@ pub spec fn Submission.holds(self, figure: Figure) -> Bool {
 
 pub fn Submission.new() -> Submission {
   claim every figure: Figure { not result.holds(figure) }
+  claim every dimension: Text { not result.has_dimension(dimension) }
+  claim every tag: Tag { not result.has_tag(tag) }
 
   Submission { by_item: Map() }
 }
@@ -82,6 +88,18 @@ pub fn Submission.add(edit self, take figure: Figure) {
     (item == added.item and tags == added.tags) or @find(item, tags) == (old self).find(item, tags)
   }
 
+  // Its dimensions and their values are known from now on, even if it has no number.
+  claim every dimension: Text {
+    @has_dimension(dimension)
+      == ((old self).has_dimension(dimension) or added.tags.get(dimension) is not none)
+  }
+
+  claim every tag: Tag {
+    @has_tag(tag) == ((old self).has_tag(tag) or added.tags.get(tag.dimension) == tag.value)
+  }
+
+  @dimensions.extend(figure.tags.list.map(tag => tag.dimension))
+  @all_tags.extend(figure.tags.list)
   if @find(figure.item, figure.tags) is some(earlier) and earlier.amount is some(known) {
     if figure.amount is some(amount) and not amount.range.is_same(known.range) {
       fail Conflict { earlier: earlier.source }
@@ -101,6 +119,10 @@ pub fn Submission.find(self, item: Str, tags: Tags) -> read Figure? {
 }
 
 pub fn Submission.has_item(self, item: Str) -> Bool { @by_item.has(item) }
+
+pub fn Submission.has_dimension(self, dimension: Str) -> Bool { @dimensions.has(dimension) }
+
+pub fn Submission.has_tag(self, tag: Tag) -> Bool { @all_tags.has(tag) }
 
 // Returns the tags of each of the item's figures.
 pub fn Submission.tags_of(self, item: Str) -> List<Tags> {

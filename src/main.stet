@@ -14,6 +14,7 @@ import ./plan { Plan }
 import ./report { Tally }
 import ./report_json
 import ./tags { Tag }
+import ./warnings
 
 // Evaluates checks on reported figures, allowing for their rounding. Exits with 0 if all passed,
 // 1 if any failed, 3 if none failed but some lacked data, and 2 if it couldn't finish.
@@ -82,7 +83,10 @@ fn print_check(
   }
 
   plan = Plan(check, submission)
-  warn_of_unknown_items(check, plan, submission)
+  for warning in warnings.of(check, plan, submission) {
+    Log.line("crosscheck: warning: {system.unquoted_line(warning)}")
+  }
+
   groups = pairing.groups(plan, submission)
   if groups.is_empty() {
     tally.add(:lacking_data)
@@ -118,15 +122,6 @@ spec fn evaluates_all_listed(check: Check, submission: Submission) -> Bool {
     if check.lists(tag) {
       pairing.is_evaluated(tag, Plan(check, submission), submission)
     }
-  }
-}
-
-// With `or 0`, a misspelled item could otherwise pass unseen.
-fn warn_of_unknown_items(check: Check, plan: Plan, submission: Submission) {
-  for item in plan.items() {
-    if submission.has_item(item) { continue }
-    warning = "check {check.name} names the item \"{item}\", which no file has"
-    Log.line("crosscheck: warning: {system.unquoted_line(warning)}")
   }
 }
 
