@@ -362,3 +362,19 @@ test "each check warns once of each name that it uses and no row has" with scena
     ])
   })
 }
+
+test "a number that a comma would split is refused" with scenarios {
+  checks = "# The floor is 1500.\ncheck floor: capital >= max(position, 1,500)\n"
+  with_files(checks, positions, () => {
+    expect run_command("checks a.csv")
+      == refused("checks:2:40: write the number without a comma, or put a space after the comma")
+  })
+}
+
+test "a comma after an item or a listed value needs no space" with scenarios {
+  check = "check floor for each band in (10,20): max(r010,0) <= max(r020, 1, 500)"
+  with_files(check, "item,band,value\nr010,10,400\nr020,10,3\nr010,20,-7\nr020,20,3", () => {
+    expect run_command("--problems checks a.csv")
+      == CommandResult { stdout: "2 passed, 0 failed, 0 lacking data\n" }
+  })
+}
