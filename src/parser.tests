@@ -94,6 +94,46 @@ test "each check is read whole, whatever ends its lines" (
   expect refusal("{file}?") == "{2 * gaps.size + 1}:1: expected \"check\" or \"list\""
 }
 
+table Argument | written: Str                 | starts_with_number: Bool | ends_with_number: Bool {
+  whole        | "500"                        | true                     | true
+  decimal      | "1.5"                        | true                     | true
+  percent      | "5%"                         | true                     | true
+  negative     | "-1"                         | false                    | true
+  doubled      | "a * 2"                      | false                    | true
+  scaled       | "100 * a"                    | true                     | false
+  or_zero      | "a or 0"                     | false                    | true
+  item         | "r010"                       | false                    | false
+  dotted       | "F1.10"                      | false                    | false
+  quoted       | `"1,500"`                    | false                    | false
+  picked       | "a[s = 1,2 = 3]"             | false                    | false
+  bracketed    | "(1)"                        | false                    | false
+  call         | "min(1, 2)"                  | false                    | false
+  total        | "sum(a over s in (10,20),1)" | false                    | false
+}
+
+const split_number = "write the number without a comma, or put a space after the comma"
+
+test "arguments are read as if spaced, unless a bare comma joins two numbers" {
+  (first, second) = (each(Argument.all), each(Argument.all))
+  (opening, closing) = each(("sum(", ")"), ("max(a, ", " over t)"), ("abs(min(abs(a), ", ", a))"))
+  (before, after) = ("{opening}{first.written}", "{second.written}{closing}")
+  spaced = parsed("{before}, {after}")
+  for comma in [" ,", ",\n", ",# a note\n"] { expect parsed("{before}{comma}{after}") == spaced }
+
+  if first.ends_with_number and second.starts_with_number {
+    column = "check c: {before},".size
+    expect refusal("check c: {before},{after} = 0") == "1:{column}: {split_number}"
+  } else {
+    expect parsed("{before},{after}") == spaced
+  }
+}
+
+test "a split number is explained in any function, and is a plain mistake outside one" {
+  expect refusal("check c: abs(a - 2,5%) < 1") == "1:19: {split_number}"
+  expect refusal("check c: max(a, (1,500)) < 1") == "1:19: {split_number}"
+  expect refusal("check c: abs(a) < 1,500") == `1:20: expected "check" or "list"`
+}
+
 test "a mistake is refused with its position" {
   expect refusal("# nothing\n") == `2:1: expected "check" or "list"`
   expect refusal("check a: x = y z") == `1:16: expected "check" or "list"`
