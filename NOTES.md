@@ -2,7 +2,6 @@
 
 ## Open questions about the spec
 - **Which sectors does "the sum of its sectors" expect?** Without a list, it expects every sector that the item is reported with anywhere in the input, so a sector that one currency leaves out is missing there. A sector that's left out everywhere can only be noticed by a rule that lists the sectors. Without one, the total fails where it might have lacked data.
-- **Should `1,500` in a check be refused?** It is, except among a function's arguments, where `max(a, 1,500)` is the greatest of `a`, 1 and 500. Refusing that would also refuse `max(a * 2,100)`.
 - **Should a figure with no period lack data in a check that steps back?** It's left out without a word, since it may be a limit that holds for all periods. So is a row whose period was left blank by mistake.
 - **Do ranges that only touch overlap?** Yes. The spec doesn't say which way a half is rounded, so 100 and 101 could both be 100.5, and `100 = 101` passes for figures that are rounded to 1.
 - **What does an inequality do when rounding leaves it in doubt?** It passes, as an equality does. It fails only if no true values could satisfy it.
@@ -39,4 +38,5 @@
 - A line of checks may end in LF, CR LF or CR.
 - In `--json`, the entry for a listed value that no evaluation has gives just that dimension in `group`, an empty `figures`, and the `reason` "No figures match this value."
 - In `--json`, a figure's `varied` has `"*"` for an `over` with nothing to run through, and a text such as `"1 month earlier"` for a step that lands on no period.
+- For the rule on commas, a number includes its `%`, and the 0 of `or 0` is one, so `max(2%,5%)` and `max(a or 0,5)` are refused. A minus is an operator, so `max(0,-1)` isn't.
 - Formulas may nest 1,000 deep, counting the innermost item or number.

@@ -18,6 +18,7 @@ type Parser {
   input: scan.Scanner,
   lists: Map<Text, List<Text>> = Map(),
   steps_back: Int = 0,  // how many selectors such as `period - 1 year` have been read
+  open_calls: Int = 0,  // how many functions' parentheses the input is inside
 }
 
 pub fn parse(text: Str) -> List<Check> {
@@ -143,13 +144,17 @@ fn Parser.operand(edit self) -> Formula {
   start = @input.offset()
   name = @word(name_bytes, "an item, a number or \"(\"")
   if not @input.eat_token("(") { return :figure(@reference(name)) }
-  match name[..] {
+  @open_calls += 1
+  call: Formula = match name[..] {
     "abs" => :unary(:absolute, @rest_of_parentheses())
     "sum" => @arguments(:sum)
     "min" => @arguments(:min)
     "max" => @arguments(:max)
     else => fail @input.error_at(start, "the only functions are sum, min, max and abs")
   }
+
+  @open_calls -= 1
+  call
 }
 
 fn Parser.rest_of_parentheses(edit self) -> Formula {
@@ -222,7 +227,20 @@ fn Parser.number(edit self) -> Fraction {
   start = @input.offset()
   written = fraction.parse(@input.eat_while(name_bytes))
     else fail @input.error_at(start, "this isn't a number, and an item like this needs quotes")
-  if @input.eat_token("%") { written.number.times(Fraction.one_over(100)) } else { written.number }
+  @refuse_joined_number()
+  if not @input.eat_token("%") { return written.number }
+  @refuse_joined_number()
+  written.number.times(Fraction.one_over(100))
+}
+
+// Call this right after a number, before any space is skipped. Otherwise `1,500` or `2,5%` could be
+// read as two arguments.
+fn Parser.refuse_joined_number(self) {
+  var ahead = copy @input
+  if @open_calls > 0 and ahead.eat(",") and ahead.peek_byte() is some(byte) and byte.is_digit() {
+    message = "write the number without a comma, or put a space after the comma"
+    fail @input.error_at(@input.offset(), message)
+  }
 }
 
 fn Parser.reference(edit self, item: Str) -> Reference {
@@ -238,6 +256,7 @@ fn Parser.reference(edit self, item: Str) -> Reference {
 
   if @eat_keyword("or") {
     if not @eat_keyword("0") { fail @input.error("expected 0") }
+    @refuse_joined_number()
     reference.is_zero_if_missing = true
   }
 
