@@ -378,3 +378,32 @@ test "a comma after an item or a listed value needs no space" with scenarios {
       == CommandResult { stdout: "2 passed, 0 failed, 0 lacking data\n" }
   })
 }
+
+fn no_period(check: Str, item: Str, row: Str) -> Text {
+  "check {check} steps back, but the item \"{item}\" has a row with no period, at {row}"
+}
+
+const undated_outflow = "item,period,value\nstock,2026-Q3,100\nstock,2026-Q4,100\noutflow,,40"
+
+test "a check that steps back warns of a row with no period" with scenarios {
+  check =
+    "check roll for each period in (2026-Q4): stock = stock[period - 1 quarter] - outflow or 0"
+  with_files(check, undated_outflow, () => {
+    expect run_command("--problems checks a.csv") == CommandResult {
+      stdout: "1 passed, 0 failed, 0 lacking data\n",
+      stderr: warned([no_period("roll", "outflow", "a.csv:4")]),
+    }
+  })
+}
+
+test "only a check that steps back, and never asks for that row, warns of it" with scenarios {
+  checks = """
+    check still for each period: stock >= outflow or 0
+    check asks: stock = stock[period - 1 quarter] - outflow or 0 - outflow[period = none]
+    check other: stock[period = none] or 0 = stock[period - 1 quarter] - outflow + outflow
+    check unrelated: stock = stock[period - 1 quarter]
+    """
+  with_files(checks, undated_outflow, () => {
+    expect run_command("checks a.csv").stderr == warned([no_period("other", "outflow", "a.csv:4")])
+  })
+}
