@@ -407,3 +407,26 @@ test "only a check that steps back, and never asks for that row, warns of it" wi
     expect run_command("checks a.csv").stderr == warned([no_period("other", "outflow", "a.csv:4")])
   })
 }
+
+// Rows that agree on all but `is_blank` are the same figure, which the model test never repeats.
+data DrawnRow { is_dated: Bool, has_sector: Bool, is_blank: Bool }
+
+fn DrawnRow.text(self) -> Text {
+  period = if @is_dated { "2026" } else { "" }
+  "a,{period},{if @has_sector { "x" } else { "" }},{if @is_blank { "" } else { "1" }}\n"
+}
+
+test "the first row with no period is named, even if a later one replaces it" (
+  first: List<DrawnRow>,
+  second: List<DrawnRow>,
+) with scenarios {
+  header = "item,period,sector,value\na,2025,,1\n"
+  files = [first, second].map(rows => header + rows.map(row => row.text()).join(""))
+  place = first.find_where(row => not row.is_dated).map(at => "b.csv:{at + 3}")
+    else second.find_where(row => not row.is_dated).map(at => "a.csv:{at + 3}")
+  with_files("check c: a = a[period - 1 year]", files[1], () => {
+    write_file("b.csv", files[0])
+    expect run_command("checks b.csv a.csv").stderr
+      == (place.map(row => warned([no_period("c", "a", row)])) else "")
+  })
+}

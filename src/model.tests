@@ -14,7 +14,9 @@ pub fn Dimension.values(self) -> List<Int> {
 pub type Place = Map<Dimension, Int>
 
 // `halves` are the ends of the figure's range, or none if it's blank.
-pub data Row { item: Item, place: Place, halves: (Int, Int)?, source: Text = "" }
+pub data Row { item: Item, place: Place, halves: (Int, Int)?, file: Int, line: Int }
+
+pub fn Row.source(self) -> Text { "f{@file}:{@line}" }
 
 pub type Pick =
   | value(Int)
@@ -315,8 +317,20 @@ pub fn warnings(rule: Rule, rows: [Row]) -> List<Text> {
   sweeps = rule.for_each + both.sweeps()
   var all = List<Text>()
   for item in Item.all {
-    if terms.any(term => term.item == item) and rows.all(row => row.item != item) {
+    uses_of_item = terms.filter(term => term.item == item)
+    if uses_of_item.is_empty() { continue }
+    if rows.all(row => row.item != item) {
       all.push("names the item \"{item.name}\", which no file has")
+    }
+
+    undated = rows.filter(row => row.item == item and not row.place.has(:period))
+    is_asked_for = uses_of_item.any(term => term.picks.get(:period) == Pick.absent)
+    if not both.steps().is_empty()
+        and not is_asked_for
+        and undated.min_by(row => (row.file, row.line)) is some(first) {
+      all.push(
+        "steps back, but the item \"{item.name}\" has a row with no period, at {first.source()}"
+      )
     }
   }
 

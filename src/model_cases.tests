@@ -59,7 +59,7 @@ fn draw_figures(edit rng: Rng, dimensions: [Dimension]) -> (List<Row>, List<Text
     at = rng.below(2)
     tags = columns[at].map(dimension => place.get(dimension).map(value => "{value}") else "")
     files[at].add("{item.name},{tags.join(",")},{amount}\n")
-    rows.push(Row { item, place, halves, source: "f{at}:{files[at].count("\n")}" })
+    rows.push(Row { item, place, halves, file: at, line: files[at].count("\n") })
   }
 
   (rows, files)
@@ -221,7 +221,7 @@ fn expected(entry: Entry) -> Seen {
   figures = entry.used.map(used => {
     tags = used.place.map((dimension, value) => "{dimension.name} = {value}")
       + used.unreported.map(dimension => "{dimension.name} = *")
-    figure_text(used.item.name, tags, used.row?.source, used.bounds)
+    figure_text(used.item.name, tags, used.row?.source(), used.bounds)
   })
 
   Seen {
@@ -308,7 +308,7 @@ fn to_cite(entry: Entry) -> (Text, List<Text>) {
   }
 
   title = "{entry.outcome.upper_ascii().replace("_", " ")}  {group}"
-  (title.trim(), entry.used.filter_map(used => used.row?.source).sorted())
+  (title.trim(), entry.used.filter_map(used => used.row?.source()).sorted())
 }
 
 fn summary(entries: [Entry]) -> Text {
