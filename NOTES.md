@@ -2,7 +2,6 @@
 
 ## Open questions about the spec
 - **Which sectors does "the sum of its sectors" expect?** Without a list, it expects every sector that the item is reported with anywhere in the input, so a sector that one currency leaves out is missing there. A sector that's left out everywhere can only be noticed by a rule that lists the sectors. Without one, the total fails where it might have lacked data.
-- **Should a figure with no period lack data in a check that steps back?** It's left out without a word, since it may be a limit that holds for all periods. So is a row whose period was left blank by mistake.
 - **Do ranges that only touch overlap?** Yes. The spec doesn't say which way a half is rounded, so 100 and 101 could both be 100.5, and `100 = 101` passes for figures that are rounded to 1.
 - **What does an inequality do when rounding leaves it in doubt?** It passes, as an equality does. It fails only if no true values could satisfy it.
 - **What is the outcome if a divisor could be zero?** The evaluation lacks data, since that side has no bounded range.
@@ -23,6 +22,7 @@
 ## Other rules
 - A row with a blank value makes a group, and its sector is expected, like any other row's. A row with a number for the same figure replaces it.
 - A check that steps back is evaluated for the periods in which one of its items is reported, including for a group that only the earlier period has.
+- A check that steps back leaves out a figure with no period, unless it asks for it with `period = none`. The row that its warning names is the first in the order of the files and their lines, even if its value is blank or a later row replaces it.
 - A step that lands on no period, such as a month before 2026-Q4, lacks data even with `or 0`.
 - An `over` with nothing to run through lacks data, unless every missing figure in it has `or 0` and no divisor in it could then be zero. A `sum` is then 0, and a `min` or `max` is what its body comes to with those zeros.
 - An `over` takes only the figures that have all of its dimensions, and a `for each` only the groups that do.

@@ -47,6 +47,7 @@ Warnings go to standard error, and change neither the report nor the exit code. 
 - An item that it names and no file has.
 - A dimension that it names anywhere, and that no row has.
 - A value that it names, in brackets or after `in` or `except`, and that no row of any item has for that dimension. A row with a blank `value` counts. An unknown dimension's values get no warning of their own, and nor does a bare `none` or a period that a step back reaches.
+- If it steps back, an item of its own that has a row with no period, since that row is left out. The warning gives the file and line of the first such row. There's none if the check asks for that item with `period = none` anywhere.
 
 ## Figures
 
@@ -114,6 +115,7 @@ Those proofs start from checks and rows that have been read, and most end at eac
 - reading checks, and reading a row into its tags and its range
 - which period a step back reaches, which is compared with a plain calendar
 - that the command evaluates every group that was found, and its report, its exit code and the rest of its totals
+- the warnings of an unknown item and of a row with no period
 - that the order of rows and columns doesn't matter
 - how long it takes
 

@@ -1,4 +1,5 @@
 // The figures that a team submits.
+import ./period
 import ./range { Range }
 import ./tags { Tag, Tags }
 
@@ -20,6 +21,8 @@ pub type Submission {
   by_item: Map<Text, ItemFigures>,
   dimensions: Set<Text> = Set(),  // those of every row, whatever its item
   all_tags: Set<Tag> = Set(),
+  // Each item's first row with no period. In `by_item`, a later row may have replaced it.
+  undated: Map<Text, Source> = Map(),
 }
   claim every item, own in @by_item {
     every tags, figure in own.by_tags { figure.item == item and figure.tags == tags }
@@ -66,6 +69,7 @@ pub fn Submission.new() -> Submission {
   claim every figure: Figure { not result.holds(figure) }
   claim every dimension: Text { not result.has_dimension(dimension) }
   claim every tag: Tag { not result.has_tag(tag) }
+  claim every item: Text { result.first_undated(item) is none }
 
   Submission { by_item: Map() }
 }
@@ -98,6 +102,22 @@ pub fn Submission.add(edit self, take figure: Figure) {
     @has_tag(tag) == ((old self).has_tag(tag) or added.tags.get(tag.dimension) == tag.value)
   }
 
+  // An item's first row with no period stays its first.
+  claim every item: Text {
+    @first_undated(item)
+      == if (old self).first_undated(item) is none
+          and item == added.item
+          and added.tags.get(period.dimension) is none {
+            added.source
+          } else {
+            (old self).first_undated(item)
+          }
+  }
+
+  if figure.tags.get(period.dimension) is none and not @undated.has(figure.item) {
+    @undated[figure.item] = figure.source
+  }
+
   @dimensions.extend(figure.tags.list.map(tag => tag.dimension))
   @all_tags.extend(figure.tags.list)
   if @find(figure.item, figure.tags) is some(earlier) and earlier.amount is some(known) {
@@ -123,6 +143,8 @@ pub fn Submission.has_item(self, item: Str) -> Bool { @by_item.has(item) }
 pub fn Submission.has_dimension(self, dimension: Str) -> Bool { @dimensions.has(dimension) }
 
 pub fn Submission.has_tag(self, tag: Tag) -> Bool { @all_tags.has(tag) }
+
+pub fn Submission.first_undated(self, item: Str) -> Source? { @undated.get(item) }
 
 // Returns the tags of each of the item's figures.
 pub fn Submission.tags_of(self, item: Str) -> List<Tags> {

@@ -1,7 +1,8 @@
 // Points out the slips that could let a broken check pass, since with `or 0` a figure that isn't
 // found counts as zero.
-import ./checks { Check, Name }
-import ./figures { Submission }
+import ./checks { Check, Name, Override }
+import ./figures { Source, Submission }
+import ./period
 import ./plan { Plan }
 import ./tags { Tag }
 
@@ -16,6 +17,10 @@ pub fn of(check: Check, plan: Plan, submission: Submission) -> List<Text> {
       :dimension(dimension) => "names the dimension \"{dimension}\", which no row has"
       :value(tag) => "names {tag.text()}, which no row has"
     })
+  }
+
+  for (item, source) in undated_rows(plan, submission) {
+    all.push("steps back, but the item \"{item}\" has a row with no period, at {source.text()}")
   }
 
   all.map(warning => "check {check.name} {warning}")
@@ -39,4 +44,23 @@ fn unknown_names(check: Check, submission: Submission) -> Set<Name> {
     :dimension(dimension) => not submission.has_dimension(dimension)
     :value(tag) => submission.has_dimension(tag.dimension) and not submission.has_tag(tag)
   }))
+}
+
+// A check that steps back has only groups with a period, so it leaves out the rows without one.
+// Returns the first of them for each item, unless the check asks for such rows of that item.
+fn undated_rows(plan: Plan, submission: Submission) -> List<(Text, Source)> {
+  if not plan.references.any(reference => reference.overrides.any(o => o.choice is :earlier(_))) {
+    return []
+  }
+
+  no_period = Override { dimension: period.dimension, choice: :absent }
+  var asked_for = Set<Text>()
+  for reference in plan.references {
+    if reference.overrides.has(no_period) { asked_for.add(reference.item) }
+  }
+
+  plan.items()
+    .difference(asked_for)
+    .keys()
+    .filter_map(item => (item, try submission.first_undated(item)))
 }
