@@ -1,12 +1,7 @@
 # Notes
 
 ## Open questions about the spec
-- **Which sectors does "the sum of its sectors" expect?** Without a list, it expects every sector that the item is reported with anywhere in the input, so a sector that one currency leaves out is missing there. A sector that's left out everywhere can only be noticed by a rule that lists the sectors. Without one, the total fails where it might have lacked data.
-- **Do ranges that only touch overlap?** Yes. The spec doesn't say which way a half is rounded, so 100 and 101 could both be 100.5, and `100 = 101` passes for figures that are rounded to 1.
-- **What does an inequality do when rounding leaves it in doubt?** It passes, as an equality does. It fails only if no true values could satisfy it.
-- **What is the outcome if a divisor could be zero?** The evaluation lacks data, since that side has no bounded range.
-- **What if the same figure is submitted twice?** If both rows give the same range, it counts once. If they differ, the input is refused, since picking one would hide the conflict.
-- **How exact is a side's range if it uses one figure twice?** Each use is taken on its own, so `a - a` is a range around 0 and not 0 itself. That can only widen a range, so it never fails a true check, but it can pass a false one. With figures of 1 and 2, rounded to 1, `a / (a + b) >= 60%` passes though the share is at most 50%. The two sides are taken on their own too, so `a > a` passes. The alternative is to cancel repeated figures, which is simple only where they're added and subtracted.
+- **Should a `for each` warn of a row that lacks its dimension?** It doesn't, since such a row is usually a total. So `for each currency: position <= 2% * capital` says nothing of a position whose currency was left blank by mistake. Only a check that steps back warns, of a row with no period.
 
 ## Rules that must always hold
 1. Figures are paired only when they agree on every dimension that the check doesn't explicitly vary.
@@ -20,6 +15,12 @@
 9. A dimension or value that a check names, and that no row has, always gets a warning, and one that a row has never does. The warning of an unknown dimension stands for its values too.
 
 ## Other rules
+- Without a list, "the sum of its sectors" expects every sector that the item is reported with anywhere in the input, so a sector that one currency leaves out is missing there. A sector that's left out everywhere is noticed only by a check that lists the sectors. Without one, the total fails where it might have lacked data.
+- Ranges that only touch overlap. 100 and 101 could both be 100.5, so `100 = 101` passes for figures that are rounded to 1.
+- An inequality that rounding leaves in doubt passes. It fails only if no true values could satisfy it.
+- If a divisor could be zero, the evaluation lacks data.
+- A figure that's submitted twice counts once if both rows give the same range. If they differ, the input is refused.
+- Each use of a figure is taken on its own, so `a - a` is a range around 0 and not 0 itself. That never fails a true check, but it can pass a false one: with figures of 1 and 2, rounded to 1, `a / (a + b) >= 60%` passes though the share is at most 50%. The two sides are taken on their own too, so `a > a` passes.
 - A row with a blank value makes a group, and its sector is expected, like any other row's. A row with a number for the same figure replaces it.
 - A check that steps back is evaluated for the periods in which one of its items is reported, including for a group that only the earlier period has.
 - A check that steps back leaves out a figure with no period, unless it asks for it with `period = none`. The row that its warning names is the first in the order of the files and their lines, even if its value is blank or a later row replaces it.
