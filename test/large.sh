@@ -53,3 +53,22 @@ BEGIN {
 }' > checks
 "$PROGRAM" checks deep.csv > out
 test "$(tail -n 1 out)" = '3 passed, 0 failed, 0 lacking data'
+
+# A list of 5,000 values, of which half have no row, in a check that steps back past 50,000 rows
+# with no period.
+awk 'BEGIN {
+  print "item,period,counterparty,value"
+  for (n = 1; n <= 50000; n++) print "exposure,2026,c" n ",7\nlimit,,c" n ",9"
+}' > listed.csv
+awk 'BEGIN {
+  printf "list named = (c1"
+  for (n = 2; n <= 2500; n++) printf ", c%d", n
+  for (n = 1; n <= 2500; n++) printf ", x%d", n
+  print ")\ncheck c for each counterparty in named: exposure >= limit[period - 1 year] or 0"
+}' > checks
+code=0
+"$PROGRAM" --problems checks listed.csv > out 2> err || code=$?
+test "$code" = 3
+test "$(tail -n 1 out)" = '2500 passed, 0 failed, 2500 lacking data'
+test "$(grep -c 'which no row has$' err)" -eq 2500
+test "$(grep -c 'with no period, at listed.csv:3$' err)" -eq 1
