@@ -88,12 +88,6 @@ pub fn Reference.has_bad_step(self, group: Tags) -> Bool {
 pub type Values = listed(List<Text>) | except(List<Text>)
 pub data Span { dimension: Text, values: Values }
 
-pub fn Values.written(self) -> [Text] {
-  match self {
-    :listed(values) | :except(values) => values
-  }
-}
-
 pub spec fn Span.covers(self, tags: Tags) -> Bool {
   tags.get(@dimension) is some(value)
     and (@values is not :listed(listed) or listed.has(value))
@@ -227,7 +221,9 @@ pub spec fn Formula.names_value(self, tag: Tag) -> Bool {
 
 pub spec fn includes_value(spans: [Span], tag: Tag) -> Bool {
   any span in spans {
-    span.dimension == tag.dimension and span.values.written().has(tag.value)
+    match span.values {
+      :listed(values) | :except(values) => span.dimension == tag.dimension and values.has(tag.value)
+    }
   }
 }
 
@@ -240,8 +236,10 @@ fn Override.names(self) -> List<Name> {
 }
 
 fn Span.names(self) -> List<Name> {
-  values = @values.written().map(value => Name.value(Tag { dimension: @dimension, value }))
-  [Name.dimension(@dimension)] + values
+  match @values {
+    :listed(values) | :except(values) => [Name.dimension(@dimension)]
+      + values.map(value => Name.value(Tag { dimension: @dimension, value }))
+  }
 }
 
 fn Formula.names(self) -> List<Name> {
