@@ -298,6 +298,16 @@ test "each listed value is taken alone, in text order" with scenarios {
   })
 }
 
+test "listed values are in text order, though a group's period comes first" with scenarios {
+  scope = "period in (2027, 2026-12-31), currency in (EUR, \"x\u{1b}\")"
+  with_files("check c for each {scope}: position > 0", positions, () => {
+    expect run_command("checks a.csv").stdout.lines().filter(line => line.contains("LACKING")) == [
+      "  LACKING DATA  no figures match currency = \"x\u{fffd}\"",
+      "  LACKING DATA  no figures match period = 2027",
+    ]
+  })
+}
+
 test "a check with no evaluation has one entry, whatever it lists" with scenarios {
   checks = """
     check s for each sector in (banks, "central banks"): a <= t[sector = none]
