@@ -1,35 +1,41 @@
 # Notes
 
 ## Open questions about the spec
-- **Should a `for each` warn of a row that lacks its dimension?** It doesn't, since such a row is usually a total. So `for each currency: position <= 2% * capital` says nothing of a position whose currency was left blank by mistake. Only a check that steps back warns, of a row with no period.
+- **Should a condition that's false as submitted be unknown, if rounding could make its divisor zero?** It is, since the ticket tries "unknown" before "false". But it also says that an evaluation is not applicable just when a condition is false as submitted. With a of 2 and b of 1, rounded to 1, `if 1 / (a - b) > 5 then …` lacks data, though 1 isn't over 5. That's the answer that can't give a false all-clear.
 
 ## Rules that must always hold
 1. Figures are paired only when they agree on every dimension that the check doesn't explicitly vary.
 2. Rounding alone never fails a check: a side's range holds every value that it could truly have. It's no wider than that, with each use of a figure taken on its own.
-3. An equality fails when the two sides' exact ranges don't overlap, and only then.
+3. An equality fails only when the two sides' exact ranges don't overlap. If all of its check's conditions are true, or there are none, it always fails then.
 4. Each distinct group is evaluated once: none is repeated, and none is left out.
-5. A figure that was submitted is found. A missing one is zero only if the check says so, and otherwise the evaluation lacks data.
+5. A figure that was submitted is found. A missing one is zero only if the check says so, and otherwise the evaluation lacks data, unless it's not applicable.
 6. An `over` counts each of its members exactly once.
 7. The report shows each figure that an evaluation used, once, and the order of the rows doesn't change an outcome.
-8. A check never comes out all passed while a value that its `for each` lists went unevaluated.
+8. A check never comes out all passed while a value that its `for each` lists went unevaluated. An evaluation that's not applicable counts as one.
 9. A dimension or value that a check names, and that no row has, always gets a warning, and one that a row has never does. The warning of an unknown dimension stands for its values too.
+10. Rounding alone never fails a conditional check. It doesn't fail if any true values within the figures' ranges would break a condition or satisfy the comparison.
+11. An evaluation is not applicable just when a condition is false as submitted, and isn't unknown. A missing figure never makes one false unless the check says `or 0` or `is reported`.
+12. A condition's figures make groups, pair, vary dimensions, step back and bring warnings just as those of the check's two sides do.
 
 ## Other rules
 - Without a list, "the sum of its sectors" expects every sector that the item is reported with anywhere in the input, so a sector that one currency leaves out is missing there. A sector that's left out everywhere is noticed only by a check that lists the sectors. Without one, the total fails where it might have lacked data.
 - Ranges that only touch overlap. 100 and 101 could both be 100.5, so `100 = 101` passes for figures that are rounded to 1.
-- An inequality that rounding leaves in doubt passes. It fails only if no true values could satisfy it.
-- If a divisor could be zero, the evaluation lacks data.
+- A check's own inequality passes if rounding leaves it in doubt. It fails only if no true values could satisfy it.
+- If a divisor could be zero, the evaluation lacks data, unless it's not applicable.
 - A figure that's submitted twice counts once if both rows give the same range. If they differ, the input is refused.
-- Each use of a figure is taken on its own, so `a - a` is a range around 0 and not 0 itself. That never fails a true check, but it can pass a false one: with figures of 1 and 2, rounded to 1, `a / (a + b) >= 60%` passes though the share is at most 50%. The two sides are taken on their own too, so `a > a` passes.
+- Each use of a figure is taken on its own, so `a - a` is a range around 0 and not 0 itself. That never fails a true check, but it can pass a false one: with figures of 1 and 2, rounded to 1, `a / (a + b) >= 60%` passes though the share is at most 50%. The two sides are taken on their own too, so `a > a` passes, and the condition `a = a` is in doubt if `a` is rounded.
 - A row with a blank value makes a group, and its sector is expected, like any other row's. A row with a number for the same figure replaces it.
 - A check that steps back is evaluated for the periods in which one of its items is reported, including for a group that only the earlier period has.
 - A check that steps back leaves out a figure with no period, unless it asks for it with `period = none`. The row that its warning names is the first in the order of the files and their lines, even if its value is blank or a later row replaces it.
-- A step that lands on no period, such as a month before 2026-Q4, lacks data even with `or 0`.
-- An `over` with nothing to run through lacks data, unless every missing figure in it has `or 0` and no divisor in it could then be zero. A `sum` is then 0, and a `min` or `max` is what its body comes to with those zeros.
-- An `over` takes only the figures that have all of its dimensions, and a `for each` only the groups that do.
+- A step that lands on no period, such as a month before 2026-Q4, is unknown even with `or 0`.
+- An `over` with nothing to run through is unknown, unless every missing figure in it has `or 0` and no divisor in it could then be zero. A `sum` is then 0, and a `min` or `max` is what its body comes to with those zeros.
+- An `over` takes only the figures that have all of its dimensions.
 - An `over` gets its unlisted values only from the items that leave all of its dimensions to it, and only from figures that have a listed value for each of its lists and what the item's own brackets ask for. So `sum(a over s)` expects an `s` that's only reported with a country, and `sum(a[country = none] over s)` doesn't.
 - An `over` inside another runs only through the values that are reported with the outer one's value. That doesn't apply to a figure for which an inner `over` runs through the outer one's dimension again, as in a grand total.
-- A missing figure that has `or 0` in only some of its uses is listed as missing, and not as taken as 0.
+- A missing figure that has `or 0` in only some of its uses is listed as missing, and not as taken as 0. An `is reported` is a use without it.
+- Where a condition is unknown, the reason is about the whole evaluation: a step that lands on no period, or else how many of all its figures are missing, or else a divisor that could be zero.
+- The item before `is reported` stands alone, so `(a) is reported` and `sum(a) is reported` are refused.
+- An entry that says that no figures match isn't an evaluation, so it lacks data whatever the check's conditions are, and shows none of them.
 - Checks are listed in the file's order, and groups in the text order of their tags. The listed values that no evaluation has follow a check's evaluations, in text order of dimension and then value.
 - A check's warnings are written when the report gets to that check.
 - A column whose cells are all blank is a dimension that no row has. A step back names the dimension `period`, and a list that no check uses names nothing.

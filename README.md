@@ -89,7 +89,7 @@ Items and the values of dimensions are compared as text, and their case matters.
 - **Formulas** have `+ - * /`, parentheses, `sum`, `min`, `max` and `abs`, and are compared by `=`, `<=`, `>=`, `<` or `>`. A number in a check is exact, and has no commas. Put a name in quotes if it's a keyword, or has anything but ASCII letters, digits, `_` and `.`, or if it's an item with a leading digit. A dimension's value or a check's name may have hyphens too.
 - **Commas.** Among a function's arguments, two numbers joined by a comma with no space are refused, since `max(a, 1,500)` may mean 1500. That refuses `max(a * 2,100)` too, so write `max(a * 2, 100)`. `max(r010,0)` and a list of values such as `(10,20)` need no space.
 - **Varying.** A check varies the dimensions that it names in brackets or after `over`. An item that gives no value for one of those means the figure without it, so the first `loans` in `by_sector` is the total. Under `for each`, it means the group's own value.
-- **Groups.** A check is evaluated once for each combination of the other dimensions in which it finds at least one figure. If there's none, it's listed once, as lacking data.
+- **Groups.** A check is evaluated once for each combination of the other dimensions in which it finds at least one figure. If there's none, it's listed once, as lacking data. A `for each` leaves out a row that lacks its dimension, with no warning, since such a row is usually a total.
 - **Listed values.** Otherwise, each value that its `for each` lists with `in`, and that none of its evaluations has, gets an entry of its own: `LACKING DATA  no figures match currency = UDS`. Each value is taken alone, so two lists don't ask for every combination.
 - **Over.** `sum`, `min` and `max` can run over dimensions. Without a list, they expect every value, or combination of values, that their items are reported with in any group.
 - **Steps back** are in months, quarters or years, from periods such as `2026-12-31`, `2026-12`, `2026-Q4` or `2026`. The end of a month steps back to the end of a month.
