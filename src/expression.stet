@@ -294,7 +294,7 @@ fn Operator.apply(self, a: Range, b: Range) -> Range {
   }
 }
 
-pub type Condition {
+pub type Relation {
   pub readonly left: Expression,
   pub readonly comparison: Comparison,
   pub readonly right: Expression,
@@ -302,24 +302,24 @@ pub type Condition {
 }
   claim @left.draws_on(@parts) and @right.draws_on(@parts)
 
-pub fn Condition.new(
+pub fn Relation.new(
   take left: Expression,
   comparison: Comparison,
   take right: Expression,
   take parts: SharedParts,
-) -> Condition {
+) -> Relation {
   proved require left.draws_on(parts) and right.draws_on(parts)
 
-  Condition { left, comparison, right, parts }
+  Relation { left, comparison, right, parts }
 }
 
-pub spec fn Condition.is_true(self, truths: [Ratio]) -> Bool {
+pub spec fn Relation.is_true(self, truths: [Ratio]) -> Bool {
   @left.true_value(truths) is some(x)
     and @right.true_value(truths) is some(y)
     and @comparison.holds(x, y)
 }
 
-pub spec fn Condition.needs_missing(self, inputs: [Range?]) -> Bool {
+pub spec fn Relation.needs_missing(self, inputs: [Range?]) -> Bool {
   @left.needs_missing(inputs) or @right.needs_missing(inputs)
 }
 
@@ -327,7 +327,7 @@ pub type Outcome = passed | failed | lacking_data
 
 pub data Verdict { outcome: Outcome, left: Range?, right: Range? }
 
-pub fn Condition.judge(self, inputs: [Range?]) -> Verdict {
+pub fn Relation.judge(self, inputs: [Range?]) -> Verdict {
   // Rounding alone never fails a check.
   claim every truths: List<Ratio> {
     if are_possible(truths, inputs) and @is_true(truths) { result.outcome != :failed }

@@ -133,10 +133,10 @@ pub data Evaluation { group: Tags, inputs: List<Input>, verdict: Verdict }
 pub fn evaluate(plan: Plan, submission: Submission, group: Tags) -> Evaluation {
   claim result.group == group and result.inputs.size == plan.references.size
   claim every at, used in result.inputs { used.is_faithful(plan.references[at], submission, group) }
-  claim result.verdict == plan.condition.judge(result.inputs.map(used => used.range))
+  claim result.verdict == plan.relation.judge(result.inputs.map(used => used.range))
 
   inputs = plan.references.map(reference => input(reference, submission, group))
-  verdict = plan.condition.judge(inputs.map(used => used.range))
+  verdict = plan.relation.judge(inputs.map(used => used.range))
   Evaluation { group, inputs, verdict }
 }
 

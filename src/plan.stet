@@ -2,15 +2,15 @@
 part plan_lemmas
 
 import ./checks { Check, Formula, Override, Reference, Span }
-import ./expression { Condition, Expression, Operator, SharedParts }
+import ./expression { Relation, Expression, Operator, SharedParts }
 import ./figures { Submission }
 import ./fraction { Fraction }
 import ./members { Searches }
 import ./tags { Tags }
 
 pub data Plan {
-  condition: Condition,
-  references: List<Reference>,  // one for each of the condition's inputs
+  relation: Relation,
+  references: List<Reference>,  // one for each of the relation's inputs
   varied: List<Text>,           // the dimensions in which a group's figures may differ
   scope: List<Span>,            // what a group's tags have to satisfy
 }
@@ -124,15 +124,15 @@ pub spec fn numbers(positions: Positions, references: [Reference]) -> Bool {
 }
 
 pub fn Plan.new(check: Check, submission: Submission) -> Plan {
-  claim result.condition.comparison == check.comparison and result.scope == check.scope
+  claim result.relation.comparison == check.comparison and result.scope == check.scope
   claim any positions: Positions {
     numbers(positions, result.references)
-      and is_written_out(result.condition.left, check.left, [], submission, positions)
-      and is_written_out(result.condition.right, check.right, [], submission, positions)
+      and is_written_out(result.relation.left, check.left, [], submission, positions)
+      and is_written_out(result.relation.right, check.right, [], submission, positions)
   }
 
   claim every at in 0..result.references.size {
-    result.condition.left.has_input(at) or result.condition.right.has_input(at)
+    result.relation.left.has_input(at) or result.relation.right.has_input(at)
   }
 
   // A figure is taken from outside its group only in a dimension that the check itself varies.
@@ -156,7 +156,7 @@ pub fn Plan.new(check: Check, submission: Submission) -> Plan {
   references = positions.keys()
   prove numbers(positions, references)
   Plan {
-    condition: Condition(left, check.comparison, right, shared.parts),
+    relation: Relation(left, check.comparison, right, shared.parts),
     references,
     varied: varied_by(references, check.scope),
     scope: check.scope,
