@@ -84,4 +84,5 @@ test "a range is half a step on each side of the value" (steps: i32, step: Step?
   half_unit = Fraction.one_over(2 * 10.pow(places))
   expect range.low.compare(Fraction.whole(2 * units - size).times(half_unit)) == 0
   expect range.high.compare(Fraction.whole(2 * units + size).times(half_unit)) == 0
+  expect range.middle().compare(Fraction.whole(2 * units).times(half_unit)) == 0
 }

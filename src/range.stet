@@ -33,6 +33,8 @@ pub fn Range.rounded(number: Fraction, step: Fraction) -> Range {
   Range { low: number.minus(half_step), high: number.plus(half_step) }
 }
 
+pub fn Range.middle(self) -> Fraction { @low.plus(@high).times(Fraction.one_over(2)) }
+
 pub spec fn Range.has_ends_of(self, other: Range) -> Bool {
   @low.value().equals(other.low.value()) and @high.value().equals(other.high.value())
 }
@@ -226,5 +228,16 @@ pub fn Comparison.could_hold(self, left: Range, right: Range) -> Bool {
     :at_least => left.high.compare(right.low) >= 0
     :below => left.low.compare(right.high) < 0
     :above => left.high.compare(right.low) > 0
+  }
+}
+
+// Returns whether some value on the left and some value on the right don't satisfy the comparison.
+pub fn Comparison.could_break(self, left: Range, right: Range) -> Bool {
+  match self {
+    :equal => left.low.compare(right.high) < 0 or left.high.compare(right.low) > 0
+    :at_most => left.high.compare(right.low) > 0
+    :at_least => left.low.compare(right.high) < 0
+    :below => left.high.compare(right.low) >= 0
+    :above => left.low.compare(right.high) <= 0
   }
 }

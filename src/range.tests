@@ -60,3 +60,15 @@ test "a comparison could hold if some pair of values satisfies it" {
     }
   }
 }
+
+test "a comparison could break if some pair of values doesn't satisfy it" {
+  for (a, xs) in small_ranges() {
+    for (b, ys) in small_ranges() {
+      expect Comparison.equal.could_break(a, b) != xs.all(x => ys.all(y => x == y))
+      expect Comparison.at_most.could_break(a, b) != xs.all(x => ys.all(y => x <= y))
+      expect Comparison.at_least.could_break(a, b) != xs.all(x => ys.all(y => x >= y))
+      expect Comparison.below.could_break(a, b) != xs.all(x => ys.all(y => x < y))
+      expect Comparison.above.could_break(a, b) != xs.all(x => ys.all(y => x > y))
+    }
+  }
+}
