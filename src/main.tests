@@ -152,7 +152,7 @@ test "the report tells a value called none from no value" with scenarios {
 }
 
 const odd_words: List<Text> = [
-  "none", "or", "*", "x", "2026-Q4", " ", ", t = ", "\"", "]", "#", "é",
+  "none", "or", "if", "and", "then", "*", "x", "2026-Q4", " ", ", t = ", "\"", "]", "#", "é",
 ]
 
 test "a check can pick a figure by what the report calls it" (seed: u64) with scenarios {

@@ -37,6 +37,14 @@ test "a reference picks values for dimensions, and may be zero if it's missing" 
   expect parsed("sum + a[b = none-of-these]") == "sum(sum a[b=none-of-these])"
 }
 
+test "if, and and then are names only in quotes" {
+  word = each("if", "and", "then")
+  expect refusal("check c: 1 = {word}") == `1:14: expected an item, a number or "("`
+  expect refusal("check c: a[s = {word}] = 1") == "1:16: expected a value"
+  expect refusal("check {word}: a = 1") == "1:7: expected a name for the check"
+  expect parsed("\"{word}\" + {word}s[s = {word}-x]") == "sum({word} {word}s[s={word}-x])"
+}
+
 test "a step back is counted in months" {
   expect parsed("a[period-1 month] + a[period - 2 quarters] + a[period - 1 year]")
     == "sum(a[period=1 month earlier] a[period=6 months earlier] a[period=12 months earlier])"

@@ -6,7 +6,9 @@ pub const name_bytes = ascii_set_where(c => c is 'a'..='z' | 'A'..='Z' | '0'..='
 // hyphens, as 2026-12-31 does.
 pub const label_bytes = ascii_set_where(c => name_bytes.has(c) or c == '-')
 
-pub const reserved_words: List<Text> = ["check", "except", "in", "list", "none", "or", "over"]
+pub const reserved_words: List<Text> = [
+  "and", "check", "except", "if", "in", "list", "none", "or", "over", "then",
+]
 
 // Writes a dimension's value as a check would, so that it can't be taken for anything else.
 pub fn of_value(value: Str) -> Text {
