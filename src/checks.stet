@@ -255,21 +255,59 @@ fn Formula.names(self) -> List<Name> {
   }
 }
 
+pub type Condition =
+  | compared(Formula, Comparison, Formula)  // loans > 0
+  | reported(Reference)                     // loans is reported
+
+pub spec fn Condition.varies(self, dimension: Str) -> Bool {
+  match self {
+    :compared(left, _, right) => left.varies(dimension) or right.varies(dimension)
+    :reported(reference) => sets(reference.overrides, dimension)
+  }
+}
+
+pub spec fn Condition.names_value(self, tag: Tag) -> Bool {
+  match self {
+    :compared(left, _, right) => left.names_value(tag) or right.names_value(tag)
+    :reported(reference) => Formula.figure(reference).names_value(tag)
+  }
+}
+
+fn Condition.names(self) -> List<Name> {
+  claim every dimension: Text { result.has(:dimension(dimension)) == @varies(dimension) }
+  claim every tag: Tag { result.has(:value(tag)) == @names_value(tag) }
+
+  match self {
+    :compared(left, _, right) => left.names() + right.names()
+    :reported(reference) => Formula.figure(reference).names()
+  }
+}
+
 pub data Check {
   name: Text,
-  text: Text,         // the check as it was written, from its name on
-  scope: List<Span>,  // its `for each`
+  text: Text,                   // the check as it was written, from its name on
+  scope: List<Span>,            // its `for each`
+  conditions: List<Condition>,  // what's between its `if` and `then`
   left: Formula,
   comparison: Comparison,
   right: Formula,
 }
 
+pub spec fn Check.varies(self, dimension: Str) -> Bool {
+  (any condition in @conditions { condition.varies(dimension) })
+    or @left.varies(dimension)
+    or @right.varies(dimension)
+}
+
 pub spec fn Check.names_dimension(self, dimension: Str) -> Bool {
-  includes(@scope, dimension) or @left.varies(dimension) or @right.varies(dimension)
+  includes(@scope, dimension) or @varies(dimension)
 }
 
 pub spec fn Check.names_value(self, tag: Tag) -> Bool {
-  includes_value(@scope, tag) or @left.names_value(tag) or @right.names_value(tag)
+  includes_value(@scope, tag)
+    or (any condition in @conditions { condition.names_value(tag) })
+    or @left.names_value(tag)
+    or @right.names_value(tag)
 }
 
 // Returns each use of a dimension or a value.
@@ -280,7 +318,10 @@ pub fn Check.names(self) -> List<Name> {
 
   claim every tag: Tag { result.has(:value(tag)) == @names_value(tag) }
 
-  @scope.flat_map(span => span.names()) + @left.names() + @right.names()
+  @scope.flat_map(span => span.names())
+    + @conditions.flat_map(condition => condition.names())
+    + @left.names()
+    + @right.names()
 }
 
 // Its `for each` has the value after `in`.

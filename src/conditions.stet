@@ -1,7 +1,17 @@
 // The conditions after a check's `if`, which decide whether it applies to a group.
-import ./expression { Relation }
+import ./expression { Outcome, Relation }
 import ./fraction { Fraction }
 import ./range { Range }
+
+// A condition, once each figure in it has been given a position in a list of inputs.
+pub type Test = compared(Relation) | reported(Size)
+
+pub spec fn Test.has_input(self, at: Int) -> Bool {
+  match self {
+    :compared(relation) => relation.has_input(at)
+    :reported(own) => own == at
+  }
+}
 
 pub table Truth | words: Str | json_name: Str {
   holds         | "true"     | "true"
@@ -38,4 +48,12 @@ pub fn weigh(relation: Relation, inputs: [Range?], exact: [Range?]) -> Finding {
   }
 
   Finding { truth, submitted: Submitted { left: exact_left.low, right: exact_right.low } }
+}
+
+// `own` is the outcome of the comparison after `then`.
+pub fn outcome(findings: [Finding], own: Outcome) -> Outcome {
+  if findings.any(finding => finding.truth == :broken) { return :not_applicable }
+  if findings.any(finding => finding.truth == :unknown) { return :lacking_data }
+  if own == :failed and findings.any(finding => finding.truth == :in_doubt) { return :lacking_data }
+  own
 }

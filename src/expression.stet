@@ -319,11 +319,15 @@ pub spec fn Relation.is_true(self, truths: [Ratio]) -> Bool {
     and @comparison.holds(x, y)
 }
 
+pub spec fn Relation.has_input(self, at: Int) -> Bool {
+  @left.has_input(at) or @right.has_input(at)
+}
+
 pub spec fn Relation.needs_missing(self, inputs: [Range?]) -> Bool {
   @left.needs_missing(inputs) or @right.needs_missing(inputs)
 }
 
-pub type Outcome = passed | failed | lacking_data
+pub type Outcome = passed | failed | lacking_data | not_applicable
 
 pub data Verdict { outcome: Outcome, left: Range?, right: Range? }
 
@@ -349,6 +353,9 @@ pub fn Relation.judge(self, inputs: [Range?]) -> Verdict {
   claim if result.outcome == :lacking_data {
     @needs_missing(inputs) or @left.can_divide_by_zero(inputs) or @right.can_divide_by_zero(inputs)
   }
+
+  // Only a check's conditions can make it not applicable.
+  claim result.outcome != :not_applicable
 
   var worked: Worked = Map()
   left = @left.range(inputs, proof_only(@parts), edit worked)

@@ -16,12 +16,13 @@ import ./report_json
 import ./tags { Tag }
 import ./warnings
 
-// Evaluates checks on reported figures, allowing for their rounding. Exits with 0 if all passed,
-// 1 if any failed, 3 if none failed but some lacked data, and 2 if it couldn't finish.
+// Evaluates checks on reported figures, allowing for their rounding. Exits with 0 if all that
+// applied passed, 1 if any failed, 3 if none failed but some lacked data, and 2 if it couldn't
+// finish.
 data Options {
   checks: cli.File,  // a file of checks
   figures: Files,    // CSV files with the columns item, value, rounding and any dimensions
-  problems: Bool,    // leave out the evaluations that passed
+  problems: Bool,    // leave out the evaluations that passed or weren't applicable
   json: Bool,        // print a line of JSON for each evaluation
 }
 
@@ -96,8 +97,8 @@ fn print_check(
   var needs_heading = true
   for group in groups {
     evaluation = pairing.evaluate(plan, submission, group)
-    tally.add(evaluation.verdict.outcome)
-    if options.problems and evaluation.verdict.outcome == :passed { continue }
+    tally.add(evaluation.outcome)
+    if options.problems and evaluation.outcome is :passed | :not_applicable { continue }
     if options.json {
       print(report_json.entry(check, plan, evaluation))
     } else {

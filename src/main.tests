@@ -440,3 +440,53 @@ test "the first row with no period is named, even if a later one replaces it" (
       == (place.map(row => warned([no_period("c", "a", row)])) else "")
   })
 }
+
+test "not applicable is like a pass, also for a listed value" with scenarios {
+  check = "check fx for each currency in (EUR, USD): if position < 100 then capital > 0"
+  with_files(check, positions, () => {
+    expect run_command("--problems checks a.csv")
+      == CommandResult { stdout: "1 passed, 0 failed, 0 lacking data, 1 not applicable\n" }
+    expect run_command("--problems --json checks a.csv") == CommandResult {}
+  })
+}
+
+test "a condition brings the same warnings as a side" with scenarios {
+  check = """
+    check c: if outflow[period - 1 quarter] is reported and stock[period = 2025] is reported
+      and 0 < sum(inflow over sector) then stock > 0
+    """
+  with_files(check, undated_outflow, () => {
+    expect run_command("checks a.csv").stderr == warned([
+      `check c names the item "inflow", which no file has`,
+      "check c names period = 2025, which no row has",
+      `check c names the dimension "sector", which no row has`,
+      no_period("c", "outflow", "a.csv:4"),
+    ])
+  })
+}
+
+test "the reason says what left a conditional check open" with scenarios {
+  (check, reason) = each(
+    ("if a = 0 then a > 5", "Rounding leaves a condition in doubt."),
+    ("if a = 0 then b > 5", "1 figure is missing."),
+    ("if a = 0 and b > 0 then a > 5", "1 figure is missing."),
+    ("if b > 0 then a + b + c > 5", "2 figures are missing."),
+    ("if 1 / a > 0 then a < 5", "A divisor could be zero."),
+    (
+      "if a[period - 1 month] is reported then a < 5",
+      "The check can't step back by that much from a period of this form.",
+    ),
+  )
+  with_files("check c: {check}", "item,period,value\na,2026,0", () => {
+    expect run_command("checks a.csv").stdout
+      .ends_with("\n    {reason}\n\n0 passed, 0 failed, 1 lacking data\n")
+  })
+}
+
+test "a mistake in a condition prints no report" with scenarios {
+  checks = "check fine: if a > 0 then a <= 5\ncheck wrong: if a or 0 is reported then a <= 5\n"
+  with_files(checks, "item,value\na,1\n", () => {
+    expect run_command("checks a.csv")
+      == refused(`checks:2:17: "is reported" needs one item, with no "or 0"`)
+  })
+}

@@ -2,7 +2,8 @@
 part pairing_groups
 
 import ./checks { Check, Override, Reference }
-import ./expression { Verdict }
+import ./conditions { Finding, Truth }
+import ./expression { Outcome, Verdict }
 import ./figures { Figure, Submission }
 import ./fraction { Fraction }
 import ./period
@@ -127,8 +128,13 @@ fn input(reference: Reference, submission: Submission, group: Tags) -> Input {
   Input { figure, range }
 }
 
-// `inputs` are in the order of the plan's references.
-pub data Evaluation { group: Tags, inputs: List<Input>, verdict: Verdict }
+pub data Evaluation {
+  group: Tags,
+  inputs: List<Input>,      // in the order of the plan's references
+  findings: List<Finding>,  // one for each condition
+  verdict: Verdict,         // on the comparison alone, whatever the conditions say
+  outcome: Outcome,
+}
 
 pub fn evaluate(plan: Plan, submission: Submission, group: Tags) -> Evaluation {
   claim result.group == group and result.inputs.size == plan.references.size
@@ -136,8 +142,32 @@ pub fn evaluate(plan: Plan, submission: Submission, group: Tags) -> Evaluation {
   claim result.verdict == plan.relation.judge(result.inputs.map(used => used.range))
 
   inputs = plan.references.map(reference => input(reference, submission, group))
-  verdict = plan.relation.judge(inputs.map(used => used.range))
-  Evaluation { group, inputs, verdict }
+  ranges = inputs.map(used => used.range)
+  findings = test_conditions(plan, group, ranges)
+  verdict = plan.relation.judge(ranges)
+  outcome = conditions.outcome(findings, verdict.outcome)
+  Evaluation { group, inputs, findings, verdict, outcome }
+}
+
+fn test_conditions(plan: Plan, group: Tags, ranges: [Range?]) -> List<Finding> {
+  // A check without conditions has no use for the numbers as submitted.
+  if plan.tests.is_empty() { return [] }
+
+  exact = conditions.as_submitted(ranges)
+  plan.tests.map(planned => match planned {
+    :compared(relation) => conditions.weigh(relation, ranges, exact)
+    :reported(at) => Finding { truth: presence(plan.references[at], group, ranges[at]) }
+  })
+}
+
+fn presence(reference: Reference, group: Tags, range: Range?) -> Truth {
+  if range is not none {
+    :holds
+  } else if reference.has_bad_step(group) {
+    :unknown
+  } else {
+    :broken
+  }
 }
 
 // From a check as it was written to the figures that are compared: on a dimension that it doesn't
@@ -148,7 +178,7 @@ pub proof fn paired_figures_agree(
   group: Tags,
   dimension: Text,
 ) {
-  require not check.left.varies(dimension), not check.right.varies(dimension)
+  require not check.varies(dimension)
   claim if Plan(check, submission) returns plan {
     if evaluate(plan, submission, group) returns evaluation {
       every used in evaluation.inputs {

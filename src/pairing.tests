@@ -7,7 +7,7 @@ fn outcomes(check: Str, rows: [Str]) -> List<Text> {
   figures_csv.read_into(edit submission, "figures", rows.join("\n"))
   plan = Plan(parser.parse("check c {check}")[0], submission)
   groups(plan, submission).map(group => {
-    outcome = evaluate(plan, submission, group).verdict.outcome
+    outcome = evaluate(plan, submission, group).outcome
     "{group.list.map(tag => tag.value).join(" ")}: {outcome.name}"
   })
 }
@@ -166,4 +166,41 @@ test "a step that reaches no period isn't taken as zero" {
   rows: List<Str> = ["item,period,value", "a,2026-12,0", "a,2026-Q4,0"]
   expect outcomes(": a = a[period - 1 month] or 0", rows)
     == ["2026-12: passed", "2026-Q4: lacking_data"]
+}
+
+test "the outcome goes by a false condition, then an unknown one, then one in doubt" {
+  rows: List<Str> = ["item,value", "a,1"]
+  (is_true, is_false, in_doubt, unknown) = ("a > 0", "a > 1", "a = 1", "b > 0")
+  (passes, breaks, lacks) = ("a < 5", "a > 5", "b < 5")
+  (first, second, comparison, outcome) = each(
+    (is_false, each(is_true, in_doubt, unknown), each(passes, breaks, lacks), "not_applicable"),
+    (unknown, each(is_true, in_doubt), each(passes, breaks, lacks), "lacking_data"),
+    (in_doubt, is_true, each(breaks, lacks), "lacking_data"),
+    (in_doubt, is_true, passes, "passed"),
+    (is_true, is_true, passes, "passed"),
+    (is_true, is_true, breaks, "failed"),
+    (is_true, is_true, lacks, "lacking_data"),
+  )
+  both = each("{first} and {second}", "{second} and {first}")
+  expect outcomes(": if {both} then {comparison}", rows) == [": {outcome}"]
+}
+
+test "a missing figure makes a condition false only with or 0 or is reported" {
+  rows: List<Str> = ["item,currency,value", "a,EUR,9", "b,EUR,1", "a,USD,9", each("b,USD,", "")]
+  expect outcomes(": if b > 0 then a < 5", rows) == ["EUR: failed", "USD: lacking_data"]
+  expect outcomes(": if {each("b or 0 > 0", "b is reported")} then a < 5 + b or 0", rows)
+    == ["EUR: failed", "USD: not_applicable"]
+}
+
+test "a condition's figures make groups and vary dimensions" {
+  expect outcomes(": if sum(loans or 0 over sector) > 10 then cover > 0", sectors)
+    == ["EUR: lacking_data", "USD: not_applicable"]
+  expect outcomes(": if loans[sector = firms] is reported then loans = 30", sectors)
+    == ["EUR: passed", "USD: not_applicable"]
+}
+
+test "a condition steps back, and is unknown if that reaches no period" {
+  rows: List<Str> = ["item,period,value", "a,2026-11,1", "a,2026-12,1", "a,2026-Q4,1", "a,,1"]
+  expect outcomes(": if a[period - 1 month] {each("is reported", "or 0 > 0")} then a > 0", rows)
+    == ["2026-11: not_applicable", "2026-12: passed", "2026-Q4: lacking_data"]
 }

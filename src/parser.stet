@@ -1,7 +1,7 @@
 // Reads a file of checks. README.md describes the language.
 import scan
 import unicode
-import ./checks { Check, Choice, Formula, Override, Reference, Span, Values }
+import ./checks { Check, Choice, Condition, Formula, Override, Reference, Span, Values }
 import ./expression { Operator }
 import ./fraction { Fraction }
 import ./period
@@ -17,8 +17,9 @@ table Unit | months: Int {
 type Parser {
   input: scan.Scanner,
   lists: Map<Text, List<Text>> = Map(),
-  steps_back: Int = 0,  // how many selectors such as `period - 1 year` have been read
-  open_calls: Int = 0,  // how many functions' parentheses the input is inside
+  steps_back: Int = 0,   // how many selectors such as `period - 1 year` have been read
+  open_calls: Int = 0,   // how many functions' parentheses the input is inside
+  parentheses: Int = 0,  // how many have been opened in formulas, a function's included
 }
 
 pub fn parse(text: Str) -> List<Check> {
@@ -66,6 +67,7 @@ fn Parser.check(edit self, name: Str, start: Size) -> Check {
 
   @input.expect_token(":")
   steps_before = @steps_back
+  conditions = @conditions()
   left = @sum()
   comparison = @comparison()
   right = @sum()
@@ -75,7 +77,37 @@ fn Parser.check(edit self, name: Str, start: Size) -> Check {
     scope.push(Span { dimension: period.dimension, values: :except([]) })
   }
 
-  Check { name, text: on_one_line(@input.text_since(start)), scope, left, comparison, right }
+  text = on_one_line(@input.text_since(start))
+  Check { name, text, scope, conditions, left, comparison, right }
+}
+
+fn Parser.conditions(edit self) -> List<Condition> {
+  if not @eat_keyword("if") { return [] }
+  var conditions: List<Condition> = [@condition()]
+  while @eat_keyword("and") { conditions.push(@condition()) }
+  if not @eat_keyword("then") { fail @input.error("expected \"and\" or \"then\"") }
+  conditions
+}
+
+fn Parser.condition(edit self) -> Condition {
+  start = @next_offset()
+  parentheses_before = @parentheses
+  left = @sum()
+  if not @eat_keyword("is") {
+    comparison = @comparison()
+    return :compared(left, comparison, @sum())
+  }
+
+  if not @eat_keyword("reported") { fail @input.error("expected \"reported\"") }
+
+  // `(a)` and `sum(a)` are read as the same formula as `a`.
+  if left is :figure(reference)
+      and not reference.is_zero_if_missing
+      and @parentheses == parentheses_before {
+    return :reported(reference)
+  }
+
+  fail @input.error_at(start, "\"is reported\" needs one item, with no \"or 0\"")
 }
 
 fn has_period(spans: [Span]) -> Bool { spans.any(span => span.dimension == period.dimension) }
@@ -138,12 +170,12 @@ fn Parser.operand(edit self) -> Formula {
   max_depth 1000  // This only keeps the stack from overflowing.
 
   if @input.eat_token("-") { return :unary(:negated, @operand()) }
-  if @input.eat_token("(") { return @rest_of_parentheses() }
+  if @eat_opening() { return @rest_of_parentheses() }
   if @input.peek_byte() is some(byte) and byte.is_digit() { return :constant(@number()) }
 
   start = @input.offset()
   name = @word(name_bytes, "an item, a number or \"(\"")
-  if not @input.eat_token("(") { return :figure(@reference(name)) }
+  if not @eat_opening() { return :figure(@reference(name)) }
   @open_calls += 1
   call: Formula = match name[..] {
     "abs" => :unary(:absolute, @rest_of_parentheses())
@@ -155,6 +187,12 @@ fn Parser.operand(edit self) -> Formula {
 
   @open_calls -= 1
   call
+}
+
+fn Parser.eat_opening(edit self) -> Bool {
+  if not @input.eat_token("(") { return false }
+  @parentheses += 1
+  true
 }
 
 fn Parser.rest_of_parentheses(edit self) -> Formula {

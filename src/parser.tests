@@ -162,3 +162,36 @@ test "a mistake is refused with its position" {
   expect refusal("check a: \"x\n\" = 1") == "1:10: this quote isn't closed on its line"
   expect refusal("check a: {"(".repeat(5000)}").ends_with("this is nested too deeply")
 }
+
+fn conditions(text: Str) -> List<Text> {
+  parse("check c: if {text} then x = 0")[0].conditions.map(condition => match condition {
+    :compared(left, comparison, right) => "{shape(left)} {comparison.symbol} {shape(right)}"
+    :reported(reference) => "reported {shape(:figure(reference))}"
+  })
+}
+
+test "a condition compares two formulas, or asks whether one item is reported" {
+  expect conditions("(a) + 1 >= 5% and b[s = x] is # a note\n reported and c or 0 > d or 0")
+    == ["sum(a 1) >= 0.05", "reported b[s=x]", "c? > d?"]
+  expect conditions("is is reported and reported is reported and is < reported")
+    == ["reported is", "reported reported", "is < reported"]
+}
+
+test "only a bare item can be asked whether it's reported" {
+  subject = each("a or 0", "a[s = x] or 0", "(a)", "sum(a)", "min(a over s)", "-a", "a + b", "5")
+  expect refusal("check c: if {subject} is reported then x = 0")
+    == `1:13: "is reported" needs one item, with no "or 0"`
+}
+
+test "any other condition is refused with its position" {
+  expect refusal("check c: if then x = 0") == `1:13: expected an item, a number or "("`
+  expect refusal("check c: if a then x = 0") == "1:15: expected =, <=, >=, < or >"
+  expect refusal("check c: if a is not reported then x = 0") == `1:18: expected "reported"`
+  expect refusal("check c: if a > 0 {each("", "x = 0", "or b > 0 then x = 0", "< b then x = 0")}")
+    == `1:19: expected "and" or "then"`
+  expect refusal("check c: if a > 0 {each("and then", "then if b > 0 then")} x = 0")
+    .ends_with(`: expected an item, a number or "("`)
+  expect refusal("check c: if (a > 0) then x = 0").starts_with("1:16: ")
+  expect refusal("check c: if a > 0 then x is reported") == "1:26: expected =, <=, >=, < or >"
+  expect refusal("check c: if a > 0 then x = 0 and y = 0") == `1:30: expected "check" or "list"`
+}

@@ -1,16 +1,19 @@
 // Turns a check into arithmetic on a flat list of references, which is the same for every group.
 part plan_lemmas
 
-import ./checks { Check, Formula, Override, Reference, Span }
+import ./checks { Check, Condition, Formula, Override, Reference, Span }
+import ./conditions { Test }
 import ./expression { Relation, Expression, Operator, SharedParts }
 import ./figures { Submission }
 import ./fraction { Fraction }
 import ./members { Searches }
+import ./range { Comparison }
 import ./tags { Tags }
 
 pub data Plan {
+  tests: List<Test>,  // one for each of the check's conditions
   relation: Relation,
-  references: List<Reference>,  // one for each of the relation's inputs
+  references: List<Reference>,  // one for each input of the tests and the relation
   varied: List<Text>,           // the dimensions in which a group's figures may differ
   scope: List<Span>,            // what a group's tags have to satisfy
 }
@@ -119,27 +122,55 @@ pub spec fn are_passes(
   }
 }
 
+pub spec fn compares(
+  relation: Relation,
+  left: Formula,
+  comparison: Comparison,
+  right: Formula,
+  submission: Submission,
+  positions: Positions,
+) -> Bool {
+  relation.comparison == comparison
+    and is_written_out(relation.left, left, [], submission, positions)
+    and is_written_out(relation.right, right, [], submission, positions)
+}
+
+pub spec fn is_test_of(
+  planned: Test,
+  condition: Condition,
+  submission: Submission,
+  positions: Positions,
+) -> Bool {
+  match condition {
+    :compared(left, comparison, right) => planned is :compared(relation)
+      and compares(relation, left, comparison, right, submission, positions)
+    :reported(reference) => planned is :reported(at) and positions.get(reference) == at
+  }
+}
+
 pub spec fn numbers(positions: Positions, references: [Reference]) -> Bool {
   every reference, at in positions { references.get(at) == reference }
 }
 
 pub fn Plan.new(check: Check, submission: Submission) -> Plan {
-  claim result.relation.comparison == check.comparison and result.scope == check.scope
+  claim result.scope == check.scope and result.tests.size == check.conditions.size
   claim any positions: Positions {
     numbers(positions, result.references)
-      and is_written_out(result.relation.left, check.left, [], submission, positions)
-      and is_written_out(result.relation.right, check.right, [], submission, positions)
+      and (every at, condition in check.conditions {
+        is_test_of(result.tests[at], condition, submission, positions)
+      })
+      and compares(
+        result.relation, check.left, check.comparison, check.right, submission, positions,
+      )
   }
 
   claim every at in 0..result.references.size {
-    result.relation.left.has_input(at) or result.relation.right.has_input(at)
+    result.relation.has_input(at) or any planned in result.tests { planned.has_input(at) }
   }
 
   // A figure is taken from outside its group only in a dimension that the check itself varies.
   claim every reference in result.references {
-    every override in reference.overrides {
-      check.left.varies(override.dimension) or check.right.varies(override.dimension)
-    }
+    every override in reference.overrides { check.varies(override.dimension) }
   }
 
   claim every dimension: Text {
@@ -148,19 +179,49 @@ pub fn Plan.new(check: Check, submission: Submission) -> Plan {
         and any reference in result.references { checks.sets(reference.overrides, dimension) })
   }
 
-  var positions: Positions = Map(), shared = Shared {}
-  left = expand(check.left, [], submission, edit positions, edit shared)
-  spec after_left = positions
-  right = expand(check.right, [], submission, edit positions, edit shared)
-  proof stays_written_out(left, check.left, [], submission, after_left, positions)
+  // The conditions come first, since the report lists figures in the order of their positions.
+  var positions: Positions = Map(), tests = List<Test>()
+  for condition in check.conditions { tests.push(test_of(condition, submission, edit positions)) }
+  relation = relate(check.left, check.comparison, check.right, submission, edit positions)
   references = positions.keys()
   prove numbers(positions, references)
   Plan {
-    relation: Relation(left, check.comparison, right, shared.parts),
+    tests,
+    relation,
     references,
     varied: varied_by(references, check.scope),
     scope: check.scope,
   }
+}
+
+fn test_of(condition: Condition, submission: Submission, edit positions: Positions) -> Test {
+  proved require is_in_order(positions)
+
+  match condition {
+    :compared(left, comparison, right) =>
+      :compared(relate(left, comparison, right, submission, edit positions))
+    :reported(reference) => {
+      next = positions.size
+      :reported(positions.position_or_insert(reference, next))
+    }
+  }
+}
+
+fn relate(
+  left: Formula,
+  comparison: Comparison,
+  right: Formula,
+  submission: Submission,
+  edit positions: Positions,
+) -> Relation {
+  proved require is_in_order(positions)
+
+  var shared = Shared {}
+  first = expand(left, [], submission, edit positions, edit shared)
+  spec after_left = positions
+  second = expand(right, [], submission, edit positions, edit shared)
+  proof stays_written_out(first, left, [], submission, after_left, positions)
+  Relation(first, comparison, second, shared.parts)
 }
 
 // A dimension of the `for each` stays in the group, even if some references look elsewhere in it.

@@ -13,9 +13,10 @@ import ./tags { Tag, Tags }
 pub fn heading(check: Check) -> Text { "{printf.replace_control_chars(check.text)}\n\n" }
 
 table label(outcome: Outcome) -> Str {
-  :passed       => "PASSED"
-  :failed       => "FAILED"
-  :lacking_data => "LACKING DATA"
+  :passed         => "PASSED"
+  :failed         => "FAILED"
+  :lacking_data   => "LACKING DATA"
+  :not_applicable => "NOT APPLICABLE"
 }
 
 // Stands in for the evaluations of a check that has no groups.
@@ -39,7 +40,7 @@ pub fn entry(plan: Plan, evaluation: Evaluation) -> Text {
   rows.push(["right side", "", side(evaluation.verdict.right)])
 
   group = printf.replace_control_chars(evaluation.group.text())
-  title = "{label(evaluation.verdict.outcome)}  {group}"
+  title = "{label(evaluation.outcome)}  {group}"
   var text = "  {title.trim_end()}\n"
   for line in unicode.format_table(rows, [:left, :right]).lines() { text.add("    {line}\n") }
   if explanation(plan, evaluation) is some(reason) { text.add("    {reason}\n") }
@@ -71,9 +72,11 @@ fn input_cells(input: Input) -> List<Text> {
 fn side(range: Range?) -> Text { range?.text() else "unknown" }
 
 pub fn explanation(plan: Plan, evaluation: Evaluation) -> Text? {
-  verdict = evaluation.verdict
-  if verdict.outcome == :passed { return none }
-  if verdict.left is some(left) and verdict.right is some(right) {
+  if evaluation.outcome is :passed | :not_applicable { return none }
+  if evaluation.verdict.left is some(left)
+      and evaluation.verdict.right is some(right)
+      and evaluation.findings.all(finding => finding.truth != :unknown) {
+    if evaluation.outcome == :lacking_data { return "Rounding leaves a condition in doubt." }
     gap = left.gap(right)
     if gap.sign() == 0 { return "At best, the sides are equal." }
     return "The sides are at least {gap.text()} apart."
@@ -88,16 +91,19 @@ pub fn explanation(plan: Plan, evaluation: Evaluation) -> Text? {
   "{missing.with_noun("figure is", "figures are")} missing."
 }
 
-pub data Tally { passed: Int = 0, failed: Int = 0, lacking_data: Int = 0 }
+pub data Tally { passed: Int = 0, failed: Int = 0, lacking_data: Int = 0, not_applicable: Int = 0 }
 
 pub fn Tally.add(edit self, outcome: Outcome) {
   match outcome {
     :passed => @passed += 1
     :failed => @failed += 1
     :lacking_data => @lacking_data += 1
+    :not_applicable => @not_applicable += 1
   }
 }
 
 pub fn summary(tally: Tally) -> Text {
-  "{tally.passed} passed, {tally.failed} failed, {tally.lacking_data} lacking data\n"
+  var text = "{tally.passed} passed, {tally.failed} failed, {tally.lacking_data} lacking data"
+  if tally.not_applicable > 0 { text.add(", {tally.not_applicable} not applicable") }
+  text + "\n"
 }

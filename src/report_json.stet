@@ -59,7 +59,7 @@ pub fn entry(check: Check, plan: Plan, evaluation: Evaluation) -> Text {
 
   line(Entry {
     check: check.name,
-    outcome: evaluation.verdict.outcome.name,
+    outcome: evaluation.outcome.name,
     group: Map.of(evaluation.group.list, tag => (tag.dimension, tag.value)),
     left: bounds(evaluation.verdict.left),
     right: bounds(evaluation.verdict.right),
