@@ -2,6 +2,7 @@
 import printf
 import unicode
 import ./checks { Check, Choice, Reference }
+import ./conditions { Finding, Test }
 import ./expression { Outcome }
 import ./listing
 import ./pairing { Evaluation, Input }
@@ -43,6 +44,10 @@ pub fn entry(plan: Plan, evaluation: Evaluation) -> Text {
   title = "{label(evaluation.outcome)}  {group}"
   var text = "  {title.trim_end()}\n"
   for line in unicode.format_table(rows, [:left, :right]).lines() { text.add("    {line}\n") }
+  for at, finding in evaluation.findings {
+    text.add("    Condition {at + 1} is {finding_text(finding, plan.tests[at])}\n")
+  }
+
   if explanation(plan, evaluation) is some(reason) { text.add("    {reason}\n") }
   text + "\n"
 }
@@ -70,6 +75,15 @@ fn input_cells(input: Input) -> List<Text> {
 }
 
 fn side(range: Range?) -> Text { range?.text() else "unknown" }
+
+fn finding_text(finding: Finding, planned: Test) -> Text {
+  truth = finding.truth.words
+  if finding.submitted is some(sides) and planned is :compared(relation) {
+    return "{truth}: {sides.left.text()} {relation.comparison.symbol} {sides.right.text()}"
+  }
+
+  "{truth}."
+}
 
 pub fn explanation(plan: Plan, evaluation: Evaluation) -> Text? {
   if evaluation.outcome is :passed | :not_applicable { return none }
