@@ -690,3 +690,102 @@ test "each condition has its line, even after one that's false" with scenarios {
       ]
   })
 }
+
+test "--json gives each condition's result, and a false one wins over an unknown one"
+    with scenarios {
+  check = "check both: if a > 0 and b > 0 then x <= 5"
+  figures = """
+    item,desk,value
+    a,p,0
+    x,p,9
+    a,q,1
+    x,q,1
+    a,r,1
+    b,r,2
+    b,s,-1
+    """
+  lines: List<Text> = [
+    `{"check":"both","outcome":"not_applicable","group":{"desk":"p"},`
+      + `"conditions":[{"result":"false","left":"0","right":"0"},{"result":"unknown"}],`
+      + `"left":{"low":"8.5","high":"9.5"},"right":{"low":"5","high":"5"},`
+      + `"figures":[{"item":"a","varied":{},"value":"0","range":{"low":"-0.5","high":"0.5"},`
+      + `"source":"a.csv:2"},{"item":"b","varied":{}},`
+      + `{"item":"x","varied":{},"value":"9","range":{"low":"8.5","high":"9.5"},`
+      + `"source":"a.csv:3"}]}`,
+    `{"check":"both","outcome":"lacking_data","group":{"desk":"q"},`
+      + `"conditions":[{"result":"true","left":"1","right":"0"},{"result":"unknown"}],`
+      + `"left":{"low":"0.5","high":"1.5"},"right":{"low":"5","high":"5"},`
+      + `"figures":[{"item":"a","varied":{},"value":"1","range":{"low":"0.5","high":"1.5"},`
+      + `"source":"a.csv:4"},{"item":"b","varied":{}},`
+      + `{"item":"x","varied":{},"value":"1","range":{"low":"0.5","high":"1.5"},`
+      + `"source":"a.csv:5"}],"reason":"1 figure is missing."}`,
+    `{"check":"both","outcome":"lacking_data","group":{"desk":"r"},`
+      + `"conditions":[{"result":"true","left":"1","right":"0"},{"result":"true","left":"2","right":"0"}],`
+      + `"right":{"low":"5","high":"5"},`
+      + `"figures":[{"item":"a","varied":{},"value":"1","range":{"low":"0.5","high":"1.5"},`
+      + `"source":"a.csv:6"},`
+      + `{"item":"b","varied":{},"value":"2","range":{"low":"1.5","high":"2.5"},`
+      + `"source":"a.csv:7"},{"item":"x","varied":{}}],"reason":"1 figure is missing."}`,
+    `{"check":"both","outcome":"not_applicable","group":{"desk":"s"},`
+      + `"conditions":[{"result":"unknown"},{"result":"false","left":"-1","right":"0"}],`
+      + `"right":{"low":"5","high":"5"},"figures":[{"item":"a","varied":{}},`
+      + `{"item":"b","varied":{},"value":"-1","range":{"low":"-1.5","high":"-0.5"},`
+      + `"source":"a.csv:8"},{"item":"x","varied":{}}]}`,
+  ]
+  stdout = lines.join("\n") + "\n"
+  with_files(check, figures, () => {
+    expect run_command("--json checks a.csv") == CommandResult { exit_code: 3, stdout }
+  })
+}
+
+test "--json gives a condition's exact numbers, unless its divisor could be zero" with scenarios {
+  check = "check high: if bad / loans > 30% then cover >= 5"
+  figures = """
+    item,desk,value
+    bad,p,100
+    loans,p,300
+    cover,p,9
+    bad,q,0
+    loans,q,0
+    cover,q,1
+    """
+  lines: List<Text> = [
+    `{"check":"high","outcome":"passed","group":{"desk":"p"},`
+      + `"conditions":[{"result":"true","left":"1/3","right":"0.3"}],`
+      + `"left":{"low":"8.5","high":"9.5"},"right":{"low":"5","high":"5"},`
+      + `"figures":[{"item":"bad","varied":{},"value":"100","range":{"low":"99.5","high":"100.5"},`
+      + `"source":"a.csv:2"},`
+      + `{"item":"loans","varied":{},"value":"300","range":{"low":"299.5","high":"300.5"},`
+      + `"source":"a.csv:3"},`
+      + `{"item":"cover","varied":{},"value":"9","range":{"low":"8.5","high":"9.5"},`
+      + `"source":"a.csv:4"}]}`,
+    `{"check":"high","outcome":"lacking_data","group":{"desk":"q"},`
+      + `"conditions":[{"result":"unknown"}],"left":{"low":"0.5","high":"1.5"},`
+      + `"right":{"low":"5","high":"5"},`
+      + `"figures":[{"item":"bad","varied":{},"value":"0","range":{"low":"-0.5","high":"0.5"},`
+      + `"source":"a.csv:5"},`
+      + `{"item":"loans","varied":{},"value":"0","range":{"low":"-0.5","high":"0.5"},`
+      + `"source":"a.csv:6"},`
+      + `{"item":"cover","varied":{},"value":"1","range":{"low":"0.5","high":"1.5"},`
+      + `"source":"a.csv:7"}],"reason":"A divisor could be zero."}`,
+  ]
+  stdout = lines.join("\n") + "\n"
+  with_files(check, figures, () => {
+    expect run_command("--json checks a.csv") == CommandResult { exit_code: 3, stdout }
+  })
+}
+
+test "--json has no numbers for is reported, and no conditions where nothing matches"
+    with scenarios {
+  checks = """
+    check c for each s in (x, y): if a is reported and a >= 500 then a > 0
+    check d: if b is reported then b > 0
+    """
+  with_files(checks, "item,s,value\na,x,500", () => {
+    lines = run_command("--json checks a.csv").stdout.lines()
+    expect lines[0].contains(
+      `"conditions":[{"result":"true"},{"result":"in_doubt","left":"500","right":"500"}],`
+    )
+    expect lines.map(line => line.contains(`"conditions"`)) == [true, false, false]
+  })
+}

@@ -2,6 +2,7 @@
 // most readers would round them.
 import json { Json }
 import ./checks { Check, Reference }
+import ./conditions { Finding }
 import ./expression { Outcome }
 import ./listing
 import ./pairing { Evaluation, Input }
@@ -14,12 +15,14 @@ data Entry {
   check: Text,
   outcome: Text,
   group: Map<Text, Text>?,
+  conditions: List<TestedCondition>?,
   left: Bounds?,
   right: Bounds?,
   figures: List<UsedFigure>,
   reason: Text?,
 }
 
+data TestedCondition { result: Text, left: Text?, right: Text? }
 data Bounds { low: Text, high: Text }
 
 data UsedFigure {
@@ -45,6 +48,7 @@ fn without_figures(check: Check, group: Map<Text, Text>?, reason: Str) -> Text {
     check: check.name,
     outcome: Outcome.lacking_data.name,
     group,
+    conditions: none,
     left: none,
     right: none,
     figures: [],
@@ -61,10 +65,20 @@ pub fn entry(check: Check, plan: Plan, evaluation: Evaluation) -> Text {
     check: check.name,
     outcome: evaluation.outcome.name,
     group: Map.of(evaluation.group.list, tag => (tag.dimension, tag.value)),
+    conditions: tested_conditions(evaluation.findings),
     left: bounds(evaluation.verdict.left),
     right: bounds(evaluation.verdict.right),
     figures,
     reason: report.explanation(plan, evaluation),
+  })
+}
+
+fn tested_conditions(findings: [Finding]) -> List<TestedCondition>? {
+  if findings.is_empty() { return none }
+  findings.map(finding => TestedCondition {
+    result: finding.truth.json_name,
+    left: finding.submitted?.left.exact_text(),
+    right: finding.submitted?.right.exact_text(),
   })
 }
 
