@@ -13,8 +13,11 @@ pub fn Dimension.values(self) -> List<Int> {
 
 pub type Place = Map<Dimension, Int>
 
-// `halves` are the ends of the figure's range, or none if it's blank.
-pub data Row { item: Item, place: Place, halves: (Int, Int)?, file: Int, line: Int }
+// `halves` are the ends of the number's range.
+pub data Amount { number: Int, halves: (Int, Int) }
+
+// `amount` is none if it's blank.
+pub data Row { item: Item, place: Place, amount: Amount?, file: Int, line: Int }
 
 pub fn Row.source(self) -> Text { "f{@file}:{@line}" }
 
@@ -42,7 +45,30 @@ pub type Side =
   | over(Operation, Side, List<Sweep>)
 
 pub type Relation = equal | at_most | at_least | below | above
-pub data Rule { for_each: List<Sweep>, left: Side, relation: Relation, right: Side }
+pub type Condition = compared(Side, Relation, Side) | reported(Term)
+
+pub data Rule {
+  for_each: List<Sweep>,
+  conditions: List<Condition> = [],
+  left: Side,
+  relation: Relation,
+  right: Side,
+}
+
+// All of the rule's formulas as one, since a condition's figures count just as a side's do.
+fn Rule.whole(self) -> Side {
+  var whole = Side.pair(:minus, @left, @right)
+  for condition in @conditions {
+    part: Side = match condition {
+      :compared(left, _, right) => :pair(:minus, left, right)
+      :reported(term) => :term(term)
+    }
+
+    whole = :pair(:plus, part, whole)
+  }
+
+  whole
+}
 
 // In lowest terms, with a positive bottom.
 pub data Number { top: Integer, bottom: Integer }
@@ -186,7 +212,7 @@ fn look_up(term: Term, group: Place, rows: [Row]) -> Used {
   unreported = Set.of(picks.filter((_, pick) => pick == :unreported).keys())
   is_named = unreported.is_empty()
   row: Row? = rows.first_where(row => is_named and row.item == term.item and row.place == place)
-  bounds: Bounds? = match row?.halves {
+  bounds: Bounds? = match row?.amount?.halves {
     some((low, high)) => Bounds { low: in_halves(low), high: in_halves(high) }
     none => if term.or_zero { exactly(0) } else { none }
   }
@@ -242,11 +268,55 @@ fn Relation.outcome(self, left: Bounds?, right: Bounds?) -> Str {
   if could_hold { "passed" } else { "failed" }
 }
 
+// The relation holds of two numbers whose difference has this sign.
+table Relation.allows(self, sign: Int) -> Bool {
+  :equal or :at_most or :at_least | 0  => true
+  :at_most or :below              | -1 => true
+  :at_least or :above             | 1  => true
+  _                               | _  => false
+}
+
+// `sides` are what a comparison's sides come to as submitted.
+pub data Tested { result: Text, sides: (Number, Number)? = none }
+
+fn without_rounding(row: Row) -> Row {
+  Row { ..row, amount: row.amount.map(a => Amount { ..a, halves: (2 * a.number, 2 * a.number) }) }
+}
+
+// No step in the model lands on no period, so `is reported` is never unknown.
+fn Evaluator.tested(edit self, condition: Condition) -> Tested {
+  match condition {
+    :reported(term) => {
+      _ = @bounds(:term(term), Map())
+      has_number = look_up(term, @group, @rows).row?.amount is not none
+      Tested { result: if has_number { "true" } else { "false" } }
+    }
+    :compared(left, relation, right) => {
+      difference = @bounds(:pair(:minus, left, right), Map())
+        else return Tested { result: "unknown" }
+      rows = @rows.map(row => without_rounding(row))
+      var exact = Evaluator { rows, group: @group }
+      x = (exact.bounds(left, Map()) else panic("the left side is known")).low
+      y = (exact.bounds(right, Map()) else panic("the right side is known")).low
+      signs = [-1, 0, 1].filter(n => difference.low.top.sign() <= n <= difference.high.top.sign())
+      result: Text = if not relation.allows(Operation.minus.of(x, y).top.sign()) {
+        "false"
+      } else if signs.all(sign => relation.allows(sign)) {
+        "true"
+      } else {
+        "in_doubt"
+      }
+
+      Tested { result, sides: (x, y) }
+    }
+  }
+}
+
 // The groups that the rule's items are reported in, or were a step before one of their periods.
 fn candidates(rule: Rule, rows: [Row]) -> List<Place> {
-  both = Side.pair(:minus, rule.left, rule.right)
-  terms = both.terms()
-  steps = both.steps()
+  whole = rule.whole()
+  terms = whole.terms()
+  steps = whole.steps()
   named = rows.filter(row => terms.any(term => term.item == row.item))
   shared = Dimension.all.filter(dimension => {
     rule.for_each.any(sweep => sweep.dimension == dimension)
@@ -268,15 +338,43 @@ fn candidates(rule: Rule, rows: [Row]) -> List<Place> {
   })
 }
 
-pub data Entry { group: Place, outcome: Text, left: Bounds?, right: Bounds?, used: List<Used> }
+pub data Entry {
+  group: Place,
+  outcome: Text,
+  reason: Text?,  // why it lacks data
+  conditions: List<Tested> = [],
+  left: Bounds? = none,
+  right: Bounds? = none,
+  used: List<Used> = [],
+}
+
+// Returns the outcome, and the reason if it lacks data. `own` is the comparison's outcome.
+fn decide(conditions: [Tested], own: Str, used: [Used]) -> (Text, Text?) {
+  results = conditions.map(condition => condition.result)
+  shortfall = match used.count(figure => figure.bounds is none) {
+    0 => "A divisor could be zero."
+    1 => "1 figure is missing."
+    missing => "{missing} figures are missing."
+  }
+
+  if results.has("false") { return ("not_applicable", none) }
+  if results.has("unknown") { return ("lacking_data", shortfall) }
+  if own == "failed" and results.has("in_doubt") {
+    return ("lacking_data", "Rounding leaves a condition in doubt.")
+  }
+
+  (own, if own == "lacking_data" { shortfall } else { none })
+}
 
 pub fn entries(rule: Rule, rows: [Row]) -> List<Entry> {
   found = candidates(rule, rows).filter_map(group => {
     var evaluator = Evaluator { rows, group }
+    conditions = rule.conditions.map(condition => evaluator.tested(condition))
     left = evaluator.bounds(rule.left, Map())
     right = evaluator.bounds(rule.right, Map())
     if evaluator.used.all(used => used.row is none) { return none }
-    Entry { group, outcome: rule.relation.outcome(left, right), left, right, used: evaluator.used }
+    (outcome, reason) = decide(conditions, rule.relation.outcome(left, right), evaluator.used)
+    Entry { group, outcome, reason, conditions, left, right, used: evaluator.used }
   })
 
   if found.is_empty() { return [unmatched(Map())] }
@@ -294,7 +392,8 @@ pub fn entries(rule: Rule, rows: [Row]) -> List<Entry> {
 }
 
 fn unmatched(group: Place) -> Entry {
-  Entry { group, outcome: "lacking_data", left: none, right: none, used: [] }
+  subject = if group.is_empty() { "check" } else { "value" }
+  Entry { group, outcome: "lacking_data", reason: "No figures match this {subject}." }
 }
 
 fn in_order(all: [Entry]) -> List<Entry> {
@@ -312,9 +411,9 @@ fn Side.sweeps(self) -> List<Sweep> {
 
 // What the warnings say after the check's name, in text order.
 pub fn warnings(rule: Rule, rows: [Row]) -> List<Text> {
-  both = Side.pair(:minus, rule.left, rule.right)
-  terms = both.terms()
-  sweeps = rule.for_each + both.sweeps()
+  whole = rule.whole()
+  terms = whole.terms()
+  sweeps = rule.for_each + whole.sweeps()
   var all = List<Text>()
   for item in Item.all {
     uses_of_item = terms.filter(term => term.item == item)
@@ -325,7 +424,7 @@ pub fn warnings(rule: Rule, rows: [Row]) -> List<Text> {
 
     undated = rows.filter(row => row.item == item and not row.place.has(:period))
     is_asked_for = uses_of_item.any(term => term.picks.get(:period) == Pick.absent)
-    if not both.steps().is_empty()
+    if not whole.steps().is_empty()
         and not is_asked_for
         and undated.min_by(row => (row.file, row.line)) is some(first) {
       all.push(

@@ -6,8 +6,8 @@ import system
 import server/scenarios { run_command, write_file }
 import ./main
 import ./model {
-  Bounds, Dimension, Entry, Item, Number, Operation, Pick, Picks, Place, Relation, Row, Rule, Side,
-  Sweep, Term,
+  Amount, Bounds, Condition, Dimension, Entry, Item, Number, Operation, Pick, Picks, Place,
+  Relation, Row, Rule, Side, Sweep, Term,
 }
 
 fn one_of<T: Copy>(edit rng: Rng, choices: [T]) -> T { choices[rng.below(choices.size)] }
@@ -35,13 +35,13 @@ fn draw_places(edit rng: Rng, dimensions: [Dimension]) -> List<Place> {
   places
 }
 
-// Returns the cells for the value and the rounding, and the range that they mean, in halves.
-fn draw_amount(edit rng: Rng) -> (Text, (Int, Int)?) {
+// Returns the cells for the value and the rounding, and what they mean.
+fn draw_amount(edit rng: Rng) -> (Text, Amount?) {
   n = rng.between(-2, 3)
   match rng.below(3) {
-    0 => ("{n},exact", (2 * n, 2 * n))
-    1 => ("{n},", (2 * n - 1, 2 * n + 1))
-    else => ("{2 * n},2", (4 * n - 2, 4 * n + 2))
+    0 => ("{n},exact", Amount { number: n, halves: (2 * n, 2 * n) })
+    1 => ("{n},", Amount { number: n, halves: (2 * n - 1, 2 * n + 1) })
+    else => ("{2 * n},2", Amount { number: 2 * n, halves: (4 * n - 2, 4 * n + 2) })
   }
 }
 
@@ -55,11 +55,11 @@ fn draw_figures(edit rng: Rng, dimensions: [Dimension]) -> (List<Row>, List<Text
   var rows = List<Row>()
   for (item, place) in wanted {
     if rng.chance(holes) { continue }
-    (amount, halves) = if rng.chance(holes / 2.0) { (",", none) } else { draw_amount(edit rng) }
+    (cells, amount) = if rng.chance(holes / 2.0) { (",", none) } else { draw_amount(edit rng) }
     at = rng.below(2)
     tags = columns[at].map(dimension => place.get(dimension).map(value => "{value}") else "")
-    files[at].add("{item.name},{tags.join(",")},{amount}\n")
-    rows.push(Row { item, place, halves, file: at, line: files[at].count("\n") })
+    files[at].add("{item.name},{tags.join(",")},{cells}\n")
+    rows.push(Row { item, place, amount, file: at, line: files[at].count("\n") })
   }
 
   (rows, files)
@@ -138,6 +138,32 @@ fn draw_rule(edit rng: Rng, dimensions: [Dimension]) -> Rule {
   }
 }
 
+fn draw_condition(edit rng: Rng, dimensions: [Dimension]) -> Condition {
+  if rng.chance(0.25) {
+    return :reported(Term { ..draw_term(edit rng, dimensions), or_zero: false })
+  }
+
+  left = if rng.chance(0.1) {
+    draw_nest(edit rng, dimensions)
+  } else {
+    draw_side(edit rng, dimensions, rng.below(3))
+  }
+
+  right: Side = if rng.chance(0.5) {
+    :number(rng.below(3))
+  } else {
+    draw_side(edit rng, dimensions, rng.below(2))
+  }
+
+  :compared(left, one_of(edit rng, Relation.all), right)
+}
+
+fn draw_conditional_rule(edit rng: Rng, dimensions: [Dimension]) -> Rule {
+  conditions =
+    List.filled_by(one_of(edit rng, [1, 1, 2, 3]), _ => draw_condition(edit rng, dimensions))
+  Rule { ..draw_rule(edit rng, dimensions), conditions }
+}
+
 fn sweeps_text(sweeps: [Sweep]) -> Text {
   sweeps
     .map(sweep => {
@@ -194,9 +220,19 @@ fn side_text(side: Side) -> Text {
   }
 }
 
+fn condition_text(condition: Condition) -> Text {
+  match condition {
+    :compared(left, relation, right) =>
+      "{side_text(left)} {relation_text(relation)} {side_text(right)}"
+    :reported(term) => "{side_text(:term(term))} is reported"
+  }
+}
+
 fn rule_text(rule: Rule) -> Text {
   scope = if rule.for_each.is_empty() { "" } else { " for each {sweeps_text(rule.for_each)}" }
-  "check c{scope}: {side_text(rule.left)} {relation_text(rule.relation)} {side_text(rule.right)}"
+  conditions = rule.conditions.map(condition => condition_text(condition)).join(" and ")
+  opening = if conditions.is_empty() { "" } else { "if {conditions} then " }
+  "check c{scope}: {opening}{condition_text(:compared(rule.left, rule.relation, rule.right))}"
 }
 
 fn bounds_text(bounds: Bounds?) -> Text {
@@ -210,7 +246,13 @@ data Seen {
   outcome: Text,
   sides: (Text, Text),
   figures: List<Text>,
-  said_to_be_missing: Int,
+  conditions: List<Text>,
+  reason: Text?,  // left out for a failure
+}
+
+fn tested_text(result: Str, sides: (Number, Number)?) -> Text {
+  (x, y) = sides else return result
+  "{result} of {x.top}/{x.bottom} and {y.top}/{y.bottom}"
 }
 
 fn figure_text(item: Str, tags: [Text], source: Str?, bounds: Bounds?) -> Text {
@@ -229,20 +271,23 @@ fn expected(entry: Entry) -> Seen {
     outcome: entry.outcome,
     sides: (bounds_text(entry.left), bounds_text(entry.right)),
     figures: figures.sorted(),
-    said_to_be_missing: entry.used.count(used => used.bounds is none),
+    conditions: entry.conditions.map(tested => tested_text(tested.result, tested.sides)),
+    reason: entry.reason,
   }
 }
 
 data PrintedBounds { low: Text, high: Text }
+data PrintedCondition { result: Text, left: Text?, right: Text? }
 data PrintedFigure { item: Text, varied: Map<Text, Text?>, range: PrintedBounds?, source: Text? }
 
 data Printed {
   outcome: Text,
   group: Map<Text, Text> = Map(),
+  conditions: List<PrintedCondition> = [],
   left: PrintedBounds?,
   right: PrintedBounds?,
   figures: List<PrintedFigure>,
-  reason: Text = "",
+  reason: Text?,
 }
 
 Printed is json.Json
@@ -272,13 +317,18 @@ fn seen(line: Str) -> Seen {
     figure_text(figure.item, tags, figure.source, read_bounds(figure.range))
   })
 
-  (first_word, _) = printed.reason.cut(' ')
+  conditions = printed.conditions.map(condition => {
+    (some(left), some(right)) = (condition.left, condition.right) else return condition.result
+    tested_text(condition.result, (number(left), number(right)))
+  })
+
   Seen {
     group: printed.group.map((dimension, value) => "{dimension} = {value}"),
     outcome: printed.outcome,
     sides: (bounds_text(read_bounds(printed.left)), bounds_text(read_bounds(printed.right))),
     figures: figures.sorted(),
-    said_to_be_missing: first_word.to_int() else 0,
+    conditions,
+    reason: if printed.outcome == "failed" { none } else { printed.reason },
   }
 }
 
@@ -312,8 +362,11 @@ fn to_cite(entry: Entry) -> (Text, List<Text>) {
 }
 
 fn summary(entries: [Entry]) -> Text {
-  counts = ["passed", "failed", "lacking_data"].map(name => entries.count(e => e.outcome == name))
-  "{counts[0]} passed, {counts[1]} failed, {counts[2]} lacking data"
+  counts = ["passed", "failed", "lacking_data", "not_applicable"].map(
+    name => entries.count(e => e.outcome == name)
+  )
+  ending = if counts[3] == 0 { "" } else { ", {counts[3]} not applicable" }
+  "{counts[0]} passed, {counts[1]} failed, {counts[2]} lacking data{ending}"
 }
 
 fn exit_code(entries: [Entry]) -> Int {
@@ -321,20 +374,14 @@ fn exit_code(entries: [Entry]) -> Int {
   if outcomes.has("failed") { 1 } else if outcomes.has("lacking_data") { 3 } else { 0 }
 }
 
-test "the groups, outcomes, ranges, figures and warnings match the model" (seed: u64)
-    with scenarios {
+fn compare_with_model(seed: u64, draw: fn(edit Rng, [Dimension]) -> Rule) {
   var rng = random.new(seed)
   dimensions = some_of(edit rng, Dimension.all, 1, 4)
   (rows, files) = draw_figures(edit rng, dimensions)
   scenarios.run(main.main, autostart: false, files: [("f0", files[0]), ("f1", files[1])], () => {
     // The last two checks may name dimensions that no row has.
     for round in 0..12 {
-      rule = if round < 10 {
-        draw_rule(edit rng, dimensions)
-      } else {
-        draw_rule(edit rng, Dimension.all)
-      }
-
+      rule = if round < 10 { draw(edit rng, dimensions) } else { draw(edit rng, Dimension.all) }
       write_file("c", rule_text(rule))
       result = run_command("--json c f0 f1")
       entries = model.entries(rule, rows)
@@ -351,4 +398,13 @@ test "the groups, outcomes, ranges, figures and warnings match the model" (seed:
       expect plain.stderr == result.stderr
     }
   })
+}
+
+test "the groups, outcomes, ranges, figures and warnings match the model" (seed: u64)
+    with scenarios {
+  compare_with_model(seed, draw_rule)
+}
+
+test "checks with conditions match the model" (seed: u64) with scenarios {
+  compare_with_model(seed, draw_conditional_rule)
 }
