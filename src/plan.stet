@@ -148,17 +148,26 @@ pub spec fn is_test_of(
   }
 }
 
+pub spec fn are_tests_of(
+  tests: [Test],
+  conditions: [Condition],
+  submission: Submission,
+  positions: Positions,
+) -> Bool {
+  tests.size == conditions.size and every at, condition in conditions {
+    is_test_of(tests[at], condition, submission, positions)
+  }
+}
+
 pub spec fn numbers(positions: Positions, references: [Reference]) -> Bool {
   every reference, at in positions { references.get(at) == reference }
 }
 
 pub fn Plan.new(check: Check, submission: Submission) -> Plan {
-  claim result.scope == check.scope and result.tests.size == check.conditions.size
+  claim result.scope == check.scope
   claim any positions: Positions {
     numbers(positions, result.references)
-      and (every at, condition in check.conditions {
-        is_test_of(result.tests[at], condition, submission, positions)
-      })
+      and are_tests_of(result.tests, check.conditions, submission, positions)
       and compares(
         result.relation, check.left, check.comparison, check.right, submission, positions,
       )
@@ -180,9 +189,11 @@ pub fn Plan.new(check: Check, submission: Submission) -> Plan {
   }
 
   // The conditions come first, since the report lists figures in the order of their positions.
-  var positions: Positions = Map(), tests = List<Test>()
-  for condition in check.conditions { tests.push(test_of(condition, submission, edit positions)) }
+  var positions: Positions = Map()
+  tests = tests_of(check.conditions, submission, edit positions)
+  spec after_tests = positions
   relation = relate(check.left, check.comparison, check.right, submission, edit positions)
+  proof stay_tests_of(tests, check.conditions, submission, after_tests, positions)
   references = positions.keys()
   prove numbers(positions, references)
   Plan {
@@ -194,8 +205,39 @@ pub fn Plan.new(check: Check, submission: Submission) -> Plan {
   }
 }
 
+fn tests_of(
+  conditions: [Condition],
+  submission: Submission,
+  edit positions: Positions,
+) -> List<Test> {
+  proved require positions.is_empty()
+  claim is_in_order(positions) and are_tests_of(result, conditions, submission, positions)
+  claim has_only_used(positions, result, conditions)
+
+  var tests = List<Test>()
+  for at, condition in conditions {
+    invariant is_in_order(positions)
+      and are_tests_of(tests, conditions[..at], submission, positions)
+    invariant has_only_used(positions, tests, conditions)
+
+    spec before = positions
+    planned = test_of(condition, submission, edit positions)
+    proof stay_tests_of(tests, conditions[..at], submission, before, positions)
+    tests.push(planned)
+  }
+
+  tests
+}
+
 fn test_of(condition: Condition, submission: Submission, edit positions: Positions) -> Test {
   proved require is_in_order(positions)
+  claim is_in_order(positions) and extends(positions, old positions)
+  claim is_test_of(result, condition, submission, positions)
+  claim every reference, at in positions {
+    (old positions).has(reference)
+      or (result.has_input(at)
+        and every override in reference.overrides { condition.varies(override.dimension) })
+  }
 
   match condition {
     :compared(left, comparison, right) =>
@@ -215,6 +257,14 @@ fn relate(
   edit positions: Positions,
 ) -> Relation {
   proved require is_in_order(positions)
+  claim is_in_order(positions) and extends(positions, old positions)
+  claim compares(result, left, comparison, right, submission, positions)
+  claim every reference, at in positions {
+    (old positions).has(reference)
+      or (result.has_input(at) and every override in reference.overrides {
+        left.varies(override.dimension) or right.varies(override.dimension)
+      })
+  }
 
   var shared = Shared {}
   first = expand(left, [], submission, edit positions, edit shared)

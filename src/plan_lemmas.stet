@@ -40,6 +40,15 @@ spec fn adds_only_varied(
   }
 }
 
+// Each reference is an input of one of the tests, and overrides only what a condition varies.
+spec fn has_only_used(positions: Positions, tests: [Test], conditions: [Condition]) -> Bool {
+  every reference, at in positions {
+    (any planned in tests { planned.has_input(at) }) and every override in reference.overrides {
+      any condition in conditions { condition.varies(override.dimension) }
+    }
+  }
+}
+
 proof fn stays_written_out(
   expression: Expression,
   formula: Formula,
@@ -108,5 +117,25 @@ proof fn stays_kept_right(
     is_written_out(shared.parts[at].value, key.0, key.1, submission, after)
   } by {
     stays_written_out(shared.parts[at].value, key.0, key.1, submission, before, after)
+  }
+}
+
+proof fn stay_tests_of(
+  tests: [Test],
+  conditions: [Condition],
+  submission: Submission,
+  before: Positions,
+  after: Positions,
+) {
+  require extends(after, before), are_tests_of(tests, conditions, submission, before)
+  claim are_tests_of(tests, conditions, submission, after)
+
+  prove every at, condition in conditions {
+    is_test_of(tests[at], condition, submission, after)
+  } by {
+    if condition is :compared(left, _, right) and tests[at] is :compared(relation) {
+      stays_written_out(relation.left, left, [], submission, before, after)
+      stays_written_out(relation.right, right, [], submission, before, after)
+    }
   }
 }
