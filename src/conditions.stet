@@ -2,6 +2,7 @@
 import ./expression { Outcome, Relation }
 import ./fraction { Fraction }
 import ./range { Range }
+import ./ratio { Ratio }
 
 // A condition, once each figure in it has been given a position in a list of inputs.
 pub type Test = compared(Relation) | reported(Size)
@@ -26,19 +27,84 @@ pub data Submitted { left: Fraction, right: Fraction }
 // A condition's result in one group.
 pub data Finding { truth: Truth, submitted: Submitted? = none }
 
-// Takes each input as exactly the number that was submitted, which is the middle of its range.
+// Each known input has the number that was submitted, which is the middle of its range.
+pub spec fn are_submitted(numbers: [Ratio], inputs: [Range?]) -> Bool {
+  numbers.size == inputs.size and every at in 0..inputs.size {
+    if inputs[at] is some(range) { range.is_centered_on(numbers[at]) }
+  }
+}
+
+pub spec fn are_without_rounding(exact: [Range?], inputs: [Range?]) -> Bool {
+  expression.are_exact(exact) and every numbers: List<Ratio> {
+    if are_submitted(numbers, inputs) { expression.are_possible(numbers, exact) }
+  }
+}
+
+// Takes each input as exactly the number that was submitted.
 pub fn as_submitted(inputs: [Range?]) -> List<Range?> {
+  claim are_without_rounding(result, inputs)
+
   inputs.map(input => input.map(range => Range.exactly(range.middle())))
+}
+
+pub spec fn lacks_data(relation: Relation, inputs: [Range?]) -> Bool {
+  relation.needs_missing(inputs)
+    or relation.left.can_divide_by_zero(inputs)
+    or relation.right.can_divide_by_zero(inputs)
+}
+
+// The result is the first that fits of unknown, false as submitted, in doubt and true.
+pub spec fn Finding.is_of(self, relation: Relation, inputs: [Range?]) -> Bool {
+  if lacks_data(relation, inputs) { return @truth == :unknown and @submitted is none }
+
+  could_break = any x: Ratio, y: Ratio {
+    relation.left.can_be(x, inputs)
+      and relation.right.can_be(y, inputs)
+      and not relation.comparison.holds(x, y)
+  }
+
+  (@truth == :broken or @truth == if could_break { Truth.in_doubt } else { Truth.holds })
+    and every numbers: List<Ratio> {
+      if are_submitted(numbers, inputs) {
+        (@truth == :broken) != relation.is_true(numbers)
+          and @submitted is some(sides)
+          and relation.left.true_value(numbers) is some(x)
+          and x.equals(sides.left.value())
+          and relation.right.true_value(numbers) is some(y)
+          and y.equals(sides.right.value())
+      }
+    }
 }
 
 // `exact` is the inputs as submitted.
 pub fn weigh(relation: Relation, inputs: [Range?], exact: [Range?]) -> Finding {
+  proved require are_without_rounding(exact, inputs)
+  claim result.is_of(relation, inputs)
+
+  // A condition that's called true is so whatever the figures truly are.
+  claim every truths: List<Ratio> {
+    if result.truth == :holds and expression.are_possible(truths, inputs) {
+      relation.is_true(truths)
+    }
+  }
+
   rounded = relation.judge(inputs)
   (some(left), some(right)) = (rounded.left, rounded.right) else return Finding { truth: :unknown }
 
   verdict = relation.judge(exact)
   (some(exact_left), some(exact_right)) =
     (verdict.left, verdict.right) else panic("a divisor that can't be zero isn't zero as submitted")
+  proof expression.stays_exact(relation.left, exact_left, exact)
+  proof expression.stays_exact(relation.right, exact_right, exact)
+  prove every numbers: List<Ratio> {
+    if are_submitted(numbers, inputs) { (verdict.outcome == :failed) != relation.is_true(numbers) }
+  } by {
+    if relation.left.true_value(numbers) is some(x)
+        and relation.right.true_value(numbers) is some(y) {
+      relation.comparison.is_settled_by(exact_left, exact_right, x, y)
+    }
+  }
+
   truth: Truth = if verdict.outcome == :failed {
     :broken
   } else if relation.comparison.could_break(left, right) {

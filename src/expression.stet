@@ -51,6 +51,12 @@ pub spec fn are_possible(truths: [Ratio], inputs: [Range?]) -> Bool {
   }
 }
 
+pub spec fn are_exact(inputs: [Range?]) -> Bool {
+  every input in inputs {
+    if input is some(range) { range.is_exact() }
+  }
+}
+
 pub spec fn Expression.needs_missing(self, inputs: [Range?]) -> Bool {
   match self {
     :constant(_) => false
@@ -168,7 +174,7 @@ pub fn combine(operator: Operator, operands: [Expression]) -> Expression {
   :binary(operator, combine(operator, operands[..half]), combine(operator, operands[half..]))
 }
 
-spec fn Expression.is_bounded_by(self, bounds: Range?, inputs: [Range?]) -> Bool {
+pub spec fn Expression.is_bounded_by(self, bounds: Range?, inputs: [Range?]) -> Bool {
   every truths: List<Ratio> {
     if are_possible(truths, inputs) and bounds is some(range) {
       @true_value(truths) is some(x) and range.holds(x)
@@ -336,6 +342,8 @@ pub fn Relation.judge(self, inputs: [Range?]) -> Verdict {
   claim every truths: List<Ratio> {
     if are_possible(truths, inputs) and @is_true(truths) { result.outcome != :failed }
   }
+
+  claim @left.is_bounded_by(result.left, inputs) and @right.is_bounded_by(result.right, inputs)
 
   // Each side's range is exact, so it's no wider than it need be.
   claim @left.has_range(result.left, inputs) and @right.has_range(result.right, inputs)

@@ -42,3 +42,65 @@ spec fn can_be_given_operands(expression: Expression, z: Ratio, inputs: [Range?]
     :shared(_, part) => part.can_be(z, inputs)
   }
 }
+
+// With no rounding, an expression comes to just one number.
+pub proof fn stays_exact(expression: Expression, range: Range, inputs: [Range?]) {
+  require are_exact(inputs), expression.has_range(range, inputs)
+  claim range.is_exact()
+
+  prove every a: Working, b: Working {
+    if expression.allows(a, inputs) and expression.allows(b, inputs) { a.value.equals(b.value) }
+  } by {
+    workings_agree(expression, a, b, inputs)
+  }
+}
+
+proof fn workings_agree(expression: Expression, a: Working, b: Working, inputs: [Range?]) {
+  require are_exact(inputs), expression.allows(a, inputs), expression.allows(b, inputs)
+  claim a.value.equals(b.value)
+
+  match expression {
+    :constant(_) | :input(_) => {}
+    :unary(unary, operand) => if (a.operands, b.operands) is ([x], [y]) {
+      workings_agree(operand, x, y, inputs)
+      unary_gives_one(unary, x.value, y.value, a.value, b.value)
+    }
+    :binary(operator, first, second) => if (a.operands, b.operands) is ([w, x], [y, z]) {
+      workings_agree(first, w, y, inputs)
+      workings_agree(second, x, z, inputs)
+      operator_gives_one(operator, w.value, x.value, y.value, z.value, a.value, b.value)
+    }
+    :shared(_, part) => workings_agree(part.value, a, b, inputs)
+  }
+}
+
+proof fn unary_gives_one(unary: Unary, x: Ratio, y: Ratio, a: Ratio, b: Ratio) {
+  require x.equals(y), unary.gives(x, a), unary.gives(y, b)
+  claim a.equals(b)
+
+  if unary.true_value(x) is some(p) and unary.true_value(y) is some(q) {
+    prove p.equals(q) by { cases unary }
+    ratio.equality_is_transitive(a, p, q)
+    ratio.equality_is_transitive(a, q, b)
+  }
+}
+
+proof fn operator_gives_one(
+  operator: Operator,
+  w: Ratio,
+  x: Ratio,
+  y: Ratio,
+  z: Ratio,
+  a: Ratio,
+  b: Ratio,
+) {
+  require w.equals(y), x.equals(z), operator.gives(w, x, a), operator.gives(y, z, b)
+  claim a.equals(b)
+
+  p = operator.true_value(w, x)
+  q = operator.true_value(y, z)
+  ratio.equals_are_alike(w, y, x, z)
+  prove p.equals(q) by { cases operator }
+  ratio.equality_is_transitive(a, p, q)
+  ratio.equality_is_transitive(a, q, b)
+}

@@ -18,6 +18,7 @@ pub proof fn Range.holds_equal(self, x: Ratio, y: Ratio) {
 
 pub fn Range.exactly(number: Fraction) -> Range {
   claim every x: Ratio { result.holds(x) == x.equals(number.value()) }
+  claim result.is_centered_on(number.value())
 
   Range { low: number, high: number }
 }
@@ -33,7 +34,31 @@ pub fn Range.rounded(number: Fraction, step: Fraction) -> Range {
   Range { low: number.minus(half_step), high: number.plus(half_step) }
 }
 
-pub fn Range.middle(self) -> Fraction { @low.plus(@high).times(Fraction.one_over(2)) }
+pub spec fn Range.is_centered_on(self, x: Ratio) -> Bool {
+  x.equals(@low.value().plus(@high.value()).times(Ratio { top: 1, bottom: 2 }))
+}
+
+// So a figure's range is enough to tell what was submitted.
+pub proof fn rounding_is_centered(number: Fraction, step: Fraction) {
+  require step.sign() >= 0
+  claim if Range.rounded(number, step) returns range { range.is_centered_on(number.value()) }
+
+  half = step.value().times(Ratio { top: 1, bottom: 2 })
+  if Range.rounded(number, step) returns range { ends_are_centered(range, number.value(), half) }
+}
+
+pub fn Range.middle(self) -> Fraction {
+  claim @is_centered_on(result.value())
+
+  @low.plus(@high).times(Fraction.one_over(2))
+}
+
+// It holds just one number.
+pub spec fn Range.is_exact(self) -> Bool {
+  every x: Ratio, y: Ratio {
+    if @holds(x) and @holds(y) { x.equals(y) }
+  }
+}
 
 pub spec fn Range.has_ends_of(self, other: Range) -> Bool {
   @low.value().equals(other.low.value()) and @high.value().equals(other.high.value())
@@ -218,6 +243,16 @@ pub spec fn Comparison.holds(self, x: Ratio, y: Ratio) -> Bool {
   }
 }
 
+// For exact ranges, one pair of values speaks for all of them.
+pub proof fn Comparison.is_settled_by(self, left: Range, right: Range, x: Ratio, y: Ratio) {
+  require left.is_exact(), right.is_exact(), left.holds(x), right.holds(y)
+  claim every a: Ratio, b: Ratio {
+    if left.holds(a) and right.holds(b) { @holds(a, b) == @holds(x, y) }
+  } by {
+    ratio.equals_are_alike(a, x, b, y)
+  }
+}
+
 // Returns whether some value on the left and some value on the right satisfy the comparison.
 pub fn Comparison.could_hold(self, left: Range, right: Range) -> Bool {
   claim result == any x: Ratio, y: Ratio { left.holds(x) and right.holds(y) and @holds(x, y) }
@@ -233,6 +268,8 @@ pub fn Comparison.could_hold(self, left: Range, right: Range) -> Bool {
 
 // Returns whether some value on the left and some value on the right don't satisfy the comparison.
 pub fn Comparison.could_break(self, left: Range, right: Range) -> Bool {
+  claim result == any x: Ratio, y: Ratio { left.holds(x) and right.holds(y) and not @holds(x, y) }
+
   match self {
     :equal => left.low.compare(right.high) < 0 or left.high.compare(right.low) > 0
     :at_most => left.high.compare(right.low) > 0

@@ -99,3 +99,22 @@ proof fn product_is_reached(a: Range, b: Range, z: Ratio) {
     prove every y: Ratio { y.times(a.low.value()) == a.low.value().times(y) }
   }
 }
+
+proof fn ends_are_centered(range: Range, x: Ratio, reach: Ratio) {
+  require range.low.value().equals(x.plus(reach.negated())),
+    range.high.value().equals(x.plus(reach))
+  claim range.is_centered_on(x)
+
+  half = Ratio { top: 1, bottom: 2 }
+  ends = range.low.value().plus(range.high.value())
+  twice = x.plus(reach.negated()).plus(x.plus(reach))
+  ratio.equals_are_alike(
+    range.low.value(),
+    x.plus(reach.negated()),
+    range.high.value(),
+    x.plus(reach),
+  )
+  ratio.equals_are_alike(ends, twice, half, half)
+  prove x.equals(twice.times(half))
+  ratio.equality_is_transitive(x, twice.times(half), ends.times(half))
+}
