@@ -76,17 +76,17 @@ pub spec fn Finding.is_of(self, relation: Relation, inputs: [Range?]) -> Bool {
     }
 }
 
+// A condition that's called true is so whatever the figures truly are.
+pub spec fn Finding.is_safe(self, relation: Relation, inputs: [Range?]) -> Bool {
+  every truths: List<Ratio> {
+    if @truth == :holds and expression.are_possible(truths, inputs) { relation.is_true(truths) }
+  }
+}
+
 // `exact` is the inputs as submitted.
 pub fn weigh(relation: Relation, inputs: [Range?], exact: [Range?]) -> Finding {
   proved require are_without_rounding(exact, inputs)
-  claim result.is_of(relation, inputs)
-
-  // A condition that's called true is so whatever the figures truly are.
-  claim every truths: List<Ratio> {
-    if result.truth == :holds and expression.are_possible(truths, inputs) {
-      relation.is_true(truths)
-    }
-  }
+  claim result.is_of(relation, inputs) and result.is_safe(relation, inputs)
 
   rounded = relation.judge(inputs)
   (some(left), some(right)) = (rounded.left, rounded.right) else return Finding { truth: :unknown }
@@ -116,8 +116,21 @@ pub fn weigh(relation: Relation, inputs: [Range?], exact: [Range?]) -> Finding {
   Finding { truth, submitted: Submitted { left: exact_left.low, right: exact_right.low } }
 }
 
+pub spec fn has_truth(findings: [Finding], truth: Truth) -> Bool {
+  any finding in findings { finding.truth == truth }
+}
+
 // `own` is the outcome of the comparison after `then`.
 pub fn outcome(findings: [Finding], own: Outcome) -> Outcome {
+  claim result
+    == if has_truth(findings, :broken) {
+      Outcome.not_applicable
+    } else if has_truth(findings, :unknown) or (own == :failed and has_truth(findings, :in_doubt)) {
+      Outcome.lacking_data
+    } else {
+      own
+    }
+
   if findings.any(finding => finding.truth == :broken) { return :not_applicable }
   if findings.any(finding => finding.truth == :unknown) { return :lacking_data }
   if own == :failed and findings.any(finding => finding.truth == :in_doubt) { return :lacking_data }

@@ -1,8 +1,8 @@
 // Finds the groups of figures that a check applies to, and evaluates it on each.
-part pairing_groups
+part pairing_conditions, pairing_groups
 
 import ./checks { Check, Override, Reference }
-import ./conditions { Finding, Truth }
+import ./conditions { Finding, Test, Truth }
 import ./expression { Outcome, Verdict }
 import ./figures { Figure, Submission }
 import ./fraction { Fraction }
@@ -140,34 +140,33 @@ pub fn evaluate(plan: Plan, submission: Submission, group: Tags) -> Evaluation {
   claim result.group == group and result.inputs.size == plan.references.size
   claim every at, used in result.inputs { used.is_faithful(plan.references[at], submission, group) }
   claim result.verdict == plan.relation.judge(result.inputs.map(used => used.range))
+  claim are_findings(result.findings, plan, group, result.inputs)
+  claim result.outcome == conditions.outcome(result.findings, result.verdict.outcome)
+
+  // Rounding alone never fails a check, with conditions or without.
+  claim every truths: List<Ratio> {
+    if result.outcome == :failed and expression.are_possible(truths, ranges_of(result.inputs)) {
+      not plan.relation.is_true(truths)
+        and every planned in plan.tests { is_met(planned, truths, result.inputs) }
+    }
+  }
+
+  // It's not applicable just when a condition is false as submitted.
+  claim every numbers: List<Ratio> {
+    if conditions.are_submitted(numbers, ranges_of(result.inputs)) {
+      (result.outcome == :not_applicable) == any planned in plan.tests {
+        is_known(planned, plan, group, result.inputs)
+          and not is_met(planned, numbers, result.inputs)
+      }
+    }
+  }
 
   inputs = plan.references.map(reference => input(reference, submission, group))
   ranges = inputs.map(used => used.range)
-  findings = test_conditions(plan, group, ranges)
+  findings = test_conditions(plan, group, inputs, ranges)
   verdict = plan.relation.judge(ranges)
   outcome = conditions.outcome(findings, verdict.outcome)
   Evaluation { group, inputs, findings, verdict, outcome }
-}
-
-fn test_conditions(plan: Plan, group: Tags, ranges: [Range?]) -> List<Finding> {
-  // A check without conditions has no use for the numbers as submitted.
-  if plan.tests.is_empty() { return [] }
-
-  exact = conditions.as_submitted(ranges)
-  plan.tests.map(planned => match planned {
-    :compared(relation) => conditions.weigh(relation, ranges, exact)
-    :reported(at) => Finding { truth: presence(plan.references[at], group, ranges[at]) }
-  })
-}
-
-fn presence(reference: Reference, group: Tags, range: Range?) -> Truth {
-  if range is not none {
-    :holds
-  } else if reference.has_bad_step(group) {
-    :unknown
-  } else {
-    :broken
-  }
 }
 
 // From a check as it was written to the figures that are compared: on a dimension that it doesn't

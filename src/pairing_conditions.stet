@@ -1,0 +1,68 @@
+// Tests a check's conditions on the figures of one group.
+part of pairing
+
+pub spec fn ranges_of(inputs: [Input]) -> List<Range?> { inputs.map(used => used.range) }
+
+pub spec fn has_number(inputs: [Input], at: Int) -> Bool {
+  inputs.get(at) is some(used) and used.figure is some(figure) and figure.amount is not none
+}
+
+// The condition holds if the figures have these values.
+pub spec fn is_met(planned: Test, values: [Ratio], inputs: [Input]) -> Bool {
+  match planned {
+    :compared(relation) => relation.is_true(values)
+    :reported(at) => has_number(inputs, at)
+  }
+}
+
+// A missing figure that has no `or 0` leaves a comparison unknown, and so can't make it false.
+pub spec fn is_known(planned: Test, plan: Plan, group: Tags, inputs: [Input]) -> Bool {
+  match planned {
+    :compared(relation) => not conditions.lacks_data(relation, ranges_of(inputs))
+    :reported(at) => has_number(inputs, at)
+      or plan.references.get(at) is some(reference) and every override in reference.overrides {
+        override.choice is not :earlier(_) or period_reached(override, group) is not none
+      }
+  }
+}
+
+pub spec fn are_findings(findings: [Finding], plan: Plan, group: Tags, inputs: [Input]) -> Bool {
+  findings.size == plan.tests.size
+    and every at, planned in plan.tests { is_finding(findings[at], planned, plan, group, inputs) }
+}
+
+pub spec fn is_finding(
+  finding: Finding,
+  planned: Test,
+  plan: Plan,
+  group: Tags,
+  inputs: [Input],
+) -> Bool {
+  match planned {
+    :compared(relation) =>
+      finding.is_of(relation, ranges_of(inputs)) and finding.is_safe(relation, ranges_of(inputs))
+    :reported(at) => finding.submitted is none
+      and finding.truth != :in_doubt
+      and (finding.truth == :holds) == has_number(inputs, at)
+      and (finding.truth != :unknown) == is_known(planned, plan, group, inputs)
+  }
+}
+
+fn test_conditions(plan: Plan, group: Tags, inputs: [Input], ranges: [Range?]) -> List<Finding> {
+  proved require ranges == ranges_of(inputs)
+  claim are_findings(result, plan, group, inputs)
+
+  // A check without conditions has no use for the numbers as submitted.
+  if plan.tests.is_empty() { return [] }
+
+  exact = conditions.as_submitted(ranges)
+  plan.tests.map(planned => match planned {
+    :compared(relation) => conditions.weigh(relation, ranges, exact)
+    :reported(at) => Finding { truth: presence(plan.references[at], group, inputs[at]) }
+  })
+}
+
+fn presence(reference: Reference, group: Tags, used: Input) -> Truth {
+  if used.figure?.amount is not none { return :holds }
+  if reference.has_bad_step(group) { :unknown } else { :broken }
+}
