@@ -217,6 +217,7 @@ test "a return that uses the whole language" with scenarios {
     check share for each sector: loans / loans[sector = none] < 80%
     check largest: max(loans / sum(loans over sector) over sector) > 0.8
     check euro for each currency in (EUR): abs(-"net flow") <= min(2 * loans[sector = none], 50)
+    check held: if stock[period - 1 quarter] is reported and "net flow" < 0 then stock or 0 < 1
     check roll-1 for each period except (2026-09-30):
       stock = stock[period - 1 quarter] + "net flow"
     """
@@ -237,8 +238,8 @@ test "a return that uses the whole language" with scenarios {
       "  LACKING DATA  period = 2026-12-31, currency = EUR",
     ]
     expect result.stdout.starts_with("largest: ") and result.stdout.contains("\nroll-1 ")
-    expect result.stdout.ends_with("\n5 passed, 1 failed, 1 lacking data\n")
-    expect run_command("--json checks a.csv").stdout.lines().size == 7
+    expect result.stdout.ends_with("\n6 passed, 1 failed, 1 lacking data, 1 not applicable\n")
+    expect run_command("--json checks a.csv").stdout.lines().size == 9
   })
 }
 

@@ -42,6 +42,9 @@ do
   expect_pass figures.csv "sum($own / $total over counterparty) = 1"
 done
 
+# That holds in a condition too, both for its range and for its value as submitted.
+expect_pass figures.csv "if sum($own / sum($own over counterparty) over counterparty) = 1 then 1 = 1"
+
 # A subtotal is the same for some of the members, and not for others.
 expect_pass figures.csv 'sum(exposure / sum(exposure over counterparty) over counterparty, kind) = 4'
 expect_pass figures.csv 'sum(sum(exposure / sum(exposure over counterparty) over kind) over counterparty) = 4'

@@ -29,6 +29,19 @@ test "$code" = 1
 test "$(tail -n 1 out)" = '99700 passed, 100 failed, 100 lacking data'
 test "$("$PROGRAM" --json --problems checks figures.csv | wc -l)" -eq 200
 
+# The same figures, with conditions. The totals of the first year have none before them.
+awk 'BEGIN {
+  for (item = 0; item < 100; item++) {
+    i = "i" item
+    print "check total" item ": if " i "[period - 1 year] is reported then " i " = sum(" i " over sector)"
+    print "check share" item " for each sector: if " i " > 0 and " i "[sector = none] > 0 then " i " / " i "[sector = none] < 50%"
+  }
+}' > checks
+code=0
+"$PROGRAM" checks figures.csv > out || code=$?
+test "$code" = 1
+test "$(tail -n 1 out)" = '98700 passed, 100 failed, 100 lacking data, 1000 not applicable'
+
 # One group with 50,000 members, and one whose sum has 2,000 different denominators.
 awk 'BEGIN {
   print "item,counterparty,value"
@@ -42,6 +55,19 @@ check ratios: sum(1 / limit over counterparty) < 0.002
 END
 "$PROGRAM" checks wide.csv > out
 test "$(tail -n 1 out)" = '2 passed, 0 failed, 0 lacking data'
+
+# The same sums as conditions, and a check with 5,000 conditions.
+cat > checks <<'END'
+check total: if exposure = sum(exposure over counterparty) then exposure > 0
+check ratios: if sum(1 / limit over counterparty) > 0.002 then 0 = 1
+END
+awk 'BEGIN {
+  printf "check many: if exposure is reported"
+  for (n = 1; n < 5000; n++) printf " and exposure[counterparty = c%d] > 6", n
+  print " then exposure > 0"
+}' >> checks
+"$PROGRAM" checks wide.csv > out
+test "$(tail -n 1 out)" = '2 passed, 0 failed, 0 lacking data, 1 not applicable'
 
 # Formulas that nest almost as deep as they may.
 printf 'item,s,value,rounding\na,,1,exact\na,x,1,exact\n' > deep.csv
