@@ -1,6 +1,6 @@
 # crosscheck
 
-Checks the figures in regulatory returns against rules such as "the total equals the sum of its sectors". It finds each group of figures that a rule applies to, treats each rounded number as a range of true values, and lists each evaluation as passed, failed or lacking data, with the figures that it used.
+Checks the figures in regulatory returns against rules such as "the total equals the sum of its sectors". It finds each group of figures that a rule applies to, treats each rounded number as a range of true values, and lists each evaluation as passed, failed, lacking data or not applicable, with the figures that it used.
 
     stet build    # writes tmp/main
     tmp/main example/checks.txt example/figures.csv
@@ -38,10 +38,10 @@ The example's one check is evaluated for three currencies:
 
     crosscheck [--problems] [--json] CHECKS FIGURES...
 
-- `--problems` leaves out the evaluations that passed.
-- `--json` prints a line for each evaluation, with `check`, `outcome`, `group`, `left`, `right`, `figures` and `reason`. What's unknown is left out. Numbers are exact strings, such as `"2.95"` or `"19/6"`.
+- `--problems` leaves out the evaluations that passed or aren't applicable.
+- `--json` prints a line for each evaluation, with `check`, `outcome`, `group`, `conditions`, `left`, `right`, `figures` and `reason`. What's unknown is left out. Numbers are exact strings, such as `"2.95"` or `"19/6"`.
 
-It exits with 0 if everything passed, 1 if anything failed, 3 if nothing failed but something lacked data, and 2 for bad input or a report that couldn't be written. If its reader goes away, as with `| head`, it exits with 141.
+It exits with 0 if everything passed or wasn't applicable, 1 if anything failed, 3 if nothing failed but something lacked data, and 2 for bad input or a report that couldn't be written. If its reader goes away, as with `| head`, it exits with 141.
 
 Warnings go to standard error, and change neither the report nor the exit code. Each check warns once of each of these:
 - An item that it names and no file has.
@@ -86,23 +86,63 @@ Items and the values of dimensions are compared as text, and their case matters.
     check roll_forward: stock = stock[period - 1 quarter] + inflow - outflow or 0
     check across: assets[return = finrep] = assets[return = corep]
 
-- **Formulas** have `+ - * /`, parentheses, `sum`, `min`, `max` and `abs`, and are compared by `=`, `<=`, `>=`, `<` or `>`. A number in a check is exact, and has no commas. Put a name in quotes if it's a keyword, or has anything but ASCII letters, digits, `_` and `.`, or if it's an item with a leading digit. A dimension's value or a check's name may have hyphens too.
+    # A check applies only where its conditions hold.
+    check share: if loans > 0 then impaired / loans <= 10%
+    check growth: if stock[period - 1 year] is reported and stock > 1000
+      then stock <= 2 * stock[period - 1 year]
+
+- **Formulas** have `+ - * /`, parentheses, `sum`, `min`, `max` and `abs`, and are compared by `=`, `<=`, `>=`, `<` or `>`. A number in a check is exact, and has no commas. Put a name in quotes if it's a keyword (`and`, `check`, `except`, `if`, `in`, `list`, `none`, `or`, `over` or `then`), or has anything but ASCII letters, digits, `_` and `.`, or if it's an item with a leading digit. A dimension's value or a check's name may have hyphens too.
 - **Commas.** Among a function's arguments, two numbers joined by a comma with no space are refused, since `max(a, 1,500)` may mean 1500. That refuses `max(a * 2,100)` too, so write `max(a * 2, 100)`. `max(r010,0)` and a list of values such as `(10,20)` need no space.
 - **Varying.** A check varies the dimensions that it names in brackets or after `over`. An item that gives no value for one of those means the figure without it, so the first `loans` in `by_sector` is the total. Under `for each`, it means the group's own value.
 - **Groups.** A check is evaluated once for each combination of the other dimensions in which it finds at least one figure. If there's none, it's listed once, as lacking data. A `for each` leaves out a row that lacks its dimension, with no warning, since such a row is usually a total.
 - **Listed values.** Otherwise, each value that its `for each` lists with `in`, and that none of its evaluations has, gets an entry of its own: `LACKING DATA  no figures match currency = UDS`. Each value is taken alone, so two lists don't ask for every combination.
 - **Over.** `sum`, `min` and `max` can run over dimensions. Without a list, they expect every value, or combination of values, that their items are reported with in any group.
 - **Steps back** are in months, quarters or years, from periods such as `2026-12-31`, `2026-12`, `2026-Q4` or `2026`. The end of a month steps back to the end of a month.
-- **Outcomes.** A check fails only if no values in the two sides' ranges satisfy it. It lacks data if a figure is missing, or a divisor could be zero.
+- **Outcomes.** A check fails only if no values in the two sides' ranges satisfy it. It lacks data if a figure is missing, or a divisor could be zero. Its conditions can change that, as below.
 
 200 checks on 100,000 figures take a few seconds, and a total inside an `over` is added up only once. The work grows with the number of groups times the figures in each, so with `for each` on thousands of values, compare with a reported total and not with a sum over those same values.
+
+## Conditions
+
+Between its colon and its comparison, a check may have `if`, conditions joined by `and`, and `then`. A condition compares two formulas, or is one item, with any brackets but no `or 0`, followed by `is reported`. Its figures make groups, pair, vary dimensions, step back and bring warnings just as those of the two sides do.
+
+For "either condition", write two checks:
+
+    check buffer_by_debt: if debt >= 1000 then buffer >= outflows
+    check buffer_by_swaps: if swaps > 0 then buffer >= outflows
+
+A condition's result is the first of these that fits:
+- *Unknown*, if a side of it would lack data.
+- *False*, if it doesn't hold of the numbers as submitted, with no allowance for rounding. So a submitted 0 isn't `> 0`.
+- *In doubt*, if some values in its sides' ranges would break it. So `loans = 0` is in doubt for a rounded 0.
+- *True*.
+
+`is reported` is true if the figure has a number, and false if it's missing or blank. It's unknown only if its step back lands on no period.
+
+The outcome is the first of these that fits:
+1. A condition is false: the evaluation is *not applicable*, whatever else is missing. That's like a pass for the exit code, for `--problems` and for a value that a `for each` lists, but the totals count it apart.
+2. A condition is unknown: it lacks data.
+3. The comparison fails, but a condition is in doubt: it lacks data.
+4. The comparison's own outcome.
+
+The report gives each condition a line, with what its sides come to as submitted:
+
+      NOT APPLICABLE  currency = GBP
+        loans       0  -500 to 500  figures.csv:4
+        impaired    0  -500 to 500  figures.csv:5
+        left side      unknown
+        right side     exactly 0.1
+        Condition 1 is false: 0 > 0
+
+In JSON, that outcome is `not_applicable`, and `conditions` is `[{"result":"false","left":"0","right":"0"}]`. The other results are `true`, `in_doubt` and `unknown`. One that's unknown, or an `is reported`, has no numbers.
 
 ## What's proved, and what's tested
 
 Proved, for the calls that return:
-- **Rounding alone never fails a check.** If true values within the figures' ranges satisfy it, it isn't failed. The arithmetic is exact.
+- **Rounding alone never fails a check.** If true values within the figures' ranges satisfy its comparison or break one of its conditions, it isn't failed. The arithmetic is exact.
 - **A side's range is no wider than it need be.** It holds just the values that the side can come to, if each use of a figure may take any value in that figure's range. A figure that's used twice is taken twice, so `a - a` isn't exactly 0.
-- **Outcomes.** An evaluation lacks data just when a figure that it needs is unknown or a divisor could be zero. Otherwise it passes exactly when some value of each side satisfies it, so an equality fails exactly when the ranges don't overlap.
+- **Outcomes.** A check's comparison lacks data just when a figure that it needs is unknown or a divisor could be zero. Otherwise it passes exactly when some value of each side satisfies it, so an equality fails exactly when the ranges don't overlap.
+- **Conditions.** Each condition's result, its sides as submitted, and the outcome that they lead to, are as [Conditions](#conditions) gives them. So an evaluation is not applicable just when a condition that isn't unknown is false as submitted, and a condition that compares a missing figure with no `or 0` is unknown. The number as submitted is taken to be the middle of the figure's range.
 - **A submitted figure is found.** Once a row has been read, no later row loses or changes its number. A second number for it is refused just when the range differs.
 - **Pairing.** An item in a check gets the one figure that has what its brackets and each `over` around it ask for, and agrees with the group on every other dimension. It gets none only if there's no such figure. A check varies no dimension that it doesn't name.
 - **Zero.** A figure with a number stands for its own range. One without counts as 0 just when it has `or 0` and any step back reaches a period.
@@ -112,13 +152,13 @@ Proved, for the calls that return:
 - **Unknown names.** The dimensions and values that are picked for a check's warnings are just those that it names and no row has, less the values of an unknown dimension. Printing them is only tested.
 
 Those proofs start from checks and rows that have been read, and most end at each group's evaluation. The rest is only tested:
-- reading checks, and reading a row into its tags and its range
+- reading checks, and reading a row into its tags and its range, whose middle is the row's number
 - which period a step back reaches, which is compared with a plain calendar
 - that the command evaluates every group that was found, and its report, its exit code and the rest of its totals
 - the warnings of an unknown item and of a row with no period
 - that the order of rows and columns doesn't matter
 - how long it takes
 
-One test compares the whole program with a slow, separate model: the groups, outcomes, ranges, figures, warnings and exit code. It draws every operation, with an `over` up to three deep, on small whole numbers in four dimensions whose periods are years.
+Two tests compare the whole program with a slow, separate model: the groups, outcomes, conditions, ranges, figures, warnings and exit code. They draw every operation, with an `over` up to three deep and up to three conditions, on small whole numbers in four dimensions whose periods are years.
 
-Checked on every call, and not proved: that a common divisor of two denominators divides both, and that no dimension is set twice for one figure or named twice in one `over`.
+Checked on every call, and not proved: that a common divisor of two denominators divides both, that a condition whose sides have ranges also has a value as submitted, and that no dimension is set twice for one figure or named twice in one `over`.
