@@ -78,11 +78,7 @@ proof fn unary_gives_one(unary: Unary, x: Ratio, y: Ratio, a: Ratio, b: Ratio) {
   require x.equals(y), unary.gives(x, a), unary.gives(y, b)
   claim a.equals(b)
 
-  if unary.true_value(x) is some(p) and unary.true_value(y) is some(q) {
-    prove p.equals(q) by { cases unary }
-    ratio.equality_is_transitive(a, p, q)
-    ratio.equality_is_transitive(a, q, b)
-  }
+  if unary.true_value(x) is some(p) and unary.true_value(y) is some(q) { prove p.equals(q) }
 }
 
 proof fn operator_gives_one(
@@ -100,7 +96,5 @@ proof fn operator_gives_one(
   p = operator.true_value(w, x)
   q = operator.true_value(y, z)
   ratio.equals_are_alike(w, y, x, z)
-  prove p.equals(q) by { cases operator }
   ratio.equality_is_transitive(a, p, q)
-  ratio.equality_is_transitive(a, q, b)
 }

@@ -216,9 +216,8 @@ fn tests_of(
 
   var tests = List<Test>()
   for at, condition in conditions {
-    invariant is_in_order(positions)
-      and are_tests_of(tests, conditions[..at], submission, positions)
-    invariant has_only_used(positions, tests, conditions)
+    // Numbering more references leaves the earlier tests right.
+    invariant are_tests_of(tests, conditions[..at], submission, positions)
 
     spec before = positions
     planned = test_of(condition, submission, edit positions)

@@ -105,6 +105,7 @@ proof fn ends_are_centered(range: Range, x: Ratio, reach: Ratio) {
     range.high.value().equals(x.plus(reach))
   claim range.is_centered_on(x)
 
+  // x = ((x - reach) + (x + reach)) / 2 = (low + high) / 2
   half = Ratio { top: 1, bottom: 2 }
   ends = range.low.value().plus(range.high.value())
   twice = x.plus(reach.negated()).plus(x.plus(reach))

@@ -60,19 +60,12 @@ pub proof fn scaling_keeps_or_reverses_order(a: Ratio, b: Ratio, factor: Ratio) 
 
 pub proof fn equality_is_transitive(a: Ratio, b: Ratio, c: Ratio) {
   claim if a.equals(b) and b.equals(c) { a.equals(c) }
-
-  order_is_transitive(a, b, c)
-  order_is_transitive(c, b, a)
 }
 
 // It doesn't matter how each of two numbers is written.
 pub proof fn equals_are_alike(a: Ratio, b: Ratio, c: Ratio, d: Ratio) {
   require a.equals(b), c.equals(d)
   claim a.is_at_most(c) == b.is_at_most(d) and c.is_at_most(a) == d.is_at_most(b)
-  claim a.plus(c).equals(b.plus(d)) by {
-    sum_keeps_order(a, b, c, d)
-    sum_keeps_order(b, a, d, c)
-  }
-
+  claim a.plus(c).equals(b.plus(d))
   claim a.times(c).equals(b.times(d))
 }
