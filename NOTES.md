@@ -1,27 +1,29 @@
 # Notes
 
 ## Open questions about the spec
-- **Should a condition that's false as submitted be unknown, if rounding could make its divisor zero?** It is, since the ticket tries "unknown" before "false". But it also says that an evaluation is not applicable just when a condition is false as submitted. With a of 2 and b of 1, rounded to 1, `if 1 / (a - b) > 5 then …` lacks data, though 1 isn't over 5. That's the answer that can't give a false all-clear.
+- **Should `--period` excuse the other periods that a `for each` lists?** It doesn't, since the ticket is silent on listed values and rule 8 still holds. With `--period 2026-Q4`, a check `for each period in (2026-Q3, 2026-Q4)` gets the entry `LACKING DATA  no figures match period = 2026-Q3`, so the run can't exit with 0. Nothing of 2026-Q3's evaluations is shown or counted. A bare `for each period` asks for no particular one.
 
 ## Rules that must always hold
 1. Figures are paired only when they agree on every dimension that the check doesn't explicitly vary.
 2. Rounding alone never fails a check: a side's range holds every value that it could truly have. It's no wider than that, with each use of a figure taken on its own.
 3. An equality fails only when the two sides' exact ranges don't overlap. If all of its check's conditions are true, or there are none, it always fails then.
-4. Each distinct group is evaluated once: none is repeated, and none is left out.
+4. Each distinct group is evaluated once: none is repeated, and none is left out except by `--period`.
 5. A figure that was submitted is found. A missing one is zero only if the check says so, and otherwise the evaluation lacks data, unless it's not applicable.
 6. An `over` counts each of its members exactly once.
 7. The report shows each figure that an evaluation used, once, and the order of the rows doesn't change an outcome.
-8. A check never comes out all passed while a value that its `for each` lists went unevaluated. An evaluation that's not applicable counts as one.
+8. A check never comes out all passed while a value that its `for each` lists went unevaluated. An evaluation that's not applicable counts as one, and one that `--period` leaves out doesn't.
 9. A dimension or value that a check names, and that no row has, always gets a warning, and one that a row has never does. The warning of an unknown dimension stands for its values too.
 10. Rounding alone never fails a conditional check. It doesn't fail if any true values within the figures' ranges would break a condition or satisfy the comparison.
 11. An evaluation is not applicable just when a condition is false as submitted, and isn't unknown. A missing figure never makes one false unless the check says `or 0` or `is reported`.
 12. A condition's figures make groups, pair, vary dimensions, step back and bring warnings just as those of the check's two sides do.
+13. `--period` leaves out just the evaluations whose group has another period, and they're never shown or counted. One that stays is reported just as it is without the option, and the warnings are the same.
 
 ## Other rules
 - Without a list, "the sum of its sectors" expects every sector that the item is reported with anywhere in the input, so a sector that one currency leaves out is missing there. A sector that's left out everywhere is noticed only by a check that lists the sectors. Without one, the total fails where it might have lacked data.
 - Ranges that only touch overlap. 100 and 101 could both be 100.5, so `100 = 101` passes for figures that are rounded to 1.
 - A check's own inequality passes if rounding leaves it in doubt. It fails only if no true values could satisfy it.
 - If a divisor could be zero, the evaluation lacks data, unless it's not applicable.
+- A condition is unknown if rounding could make its divisor zero, even if it's false as submitted. With a of 2 and b of 1, rounded to 1, `if 1 / (a - b) > 5 then …` lacks data.
 - A figure that's submitted twice counts once if both rows give the same range. If they differ, the input is refused.
 - Each use of a figure is taken on its own, so `a - a` is a range around 0 and not 0 itself. That never fails a true check, but it can pass a false one: with figures of 1 and 2, rounded to 1, `a / (a + b) >= 60%` passes though the share is at most 50%. The two sides are taken on their own too, so `a > a` passes, and the condition `a = a` is in doubt if `a` is rounded.
 - A row with a blank value makes a group, and its sector is expected, like any other row's. A row with a number for the same figure replaces it.
@@ -37,6 +39,7 @@
 - The item before `is reported` stands alone, so `(a) is reported` and `sum(a) is reported` are refused.
 - An entry that says that no figures match isn't an evaluation, so it lacks data whatever the check's conditions are, and shows none of them.
 - Checks are listed in the file's order, and groups in the text order of their tags. The listed values that no evaluation has follow a check's evaluations, in text order of dimension and then value.
+- With `--period`, every row is still read, so a bad row of another period refuses the run.
 - A check's warnings are written when the report gets to that check.
 - A column whose cells are all blank is a dimension that no row has. A step back names the dimension `period`, and a list that no check uses names nothing.
 - A decimal that never ends is cut off after 12 significant digits and marked with `...`. Only the printed text is cut.
