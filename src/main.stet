@@ -24,11 +24,14 @@ data Options {
   figures: Files,    // CSV files with the columns item, value, rounding and any dimensions
   problems: Bool,    // leave out the evaluations that passed or weren't applicable
   json: Bool,        // print a line of JSON for each evaluation
+  period: Text?,     // leave out the evaluations of every other period, and don't count them
 }
 
 type Files = List<cli.File> where it.size > 0
 
-Options is cli.Cli { checks as "CHECKS", figures as "FIGURES" }
+Options is cli.Cli {
+  checks as "CHECKS", figures as "FIGURES", period as "--period PERIOD"
+}
 
 type BadInput { message: Text }
 
@@ -60,9 +63,9 @@ fn print_report(
   options: Options,
   print: fn([u8]) fails io.Error,
 ) -> Tally {
-  // Something lacks data unless each value that a `for each` lists has an evaluation.
+  // Something lacks data unless each value that a `for each` lists has an evaluation that counts.
   claim if succeeds and result.lacking_data <= 0 {
-    every check in checks { evaluates_all_listed(check, submission) }
+    every check in checks { evaluates_all_listed(check, submission, options.period) }
   }
 
   var tally = Tally {}
@@ -80,7 +83,7 @@ fn print_check(
 ) {
   claim tally.lacking_data >= old tally.lacking_data
   claim if succeeds and tally.lacking_data == old tally.lacking_data {
-    evaluates_all_listed(check, submission)
+    evaluates_all_listed(check, submission, options.period)
   }
 
   plan = Plan(check, submission)
@@ -88,7 +91,7 @@ fn print_check(
     Log.line("crosscheck: warning: {system.unquoted_line(warning)}")
   }
 
-  groups = pairing.groups(plan, submission)
+  groups = pairing.groups(plan, submission, options.period)
   if groups.is_empty() {
     tally.add(:lacking_data)
     return print(if options.json { report_json.unmatched(check) } else { report.unmatched(check) })
@@ -118,10 +121,10 @@ fn print_check(
   }
 }
 
-spec fn evaluates_all_listed(check: Check, submission: Submission) -> Bool {
+spec fn evaluates_all_listed(check: Check, submission: Submission, only_period: Text?) -> Bool {
   Plan(check, submission) returns _ and every tag: Tag {
     if check.lists(tag) {
-      pairing.is_evaluated(tag, Plan(check, submission), submission)
+      pairing.is_evaluated(tag, only_period, Plan(check, submission), submission)
     }
   }
 }
@@ -139,7 +142,7 @@ fn run(options: Options) -> u8 {
 }
 
 fn main() -> u8 {
-  options = cli.read<Options>("crosscheck") catch e { return cli.report(e) }
+  options = cli.read<Options>("crosscheck", reject_repeats: true) catch e { return cli.report(e) }
   run(options) catch failure {
     message = match failure {
       BadInput(bad) => bad.message

@@ -9,10 +9,17 @@ pub spec fn is_due(group: Tags, plan: Plan, submission: Submission) -> Bool {
     and (is_reported(group, plan, submission) or is_brought_forward(group, plan, submission))
 }
 
-// One of the check's evaluations has this value.
-pub spec fn is_evaluated(tag: Tag, plan: Plan, submission: Submission) -> Bool {
+// The run is for one period alone, and the group has another.
+pub spec fn is_left_out(group: Tags, only_period: Text?) -> Bool {
+  only_period is some(wanted) and group.get(period.dimension) is some(own) and own != wanted
+}
+
+// One of the check's evaluations that aren't left out has this value.
+pub spec fn is_evaluated(tag: Tag, only_period: Text?, plan: Plan, submission: Submission) -> Bool {
   any group: Tags {
-    is_due(group, plan, submission) and group.get(tag.dimension) == tag.value
+    is_due(group, plan, submission)
+      and not is_left_out(group, only_period)
+      and group.get(tag.dimension) == tag.value
   }
 }
 
@@ -94,10 +101,13 @@ pub proof fn has_no_varied_dimension(
 }
 
 // Returns, in order, each group that the check is evaluated for. A group is the tags that its
-// figures share.
-pub fn groups(plan: Plan, submission: Submission) -> List<Tags> {
-  // No group is left out, and none is made up.
-  claim every group: Tags { result.has(group) == is_due(group, plan, submission) }
+// figures share. `only_period` picks among groups and not figures, since a step back or an `over`
+// still needs those of other periods.
+pub fn groups(plan: Plan, submission: Submission, only_period: Text? = none) -> List<Tags> {
+  // Only the groups of another period are left out, and none is made up.
+  claim every group: Tags {
+    result.has(group) == (is_due(group, plan, submission) and not is_left_out(group, only_period))
+  }
 
   // No group is repeated: any two differ in some dimension.
   claim every i in 0..result.size {
@@ -108,7 +118,16 @@ pub fn groups(plan: Plan, submission: Submission) -> List<Tags> {
     tags.equal_if_they_agree(result[i], result[j])
   }
 
-  candidates(plan, submission).keys().filter(group => applies(plan, submission, group)).sorted()
+  candidates(plan, submission)
+    .keys()
+    .filter(group => stays(group, only_period) and applies(plan, submission, group))
+    .sorted()
+}
+
+fn stays(group: Tags, only_period: Text?) -> Bool {
+  wanted = only_period else return true
+  own = group.get(period.dimension) else return true
+  own == wanted
 }
 
 fn candidates(plan: Plan, submission: Submission) -> Set<Tags> {
