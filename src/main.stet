@@ -10,6 +10,7 @@ import ./figures { Submission }
 import ./figures_csv
 import ./pairing
 import ./parser
+import ./period
 import ./plan { Plan }
 import ./report { Tally }
 import ./report_json
@@ -50,6 +51,12 @@ fn read_figures(files: [cli.File]) -> Submission {
   }
 
   submission
+}
+
+fn refuse_unknown_period(wanted: Text, submission: Submission) {
+  if not submission.has_tag(Tag { dimension: period.dimension, value: wanted }) {
+    fail BadInput { message: "no row has the period \"{wanted}\"" }
+  }
 }
 
 fn read_text(file: cli.File) -> Text {
@@ -136,6 +143,7 @@ fn exit_code(tally: Tally) -> u8 {
 fn run(options: Options) -> u8 {
   checks = read_checks(options.checks)
   submission = read_figures(options.figures)
+  if options.period is some(wanted) { refuse_unknown_period(wanted, submission) }
   var tally = Tally {}
   io.with_stdout(print => tally = print_report(checks, submission, options, print))
   exit_code(tally)

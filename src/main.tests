@@ -987,6 +987,36 @@ test "--period works with --problems" with scenarios {
   })
 }
 
+test "a period that no row has is refused" with scenarios {
+  given = each("2026-Q4", "2026", "EUR", " 2026-12-31", "")
+  format = each("", "--json")
+  with_two_quarters(() => {
+    expect run_command("--period '{given}' {format} checks q3.csv q4.csv")
+      == refused("no row has the period \"{given}\"")
+  })
+}
+
+test "--period is refused if no row has a period at all" with scenarios {
+  with_files("check c: a > 0", "item,period,value\na,,1", () => {
+    expect run_command("--period none checks a.csv") == refused(`no row has the period "none"`)
+  })
+}
+
+test "a row with a blank value has its period, even if no check names its item" with scenarios {
+  with_files("check c: a > 0", "item,period,value\na,2026-Q3,-1\nb,2026-Q4,", () => {
+    stdout = "c: a > 0\n\n  LACKING DATA  no figures match this check\n\n"
+      + "0 passed, 0 failed, 1 lacking data\n"
+    expect run_command("--period 2026-Q4 checks a.csv") == CommandResult { exit_code: 3, stdout }
+  })
+}
+
+test "a bad row is refused, even in a period that's left out" with scenarios {
+  with_files("check c: a > 0", "item,period,value\na,2026,1\na,2025,1\na,2025,2", () => {
+    expect run_command("--period 2026 checks a.csv")
+      == refused("a.csv:4: this figure has another value or rounding at a.csv:3")
+  })
+}
+
 test "--period can't be given twice" with scenarios {
   second = each("2026-12-31", "2026-09-30")
   with_two_quarters(() => {
