@@ -366,8 +366,10 @@ fn decide(conditions: [Tested], own: Str, used: [Used]) -> (Text, Text?) {
   (own, if own == "lacking_data" { shortfall } else { none })
 }
 
-pub fn entries(rule: Rule, rows: [Row]) -> List<Entry> {
+// `year` is the one that --period gives.
+pub fn entries(rule: Rule, rows: [Row], year: Int? = none) -> List<Entry> {
   found = candidates(rule, rows).filter_map(group => {
+    if year is not none and group.has(:period) and group.get(:period) != year { return none }
     var evaluator = Evaluator { rows, group }
     conditions = rule.conditions.map(condition => evaluator.tested(condition))
     left = evaluator.bounds(rule.left, Map())

@@ -3,7 +3,7 @@ import big { Integer, Nat }
 import json
 import random { Rng }
 import system
-import server/scenarios { run_command, write_file }
+import server/scenarios { CommandResult, run_command, write_file }
 import ./main
 import ./model {
   Amount, Bounds, Condition, Dimension, Entry, Item, Number, Operation, Pick, Picks, Place,
@@ -407,4 +407,66 @@ test "the groups, outcomes, ranges, figures and warnings match the model" (seed:
 
 test "checks with conditions match the model" (seed: u64) with scenarios {
   compare_with_model(seed, draw_conditional_rule)
+}
+
+// The lines of JSON for evaluations, and not those that say that no figures match.
+fn evaluation_lines(report: Str) -> List<Str> {
+  report.lines().filter(line => not line.contains(`"figures":[]`))
+}
+
+// The plain report's evaluations, each with all of its lines.
+fn evaluation_blocks(report: Str) -> List<Str> {
+  report.split_text("\n\n").filter(block => block.contains("left side"))
+}
+
+fn compare_one_period(rule: Rule, rows: [Row], year: Int) {
+  result = run_command("--period {year} --json c f0 f1")
+  if rows.all(row => row.place.get(:period) != year) {
+    stderr = "crosscheck: no row has the period \"{year}\"\n"
+    expect result == CommandResult { exit_code: 2, stderr }
+    return
+  }
+
+  entries = model.entries(rule, rows, year)
+  expect result.stdout.lines().map(line => seen(line)) == entries.map(entry => expected(entry))
+  expect result.exit_code == exit_code(entries)
+
+  plain = run_command("--period {year} c f0 f1")
+  expect cited(plain.stdout) == entries.map(entry => to_cite(entry))
+  expect plain.stdout.lines().last() == summary(entries)
+  expect plain.exit_code == exit_code(entries)
+
+  // What stays is word for word as it is without the option.
+  whole = run_command("--json c f0 f1")
+  expect evaluation_lines(result.stdout) == evaluation_lines(whole.stdout).filter(line => {
+    line.contains("\"group\":\{\"period\":\"{year}\"") or not line.contains(`"group":{"period"`)
+  })
+
+  whole_plain = run_command("c f0 f1")
+  expect evaluation_blocks(plain.stdout) == evaluation_blocks(whole_plain.stdout).filter(block => {
+    block.contains("  period = {year}") or not block.contains("  period = ")
+  })
+
+  expect result.stderr == whole.stderr and plain.stderr == whole.stderr
+}
+
+test "one period alone matches the model, and the report on all periods" (seed: u64)
+    with scenarios {
+  var rng = random.new(seed)
+  dimensions = [Dimension.period] + some_of(edit rng, Dimension.all.filter(d => d != :period), 0, 2)
+  (rows, files) = draw_figures(edit rng, dimensions)
+  scenarios.run(main.main, autostart: false, files: [("f0", files[0]), ("f1", files[1])], () => {
+    for round in 0..8 {
+      rule = if round < 6 {
+        draw_rule(edit rng, dimensions)
+      } else {
+        draw_conditional_rule(edit rng, dimensions)
+      }
+
+      year = one_of(edit rng, Dimension.period.values())
+      write_file("c", rule_text(rule))
+      Log.line("{rule_text(rule)}")  // A failure shows this.
+      compare_one_period(rule, rows, year)
+    }
+  })
 }
