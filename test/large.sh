@@ -42,6 +42,14 @@ code=0
 test "$code" = 1
 test "$(tail -n 1 out)" = '98700 passed, 100 failed, 100 lacking data, 1000 not applicable'
 
+# One period of those. The failures are all in 2026, and the missing sectors in 2025.
+code=0
+"$PROGRAM" --period 2026 checks figures.csv > out || code=$?
+test "$code" = 1
+test "$(tail -n 1 out)" = '9900 passed, 100 failed, 0 lacking data'
+"$PROGRAM" --period 2024 checks figures.csv > out
+test "$(tail -n 1 out)" = '10000 passed, 0 failed, 0 lacking data'
+
 # One group with 50,000 members, and one whose sum has 2,000 different denominators.
 awk 'BEGIN {
   print "item,counterparty,value"
