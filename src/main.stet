@@ -75,6 +75,11 @@ fn print_report(
     every check in checks { evaluates_all_listed(check, submission, options.period) }
   }
 
+  // No group of another period is evaluated, so none can be shown or counted.
+  claim before pairing.evaluate(_, _, group) {
+    if options.period is some(wanted) and group.get("period") is some(own) { own == wanted }
+  }
+
   var tally = Tally {}
   for check in checks { print_check(check, submission, options, edit tally, print) }
   if not options.json { print(report.summary(tally)) }
