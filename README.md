@@ -36,10 +36,11 @@ The example's one check is evaluated for three currencies:
 
 ## Running it
 
-    crosscheck [--problems] [--json] CHECKS FIGURES...
+    crosscheck [--problems] [--json] [--period PERIOD] CHECKS FIGURES...
 
 - `--problems` leaves out the evaluations that passed or aren't applicable.
 - `--json` prints a line for each evaluation, with `check`, `outcome`, `group`, `conditions`, `left`, `right`, `figures` and `reason`. What's unknown is left out. Numbers are exact strings, such as `"2.95"` or `"19/6"`.
+- `--period` reports on [one period alone](#one-period-alone).
 
 It exits with 0 if everything passed or wasn't applicable, 1 if anything failed, 3 if nothing failed but something lacked data, and 2 for bad input or a report that couldn't be written. If its reader goes away, as with `| head`, it exits with 141.
 
@@ -48,6 +49,17 @@ Warnings go to standard error, and change neither the report nor the exit code. 
 - A dimension that it names anywhere, and that no row has.
 - A value that it names, in brackets or after `in` or `except`, and that no row of any item has for that dimension. A row with a blank `value` counts. An unknown dimension's values get no warning of their own, and nor does a bare `none` or a period that a step back reaches.
 - If it steps back, an item of its own that has a row with no period, since that row is left out. The warning gives the file and line of the first such row. There's none if the check asks for that item with `period = none` anywhere.
+
+## One period alone
+
+    crosscheck --period 2026-12-31 checks.txt q3.csv q4.csv
+
+An evaluation whose group has any other period is left out of the report, the totals and the exit code. One whose group has no period stays, as with figures that have none or a check that varies the period. What stays is reported just as it is without the option, so a step back or an `over` still uses the figures of other periods. The warnings are the same too.
+
+- A check that's left with no evaluation lacks data, as one that no figures match.
+- So does a value that a `for each` lists, if none of the evaluations that stay has it, such as a currency that only last quarter reported. That goes for a listed period too, so write a bare `for each period` in a check that's run for one period at a time.
+- The period is compared as text, so `2026-Q4` isn't `2026-12-31`. If no row of any item has it, the run is refused with exit 2. A row with a blank `value` counts.
+- Giving the option twice is refused with exit 2.
 
 ## Figures
 
@@ -147,7 +159,8 @@ Proved, for the calls that return:
 - **Pairing.** An item in a check gets the one figure that has what its brackets and each `over` around it ask for, and agrees with the group on every other dimension. It gets none only if there's no such figure. A check varies no dimension that it doesn't name.
 - **Zero.** A figure with a number stands for its own range. One without counts as 0 just when it has `or 0` and any step back reaches a period.
 - **Groups.** The groups are just those within the `for each` where the check finds a figure, and where one of its items is reported or a step back brings a reported group forward to a reported period. Any two differ in the value of some dimension.
-- **Listed values.** If the totals count nothing as lacking data, each value that a `for each` lists is in one of that check's groups.
+- **One period.** `--period` takes away just the groups that have another period, and the command evaluates none of those.
+- **Listed values.** If the totals count nothing as lacking data, each value that a `for each` lists is in one of that check's groups, and not only in those that `--period` takes away.
 - **Over.** Its body counts exactly once for each member, and the members are just the listed values and the reported ones that aren't excepted. With no members, the figures that it would have picked are missing: a `min` or `max` is then its body, and a `sum` is 0 times its body.
 - **Unknown names.** The dimensions and values that are picked for a check's warnings are just those that it names and no row has, less the values of an unknown dimension. Printing them is only tested.
 
@@ -155,10 +168,11 @@ Those proofs start from checks and rows that have been read, and most end at eac
 - reading checks, and reading a row into its tags and its range, whose middle is the row's number
 - which period a step back reaches, which is compared with a plain calendar
 - that the command evaluates every group that was found, and its report, its exit code and the rest of its totals
+- that `--period` changes no warning and nothing in an evaluation that stays, and when it's refused
 - the warnings of an unknown item and of a row with no period
 - that the order of rows and columns doesn't matter
 - how long it takes
 
-Two tests compare the whole program with a slow, separate model: the groups, outcomes, conditions, ranges, figures, warnings and exit code. They draw every operation, with an `over` up to three deep and up to three conditions, on small whole numbers in four dimensions whose periods are years.
+Three tests compare the whole program with a slow, separate model: the groups, outcomes, conditions, ranges, figures, warnings and exit code. They draw every operation, with an `over` up to three deep and up to three conditions, on small whole numbers in four dimensions whose periods are years. One of them runs with `--period`, and compares that with the report on all periods too.
 
 Checked on every call, and not proved: that a common divisor of two denominators divides both, that a condition whose sides have ranges also has a value as submitted, and that no dimension is set twice for one figure or named twice in one `over`.
