@@ -150,21 +150,21 @@ In JSON, that outcome is `not_applicable`, and `conditions` is `[{"result":"fals
 
 ## What's proved, and what's tested
 
-Proved, for the calls that return:
+These are proved of every run that finishes without a crash. The proofs start from checks and rows that have been read, and most end at each group's evaluation, before anything is printed.
 - **Rounding alone never fails a check.** If true values within the figures' ranges satisfy its comparison or break one of its conditions, it isn't failed. The arithmetic is exact.
-- **A side's range is no wider than it need be.** It holds just the values that the side can come to, if each use of a figure may take any value in that figure's range. A figure that's used twice is taken twice, so `a - a` isn't exactly 0.
-- **Outcomes.** A check's comparison lacks data just when a figure that it needs is unknown or a divisor could be zero. Otherwise it passes exactly when some value of each side satisfies it, so an equality fails exactly when the ranges don't overlap.
+- **A side's range is no wider than it need be.** It holds just the values that the side can come to, if each use of a figure may take any value in that figure's range. A figure that's used twice is taken twice, so `a - a` isn't exactly 0, and a check that uses one twice can pass though no true values satisfy it.
+- **Outcomes.** A check's comparison lacks data just when a divisor could be zero, or a figure that it needs is missing and doesn't count as 0. Otherwise it passes exactly when some value of each side satisfies it, so an equality fails exactly when the ranges don't overlap.
 - **Conditions.** Each condition's result, its sides as submitted, and the outcome that they lead to, are as [Conditions](#conditions) gives them. So an evaluation is not applicable just when a condition that isn't unknown is false as submitted, and a condition that compares a missing figure with no `or 0` is unknown. The number as submitted is taken to be the middle of the figure's range.
 - **A submitted figure is found.** Once a row has been read, no later row loses or changes its number. A second number for it is refused just when the range differs.
 - **Pairing.** An item in a check gets the one figure that has what its brackets and each `over` around it ask for, and agrees with the group on every other dimension. It gets none only if there's no such figure. A check varies no dimension that it doesn't name.
-- **Zero.** A figure with a number stands for its own range. One without counts as 0 just when it has `or 0` and any step back reaches a period.
-- **Groups.** The groups are just those within the `for each` where the check finds a figure, and where one of its items is reported or a step back brings a reported group forward to a reported period. Any two differ in the value of some dimension.
+- **Zero.** A figure with a number stands for its own range. A missing or blank one counts as 0 just when it has `or 0`, unless it steps back and lands on no period.
+- **Groups.** A check has a group just when its `for each` allows it, the check finds a figure for it, and one of the check's items has a row in it. If the check steps back, a row from a step earlier will do, so long as one of those items is reported in the group's period. No group is repeated.
 - **One period.** `--period` takes away just the groups that have another period, and the command evaluates none of those.
-- **Listed values.** If the totals count nothing as lacking data, each value that a `for each` lists is in one of that check's groups, and not only in those that `--period` takes away.
-- **Over.** Its body counts exactly once for each member, and the members are just the listed values and the reported ones that aren't excepted. With no members, the figures that it would have picked are missing: a `min` or `max` is then its body, and a `sum` is 0 times its body.
-- **Unknown names.** The dimensions and values that are picked for a check's warnings are just those that it names and no row has, less the values of an unknown dimension. Printing them is only tested.
+- **Listed values.** If the totals count nothing as lacking data, each value that a `for each` lists is in at least one of that check's groups that `--period` keeps. It needn't be in every period.
+- **Over.** An `over` counts each of its values, or combinations of values, exactly once. With a list, it runs through just the listed values, and leaves out any other that's reported. Without one, it runs through just those that its figures are reported with and that aren't excepted. Inside another `over`, that's only those reported with the outer one's value, unless it's a total that ignores that value. It doesn't run through a row that lacks one of its dimensions. If there's nothing to run through, its figures are missing.
+- **Unknown names.** The program finds just the dimensions and values that a check names and that no row of any item has. An unknown dimension stands for its values too. Printing the warnings is only tested.
 
-Those proofs start from checks and rows that have been read, and most end at each group's evaluation. The rest is only tested:
+The rest is only tested:
 - reading checks, and reading a row into its tags and its range, whose middle is the row's number
 - which period a step back reaches, which is compared with a plain calendar
 - that the command evaluates every group that was found, and its report, its exit code and the rest of its totals
