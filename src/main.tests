@@ -390,6 +390,39 @@ test "a comma after an item or a listed value needs no space" with scenarios {
   })
 }
 
+const coded_items = "item,value\ntotal,100\n0010,500\n0020,700\n"
+
+test "an item's code isn't read as a number" with scenarios {
+  (checks, place) = each(
+    ("check rows: total >= 0010 + 0020\n", "1:22"),
+    ("check fine: total > 0\ncheck share: if total > 05% then total >= \"0010\"\n", "2:25"),
+  )
+  with_files(checks, coded_items, () => {
+    expect run_command("checks a.csv")
+      == refused("checks:{place}: put an item's code in quotes, or drop the number's leading zero")
+  })
+}
+
+test "a name, a value or a quoted item may start with a zero" with scenarios {
+  check = `check 0010 for each col in (010): total[row = 0030] >= 0.5 * "0010"[row = 0020] + 0`
+  stdout = """
+    0010 for each col in (010): total[row = 0030] >= 0.5 * "0010"[row = 0020] + 0
+
+      FAILED  col = 010
+        total[row = 0030]  100  99.5 to 100.5     a.csv:2
+        0010[row = 0020]   500  499.5 to 500.5    a.csv:3
+        left side               99.5 to 100.5
+        right side              249.75 to 250.25
+        The sides are at least 149.25 apart.
+
+    0 passed, 1 failed, 0 lacking data
+
+    """
+  with_files(check, "item,row,col,value\ntotal,0030,010,100\n0010,0020,010,500\n", () => {
+    expect run_command("checks a.csv") == CommandResult { exit_code: 1, stdout }
+  })
+}
+
 fn no_period(check: Str, item: Str, row: Str) -> Text {
   "check {check} steps back, but the item \"{item}\" has a row with no period, at {row}"
 }
