@@ -142,6 +142,37 @@ test "a split number is explained in any function, and is a plain mistake outsid
   expect refusal("check c: abs(a) < 1,500") == `1:20: expected "check" or "list"`
 }
 
+// What comes before and after an operand, in each kind of place that a check has for one.
+const operand_places: List<(Str, Str)> = [
+  ("", " = a"),
+  ("a <= ", ""),
+  ("a=-", "*b"),
+  ("a + (  ", ") > b"),
+  ("a / abs(", ") > b"),
+  ("max(a,", " over s) > b"),
+  ("if ", " < a then a > b"),
+  ("if a is reported and a > ", " then a > b"),
+]
+
+test "digits are a number only if they have no zero to spare" {
+  (first, rest) = (each("0", "1", "9"), each("", "0", "5", "010", "1010"))
+  written = "{first}{rest}{each("", ".0", ".05", "%", ".5 %")}"
+  (before, after) = each(operand_places)
+  column = "check c: {before}".size + 1
+  message = "1:{column}: put an item's code in quotes, or drop the number's leading zero"
+  expected: Text = if first == "0" and rest != "" { message } else { "accepted" }
+  expect refusal("check c: {before}{written}{after}") == expected
+  expect refusal("check c: {before}\"{written}\"{after}") == "accepted"
+}
+
+test "zeros are kept in whatever isn't a number of a formula" {
+  expect parsed(`"0010"[row = 0010, period - 01 year] + r0010`)
+    == "sum(0010[row=0010][period=12 months earlier] r0010)"
+  check = parse("list 01 = (007)\ncheck 0010 for each row in 01: sum(a over s except (00)) = 0")[0]
+  expect check.name == "0010" and check.scope[0].values == :listed(["007"])
+  expect check.left is :over(_, _, [span]) and span.values == :except(["00"])
+}
+
 test "a mistake is refused with its position" {
   expect refusal("# nothing\n") == `2:1: expected "check" or "list"`
   expect refusal("check a: x = y z") == `1:16: expected "check" or "list"`
