@@ -104,6 +104,7 @@ Items and the values of dimensions are compared as text, and their case matters.
       then stock <= 2 * stock[period - 1 year]
 
 - **Formulas** have `+ - * /`, parentheses, `sum`, `min`, `max` and `abs`, and are compared by `=`, `<=`, `>=`, `<` or `>`. A number in a check is exact, and has no commas. Put a name in quotes if it's a keyword (`and`, `check`, `except`, `if`, `in`, `list`, `none`, `or`, `over` or `then`), or has anything but ASCII letters, digits, `_` and `.`, or if it's an item with a leading digit. A dimension's value or a check's name may have hyphens too.
+- **Codes.** A number that starts with 0 and then another digit, such as `0010` or `05%`, is refused, since it may be an item's code. Write `"0010"` for the item, or `10` for the number. A code such as `1010` is still a number unless it's in quotes. A step's count, a check's name and a dimension's value, as in `[row = 0010]`, may start with 0.
 - **Commas.** Among a function's arguments, two numbers joined by a comma with no space are refused, since `max(a, 1,500)` may mean 1500. That refuses `max(a * 2,100)` too, so write `max(a * 2, 100)`. `max(r010,0)` and a list of values such as `(10,20)` need no space.
 - **Varying.** A check varies the dimensions that it names in brackets or after `over`. An item that gives no value for one of those means the figure without it, so the first `loans` in `by_sector` is the total. Under `for each`, it means the group's own value.
 - **Groups.** A check is evaluated once for each combination of the other dimensions in which it finds at least one figure. If there's none, it's listed once, as lacking data. A `for each` leaves out a row that lacks its dimension, with no warning, since such a row is usually a total.

@@ -263,8 +263,15 @@ fn Parser.values(edit self) -> List<Text> {
 
 fn Parser.number(edit self) -> Fraction {
   start = @input.offset()
-  written = fraction.parse(@input.eat_while(name_bytes))
+  word = @input.eat_while(name_bytes)
+  written = fraction.parse(word)
     else fail @input.error_at(start, "this isn't a number, and an item like this needs quotes")
+
+  // Returns number their rows 0010, 0020 and so on.
+  if word.bytes is ['0', second, ..] and second.is_digit() {
+    fail @input.error_at(start, "put an item's code in quotes, or drop the number's leading zero")
+  }
+
   @refuse_joined_number()
   if not @input.eat_token("%") { return written.number }
   @refuse_joined_number()
