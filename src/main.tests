@@ -1067,16 +1067,58 @@ test "a flag may be given twice" with scenarios {
 }
 
 test "a listed value lacks data if --period leaves out all of its evaluations" with scenarios {
-  (scope, left_out) = each(
-    ("currency in (EUR, USD)", "currency = USD"),
-    ("period in (2026-Q3, 2026-Q4)", "period = 2026-Q3"),
-  )
+  check = "c for each currency in (EUR, USD): a > 0"
   figures = "item,period,currency,value\na,2026-Q3,EUR,-1\na,2026-Q3,USD,1\na,2026-Q4,EUR,1"
-  stdout = "c for each {scope}: a > 0\n\n  LACKING DATA  no figures match {left_out}\n\n"
+  stdout = "{check}\n\n  LACKING DATA  no figures match currency = USD\n\n"
     + "1 passed, 0 failed, 1 lacking data\n"
-  with_files("check c for each {scope}: a > 0", figures, () => {
+  with_files("check {check}", figures, () => {
     expect run_command("--period 2026-Q4 --problems checks a.csv")
       == CommandResult { exit_code: 3, stdout }
+  })
+}
+
+test "a listed period that --period leaves out gets no entry" with scenarios {
+  figures = "item,period,value\na,2026-Q3,1\nb,2026-Q3,1\na,2026-Q4,2\nb,2026-Q4,2\n"
+  stdout = """
+    same for each period in (2026-Q3, 2026-Q4): a = b
+
+      PASSED  period = 2026-Q4
+        a           2  1.5 to 2.5  a.csv:4
+        b           2  1.5 to 2.5  a.csv:5
+        left side      1.5 to 2.5
+        right side     1.5 to 2.5
+
+    1 passed, 0 failed, 0 lacking data
+
+    """
+  with_files("check same for each period in (2026-Q3, 2026-Q4): a = b", figures, () => {
+    expect run_command("--period 2026-Q4 checks a.csv") == CommandResult { stdout }
+  })
+}
+
+test "--period excuses a listed period with no figures, but not a currency or a whole check"
+    with scenarios {
+  checks = """
+    check held for each period in (2026-Q4, 2027-Q1), currency in (EUR, USD): a >= 0
+    check old for each period in (2026-Q3): a >= 0
+    """
+  figures = "item,period,currency,value\na,2026-Q3,EUR,1\na,2026-Q3,USD,1\na,2026-Q4,EUR,2\n"
+  stdout = """
+    held for each period in (2026-Q4, 2027-Q1), currency in (EUR, USD): a >= 0
+
+      LACKING DATA  no figures match currency = USD
+
+    old for each period in (2026-Q3): a >= 0
+
+      LACKING DATA  no figures match this check
+
+    1 passed, 0 failed, 2 lacking data
+
+    """
+  stderr = warned(["check held names period = 2027-Q1, which no row has"])
+  with_files(checks, figures, () => {
+    expect run_command("--problems --period 2026-Q4 checks a.csv")
+      == CommandResult { exit_code: 3, stdout, stderr }
   })
 }
 
