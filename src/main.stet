@@ -80,6 +80,10 @@ fn print_report(
     if options.period is some(wanted) and group.get("period") is some(own) { own == wanted }
   }
 
+  // Nor is another period said to have no figures.
+  claim before report.unmatched_value(tag) { not is_other_period(tag, options.period) }
+  claim before report_json.unmatched_value(_, tag) { not is_other_period(tag, options.period) }
+
   var tally = Tally {}
   for check in checks { print_check(check, submission, options, edit tally, print) }
   if not options.json { print(report.summary(tally)) }
@@ -131,6 +135,10 @@ fn print_check(
       print(report.unmatched_value(tag))
     }
   }
+}
+
+spec fn is_other_period(tag: Tag, only_period: Text?) -> Bool {
+  only_period is some(wanted) and tag.dimension == "period" and tag.value != wanted
 }
 
 spec fn evaluates_all_listed(check: Check, submission: Submission, only_period: Text?) -> Bool {

@@ -384,6 +384,7 @@ pub fn entries(rule: Rule, rows: [Row], year: Int? = none) -> List<Entry> {
   var left_out = List<Entry>()
   for sweep in rule.for_each {
     for value in sweep.values {
+      if sweep.dimension == :period and year is not none and year != value { continue }
       if sweep.is_listed and found.all(entry => entry.group[sweep.dimension] != value) {
         left_out.push(unmatched(Map.of_pairs([(sweep.dimension, value)])))
       }
