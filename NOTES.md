@@ -1,7 +1,7 @@
 # Notes
 
 ## Open questions about the spec
-- **Should `--period` excuse the other periods that a `for each` lists?** It doesn't, since the ticket is silent on listed values and rule 8 still holds. With `--period 2026-Q4`, a check `for each period in (2026-Q3, 2026-Q4)` gets the entry `LACKING DATA  no figures match period = 2026-Q3`, so the run can't exit with 0. Nothing of 2026-Q3's evaluations is shown or counted. A bare `for each period` asks for no particular one.
+None.
 
 ## Rules that must always hold
 1. Figures are paired only when they agree on every dimension that the check doesn't explicitly vary.
@@ -11,7 +11,7 @@
 5. A figure that was submitted is found. A missing one is zero only if the check says so, and otherwise the evaluation lacks data, unless it's not applicable.
 6. An `over` counts each of its members exactly once.
 7. The report shows each figure that an evaluation used, once, and the order of the rows doesn't change an outcome.
-8. A check never comes out all passed while a value that its `for each` lists went unevaluated. An evaluation that's not applicable counts as one, and one that `--period` leaves out doesn't.
+8. A check never comes out all passed while a value that its `for each` lists went unevaluated. An evaluation that's not applicable counts as one, and one that `--period` leaves out doesn't. The one exception is a listed period other than the one that `--period` gives, which gets no entry.
 9. A dimension or value that a check names, and that no row has, always gets a warning, and one that a row has never does. The warning of an unknown dimension stands for its values too.
 10. Rounding alone never fails a conditional check. It doesn't fail if any true values within the figures' ranges would break a condition or satisfy the comparison.
 11. An evaluation is not applicable just when a condition is false as submitted, and isn't unknown. A missing figure never makes one false unless the check says `or 0` or `is reported`.

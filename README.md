@@ -57,7 +57,7 @@ Warnings go to standard error, and change neither the report nor the exit code. 
 An evaluation whose group has any other period is left out of the report, the totals and the exit code. One whose group has no period stays, as with figures that have none or a check that varies the period. What stays is reported just as it is without the option, so a step back or an `over` still uses the figures of other periods. The warnings are the same too.
 
 - A check that's left with no evaluation lacks data, as one that no figures match.
-- So does a value that a `for each` lists, if none of the evaluations that stay has it, such as a currency that only last quarter reported. That goes for a listed period too, so write a bare `for each period` in a check that's run for one period at a time.
+- So does a value that a `for each` lists, if none of the evaluations that stay has it, such as a currency that only last quarter reported. But any other period that it lists gets no entry, whether or not it has figures.
 - The period is compared as text, so `2026-Q4` isn't `2026-12-31`. If no row of any item has it, the run is refused with exit 2. A row with a blank `value` counts.
 - Giving the option twice is refused with exit 2.
 
@@ -160,8 +160,8 @@ These are proved of every run that finishes without a crash. The proofs start fr
 - **Pairing.** An item in a check gets the one figure that has what its brackets and each `over` around it ask for, and agrees with the group on every other dimension. It gets none only if there's no such figure. A check varies no dimension that it doesn't name.
 - **Zero.** A figure with a number stands for its own range. A missing or blank one counts as 0 just when it has `or 0`, unless it steps back and lands on no period.
 - **Groups.** A check has a group just when its `for each` allows it, the check finds a figure for it, and one of the check's items has a row in it. If the check steps back, a row from a step earlier will do, so long as one of those items is reported in the group's period. No group is repeated.
-- **One period.** `--period` takes away just the groups that have another period, and the command evaluates none of those.
-- **Listed values.** If the totals count nothing as lacking data, each value that a `for each` lists is in at least one of that check's groups that `--period` keeps. It needn't be in every period.
+- **One period.** `--period` takes away just the groups that have another period, and the command evaluates none of those. Nor does it say that another period has no figures.
+- **Listed values.** If the totals count nothing as lacking data, each value that a `for each` lists is in at least one of that check's groups that `--period` keeps, unless it's a period that `--period` leaves out. It needn't be in every period.
 - **Over.** An `over` counts each of its values, or combinations of values, exactly once. With a list, it runs through just the listed values, and leaves out any other that's reported. Without one, it runs through just those that its figures are reported with and that aren't excepted. Inside another `over`, that's only those reported with the outer one's value, unless it's a total that ignores that value. It doesn't run through a row that lacks one of its dimensions. If there's nothing to run through, its figures are missing.
 - **Unknown names.** The program finds just the dimensions and values that a check names and that no row of any item has. An unknown dimension stands for its values too. Printing the warnings is only tested.
 

@@ -14,7 +14,7 @@ import ./period
 import ./plan { Plan }
 import ./report { Tally }
 import ./report_json
-import ./tags { Tag }
+import ./tags { Tag, Tags }
 import ./warnings
 
 // Evaluates checks on reported figures, allowing for their rounding. Exits with 0 if all that
@@ -70,7 +70,8 @@ fn print_report(
   options: Options,
   print: fn([u8]) fails io.Error,
 ) -> Tally {
-  // Something lacks data unless each value that a `for each` lists has an evaluation that counts.
+  // Something lacks data unless each value that a `for each` lists has an evaluation that counts,
+  // or is another period.
   claim if succeeds and result.lacking_data <= 0 {
     every check in checks { evaluates_all_listed(check, submission, options.period) }
   }
@@ -126,7 +127,7 @@ fn print_check(
     }
   }
 
-  for tag in check.listed_outside(groups) {
+  for tag in unmatched_values(check, groups, options.period) {
     tally.add(:lacking_data)
     if options.json {
       print(report_json.unmatched_value(check, tag))
@@ -137,13 +138,27 @@ fn print_check(
   }
 }
 
+// A run for one period asks for no other, even if the check lists it.
+fn unmatched_values(check: Check, groups: [Tags], only_period: Text?) -> List<Tag> {
+  claim every tag: Tag {
+    result.has(tag)
+      == (check.lists(tag)
+        and not is_other_period(tag, only_period)
+        and every group in groups { group.get(tag.dimension) != tag.value })
+  }
+
+  listed = check.listed_outside(groups)
+  wanted = only_period else return listed
+  listed.filter(tag => tag.dimension != period.dimension or tag.value == wanted)
+}
+
 spec fn is_other_period(tag: Tag, only_period: Text?) -> Bool {
   only_period is some(wanted) and tag.dimension == "period" and tag.value != wanted
 }
 
 spec fn evaluates_all_listed(check: Check, submission: Submission, only_period: Text?) -> Bool {
   Plan(check, submission) returns _ and every tag: Tag {
-    if check.lists(tag) {
+    if check.lists(tag) and not is_other_period(tag, only_period) {
       pairing.is_evaluated(tag, only_period, Plan(check, submission), submission)
     }
   }
