@@ -374,6 +374,61 @@ test "each check warns once of each name that it uses and no row has" with scena
   })
 }
 
+fn named_without(check: Str, item: Str, dimension: Str) -> Text {
+  "check {check} names the item \"{item}\" without the dimension \"{dimension}\", "
+    + "which all of its rows have"
+}
+
+test "a forgotten for each gets a warning" with scenarios {
+  stdout = """
+    fx: position or 0 <= 2% * capital[currency = none]
+
+      PASSED
+        position[currency = none]  missing  taken as 0
+        capital[currency = none]      1000  999.5 to 1000.5  a.csv:2
+        left side                           exactly 0
+        right side                          19.99 to 20.01
+
+    1 passed, 0 failed, 0 lacking data
+
+    """
+  figures = "item,currency,value\ncapital,,1000\nposition,USD,500\n"
+  with_files("check fx: position or 0 <= 2% * capital[currency = none]", figures, () => {
+    expect run_command("checks a.csv")
+      == CommandResult { stdout, stderr: warned([named_without("fx", "position", "currency")]) }
+  })
+}
+
+test "an item without its dimension gets one warning, even from a condition" with scenarios {
+  check = "check growth: if stock is reported then stock <= 2 * stock[period = 2025]"
+  with_files(check, "item,period,value\nstock,2025,6\nstock,2026,500\n", () => {
+    expect run_command("--problems checks a.csv") == CommandResult {
+      stdout: "0 passed, 0 failed, 0 lacking data, 1 not applicable\n",
+      stderr: warned([named_without("growth", "stock", "period")]),
+    }
+  })
+}
+
+test "brackets, an over, a for each or a step back gives an item its dimension" with scenarios {
+  checks = """
+    check unvaried: position <= capital
+    check absent: position[currency = none] or 0 <= capital[currency = USD]
+    check summed: sum(position / capital[currency = USD] over currency) <= 1
+    check each for each currency: position <= capital[currency = USD]
+    check stepped: position <= capital[period - 1 year]
+    """
+  with_files(checks, positions, () => { expect run_command("checks a.csv").stderr == "" })
+}
+
+test "any row without the dimension stops that warning, even a blank one of another period"
+    with scenarios {
+  (row, is_warned) = each(("a,2025,,", false), ("a,2025,y,", true), ("b,2026,,1", true))
+  with_files("check c: a <= a[s = x]", "item,period,s,value\na,2026,x,1\n{row}", () => {
+    expect run_command("{each("", "--period 2026 ")}checks a.csv").stderr
+      == if is_warned { warned([named_without("c", "a", "s")]) } else { "" }
+  })
+}
+
 test "a number that a comma would split is refused" with scenarios {
   checks = "# The floor is 1500.\ncheck floor: capital >= max(position, 1,500)\n"
   with_files(checks, positions, () => {
