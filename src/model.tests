@@ -425,6 +425,22 @@ pub fn warnings(rule: Rule, rows: [Row]) -> List<Text> {
       all.push("names the item \"{item.name}\", which no file has")
     }
 
+    own_rows = rows.filter(row => row.item == item)
+    for dimension in Dimension.all {
+      is_from_group = rule.for_each.any(sweep => sweep.dimension == dimension)
+        or (dimension == :period and not whole.steps().is_empty())
+      if terms.any(term => term.picks.has(dimension))
+          and not is_from_group
+          and uses_of_item.any(term => not term.picks.has(dimension))
+          and not own_rows.is_empty()
+          and own_rows.all(row => row.place.has(dimension)) {
+        all.push(
+          "names the item \"{item.name}\" without the dimension \"{dimension.name}\", "
+            + "which all of its rows have"
+        )
+      }
+    }
+
     undated = rows.filter(row => row.item == item and not row.place.has(:period))
     is_asked_for = uses_of_item.any(term => term.picks.get(:period) == Pick.absent)
     if not whole.steps().is_empty()
