@@ -17,6 +17,7 @@ None.
 11. An evaluation is not applicable just when a condition is false as submitted, and isn't unknown. A missing figure never makes one false unless the check says `or 0` or `is reported`.
 12. A condition's figures make groups, pair, vary dimensions, step back and bring warnings just as those of the check's two sides do.
 13. `--period` leaves out just the evaluations whose group has another period, and they're never shown or counted. One that stays is reported just as it is without the option, and the warnings are the same.
+14. A check warns once of an item and a dimension just when it varies the dimension, some use of the item gets no value for it, and the item has rows that all have it. That's so with or without `--period`.
 
 ## Other rules
 - Without a list, "the sum of its sectors" expects every sector that the item is reported with anywhere in the input, so a sector that one currency leaves out is missing there. A sector that's left out everywhere is noticed only by a check that lists the sectors. Without one, the total fails where it might have lacked data.

@@ -49,6 +49,7 @@ Warnings go to standard error, and change neither the report nor the exit code. 
 - A dimension that it names anywhere, and that no row has.
 - A value that it names, in brackets or after `in` or `except`, and that no row of any item has for that dimension. A row with a blank `value` counts. An unknown dimension's values get no warning of their own, and nor does a bare `none` or a period that a step back reaches.
 - If it steps back, an item of its own that has a row with no period, since that row is left out. The warning gives the file and line of the first such row. There's none if the check asks for that item with `period = none` anywhere.
+- An item that it names without a dimension that it varies, if the item has rows and all of them have that dimension. Such a use finds no figure, as `position` doesn't in `position or 0 <= 2% * capital[currency = none]`, where `for each currency` was forgotten. A use gets its value from its brackets, even as `none`, from an `over` around it or from a `for each`, and has its period if the check steps back. A row with a blank `value` counts, and so does one of a period that `--period` leaves out.
 
 ## One period alone
 
@@ -164,6 +165,7 @@ These are proved of every run that finishes without a crash. The proofs start fr
 - **Listed values.** If the totals count nothing as lacking data, each value that a `for each` lists is in at least one of that check's groups that `--period` keeps, unless it's a period that `--period` leaves out. It needn't be in every period.
 - **Over.** An `over` counts each of its values, or combinations of values, exactly once. With a list, it runs through just the listed values, and leaves out any other that's reported. Without one, it runs through just those that its figures are reported with and that aren't excepted. Inside another `over`, that's only those reported with the outer one's value, unless it's a total that ignores that value. It doesn't run through a row that lacks one of its dimensions. If there's nothing to run through, its figures are missing.
 - **Unknown names.** The program finds just the dimensions and values that a check names and that no row of any item has. An unknown dimension stands for its values too. Printing the warnings is only tested.
+- **An item without its dimension.** The program finds just the items and dimensions for which the check varies the dimension, some use of the item gets no value for it, and the item has rows that all have it. It finds each pair once. That a step back gives each use its period is part of reading checks, which is only tested.
 
 The rest is only tested:
 - reading checks, and reading a row into its tags and its range, whose middle is the row's number

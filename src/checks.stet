@@ -195,6 +195,33 @@ pub fn Formula.inherited(self, bound: [Override]) -> List<Override> {
   bound.filter(override => @depends_on(override.dimension))
 }
 
+// Some use of the item gets no value for the dimension from its brackets or an `over` around it.
+pub spec fn Formula.leaves_unset(self, item: Str, dimension: Str) -> Bool {
+  match self {
+    :constant(_) => false
+    :figure(reference) => reference.item == item and not sets(reference.overrides, dimension)
+    :unary(_, operand) => operand.leaves_unset(item, dimension)
+    :combined(_, operands) => any operand in operands { operand.leaves_unset(item, dimension) }
+    :over(_, body, spans) => not includes(spans, dimension) and body.leaves_unset(item, dimension)
+  }
+}
+
+fn Formula.items_without(self, dimension: Str) -> List<Text> {
+  claim every item: Text { result.has(item) == @leaves_unset(item, dimension) }
+
+  match self {
+    :constant(_) => []
+    :figure(reference) => if reference.has_override(dimension) { [] } else { [reference.item] }
+    :unary(_, operand) => operand.items_without(dimension)
+    :combined(_, operands) => operands.flat_map(operand => operand.items_without(dimension))
+    :over(_, body, spans) => if spans.any(span => span.dimension == dimension) {
+      []
+    } else {
+      body.items_without(dimension)
+    }
+  }
+}
+
 // The formula names the dimension in brackets or after `over`.
 pub spec fn Formula.varies(self, dimension: Str) -> Bool {
   match self {
@@ -283,6 +310,23 @@ fn Condition.names(self) -> List<Name> {
   }
 }
 
+pub spec fn Condition.leaves_unset(self, item: Str, dimension: Str) -> Bool {
+  match self {
+    :compared(left, _, right) =>
+      left.leaves_unset(item, dimension) or right.leaves_unset(item, dimension)
+    :reported(reference) => Formula.figure(reference).leaves_unset(item, dimension)
+  }
+}
+
+fn Condition.items_without(self, dimension: Str) -> List<Text> {
+  claim every item: Text { result.has(item) == @leaves_unset(item, dimension) }
+
+  match self {
+    :compared(left, _, right) => left.items_without(dimension) + right.items_without(dimension)
+    :reported(reference) => Formula.figure(reference).items_without(dimension)
+  }
+}
+
 pub data Check {
   name: Text,
   text: Text,                   // the check as it was written, from its name on
@@ -322,6 +366,25 @@ pub fn Check.names(self) -> List<Name> {
     + @conditions.flat_map(condition => condition.names())
     + @left.names()
     + @right.names()
+}
+
+// Some use of the item gets no value for the dimension, even from the `for each`. In a check that
+// steps back, that includes the period.
+pub spec fn Check.leaves_unset(self, item: Str, dimension: Str) -> Bool {
+  not includes(@scope, dimension)
+    and ((any condition in @conditions { condition.leaves_unset(item, dimension) })
+      or @left.leaves_unset(item, dimension)
+      or @right.leaves_unset(item, dimension))
+}
+
+// Returns the item of each use that gets no value for the dimension.
+pub fn Check.items_without(self, dimension: Str) -> List<Text> {
+  claim every item: Text { result.has(item) == @leaves_unset(item, dimension) }
+
+  if @scope.any(span => span.dimension == dimension) { return [] }
+  @conditions.flat_map(condition => condition.items_without(dimension))
+    + @left.items_without(dimension)
+    + @right.items_without(dimension)
 }
 
 // Its `for each` has the value after `in`.

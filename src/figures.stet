@@ -29,7 +29,13 @@ pub type Submission {
   }
 
 // `by_tag` has the positions in `by_tags` of the figures that have each tag.
-type ItemFigures { by_tags: Map<Tags, Figure>, by_tag: Map<Tag, List<Size>> }
+// `common` has the dimensions that all of them have.
+type ItemFigures { by_tags: Map<Tags, Figure>, by_tag: Map<Tag, List<Size>>, common: List<Text> }
+  claim every dimension: Text {
+    @common.has(dimension)
+      == (not @by_tags.is_empty() and every tags, _ in @by_tags { tags.get(dimension) is not none })
+  }
+
   claim every at in 0..@by_tags.size {
     every tag in @by_tags.key_at(at).list { is_indexed(@by_tag, tag, at) }
   }
@@ -38,9 +44,11 @@ spec fn is_indexed(by_tag: Map<Tag, List<Size>>, tag: Tag, at: Int) -> Bool {
   by_tag.get(tag) is some(positions) and positions.has(at)
 }
 
-fn ItemFigures.new() -> ItemFigures { ItemFigures { by_tags: Map(), by_tag: Map() } }
+fn ItemFigures.new() -> ItemFigures { ItemFigures { by_tags: Map(), by_tag: Map(), common: [] } }
 
 fn ItemFigures.put(edit self, take figure: Figure) {
+  if @by_tags.is_empty() { @common = figure.tags.list.map(tag => tag.dimension) }
+  @common.retain(dimension => figure.tags.get(dimension) is not none)
   if not @by_tags.has(figure.tags) { add_to_index(edit @by_tag, figure.tags.list, @by_tags.size) }
   @by_tags.put(figure.tags, figure)
 }
@@ -143,6 +151,18 @@ pub fn Submission.has_item(self, item: Str) -> Bool { @by_item.has(item) }
 pub fn Submission.has_dimension(self, dimension: Str) -> Bool { @dimensions.has(dimension) }
 
 pub fn Submission.has_tag(self, tag: Tag) -> Bool { @all_tags.has(tag) }
+
+// The item has figures, and each of them has the dimension.
+pub spec fn Submission.is_always_tagged(self, item: Str, dimension: Str) -> Bool {
+  (any tags: Tags { @find(item, tags) is not none })
+    and every tags: Tags { @find(item, tags) is none or tags.get(dimension) is not none }
+}
+
+pub fn Submission.always_has(self, item: Str, dimension: Str) -> Bool {
+  claim result == @is_always_tagged(item, dimension)
+
+  @by_item.get(item) is some(own) and own.common.has(dimension)
+}
 
 pub fn Submission.first_undated(self, item: Str) -> Source? { @undated.get(item) }
 

@@ -23,6 +23,13 @@ pub fn of(check: Check, plan: Plan, submission: Submission) -> List<Text> {
     all.push("steps back, but the item \"{item}\" has a row with no period, at {source.text()}")
   }
 
+  for omission in omissions(check, submission) {
+    all.push(
+      "names the item \"{omission.item}\" without the dimension \"{omission.dimension}\", "
+        + "which all of its rows have"
+    )
+  }
+
   all.map(warning => "check {check.name} {warning}")
 }
 
@@ -44,6 +51,41 @@ fn unknown_names(check: Check, submission: Submission) -> Set<Name> {
     :dimension(dimension) => not submission.has_dimension(dimension)
     :value(tag) => submission.has_dimension(tag.dimension) and not submission.has_tag(tag)
   }))
+}
+
+data Omission { item: Text, dimension: Text }
+
+// An item with no value for a varied dimension means the figure without it. If the item has no such
+// figure, that use finds nothing in any group, and a `for each` was probably forgotten.
+fn omissions(check: Check, submission: Submission) -> Set<Omission> {
+  claim every omission: Omission {
+    result.has(omission)
+      == (check.varies(omission.dimension)
+        and check.leaves_unset(omission.item, omission.dimension)
+        and submission.is_always_tagged(omission.item, omission.dimension))
+  }
+
+  var found = Set<Omission>()
+  dimensions = named_dimensions(check)
+  for at, dimension in dimensions {
+    invariant every omission: Omission {
+      found.has(omission)
+        == (dimensions[..at].has(omission.dimension)
+          and check.leaves_unset(omission.item, omission.dimension)
+          and submission.is_always_tagged(omission.item, omission.dimension))
+    }
+
+    items = check.items_without(dimension).filter(item => submission.always_has(item, dimension))
+    found.extend(items.map(item => Omission { item, dimension }))
+  }
+
+  found
+}
+
+fn named_dimensions(check: Check) -> List<Text> {
+  claim every dimension: Text { result.has(dimension) == check.names_dimension(dimension) }
+
+  Set.of(check.names()).filter_map(name => if name is :dimension(own) { copy own } else { none })
 }
 
 // A check that steps back has only groups with a period, so it leaves out the rows without one.
