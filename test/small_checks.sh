@@ -29,3 +29,29 @@ expect_passes() {
 }
 
 expect_passes 50000 ': amount[row = ODD] <= amount[row = EVEN]' cells.csv
+
+# That holds however a check picks its cells. These are 2025's, and the totals of all rows.
+{
+  sed s/,2026,/,2025,/ cells.csv
+  for c in 1 2 3 4 5 6 7 8 9 10; do echo "amount,2025,C$c,,50005000"; echo "amount,2026,C$c,,50005000"; done
+} > more.csv
+
+while read -r count check; do
+  expect_passes "$count" "$check" cells.csv more.csv
+done <<'END'
+100000 : amount[row = ODD] <= amount
+100000 : if amount[row = ODD] > 0 then sum(amount over row in (ODD, EVEN)) > 0
+100000 : amount[row = EVEN] >= amount[row = ODD, period - 1 year] or 0
+100000 for each currency: amount[row = ODD] <= amount[row = EVEN, currency = C1]
+100000 for each row in (ODD): amount <= amount[row = EVEN]
+90000 for each currency except (C1), row in (EVEN): amount >= amount[period - 1 year] or 0
+10000 : sum(amount[row = ODD] over currency) <= sum(amount over row in (ODD, EVEN), currency)
+END
+
+# And it holds if another part of the return gives the item 50,000 more groups.
+awk 'BEGIN {
+  print "item,period,counterparty,row,value"
+  for (n = 1; n <= 50000; n++) print "amount,2026,c" n ",open,1"
+}' > open.csv
+expect_passes 50000 ': amount[row = ODD] <= amount[row = EVEN]' cells.csv open.csv
+expect_passes 50000 ': amount[row = EVEN] >= amount[row = ODD, period - 1 year] or 0' cells.csv open.csv
