@@ -166,9 +166,18 @@ pub fn Submission.always_has(self, item: Str, dimension: Str) -> Bool {
 
 pub fn Submission.first_undated(self, item: Str) -> Source? { @undated.get(item) }
 
+// Returns the tags of the figure that's at this position among the item's.
+pub fn Submission.tags_at(self, item: Str, at: Size) -> read Tags? {
+  from self
+
+  own = try @by_item.get(item)
+  if at < own.by_tags.size { own.by_tags.key_at(at) } else { none }
+}
+
 // Returns the tags of each of the item's figures.
 pub fn Submission.tags_of(self, item: Str) -> List<Tags> {
   claim every tags: Tags { result.has(tags) == (@find(item, tags) is not none) }
+  claim every at: Size { result.get(at) == @tags_at(item, at) }
 
   own = @by_item.get(item) else return []
   own.by_tags.keys()

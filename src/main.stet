@@ -8,7 +8,7 @@ import system
 import ./checks { Check }
 import ./figures { Submission }
 import ./figures_csv
-import ./pairing
+import ./pairing { Surveys }
 import ./parser
 import ./period
 import ./plan { Plan }
@@ -85,8 +85,11 @@ fn print_report(
   claim before report.unmatched_value(tag) { not is_other_period(tag, options.period) }
   claim before report_json.unmatched_value(_, tag) { not is_other_period(tag, options.period) }
 
-  var tally = Tally {}
-  for check in checks { print_check(check, submission, options, edit tally, print) }
+  var tally = Tally {}, surveys = Surveys.new()
+  for check in checks {
+    print_check(check, submission, options, edit surveys, edit tally, print)
+  }
+
   if not options.json { print(report.summary(tally)) }
   tally
 }
@@ -95,9 +98,12 @@ fn print_check(
   check: Check,
   submission: Submission,
   options: Options,
+  edit surveys: Surveys,
   edit tally: Tally,
   print: fn([u8]) fails io.Error,
 ) {
+  proved require surveys.are_of(submission)
+  claim surveys.are_of(submission)
   claim tally.lacking_data >= old tally.lacking_data
   claim if succeeds and tally.lacking_data == old tally.lacking_data {
     evaluates_all_listed(check, submission, options.period)
@@ -108,7 +114,7 @@ fn print_check(
     Log.line("crosscheck: warning: {system.unquoted_line(warning)}")
   }
 
-  groups = pairing.groups(plan, submission, options.period)
+  groups = pairing.groups(plan, submission, options.period, edit surveys)
   if groups.is_empty() {
     tally.add(:lacking_data)
     return print(if options.json { report_json.unmatched(check) } else { report.unmatched(check) })

@@ -409,6 +409,27 @@ test "checks with conditions match the model" (seed: u64) with scenarios {
   compare_with_model(seed, draw_conditional_rule)
 }
 
+test "a check is reported the same, whatever checks come before it" (seed: u64) with scenarios {
+  var rng = random.new(seed)
+  dimensions = some_of(edit rng, Dimension.all, 1, 3)
+  (_, files) = draw_figures(edit rng, dimensions)
+  checks = List.filled_by(6, at => {
+    rule_text(draw_rule(edit rng, dimensions)).replace("check c", "check c{at}")
+  })
+
+  scenarios.run(main.main, autostart: false, files: [("f0", files[0]), ("f1", files[1])], () => {
+    apart = checks.map(check => {
+      write_file("c", check)
+      run_command("--json c f0 f1")
+    })
+
+    write_file("c", checks.join("\n"))
+    together = run_command("--json c f0 f1")
+    expect together.stdout == apart.map(result => result.stdout).join("")
+    expect together.stderr == apart.map(result => result.stderr).join("")
+  })
+}
+
 // The lines of JSON for evaluations, and not those that say that no figures match.
 fn evaluation_lines(report: Str) -> List<Str> {
   report.lines().filter(line => not line.contains(`"figures":[]`))

@@ -2,13 +2,16 @@ import ./figures_csv
 import ./parser
 
 // Evaluates one check. `check` is what follows its name, and `rows` begin with their header.
-fn outcomes(check: Str, rows: [Str]) -> List<Text> {
-  var submission = Submission.new()
-  figures_csv.read_into(edit submission, "figures", rows.join("\n"))
+fn evaluations(check: Str, rows: Str) -> List<Evaluation> {
+  var submission = Submission.new(), surveys = Surveys.new()
+  figures_csv.read_into(edit submission, "figures", rows)
   plan = Plan(parser.parse("check c {check}")[0], submission)
-  groups(plan, submission).map(group => {
-    outcome = evaluate(plan, submission, group).outcome
-    "{group.list.map(tag => tag.value).join(" ")}: {outcome.name}"
+  groups(plan, submission, none, edit surveys).map(group => evaluate(plan, submission, group))
+}
+
+fn outcomes(check: Str, rows: [Str]) -> List<Text> {
+  evaluations(check, rows.join("\n")).map(evaluation => {
+    "{evaluation.group.list.map(tag => tag.value).join(" ")}: {evaluation.outcome.name}"
   })
 }
 
@@ -94,10 +97,7 @@ test "the least of buffers that are all taken as 0 still falls short of what's r
 }
 
 fn left_sides(formula: Str, rows: Str) -> List<Text?> {
-  var submission = Submission.new()
-  figures_csv.read_into(edit submission, "figures", rows)
-  plan = Plan(parser.parse("check c: {formula} = 0")[0], submission)
-  groups(plan, submission).map(group => evaluate(plan, submission, group).verdict.left?.text())
+  evaluations(": {formula} = 0", rows).map(evaluation => evaluation.verdict.left?.text())
 }
 
 test "a min or max is the same whether its zeros are reported or taken as 0" (b: i8, n: u8) {

@@ -103,7 +103,15 @@ pub proof fn has_no_varied_dimension(
 // Returns, in order, each group that the check is evaluated for. A group is the tags that its
 // figures share. `only_period` picks among groups and not figures, since a step back or an `over`
 // still needs those of other periods.
-pub fn groups(plan: Plan, submission: Submission, only_period: Text? = none) -> List<Tags> {
+pub fn groups(
+  plan: Plan,
+  submission: Submission,
+  only_period: Text?,
+  edit surveys: Surveys,
+) -> List<Tags> {
+  proved require surveys.are_of(submission)
+  claim surveys.are_of(submission)
+
   // Only the groups of another period are left out, and none is made up.
   claim every group: Tags {
     result.has(group) == (is_due(group, plan, submission) and not is_left_out(group, only_period))
@@ -118,7 +126,7 @@ pub fn groups(plan: Plan, submission: Submission, only_period: Text? = none) -> 
     tags.equal_if_they_agree(result[i], result[j])
   }
 
-  candidates(plan, submission)
+  candidates(plan, submission, edit surveys)
     .keys()
     .filter(group => stays(group, only_period) and applies(plan, submission, group))
     .sorted()
@@ -130,13 +138,15 @@ fn stays(group: Tags, only_period: Text?) -> Bool {
   own == wanted
 }
 
-fn candidates(plan: Plan, submission: Submission) -> Set<Tags> {
+fn candidates(plan: Plan, submission: Submission, edit surveys: Surveys) -> Set<Tags> {
+  proved require surveys.are_of(submission)
+  claim surveys.are_of(submission)
   claim every group: Tags {
     result.has(group)
       == (is_reported(group, plan, submission) or is_brought_forward(group, plan, submission))
   }
 
-  var found = reported_groups(plan, submission)
+  var found = reported_groups(plan, submission, edit surveys)
   reported = found.keys()
   all_steps = steps(plan)
   prove every group: Tags { reported.has(group) == is_reported(group, plan, submission) }
@@ -157,43 +167,6 @@ fn candidates(plan: Plan, submission: Submission) -> Set<Tags> {
   }
 
   found
-}
-
-// Returns the group of each figure of the check's items.
-fn reported_groups(plan: Plan, submission: Submission) -> Set<Tags> {
-  claim every group: Tags { result.has(group) == is_reported(group, plan, submission) }
-
-  var found = Set<Tags>()
-  items = plan.items().keys()
-  for at, item in items {
-    invariant every group: Tags {
-      found.has(group)
-        == any done in items[..at] { is_reported_for(done, group, plan.varied, submission) }
-    }
-
-    found.extend(groups_of(item, plan.varied, submission))
-  }
-
-  found
-}
-
-fn groups_of(item: Str, varied: [Text], submission: Submission) -> List<Tags> {
-  claim every group: Tags {
-    result.has(group) == is_reported_for(item, group, varied, submission)
-  }
-
-  submission.tags_of(item).map(tags => group_of(tags, varied))
-}
-
-fn group_of(figure_tags: Tags, varied: [Text]) -> Tags {
-  claim is_group_of(result, figure_tags, varied)
-  claim every group: Tags {
-    if is_group_of(group, figure_tags, varied) { group == result }
-  } by {
-    tags.equal_if_they_agree(group, result)
-  }
-
-  figure_tags.without(varied)
 }
 
 fn steps(plan: Plan) -> List<period.Months> {
