@@ -66,6 +66,19 @@ pub fn Reference.has_override(self, dimension: Str) -> Bool {
   @overrides.any(override => override.dimension == dimension)
 }
 
+// Returns the tags that its figure has in any group.
+pub fn Reference.named_tags(self) -> List<Tag> {
+  claim every tag: Tag {
+    result.has(tag) == any override in @overrides {
+      override.dimension == tag.dimension and override.choice == :value(tag.value)
+    }
+  }
+
+  @overrides.filter_map(o => {
+    if o.choice is :value(value) { Tag { dimension: o.dimension, value } } else { none }
+  })
+}
+
 // `bound` is what each enclosing `over` has chosen. The reference's own brackets win over that.
 pub fn Reference.within(self, bound: [Override]) -> Reference {
   claim result.item == @item and result.is_zero_if_missing == @is_zero_if_missing

@@ -183,6 +183,12 @@ pub fn Submission.tags_of(self, item: Str) -> List<Tags> {
   own.by_tags.keys()
 }
 
+// Returns how many figures `tags_having` would look at.
+pub fn Submission.search_size(self, item: Str, wanted: [Tag]) -> Size {
+  own = @by_item.get(item) else return 0
+  wanted.map(tag => own.by_tag.get(tag)?.size else 0).min() else own.by_tags.size
+}
+
 // Returns the tags of each of the item's figures that has all of `wanted`. It looks only at those
 // that have the rarest of them.
 pub fn Submission.tags_having(self, item: Str, wanted: [Tag]) -> List<Tags> {

@@ -225,11 +225,7 @@ fn stems_of(
   }
 
   // An inner `over` comes here for each outer member, so it mustn't go through all of the figures.
-  fixed = reference.overrides.filter_map(o => {
-    if o.choice is :value(value) { Tag { dimension: o.dimension, value } } else { none }
-  })
-
-  picked = submission.tags_having(reference.item, fixed).filter(tags => {
+  picked = submission.tags_having(reference.item, reference.named_tags()).filter(tags => {
     spans.all(span => span.admits(tags)) and reference.overrides.all(o => o.admits(tags))
   })
 

@@ -142,26 +142,34 @@ fn candidates(plan: Plan, submission: Submission, edit surveys: Surveys) -> Set<
   proved require surveys.are_of(submission)
   claim surveys.are_of(submission)
   claim every group: Tags {
-    result.has(group)
-      == (is_reported(group, plan, submission) or is_brought_forward(group, plan, submission))
+    if result.has(group) {
+      is_reported(group, plan, submission) or is_brought_forward(group, plan, submission)
+    }
   }
 
-  var found = reported_groups(plan, submission, edit surveys)
-  reported = found.keys()
+  claim every group: Tags {
+    if is_due(group, plan, submission) { result.has(group) }
+  }
+
+  surveyed = surveys.of(plan, submission)
+  var found = Set.of(reported_groups(plan, submission, surveyed))
   all_steps = steps(plan)
-  prove every group: Tags { reported.has(group) == is_reported(group, plan, submission) }
+  if all_steps.is_empty() { return found }
+
+  reported = found.keys()
+  periods = reported_periods(plan, proof_only(submission), surveyed).keys()
   for at, months in all_steps {
     invariant every group: Tags {
       found.has(group)
         == (reported.has(group)
-          or any done in all_steps[..at] { is_moved_from(reported, group, done) })
+          or any done in all_steps[..at] { is_moved_from(reported, group, periods, done) })
     }
 
-    found.extend(later_groups(reported, months))
+    found.extend(later_groups(reported, periods, months))
   }
 
   prove every group: Tags, months: period.Months {
-    if all_steps.has(months) and is_moved_from(reported, group, months) {
+    if all_steps.has(months) and is_moved_from(reported, group, periods, months) {
       is_brought_forward(group, plan, submission)
     }
   }
@@ -176,8 +184,10 @@ fn steps(plan: Plan) -> List<period.Months> {
   Set.of(overrides.filter_map(o => if o.choice is :earlier(months) { months } else { none })).keys()
 }
 
-spec fn is_moved_from(known: [Tags], group: Tags, months: period.Months) -> Bool {
-  (any current in known { have_same_period(current, group) }) and follows_any(group, known, months)
+spec fn is_moved_from(known: [Tags], group: Tags, periods: [Text], months: period.Months) -> Bool {
+  group.get(period.dimension) is some(own)
+    and periods.has(own)
+    and follows_any(group, known, months)
 }
 
 spec fn follows_any(group: Tags, openings: [Tags], months: period.Months) -> Bool {
@@ -187,28 +197,21 @@ spec fn follows_any(group: Tags, openings: [Tags], months: period.Months) -> Boo
 
 // Moves groups forward to each reported period that steps back to them. Otherwise a currency that
 // has dropped out since the last period would never be checked against its opening balance.
-fn later_groups(known: [Tags], months: period.Months) -> List<Tags> {
-  claim every group: Tags { result.has(group) == is_moved_from(known, group, months) }
+fn later_groups(known: [Tags], periods: [Text], months: period.Months) -> List<Tags> {
+  claim every group: Tags {
+    result.has(group) == is_moved_from(known, group, periods, months)
+  }
 
   by_period = group_by_period(known)
-  periods = by_period.keys()
   var moved = List<Tags>()
   for at, later in periods {
     invariant every group: Tags {
-      moved.has(group)
-        == (group.get(period.dimension) is some(own)
-          and periods[..at].has(own)
-          and follows_any(group, known, months))
+      moved.has(group) == is_moved_from(known, group, periods[..at], months)
     }
 
     moved.append(moved_to(later, months, by_period, proof_only(known)))
   }
 
-  prove every group: Tags {
-    if follows_any(group, known, months) { group.get(period.dimension) is not none }
-  }
-
-  prove every name: Text { periods.has(name) == by_period.has(name) }
   moved
 }
 
@@ -221,9 +224,6 @@ spec fn is_by_period(by_period: Map<Text, List<Tags>>, known: [Tags]) -> Bool {
 
 fn group_by_period(known: [Tags]) -> Map<Text, List<Tags>> {
   claim is_by_period(result, known)
-  claim every name: Text {
-    result.has(name) == any group in known { group.get(period.dimension) == name }
-  }
 
   var by_period = Map<Text, List<Tags>>()
   for group in known {
