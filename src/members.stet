@@ -224,8 +224,7 @@ fn stems_of(
     result.has(stem) == gives_stem(reference, stem, spans, submission, unlisted)
   }
 
-  // An inner `over` comes here for each outer member, so it mustn't go through all of the figures.
-  picked = submission.tags_having(reference.item, reference.named_tags()).filter(tags => {
+  picked = within_reach(reference, spans, submission).filter(tags => {
     spans.all(span => span.admits(tags)) and reference.overrides.all(o => o.admits(tags))
   })
 
@@ -234,6 +233,28 @@ fn stems_of(
   }
 
   Set.of(picked.map(reported => stem_of(reported, unlisted))).keys()
+}
+
+// An inner `over` comes here for each outer member, and thousands of checks may share an item, so
+// this looks only at the figures that the brackets or a list lead to.
+fn within_reach(reference: Reference, spans: [Span], submission: Submission) -> List<Tags> {
+  claim every tags in result { submission.find(reference.item, tags) is not none }
+  claim every tags: Tags {
+    if could_pick(reference, tags, spans, submission) { result.has(tags) }
+  }
+
+  named = reference.named_tags()
+  for span in spans {
+    :listed(values) = span.values else continue
+    size = submission.search_size(reference.item, named)
+    if values.size >= size { continue }
+    listed = values.map(value => Tag { dimension: span.dimension, value })
+    if listed.sum(tag => submission.search_size(reference.item, [tag])) < size {
+      return listed.flat_map(tag => submission.tags_having(reference.item, [tag] + copy named))
+    }
+  }
+
+  submission.tags_having(reference.item, named)
 }
 
 fn stem_of(reported: Tags, unlisted: [Text]) -> Tags {
