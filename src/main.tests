@@ -178,6 +178,39 @@ test "--problems leaves out what passed, but still counts it" with scenarios {
   })
 }
 
+test "a printed total lists the members that only other groups have" with scenarios {
+  checks = """
+    check total: exposure = sum(exposure or 0 over facility)
+    check order: exposure[facility = f1] <= exposure[facility = f2]
+    """
+  figures = """
+    item,counterparty,facility,value
+    exposure,c1,,30
+    exposure,c1,f1,10
+    exposure,c1,f2,20
+    exposure,c2,,30
+    exposure,c2,f3,10
+    """
+  stdout = """
+    total: exposure = sum(exposure or 0 over facility)
+
+      FAILED  counterparty = c2
+        exposure[facility = none]       30  29.5 to 30.5  a.csv:5
+        exposure[facility = f1]    missing  taken as 0
+        exposure[facility = f2]    missing  taken as 0
+        exposure[facility = f3]         10  9.5 to 10.5   a.csv:6
+        left side                           29.5 to 30.5
+        right side                          9.5 to 10.5
+        The sides are at least 19 apart.
+
+    2 passed, 1 failed, 0 lacking data
+
+    """
+  with_files(checks, figures, () => {
+    expect run_command("--problems checks a.csv") == CommandResult { exit_code: 1, stdout }
+  })
+}
+
 test "an item that no file has gets a warning" with scenarios {
   with_files("check c: loans >= lones or 0", "item,value\nloans,1", () => {
     expect run_command("--problems checks a.csv") == CommandResult {
