@@ -45,13 +45,31 @@ fn draw_amount(edit rng: Rng) -> (Text, Amount?) {
   }
 }
 
-// Deals the rows in any order to two files, f0 and f1, whose columns are in any order too.
 fn draw_figures(edit rng: Rng, dimensions: [Dimension]) -> (List<Row>, List<Text>) {
+  wanted = draw_places(edit rng, dimensions).flat_map(p => Item.all.map(item => (item, p)))
+  deal(edit rng, wanted, one_of(edit rng, [0.0, 0.0, 0.05, 0.3, 0.6, 0.8]))
+}
+
+// Each group has few of the members, and each value is in few of the groups. Those are the figures
+// that the program takes shortcuts through.
+fn draw_scattered(edit rng: Rng) -> (List<Row>, List<Text>) {
+  var wanted = List<(Item, Place)>()
+  for item in Item.all {
+    for _ in 0..one_of(edit rng, [3, 10, 25]) {
+      dimensions = Dimension.all.filter(_ => rng.chance(0.85))
+      wanted.push_unique((item, Map.of(dimensions, d => (d, one_of(edit rng, d.values())))))
+    }
+  }
+
+  deal(edit rng, wanted, 0.1)
+}
+
+// Deals the rows in any order to two files, f0 and f1, whose columns are in any order too. `holes`
+// is the share that's left out.
+fn deal(edit rng: Rng, take wanted: List<(Item, Place)>, holes: F64) -> (List<Row>, List<Text>) {
   columns = List.filled_by(2, _ => some_of(edit rng, Dimension.all, 4, 4))
   var files = columns.map(names => "item,{names.map(d => d.name).join(",")},value,rounding\n")
-  var wanted = draw_places(edit rng, dimensions).flat_map(p => Item.all.map(item => (item, p)))
   rng.shuffle(edit wanted)
-  holes = one_of(edit rng, [0.0, 0.0, 0.05, 0.3, 0.6, 0.8])
   var rows = List<Row>()
   for (item, place) in wanted {
     if rng.chance(holes) { continue }
@@ -374,10 +392,19 @@ fn exit_code(entries: [Entry]) -> Int {
   if outcomes.has("failed") { 1 } else if outcomes.has("lacking_data") { 3 } else { 0 }
 }
 
-fn compare_with_model(seed: u64, draw: fn(edit Rng, [Dimension]) -> Rule) {
+fn compare_with_model(
+  seed: u64,
+  draw: fn(edit Rng, [Dimension]) -> Rule,
+  is_scattered: Bool = false,
+) {
   var rng = random.new(seed)
   dimensions = some_of(edit rng, Dimension.all, 1, 4)
-  (rows, files) = draw_figures(edit rng, dimensions)
+  (rows, files) = if is_scattered {
+    draw_scattered(edit rng)
+  } else {
+    draw_figures(edit rng, dimensions)
+  }
+
   scenarios.run(main.main, autostart: false, files: [("f0", files[0]), ("f1", files[1])], () => {
     // The last two checks may name dimensions that no row has.
     for round in 0..12 {
@@ -407,6 +434,32 @@ test "the groups, outcomes, ranges, figures and warnings match the model" (seed:
 
 test "checks with conditions match the model" (seed: u64) with scenarios {
   compare_with_model(seed, draw_conditional_rule)
+}
+
+// Most terms have `or 0`, or nearly every evaluation on scattered figures would lack data.
+fn with_zeros(edit rng: Rng, side: Side) -> Side {
+  match side {
+    :number(_) => side
+    :term(term) => :term(Term { ..term, or_zero: rng.chance(0.9) })
+    :negated(inner) => :negated(with_zeros(edit rng, inner))
+    :abs(inner) => :abs(with_zeros(edit rng, inner))
+    :pair(operation, a, b) => :pair(operation, with_zeros(edit rng, a), with_zeros(edit rng, b))
+    :over(operation, body, sweeps) => :over(operation, with_zeros(edit rng, body), sweeps)
+  }
+}
+
+fn draw_rule_with_zeros(edit rng: Rng, dimensions: [Dimension]) -> Rule {
+  rule = if rng.chance(0.3) {
+    draw_conditional_rule(edit rng, dimensions)
+  } else {
+    draw_rule(edit rng, dimensions)
+  }
+
+  Rule { ..rule, left: with_zeros(edit rng, rule.left), right: with_zeros(edit rng, rule.right) }
+}
+
+test "checks on scattered figures match the model" (seed: u64) with scenarios {
+  compare_with_model(seed, draw_rule_with_zeros, is_scattered: true)
 }
 
 test "a check is reported the same, whatever checks come before it" (seed: u64) with scenarios {

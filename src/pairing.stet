@@ -1,5 +1,5 @@
 // Finds the groups of figures that a check applies to, and evaluates it on each.
-part pairing_conditions, pairing_groups, pairing_reported
+part pairing_conditions, pairing_finder, pairing_groups, pairing_reported
 
 import ./checks { Check, Override, Reference }
 import ./conditions { Finding, Test, Truth }

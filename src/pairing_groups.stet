@@ -126,10 +126,12 @@ pub fn groups(
     tags.equal_if_they_agree(result[i], result[j])
   }
 
-  candidates(plan, submission, edit surveys)
-    .keys()
-    .filter(group => stays(group, only_period) and applies(plan, submission, group))
-    .sorted()
+  var found = candidates(plan, submission, edit surveys).into_list()
+  found.retain(group => stays(group, only_period) and plan.scope.all(span => span.admits(group)))
+  finder = Finder(plan, submission, found.size)
+  found.retain(group => finds_figure(plan, submission, group, finder))
+  found.sort()
+  found
 }
 
 fn stays(group: Tags, only_period: Text?) -> Bool {
@@ -263,10 +265,8 @@ fn moved_to(
   openings.map(group => group.setting(period.dimension, later))
 }
 
-fn applies(plan: Plan, submission: Submission, group: Tags) -> Bool {
-  claim result
-    == ((every span in plan.scope { span.covers(group) }) and has_figure(group, plan, submission))
+fn finds_figure(plan: Plan, submission: Submission, group: Tags, finder: Finder) -> Bool {
+  claim result == has_figure(group, plan, submission)
 
-  plan.scope.all(span => span.admits(group))
-    and plan.references.any(reference => find(reference, submission, group) is not none)
+  finder.positions_in(group).any(at => find(plan.references[at], submission, group) is not none)
 }
