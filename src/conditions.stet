@@ -1,5 +1,5 @@
 // The conditions after a check's `if`, which decide whether it applies to a group.
-import ./expression { Outcome, Relation }
+import ./expression { Inputs, Outcome, Relation }
 import ./fraction { Fraction }
 import ./range { Range }
 import ./ratio { Ratio }
@@ -41,10 +41,16 @@ pub spec fn are_without_rounding(exact: [Range?], inputs: [Range?]) -> Bool {
 }
 
 // Takes each input as exactly the number that was submitted.
-pub fn as_submitted(inputs: [Range?]) -> List<Range?> {
-  claim are_without_rounding(result, inputs)
+pub fn as_submitted(inputs: Inputs) -> Inputs {
+  proved require expression.are_exact(inputs.usual.value)
+  claim are_without_rounding(result.list(), inputs.list())
 
-  inputs.map(input => input.map(range => Range.exactly(range.middle())))
+  var changes = Map<Size, Range?>()
+  for at, input in inputs.changes {
+    changes[at] = input.map(range => Range.exactly(range.middle()))
+  }
+
+  Inputs { usual: inputs.usual, changes }
 }
 
 pub spec fn lacks_data(relation: Relation, inputs: [Range?]) -> Bool {
@@ -84,9 +90,9 @@ pub spec fn Finding.is_safe(self, relation: Relation, inputs: [Range?]) -> Bool 
 }
 
 // `exact` is the inputs as submitted.
-pub fn weigh(relation: Relation, inputs: [Range?], exact: [Range?]) -> Finding {
-  proved require are_without_rounding(exact, inputs)
-  claim result.is_of(relation, inputs) and result.is_safe(relation, inputs)
+pub fn weigh(relation: Relation, inputs: Inputs, exact: Inputs) -> Finding {
+  proved require are_without_rounding(exact.list(), inputs.list())
+  claim result.is_of(relation, inputs.list()) and result.is_safe(relation, inputs.list())
 
   rounded = relation.judge(inputs)
   (some(left), some(right)) = (rounded.left, rounded.right) else return Finding { truth: :unknown }
@@ -94,10 +100,12 @@ pub fn weigh(relation: Relation, inputs: [Range?], exact: [Range?]) -> Finding {
   verdict = relation.judge(exact)
   (some(exact_left), some(exact_right)) =
     (verdict.left, verdict.right) else panic("a divisor that can't be zero isn't zero as submitted")
-  proof expression.stays_exact(relation.left, exact_left, exact)
-  proof expression.stays_exact(relation.right, exact_right, exact)
+  proof expression.stays_exact(relation.left, exact_left, exact.list())
+  proof expression.stays_exact(relation.right, exact_right, exact.list())
   prove every numbers: List<Ratio> {
-    if are_submitted(numbers, inputs) { (verdict.outcome == :failed) != relation.is_true(numbers) }
+    if are_submitted(numbers, inputs.list()) {
+      (verdict.outcome == :failed) != relation.is_true(numbers)
+    }
   } by {
     if relation.left.true_value(numbers) is some(x)
         and relation.right.true_value(numbers) is some(y) {

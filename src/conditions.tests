@@ -1,4 +1,5 @@
 import ./expression { Expression }
+import ./helpers { looked_up }
 import ./range { Comparison }
 
 fn about(n: Int) -> Range? { Range.rounded(Fraction.whole(n), Fraction.whole(1)) }
@@ -6,7 +7,8 @@ fn about(n: Int) -> Range? { Range.rounded(Fraction.whole(n), Fraction.whole(1))
 fn exactly(n: Int) -> Range? { Range.exactly(Fraction.whole(n)) }
 
 // Compares `left` with the second input.
-fn weighed(left: Expression, comparison: Comparison, inputs: [Range?]) -> Text {
+fn weighed(left: Expression, comparison: Comparison, ranges: [Range?]) -> Text {
+  inputs = looked_up(ranges)
   finding = weigh(Relation(left, comparison, :input(1), []), inputs, as_submitted(inputs))
   sides = finding.submitted else return finding.truth.words
   "{finding.truth.words}: {sides.left.exact_text()} {sides.right.exact_text()}"

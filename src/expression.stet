@@ -2,6 +2,7 @@
 part expression_lemmas
 
 import ./fraction { Fraction }
+import ./patched { Patched }
 import ./range { Comparison, Range }
 import ./ratio { Ratio }
 
@@ -182,6 +183,9 @@ pub spec fn Expression.is_bounded_by(self, bounds: Range?, inputs: [Range?]) -> 
   }
 }
 
+// The range of each input, or none if it's missing.
+pub type Inputs = Patched<Range?>
+
 // The range of each shared part that has been worked out, by its number.
 type Worked = Map<Size, Range?>
 
@@ -196,19 +200,19 @@ spec fn is_right(worked: Worked, parts: [Frozen<Expression>], inputs: [Range?]) 
 // Returns none if an input that it needs is missing, or a divisor could be zero.
 fn Expression.range(
   self,
-  inputs: [Range?],
+  inputs: Inputs,
   parts: ProofOnly<SharedParts>,
   edit worked: Worked,
 ) -> Range? {
-  proved require @draws_on(parts) and is_right(worked, parts, inputs)
-  claim @is_bounded_by(result, inputs) and @has_range(result, inputs)
-  claim is_right(worked, parts, inputs)
+  proved require @draws_on(parts) and is_right(worked, parts, inputs.list())
+  claim @is_bounded_by(result, inputs.list()) and @has_range(result, inputs.list())
+  claim is_right(worked, parts, inputs.list())
 
-  proof can_be_by_operands(self, inputs)
+  proof can_be_by_operands(self, inputs.list())
 
   match self {
     :constant(number) => Range.exactly(number)
-    :input(at) => inputs[at]
+    :input(at) => inputs.at(at)
     :unary(unary, operand) => unary.apply(try operand.range(inputs, parts, edit worked))
     :binary(operator, a, b) => {
       first = try a.range(inputs, parts, edit worked)
@@ -337,16 +341,18 @@ pub type Outcome = passed | failed | lacking_data | not_applicable
 
 pub data Verdict { outcome: Outcome, left: Range?, right: Range? }
 
-pub fn Relation.judge(self, inputs: [Range?]) -> Verdict {
+pub fn Relation.judge(self, inputs: Inputs) -> Verdict {
+  spec ranges = inputs.list()
+
   // Rounding alone never fails a check.
   claim every truths: List<Ratio> {
-    if are_possible(truths, inputs) and @is_true(truths) { result.outcome != :failed }
+    if are_possible(truths, ranges) and @is_true(truths) { result.outcome != :failed }
   }
 
-  claim @left.is_bounded_by(result.left, inputs) and @right.is_bounded_by(result.right, inputs)
+  claim @left.is_bounded_by(result.left, ranges) and @right.is_bounded_by(result.right, ranges)
 
   // Each side's range is exact, so it's no wider than it need be.
-  claim @left.has_range(result.left, inputs) and @right.has_range(result.right, inputs)
+  claim @left.has_range(result.left, ranges) and @right.has_range(result.right, ranges)
 
   // A check passes exactly when some value of each side satisfies it. For an equality, that's when
   // the sides overlap.
@@ -357,9 +363,9 @@ pub fn Relation.judge(self, inputs: [Range?]) -> Verdict {
 
   // It lacks data if an input is missing, and otherwise only if a divisor could be zero.
   claim (result.outcome == :lacking_data) == (result.left is none or result.right is none)
-  claim if @needs_missing(inputs) { result.outcome == :lacking_data }
+  claim if @needs_missing(ranges) { result.outcome == :lacking_data }
   claim if result.outcome == :lacking_data {
-    @needs_missing(inputs) or @left.can_divide_by_zero(inputs) or @right.can_divide_by_zero(inputs)
+    @needs_missing(ranges) or @left.can_divide_by_zero(ranges) or @right.can_divide_by_zero(ranges)
   }
 
   // Only a check's conditions can make it not applicable.

@@ -1,9 +1,11 @@
+import ./helpers { looked_up }
+
 fn about(n: Int) -> Range? { Range.rounded(Fraction.whole(n), Fraction.whole(1)) }
 
 // The first input equals the sum of the others.
 fn adds_up(inputs: [Range?]) -> Verdict {
   parts = List.filled_by(inputs.size - 1, at => Expression.input(at + 1))
-  Relation(:input(0), :equal, combine(:sum, parts), []).judge(inputs)
+  Relation(:input(0), :equal, combine(:sum, parts), []).judge(looked_up(inputs))
 }
 
 test "each part of a sum adds its own uncertainty" {
@@ -22,7 +24,7 @@ test "a missing input isn't zero" {
 test "a divisor that could be zero leaves the outcome open" {
   one = Expression.constant(Fraction.whole(1))
   relation = Relation(:unary(:reciprocal, :input(0)), :above, one, [])
-  expect relation.judge([about(0)]).outcome == :lacking_data
-  expect relation.judge([about(1)]).outcome == :passed
-  expect relation.judge([about(2)]).outcome == :failed
+  expect relation.judge(looked_up([about(0)])).outcome == :lacking_data
+  expect relation.judge(looked_up([about(1)])).outcome == :passed
+  expect relation.judge(looked_up([about(2)])).outcome == :failed
 }

@@ -8,7 +8,7 @@ import system
 import ./checks { Check }
 import ./figures { Submission }
 import ./figures_csv
-import ./pairing { Surveys }
+import ./pairing { Evaluator, Surveys }
 import ./parser
 import ./period
 import ./plan { Plan }
@@ -77,7 +77,7 @@ fn print_report(
   }
 
   // No group of another period is evaluated, so none can be shown or counted.
-  claim before pairing.evaluate(_, _, group) {
+  claim before Evaluator.evaluate(_, group) {
     if options.period is some(wanted) and group.get("period") is some(own) { own == wanted }
   }
 
@@ -120,9 +120,10 @@ fn print_check(
     return print(if options.json { report_json.unmatched(check) } else { report.unmatched(check) })
   }
 
+  evaluator = Evaluator(plan, submission, groups.size)
   var needs_heading = true
   for group in groups {
-    evaluation = pairing.evaluate(plan, submission, group)
+    evaluation = evaluator.evaluate(group)
     tally.add(evaluation.outcome)
     if options.problems and evaluation.outcome is :passed | :not_applicable { continue }
     if options.json {

@@ -3,9 +3,10 @@ part pairing_conditions, pairing_finder, pairing_groups, pairing_reported
 
 import ./checks { Check, Override, Reference }
 import ./conditions { Finding, Test, Truth }
-import ./expression { Outcome, Verdict }
+import ./expression { Inputs, Outcome, Verdict }
 import ./figures { Figure, Submission }
 import ./fraction { Fraction }
+import ./patched { Patched }
 import ./period
 import ./plan { Plan }
 import ./range { Range }
@@ -123,48 +124,94 @@ fn input(reference: Reference, submission: Submission, group: Tags) -> Input {
   }
 
   // A step that reaches no period names no figure, so there's none to take as zero.
-  is_zero = reference.is_zero_if_missing and not reference.has_bad_step(group)
-  range: Range? = if is_zero { Range.exactly(Fraction.whole(0)) } else { none }
-  Input { figure, range }
+  Input { figure, range: if reference.has_bad_step(group) { none } else { if_missing(reference) } }
+}
+
+fn if_missing(reference: Reference) -> Range? {
+  if reference.is_zero_if_missing { Range.exactly(Fraction.whole(0)) } else { none }
+}
+
+// Evaluates one plan in any group, in a time that goes by the figures that the group has.
+pub type Evaluator {
+  pub readonly plan: read Plan,
+  pub readonly submission: read Submission,
+  finder: Finder,
+  missing: Frozen<List<Input>>,  // what each reference stands for where it finds nothing
+  missing_ranges: Frozen<List<Range?>>,
+}
+
+// `group_count` only decides which shortcuts are worth taking.
+pub fn Evaluator.new(plan: Plan, submission: Submission, group_count: Size) -> Evaluator {
+  missing = plan.references.map(reference => Input { figure: none, range: if_missing(reference) })
+  Evaluator {
+    plan,
+    submission,
+    finder: Finder(plan, submission, group_count),
+    missing_ranges: Frozen.of(missing.map(used => used.range)),
+    missing: Frozen.of(missing),
+  }
+}
+
+fn Evaluator.inputs_in(self, group: Tags) -> (Patched<Input>, Inputs) {
+  positions = @finder.positions_in(group)
+  var inputs = Patched { usual: @missing, changes: Map() }
+  var ranges = Inputs { usual: @missing_ranges, changes: Map() }
+  inputs.changes.reserve(positions.size)
+  ranges.changes.reserve(positions.size)
+  for at in positions {
+    used = input(@plan.references[at], @submission, group)
+    ranges.changes[at] = used.range
+    inputs.changes[at] = used
+  }
+
+  (inputs, ranges)
 }
 
 pub data Evaluation {
   group: Tags,
-  inputs: List<Input>,      // in the order of the plan's references
+  inputs: Patched<Input>,   // in the order of the plan's references
   findings: List<Finding>,  // one for each condition
   verdict: Verdict,         // on the comparison alone, whatever the conditions say
   outcome: Outcome,
 }
 
-pub fn evaluate(plan: Plan, submission: Submission, group: Tags) -> Evaluation {
-  claim result.group == group and result.inputs.size == plan.references.size
-  claim every at, used in result.inputs { used.is_faithful(plan.references[at], submission, group) }
-  claim result.verdict == plan.relation.judge(result.inputs.map(used => used.range))
-  claim are_findings(result.findings, plan, group, result.inputs)
+pub fn Evaluator.evaluate(self, group: Tags) -> Evaluation {
+  spec plan = @plan
+  claim result.group == group and result.inputs.list().size == plan.references.size
+  claim every at, used in result.inputs.list() {
+    used.is_faithful(plan.references[at], @submission, group)
+  }
+
+  claim any ranges: Inputs {
+    ranges.list() == ranges_of(result.inputs.list())
+      and result.verdict == plan.relation.judge(ranges)
+  }
+
+  claim are_findings(result.findings, plan, group, result.inputs.list())
   claim result.outcome == conditions.outcome(result.findings, result.verdict.outcome)
 
   // Rounding alone never fails a check, with conditions or without.
   claim every truths: List<Ratio> {
-    if result.outcome == :failed and expression.are_possible(truths, ranges_of(result.inputs)) {
+    if result.outcome == :failed
+        and expression.are_possible(truths, ranges_of(result.inputs.list())) {
       not plan.relation.is_true(truths)
-        and every planned in plan.tests { is_met(planned, truths, result.inputs) }
+        and every planned in plan.tests { is_met(planned, truths, result.inputs.list()) }
     }
   }
 
   // It's not applicable just when a condition is false as submitted.
   claim every numbers: List<Ratio> {
-    if conditions.are_submitted(numbers, ranges_of(result.inputs)) {
+    if conditions.are_submitted(numbers, ranges_of(result.inputs.list())) {
       (result.outcome == :not_applicable) == any planned in plan.tests {
-        is_known(planned, plan, group, result.inputs)
-          and not is_met(planned, numbers, result.inputs)
+        is_known(planned, plan, group, result.inputs.list())
+          and not is_met(planned, numbers, result.inputs.list())
       }
     }
   }
 
-  inputs = plan.references.map(reference => input(reference, submission, group))
-  ranges = inputs.map(used => used.range)
-  findings = test_conditions(plan, group, inputs, ranges)
-  verdict = plan.relation.judge(ranges)
+  (inputs, ranges) = @inputs_in(group)
+  findings = test_conditions(@plan, group, inputs, ranges)
+  verdict = @plan.relation.judge(ranges)
   outcome = conditions.outcome(findings, verdict.outcome)
   Evaluation { group, inputs, findings, verdict, outcome }
 }
@@ -174,13 +221,14 @@ pub fn evaluate(plan: Plan, submission: Submission, group: Tags) -> Evaluation {
 pub proof fn paired_figures_agree(
   check: Check,
   submission: Submission,
+  group_count: Size,
   group: Tags,
   dimension: Text,
 ) {
   require not check.varies(dimension)
   claim if Plan(check, submission) returns plan {
-    if evaluate(plan, submission, group) returns evaluation {
-      every used in evaluation.inputs {
+    if Evaluator(plan, submission, group_count).evaluate(group) returns evaluation {
+      every used in evaluation.inputs.list() {
         if used.figure is some(figure) { figure.tags.get(dimension) == group.get(dimension) }
       }
     }

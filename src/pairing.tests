@@ -6,7 +6,9 @@ fn evaluations(check: Str, rows: Str) -> List<Evaluation> {
   var submission = Submission.new(), surveys = Surveys.new()
   figures_csv.read_into(edit submission, "figures", rows)
   plan = Plan(parser.parse("check c {check}")[0], submission)
-  groups(plan, submission, none, edit surveys).map(group => evaluate(plan, submission, group))
+  found = groups(plan, submission, none, edit surveys)
+  evaluator = Evaluator(plan, submission, found.size)
+  found.map(group => evaluator.evaluate(group))
 }
 
 fn outcomes(check: Str, rows: [Str]) -> List<Text> {

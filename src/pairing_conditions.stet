@@ -48,9 +48,15 @@ pub spec fn is_finding(
   }
 }
 
-fn test_conditions(plan: Plan, group: Tags, inputs: [Input], ranges: [Range?]) -> List<Finding> {
-  proved require ranges == ranges_of(inputs)
-  claim are_findings(result, plan, group, inputs)
+fn test_conditions(
+  plan: Plan,
+  group: Tags,
+  inputs: Patched<Input>,
+  ranges: Inputs,
+) -> List<Finding> {
+  proved require ranges.list() == ranges_of(inputs.list())
+  proved require expression.are_exact(ranges.usual.value)
+  claim are_findings(result, plan, group, inputs.list())
 
   // A check without conditions has no use for the numbers as submitted.
   if plan.tests.is_empty() { return [] }
@@ -58,7 +64,7 @@ fn test_conditions(plan: Plan, group: Tags, inputs: [Input], ranges: [Range?]) -
   exact = conditions.as_submitted(ranges)
   plan.tests.map(planned => match planned {
     :compared(relation) => conditions.weigh(relation, ranges, exact)
-    :reported(at) => Finding { truth: presence(plan.references[at], group, inputs[at]) }
+    :reported(at) => Finding { truth: presence(plan.references[at], group, inputs.at(at)) }
   })
 }
 
