@@ -1,5 +1,5 @@
 // The conditions after a check's `if`, which decide whether it applies to a group.
-import ./expression { Inputs, Outcome, Relation }
+import ./expression { Inputs, Outcome, Outline, Relation }
 import ./fraction { Fraction }
 import ./range { Range }
 import ./ratio { Ratio }
@@ -90,14 +90,19 @@ pub spec fn Finding.is_safe(self, relation: Relation, inputs: [Range?]) -> Bool 
 }
 
 // `exact` is the inputs as submitted.
-pub fn weigh(relation: Relation, inputs: Inputs, exact: Inputs) -> Finding {
+pub fn weigh(
+  relation: Relation,
+  inputs: Inputs,
+  exact: Inputs,
+  outline: read Outline? = none,
+) -> Finding {
   proved require are_without_rounding(exact.list(), inputs.list())
   claim result.is_of(relation, inputs.list()) and result.is_safe(relation, inputs.list())
 
-  rounded = relation.judge(inputs)
+  rounded = relation.judge(inputs, outline)
   (some(left), some(right)) = (rounded.left, rounded.right) else return Finding { truth: :unknown }
 
-  verdict = relation.judge(exact)
+  verdict = relation.judge(exact, outline)
   (some(exact_left), some(exact_right)) =
     (verdict.left, verdict.right) else panic("a divisor that can't be zero isn't zero as submitted")
   proof expression.stays_exact(relation.left, exact_left, exact.list())

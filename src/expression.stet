@@ -1,5 +1,5 @@
 // The arithmetic of a check, once each figure in it has been given a position in a list of inputs.
-part expression_lemmas
+part expression_lemmas, expression_outline
 
 import ./fraction { Fraction }
 import ./patched { Patched }
@@ -341,7 +341,8 @@ pub type Outcome = passed | failed | lacking_data | not_applicable
 
 pub data Verdict { outcome: Outcome, left: Range?, right: Range? }
 
-pub fn Relation.judge(self, inputs: Inputs) -> Verdict {
+// An outline only makes it quicker.
+pub fn Relation.judge(self, inputs: Inputs, outline: read Outline? = none) -> Verdict {
   spec ranges = inputs.list()
 
   // Rounding alone never fails a check.
@@ -371,9 +372,7 @@ pub fn Relation.judge(self, inputs: Inputs) -> Verdict {
   // Only a check's conditions can make it not applicable.
   claim result.outcome != :not_applicable
 
-  var worked: Worked = Map()
-  left = @left.range(inputs, proof_only(@parts), edit worked)
-  right = @right.range(inputs, proof_only(@parts), edit worked)
+  (left, right) = @sides(inputs, outline)
   outcome: Outcome = if left is some(a) and right is some(b) {
     if @comparison.could_hold(a, b) { :passed } else { :failed }
   } else {
@@ -381,4 +380,13 @@ pub fn Relation.judge(self, inputs: Inputs) -> Verdict {
   }
 
   Verdict { outcome, left, right }
+}
+
+fn Relation.sides(self, inputs: Inputs, outline: read Outline?) -> (Range?, Range?) {
+  // There's little to skip if a group has as many figures as there are rare inputs.
+  if outline is some(own) and inputs.changes.size < own.places.size { return own.sides(inputs) }
+
+  var worked: Worked = Map()
+  left = @left.range(inputs, proof_only(@parts), edit worked)
+  (left, @right.range(inputs, proof_only(@parts), edit worked))
 }

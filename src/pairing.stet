@@ -3,7 +3,7 @@ part pairing_conditions, pairing_finder, pairing_groups, pairing_reported
 
 import ./checks { Check, Override, Reference }
 import ./conditions { Finding, Test, Truth }
-import ./expression { Inputs, Outcome, Verdict }
+import ./expression { Inputs, Outcome, Outline, Relation, Verdict }
 import ./figures { Figure, Submission }
 import ./fraction { Fraction }
 import ./patched { Patched }
@@ -138,18 +138,31 @@ pub type Evaluator {
   finder: Finder,
   missing: Frozen<List<Input>>,  // what each reference stands for where it finds nothing
   missing_ranges: Frozen<List<Range?>>,
+  test_outlines: List<Outline?>,  // one for each of the plan's tests
+  outline: Outline?,
 }
 
 // `group_count` only decides which shortcuts are worth taking.
 pub fn Evaluator.new(plan: Plan, submission: Submission, group_count: Size) -> Evaluator {
   missing = plan.references.map(reference => Input { figure: none, range: if_missing(reference) })
+  finder = Finder(plan, submission, group_count)
+  zeros = finder.rare.filter(at => plan.references[at].is_zero_if_missing)
   Evaluator {
     plan,
     submission,
-    finder: Finder(plan, submission, group_count),
+    finder,
     missing_ranges: Frozen.of(missing.map(used => used.range)),
     missing: Frozen.of(missing),
+    test_outlines: plan.tests.map(planned => match planned {
+      :compared(relation) => outline_of(relation, zeros)
+      :reported(_) => none
+    }),
+    outline: outline_of(plan.relation, zeros),
   }
+}
+
+fn outline_of(relation: Relation, zeros: Set<Size>) -> Outline? {
+  if zeros.is_empty() { none } else { Outline(relation, zeros) }
 }
 
 fn Evaluator.inputs_in(self, group: Tags) -> (Patched<Input>, Inputs) {
@@ -184,7 +197,7 @@ pub fn Evaluator.evaluate(self, group: Tags) -> Evaluation {
 
   claim any ranges: Inputs {
     ranges.list() == ranges_of(result.inputs.list())
-      and result.verdict == plan.relation.judge(ranges)
+      and result.verdict == plan.relation.judge(ranges, @outline)
   }
 
   claim are_findings(result.findings, plan, group, result.inputs.list())
@@ -210,8 +223,8 @@ pub fn Evaluator.evaluate(self, group: Tags) -> Evaluation {
   }
 
   (inputs, ranges) = @inputs_in(group)
-  findings = test_conditions(@plan, group, inputs, ranges)
-  verdict = @plan.relation.judge(ranges)
+  findings = @test_conditions(group, inputs, ranges)
+  verdict = @plan.relation.judge(ranges, @outline)
   outcome = conditions.outcome(findings, verdict.outcome)
   Evaluation { group, inputs, findings, verdict, outcome }
 }

@@ -48,23 +48,22 @@ pub spec fn is_finding(
   }
 }
 
-fn test_conditions(
-  plan: Plan,
+fn Evaluator.test_conditions(
+  self,
   group: Tags,
   inputs: Patched<Input>,
   ranges: Inputs,
 ) -> List<Finding> {
-  proved require ranges.list() == ranges_of(inputs.list())
-  proved require expression.are_exact(ranges.usual.value)
-  claim are_findings(result, plan, group, inputs.list())
+  proved require ranges.list() == ranges_of(inputs.list()) and ranges.usual == @missing_ranges
+  claim are_findings(result, @plan, group, inputs.list())
 
   // A check without conditions has no use for the numbers as submitted.
-  if plan.tests.is_empty() { return [] }
+  if @plan.tests.is_empty() { return [] }
 
   exact = conditions.as_submitted(ranges)
-  plan.tests.map(planned => match planned {
-    :compared(relation) => conditions.weigh(relation, ranges, exact)
-    :reported(at) => Finding { truth: presence(plan.references[at], group, inputs.at(at)) }
+  List.filled_by(@plan.tests.size, number => match @plan.tests[number] {
+    :compared(relation) => conditions.weigh(relation, ranges, exact, @test_outlines[number])
+    :reported(at) => Finding { truth: presence(@plan.references[at], group, inputs.at(at)) }
   })
 }
 
