@@ -1,6 +1,7 @@
 // The conditions after a check's `if`, which decide whether it applies to a group.
-import ./expression { Inputs, Outcome, Outline, Relation }
+import ./expression { Outcome, Outline, Relation }
 import ./fraction { Fraction }
+import ./inputs { Inputs }
 import ./range { Range }
 import ./ratio { Ratio }
 
@@ -45,12 +46,12 @@ pub fn as_submitted(inputs: Inputs) -> Inputs {
   proved require expression.are_exact(inputs.usual.value)
   claim are_without_rounding(result.list(), inputs.list())
 
-  var changes = Map<Size, Range?>()
-  for at, input in inputs.changes {
-    changes[at] = input.map(range => Range.exactly(range.middle()))
+  var found = Map<Size, Range?>()
+  for at, input in inputs.found {
+    found[at] = input.map(range => Range.exactly(range.middle()))
   }
 
-  Inputs { usual: inputs.usual, changes }
+  Inputs { usual: inputs.usual, found }
 }
 
 pub spec fn lacks_data(relation: Relation, inputs: [Range?]) -> Bool {

@@ -2,7 +2,7 @@
 part expression_lemmas, expression_outline
 
 import ./fraction { Fraction }
-import ./patched { Patched }
+import ./inputs { Inputs }
 import ./range { Comparison, Range }
 import ./ratio { Ratio }
 
@@ -183,9 +183,6 @@ pub spec fn Expression.is_bounded_by(self, bounds: Range?, inputs: [Range?]) -> 
   }
 }
 
-// The range of each input, or none if it's missing.
-pub type Inputs = Patched<Range?>
-
 // The range of each shared part that has been worked out, by its number.
 type Worked = Map<Size, Range?>
 
@@ -212,7 +209,7 @@ fn Expression.range(
 
   match self {
     :constant(number) => Range.exactly(number)
-    :input(at) => inputs.at(at)
+    :input(at) => inputs.range(at)
     :unary(unary, operand) => unary.apply(try operand.range(inputs, parts, edit worked))
     :binary(operator, a, b) => {
       first = try a.range(inputs, parts, edit worked)
@@ -384,7 +381,7 @@ pub fn Relation.judge(self, inputs: Inputs, outline: read Outline? = none) -> Ve
 
 fn Relation.sides(self, inputs: Inputs, outline: read Outline?) -> (Range?, Range?) {
   // There's little to skip if a group has as many figures as there are rare inputs.
-  if outline is some(own) and inputs.changes.size < own.places.size { return own.sides(inputs) }
+  if outline is some(own) and inputs.found.size < own.places.size { return own.sides(inputs) }
 
   var worked: Worked = Map()
   left = @left.range(inputs, proof_only(@parts), edit worked)

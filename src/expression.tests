@@ -64,9 +64,9 @@ test "an outline changes no side's range" (seed: u64) {
   outline = Outline(relation, Set.of(List.filled_by(6, at => Size(at))))
   usual = Frozen.of(List<Range?>.filled(8, Range.exactly(Fraction.whole(0))))
   for _ in 0..20 {
-    var inputs = Inputs { usual, changes: Map() }
+    var inputs = Inputs { usual, found: Map() }
     for _ in 0..rng.below(5) {
-      inputs.changes[rng.below(8)] = if rng.chance(0.1) { none } else { about(rng.between(-3, 3)) }
+      inputs.found[rng.below(8)] = if rng.chance(0.1) { none } else { about(rng.between(-3, 3)) }
     }
 
     plain = relation.judge(inputs)

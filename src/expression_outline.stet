@@ -39,7 +39,7 @@ pub fn Outline.new(relation: Relation, rare: Set<Size>) -> Outline {
 // Returns the ranges of the left side and the right.
 fn Outline.sides(self, inputs: Inputs) -> (Range?, Range?) {
   var found = List<Size>()
-  for at, _ in inputs.changes { found.extend(@places.get(at) else continue) }
+  for at, _ in inputs.found { found.extend(@places.get(at) else continue) }
   found.sort()
 
   var worked: Worked = Map()
@@ -67,7 +67,7 @@ fn Branch.range(
 
   match @fork {
     :plain => @stand_in.range(inputs, parts, edit worked)
-    :rare(at) => inputs.at(at)
+    :rare(at) => inputs.range(at)
     :unary(unary, operand) => unary.apply(try operand.range(inputs, found, parts, edit worked))
     :binary(operator, a, b) => {
       first = try a.range(inputs, found, parts, edit worked)

@@ -3,10 +3,10 @@ part pairing_conditions, pairing_finder, pairing_groups, pairing_reported
 
 import ./checks { Check, Override, Reference }
 import ./conditions { Finding, Test, Truth }
-import ./expression { Inputs, Outcome, Outline, Relation, Verdict }
+import ./expression { Outcome, Outline, Relation, Verdict }
 import ./figures { Figure, Submission }
 import ./fraction { Fraction }
-import ./patched { Patched }
+import ./inputs { Inputs }
 import ./period
 import ./plan { Plan }
 import ./range { Range }
@@ -91,7 +91,7 @@ proof fn obeying_is_unique(a: Tags, b: Tags, overrides: [Override], group: Tags)
 }
 
 // What one reference stands for in one group. `range` is none if that's unknown.
-pub data Input { figure: Figure?, range: Range? }
+pub data Input { figure: read Figure?, range: Range? }
 
 // The input has the figure that belongs, if any does. A number stands for its own range. Without
 // one the input is 0 just when the check says so and each step back reaches a period.
@@ -116,6 +116,7 @@ pub spec fn Input.is_faithful(
 }
 
 fn input(reference: Reference, submission: Submission, group: Tags) -> Input {
+  from submission
   claim result.is_faithful(reference, submission, group)
 
   figure = find(reference, submission, group)
@@ -136,23 +137,20 @@ pub type Evaluator {
   pub readonly plan: read Plan,
   pub readonly submission: read Submission,
   finder: Finder,
-  missing: Frozen<List<Input>>,  // what each reference stands for where it finds nothing
-  missing_ranges: Frozen<List<Range?>>,
+  usual: Frozen<List<Range?>>,    // what each reference stands for where it finds nothing
   test_outlines: List<Outline?>,  // one for each of the plan's tests
   outline: Outline?,
 }
 
 // `group_count` only decides which shortcuts are worth taking.
 pub fn Evaluator.new(plan: Plan, submission: Submission, group_count: Size) -> Evaluator {
-  missing = plan.references.map(reference => Input { figure: none, range: if_missing(reference) })
   finder = Finder(plan, submission, group_count)
   zeros = finder.rare.filter(at => plan.references[at].is_zero_if_missing)
   Evaluator {
     plan,
     submission,
     finder,
-    missing_ranges: Frozen.of(missing.map(used => used.range)),
-    missing: Frozen.of(missing),
+    usual: Frozen.of(plan.references.map(reference => if_missing(reference))),
     test_outlines: plan.tests.map(planned => match planned {
       :compared(relation) => outline_of(relation, zeros)
       :reported(_) => none
@@ -165,24 +163,42 @@ fn outline_of(relation: Relation, zeros: Set<Size>) -> Outline? {
   if zeros.is_empty() { none } else { Outline(relation, zeros) }
 }
 
-fn Evaluator.inputs_in(self, group: Tags) -> (Patched<Input>, Inputs) {
+fn Evaluator.look_up(self, group: Tags) -> Used {
   positions = @finder.positions_in(group)
-  var inputs = Patched { usual: @missing, changes: Map() }
-  var ranges = Inputs { usual: @missing_ranges, changes: Map() }
-  inputs.changes.reserve(positions.size)
-  ranges.changes.reserve(positions.size)
+  var used = Used { figures: Map(), ranges: Inputs { usual: @usual, found: Map() } }
+  used.figures.reserve(positions.size)
+  used.ranges.found.reserve(positions.size)
   for at in positions {
-    used = input(@plan.references[at], @submission, group)
-    ranges.changes[at] = used.range
-    inputs.changes[at] = used
+    Input { figure, range } = input(@plan.references[at], @submission, group)
+    if figure is some(found) { used.figures[at] = found }
+    used.ranges.found[at] = range
   }
 
-  (inputs, ranges)
+  used
+}
+
+// What each of a plan's references stands for in one group, by its position.
+pub data Used { figures: Map<Size, read Figure>, ranges: Inputs }
+
+pub spec fn Used.list(self) -> List<Input> {
+  opaque
+
+  claim result.size == @ranges.list().size
+  claim every at, used in result {
+    used.figure == @figures.get(at) and used.range == @ranges.list()[at]
+  }
+
+  range_list(0, @ranges.list().size)
+    .map(at => Input { figure: @figures.get(at), range: @ranges.list()[at] })
+}
+
+pub fn Used.input(self, at: Size) -> Input {
+  Input { figure: @figures.get(at), range: @ranges.range(at) }
 }
 
 pub data Evaluation {
   group: Tags,
-  inputs: Patched<Input>,   // in the order of the plan's references
+  inputs: Used,             // in the order of the plan's references
   findings: List<Finding>,  // one for each condition
   verdict: Verdict,         // on the comparison alone, whatever the conditions say
   outcome: Outcome,
@@ -195,11 +211,7 @@ pub fn Evaluator.evaluate(self, group: Tags) -> Evaluation {
     used.is_faithful(plan.references[at], @submission, group)
   }
 
-  claim any ranges: Inputs {
-    ranges.list() == ranges_of(result.inputs.list())
-      and result.verdict == plan.relation.judge(ranges, @outline)
-  }
-
+  claim result.verdict == plan.relation.judge(result.inputs.ranges, @outline)
   claim are_findings(result.findings, plan, group, result.inputs.list())
   claim result.outcome == conditions.outcome(result.findings, result.verdict.outcome)
 
@@ -222,9 +234,9 @@ pub fn Evaluator.evaluate(self, group: Tags) -> Evaluation {
     }
   }
 
-  (inputs, ranges) = @inputs_in(group)
-  findings = @test_conditions(group, inputs, ranges)
-  verdict = @plan.relation.judge(ranges, @outline)
+  inputs = @look_up(group)
+  findings = @test_conditions(group, inputs)
+  verdict = @plan.relation.judge(inputs.ranges, @outline)
   outcome = conditions.outcome(findings, verdict.outcome)
   Evaluation { group, inputs, findings, verdict, outcome }
 }

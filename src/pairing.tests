@@ -2,18 +2,21 @@ import ./figures_csv
 import ./parser
 
 // Evaluates one check. `check` is what follows its name, and `rows` begin with their header.
-fn evaluations(check: Str, rows: Str) -> List<Evaluation> {
+fn evaluations(check: Str, rows: Str) -> List<(Tags, Outcome, Verdict)> {
   var submission = Submission.new(), surveys = Surveys.new()
   figures_csv.read_into(edit submission, "figures", rows)
   plan = Plan(parser.parse("check c {check}")[0], submission)
   found = groups(plan, submission, none, edit surveys)
   evaluator = Evaluator(plan, submission, found.size)
-  found.map(group => evaluator.evaluate(group))
+  found.map(group => {
+    evaluation = evaluator.evaluate(group)
+    (evaluation.group, evaluation.outcome, evaluation.verdict)
+  })
 }
 
 fn outcomes(check: Str, rows: [Str]) -> List<Text> {
-  evaluations(check, rows.join("\n")).map(evaluation => {
-    "{evaluation.group.list.map(tag => tag.value).join(" ")}: {evaluation.outcome.name}"
+  evaluations(check, rows.join("\n")).map(((group, outcome, _)) => {
+    "{group.list.map(tag => tag.value).join(" ")}: {outcome.name}"
   })
 }
 
@@ -99,7 +102,7 @@ test "the least of buffers that are all taken as 0 still falls short of what's r
 }
 
 fn left_sides(formula: Str, rows: Str) -> List<Text?> {
-  evaluations(": {formula} = 0", rows).map(evaluation => evaluation.verdict.left?.text())
+  evaluations(": {formula} = 0", rows).map(((_, _, verdict)) => verdict.left?.text())
 }
 
 test "a min or max is the same whether its zeros are reported or taken as 0" (b: i8, n: u8) {

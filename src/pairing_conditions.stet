@@ -48,26 +48,23 @@ pub spec fn is_finding(
   }
 }
 
-fn Evaluator.test_conditions(
-  self,
-  group: Tags,
-  inputs: Patched<Input>,
-  ranges: Inputs,
-) -> List<Finding> {
-  proved require ranges.list() == ranges_of(inputs.list()) and ranges.usual == @missing_ranges
+fn Evaluator.test_conditions(self, group: Tags, inputs: Used) -> List<Finding> {
+  proved require inputs.ranges.usual == @usual
   claim are_findings(result, @plan, group, inputs.list())
 
   // A check without conditions has no use for the numbers as submitted.
   if @plan.tests.is_empty() { return [] }
 
-  exact = conditions.as_submitted(ranges)
+  exact = conditions.as_submitted(inputs.ranges)
   List.filled_by(@plan.tests.size, number => match @plan.tests[number] {
-    :compared(relation) => conditions.weigh(relation, ranges, exact, @test_outlines[number])
-    :reported(at) => Finding { truth: presence(@plan.references[at], group, inputs.at(at)) }
+    :compared(relation) => conditions.weigh(relation, inputs.ranges, exact, @test_outlines[number])
+    :reported(at) => Finding {
+      truth: presence(@plan.references[at], group, inputs.figures.get(at)),
+    }
   })
 }
 
-fn presence(reference: Reference, group: Tags, used: Input) -> Truth {
-  if used.figure?.amount is not none { return :holds }
+fn presence(reference: Reference, group: Tags, figure: read Figure?) -> Truth {
+  if figure?.amount is not none { return :holds }
   if reference.has_bad_step(group) { :unknown } else { :broken }
 }
