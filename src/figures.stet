@@ -179,7 +179,6 @@ pub fn Submission.tags_at(self, item: Str, at: Size) -> read Tags? {
 // Returns the tags of each of the item's figures.
 pub fn Submission.tags_of(self, item: Str) -> List<Tags> {
   claim every tags: Tags { result.has(tags) == (@find(item, tags) is not none) }
-  claim every at: Size { result.get(at) == @tags_at(item, at) }
 
   own = @by_item.get(item) else return []
   own.by_tags.keys()

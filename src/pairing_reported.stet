@@ -33,7 +33,8 @@ fn Survey.new(item: Str, varied: [Text], submission: Submission) -> Survey {
   claim result.item == item and result.is_right(varied, submission)
 
   var samples = Map<Tags, Size>()
-  for at, tags in submission.tags_of(item) { samples[group_of(tags, varied)] = at }
+  for at in 0..submission.count(item) { samples[group_at(item, at, varied, submission)] = at }
+
   var periods = Set<Text>()
   for group, _ in samples { periods.add(group.get(period.dimension) else continue) }
   Survey { item, samples: samples.values(), periods }
@@ -45,9 +46,11 @@ fn Survey.groups(self, varied: [Text], submission: Submission) -> List<Tags> {
     result.has(group) == is_reported_for(@item, group, varied, submission)
   }
 
-  @samples.map(at => {
-    group_of(submission.tags_at(@item, at) else panic("a sample is one of the figures"), varied)
-  })
+  @samples.map(at => group_at(@item, at, varied, submission))
+}
+
+fn group_at(item: Str, at: Size, varied: [Text], submission: Submission) -> Tags {
+  group_of(submission.tags_at(item, at) else panic("the item has a figure there"), varied)
 }
 
 fn group_of(figure_tags: Tags, varied: [Text]) -> Tags {
