@@ -166,7 +166,13 @@ pub fn Submission.always_has(self, item: Str, dimension: Str) -> Bool {
 
 pub fn Submission.first_undated(self, item: Str) -> Source? { @undated.get(item) }
 
-pub fn Submission.count(self, item: Str) -> Size { @by_item.get(item)?.by_tags.size else 0 }
+pub fn Submission.count(self, item: Str) -> Size {
+  claim every tags: Tags {
+    (@find(item, tags) is not none) == any at in 0..result { @tags_at(item, at) == tags }
+  }
+
+  @by_item.get(item)?.by_tags.size else 0
+}
 
 // Returns the tags of the figure that's at this position among the item's.
 pub fn Submission.tags_at(self, item: Str, at: Size) -> read Tags? {

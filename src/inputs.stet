@@ -17,7 +17,8 @@ pub spec fn Inputs.list(self) -> List<Range?> {
 
 pub fn Inputs.range(self, at: Size) -> read Range? {
   from self
-  claim at < @usual.size and result == @list()[at]
+  require at < @usual.size
+  claim result == @list()[at]
 
   @found.get(at) else @usual[at]
 }

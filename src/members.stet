@@ -244,17 +244,45 @@ fn within_reach(reference: Reference, spans: [Span], submission: Submission) -> 
   }
 
   named = reference.named_tags()
-  for span in spans {
-    :listed(values) = span.values else continue
-    size = submission.search_size(reference.item, named)
-    if values.size >= size { continue }
-    listed = values.map(value => Tag { dimension: span.dimension, value })
-    if listed.sum(tag => submission.search_size(reference.item, [tag])) < size {
-      return listed.flat_map(tag => submission.tags_having(reference.item, [tag] + copy named))
+  prove every tags: Tags {
+    if could_pick(reference, tags, spans, submission) {
+      every tag in named { tags.list.has(tag) }
     }
   }
 
+  if spans.first_where(span => is_narrower(span, reference.item, named, submission)) is some(span)
+      and span.values is :listed(values) {
+    return with_any_value(reference.item, named, span.dimension, values, submission)
+  }
+
   submission.tags_having(reference.item, named)
+}
+
+// Returns whether the span has a list that leads to fewer figures than the tags do.
+fn is_narrower(span: Span, item: Str, named: [Tag], submission: Submission) -> Bool {
+  :listed(values) = span.values else return false
+  limit = submission.search_size(item, named)
+  values.size < limit
+    and limit > values.sum(value => {
+      submission.search_size(item, [Tag { dimension: span.dimension, value }])
+    })
+}
+
+fn with_any_value(
+  item: Str,
+  named: [Tag],
+  dimension: Str,
+  values: [Text],
+  submission: Submission,
+) -> List<Tags> {
+  claim every tags: Tags {
+    result.has(tags)
+      == (submission.find(item, tags) is not none
+        and (every tag in named { tags.list.has(tag) })
+        and any value in values { tags.list.has(Tag { dimension, value }) })
+  }
+
+  values.flat_map(value => submission.tags_having(item, [Tag { dimension, value }] + copy named))
 }
 
 fn stem_of(reported: Tags, unlisted: [Text]) -> Tags {

@@ -160,6 +160,12 @@ fn candidates(plan: Plan, submission: Submission, edit surveys: Surveys) -> Set<
 
   reported = found.keys()
   periods = reported_periods(plan, proof_only(submission), surveyed).keys()
+  prove every name: Text {
+    periods.has(name) == any group: Tags {
+      is_reported(group, plan, submission) and group.get(period.dimension) == name
+    }
+  }
+
   for at, months in all_steps {
     invariant every group: Tags {
       found.has(group)
@@ -173,6 +179,26 @@ fn candidates(plan: Plan, submission: Submission, edit surveys: Surveys) -> Set<
   prove every group: Tags, months: period.Months {
     if all_steps.has(months) and is_moved_from(reported, group, periods, months) {
       is_brought_forward(group, plan, submission)
+    }
+  }
+
+  prove every group: Tags {
+    if is_due(group, plan, submission) { is_reached(group, reported, plan) }
+  }
+
+  prove every group: Tags {
+    if is_due(group, plan, submission) and group.get(period.dimension) is some(own) {
+      periods.has(own)
+    }
+  } by {
+    period_is_reported(group, plan, submission)
+  }
+
+  prove every group: Tags, months: period.Months {
+    if is_due(group, plan, submission)
+        and steps_back(plan, months)
+        and follows_any(group, reported, months) {
+      is_moved_from(reported, group, periods, months)
     }
   }
 

@@ -16,28 +16,65 @@ pub spec fn Surveys.are_of(self, submission: Submission) -> Bool {
 }
 
 spec fn Survey.is_right(self, varied: [Text], submission: Submission) -> Bool {
+  are_samples(@samples, @item, varied, submission)
+    and are_periods(@periods, @item, varied, submission)
+}
+
+spec fn are_samples(samples: [Size], item: Str, varied: [Text], submission: Submission) -> Bool {
   opaque
-  (every group: Tags {
-    is_reported_for(@item, group, varied, submission) == any at in @samples {
-      submission.tags_at(@item, at) is some(tags) and is_group_of(group, tags, varied)
+  every group: Tags {
+    is_reported_for(item, group, varied, submission)
+      == any at in samples { is_sample(at, group, item, varied, submission) }
+  }
+}
+
+spec fn are_periods(periods: Set<Text>, item: Str, varied: [Text], submission: Submission) -> Bool {
+  opaque
+  every name: Text {
+    periods.has(name) == any group: Tags {
+      is_reported_for(item, group, varied, submission) and group.get(period.dimension) == name
     }
-  })
-    and every name: Text {
-      @periods.has(name) == any group: Tags {
-        is_reported_for(@item, group, varied, submission) and group.get(period.dimension) == name
-      }
-    }
+  }
 }
 
 fn Survey.new(item: Str, varied: [Text], submission: Submission) -> Survey {
   claim result.item == item and result.is_right(varied, submission)
 
   var samples = Map<Tags, Size>()
-  for at in 0..submission.count(item) { samples[group_at(item, at, varied, submission)] = at }
+  for at in 0..submission.count(item) {
+    invariant every group, sample in samples { is_sample(sample, group, item, varied, submission) }
+    invariant every done: Size, group: Tags {
+      if done < at and is_sample(done, group, item, varied, submission) { samples.has(group) }
+    }
+
+    samples[group_at(item, at, varied, submission)] = at
+  }
+
+  prove every group: Tags {
+    samples.has(group) == is_reported_for(item, group, varied, submission)
+  }
+
+  Survey { item, samples: samples.values(), periods: periods_of(samples) }
+}
+
+fn periods_of(samples: Map<Tags, Size>) -> Set<Text> {
+  claim every name: Text {
+    result.has(name)
+      == any group: Tags { samples.has(group) and group.get(period.dimension) == name }
+  }
 
   var periods = Set<Text>()
-  for group, _ in samples { periods.add(group.get(period.dimension) else continue) }
-  Survey { item, samples: samples.values(), periods }
+  for group, _ in samples {
+    invariant every name: Text {
+      periods.has(name) == any done: Tags {
+        samples.has(done) and not _rest.has(done) and done.get(period.dimension) == name
+      }
+    }
+
+    periods.add(group.get(period.dimension) else continue)
+  }
+
+  periods
 }
 
 fn Survey.groups(self, varied: [Text], submission: Submission) -> List<Tags> {
@@ -49,7 +86,22 @@ fn Survey.groups(self, varied: [Text], submission: Submission) -> List<Tags> {
   @samples.map(at => group_at(@item, at, varied, submission))
 }
 
+// The item's figure at this position is in the group.
+spec fn is_sample(
+  at: Size,
+  group: Tags,
+  item: Str,
+  varied: [Text],
+  submission: Submission,
+) -> Bool {
+  submission.tags_at(item, at) is some(tags) and is_group_of(group, tags, varied)
+}
+
 fn group_at(item: Str, at: Size, varied: [Text], submission: Submission) -> Tags {
+  claim every group: Tags {
+    is_sample(at, group, item, varied, submission) == (group == result)
+  }
+
   group_of(submission.tags_at(item, at) else panic("the item has a figure there"), varied)
 }
 
@@ -64,11 +116,11 @@ fn group_of(figure_tags: Tags, varied: [Text]) -> Tags {
   figure_tags.without(varied)
 }
 
-// There's a survey for each of the check's items, and for no other.
+// Between them, the surveys have just the groups that the check's items are reported in.
 spec fn are_for(all: [Frozen<Survey>], plan: Plan, submission: Submission) -> Bool {
-  (every survey in all { survey.is_right(plan.varied, submission) }) and every item: Text {
-    (any survey in all { survey.item == item })
-      == any reference in plan.references { reference.item == item }
+  (every survey in all { survey.is_right(plan.varied, submission) }) and every group: Tags {
+    is_reported(group, plan, submission)
+      == any survey in all { is_reported_for(survey.item, group, plan.varied, submission) }
   }
 }
 
@@ -77,13 +129,23 @@ fn Surveys.of(edit self, plan: Plan, submission: Submission) -> List<Frozen<Surv
   claim @are_of(submission) and are_for(result, plan, submission)
 
   var all = List<Frozen<Survey>>()
-  for item in plan.items().keys() {
+  items = plan.items().keys()
+  for at, item in items {
+    invariant @are_of(submission) and all.size == at
+    invariant every i in 0..at {
+      all[i].item == items[i] and all[i].is_right(plan.varied, submission)
+    }
+
     key = (copy item, copy plan.varied)
     if not @made.has(key) {
       @made[key] = Frozen.of(Survey(item, plan.varied, submission))
     }
 
     all.push(@made[key])
+  }
+
+  prove every item: Text {
+    items.has(item) == any reference in plan.references { reference.item == item }
   }
 
   all
@@ -101,7 +163,16 @@ fn reported_periods(
     }
   }
 
-  Set.of(all.flat_map(survey => survey.periods.keys()))
+  var periods = Set<Text>()
+  for at, survey in all {
+    invariant every name: Text {
+      periods.has(name) == any done in all[..at] { done.periods.has(name) }
+    }
+
+    periods.add_all(survey.periods)
+  }
+
+  periods
 }
 
 // The group is one of those that are known, or a step back from it reaches one.
@@ -119,35 +190,183 @@ fn reported_groups(plan: Plan, submission: Submission, all: [Frozen<Survey>]) ->
     if is_due(group, plan, submission) { is_reached(group, result, plan) }
   }
 
-  leads = shortcut(plan, submission, all.sum(survey => survey.samples.size))
-    else return all.flat_map(survey => survey.groups(plan.varied, submission))
-  leads.flat_map(lead => {
-    submission.tags_having(lead.item, lead.tags).map(tags => group_of(tags, plan.varied))
-  })
+  if shortcut(plan, submission, all.sum(survey => survey.samples.size)) is some(leads) {
+    return groups_led_to(leads, plan.varied, submission)
+  }
+
+  surveyed_groups(plan, submission, all)
+}
+
+fn surveyed_groups(plan: Plan, submission: Submission, all: [Frozen<Survey>]) -> List<Tags> {
+  proved require are_for(all, plan, submission)
+  claim every group: Tags { result.has(group) == is_reported(group, plan, submission) }
+
+  var found = List<Tags>()
+  for at, survey in all {
+    invariant every group: Tags {
+      found.has(group)
+        == any done in all[..at] { is_reported_for(done.item, group, plan.varied, submission) }
+    }
+
+    found.append(survey.groups(plan.varied, submission))
+  }
+
+  found
 }
 
 // Leads to those of the item's figures that have all of the tags.
 type Lead { item: Text, tags: List<Tag> }
 
-// Returns leads that reach each group that's due, if following them takes less work than `limit`.
+spec fn Lead.leads_to(self, group: Tags, varied: [Text], submission: Submission) -> Bool {
+  opaque
+  any tags: Tags {
+    submission.find(@item, tags) is not none
+      and (every tag in @tags { tags.list.has(tag) })
+      and is_group_of(group, tags, varied)
+  }
+}
+
+fn Lead.groups(self, varied: [Text], submission: Submission) -> List<Tags> {
+  claim every group: Tags { result.has(group) == @leads_to(group, varied, submission) }
+
+  submission.tags_having(@item, @tags).map(tags => group_of(tags, varied))
+}
+
+fn groups_led_to(leads: [Lead], varied: [Text], submission: Submission) -> List<Tags> {
+  claim every group: Tags {
+    result.has(group) == any lead in leads { lead.leads_to(group, varied, submission) }
+  }
+
+  leads.flat_map(lead => lead.groups(varied, submission))
+}
+
+// The group is the opening itself, or one of the check's steps back from it reaches that.
+spec fn comes_from(group: Tags, opening: Tags, plan: Plan) -> Bool {
+  group == opening
+    or any months: period.Months { steps_back(plan, months) and follows(group, opening, months) }
+}
+
+// They're for the check's items, and each group that's due comes from one that they lead to.
+spec fn are_enough(leads: [Lead], plan: Plan, submission: Submission) -> Bool {
+  opaque
+  (every lead in leads {
+    any reference in plan.references { reference.item == lead.item }
+  })
+    and every group: Tags {
+      if is_due(group, plan, submission) { is_led_to(group, leads, plan, submission) }
+    }
+}
+
+spec fn is_led_to(group: Tags, leads: [Lead], plan: Plan, submission: Submission) -> Bool {
+  any lead in leads {
+    any opening: Tags {
+      lead.leads_to(opening, plan.varied, submission) and comes_from(group, opening, plan)
+    }
+  }
+}
+
+// Returns the leads that take the least work to follow, if that's less than `limit`.
 fn shortcut(plan: Plan, submission: Submission, limit: Int) -> List<Lead>? {
-  var ways = List<List<Lead>>()
-  if plan.references.size < limit and plan.references.all(r => stays_in_group(r, plan.varied)) {
-    ways.push(plan.references.map(r => Lead { item: r.item, tags: r.named_tags() }))
-  }
+  claim if result is some(leads) { are_enough(leads, plan, submission) }
 
-  // A list of periods doesn't say which ones a step back reaches.
-  for span in plan.scope {
-    :listed(values) = span.values else continue
-    items = plan.items().keys()
-    if span.dimension == period.dimension or items.size * values.size >= limit { continue }
-    ways.push(items.flat_map(item => {
-      values.map(value => Lead { item, tags: [Tag { dimension: span.dimension, value }] })
-    }))
-  }
-
-  best = try ways.min_by(leads => work(leads, submission))
+  figures: ProofOnly<Submission> = proof_only(submission)
+  var ways = plan.scope.filter_map(span => leads_by_list(span, plan, figures, limit))
+  if leads_by_brackets(plan, figures, limit) is some(leads) { ways.push(leads) }
+  prove every leads in ways { are_enough(leads, plan, submission) }
+  best = ways[try ways.find_min_by(leads => work(leads, submission))]
   if work(best, submission) < limit { best } else { none }
+}
+
+// Each group has one of the values that a `for each` lists.
+fn leads_by_list(
+  span: Span,
+  plan: Plan,
+  submission: ProofOnly<Submission>,
+  limit: Int,
+) -> List<Lead>? {
+  proved require plan.scope.has(span)
+  claim if result is some(leads) { are_enough(leads, plan, submission) }
+
+  :listed(values) = span.values else return none
+  items = plan.items().keys()
+
+  // A list of periods doesn't have the ones that a step back reaches.
+  if span.dimension == period.dimension or items.size * values.size >= limit { return none }
+  leads = leads_for(items, span.dimension, values)
+  prove every item: Text {
+    items.has(item) == any reference in plan.references { reference.item == item }
+  }
+
+  prove every opening: Tags, lead: Lead, value: Text {
+    if lead.tags == [Tag { dimension: span.dimension, value }]
+        and opening.get(span.dimension) == value
+        and is_reported_for(lead.item, opening, plan.varied, submission) {
+      lead.leads_to(opening, plan.varied, submission)
+    }
+  } by {
+    tag_leads_to(opening, lead, Tag { dimension: span.dimension, value }, plan.varied, submission)
+  }
+
+  prove every opening: Tags, item: Text, value: Text {
+    if items.has(item)
+        and values.has(value)
+        and opening.get(span.dimension) == value
+        and is_reported_for(item, opening, plan.varied, submission) {
+      any lead in leads { lead.leads_to(opening, plan.varied, submission) }
+    }
+  }
+
+  prove every opening: Tags {
+    if is_reported(opening, plan, submission) and span.covers(opening) {
+      any lead in leads { lead.leads_to(opening, plan.varied, submission) }
+    }
+  }
+
+  prove every group: Tags {
+    if is_due(group, plan, submission) {
+      any opening: Tags {
+        is_reported(opening, plan, submission)
+          and span.covers(opening)
+          and comes_from(group, opening, plan)
+      }
+    }
+  }
+
+  leads
+}
+
+fn leads_for(items: [Text], dimension: Str, values: [Text]) -> List<Lead> {
+  claim every lead in result { items.has(lead.item) }
+  claim every item: Text, value: Text {
+    if items.has(item) and values.has(value) {
+      any lead in result {
+        lead.item == item and lead.tags == [Tag { dimension, value }]
+      }
+    }
+  }
+
+  items.flat_map(item => values.map(value => Lead { item, tags: [Tag { dimension, value }] }))
+}
+
+// In each group, some reference finds a figure that has what it asks for.
+fn leads_by_brackets(plan: Plan, submission: ProofOnly<Submission>, limit: Int) -> List<Lead>? {
+  claim if result is some(leads) { are_enough(leads, plan, submission) }
+
+  if plan.references.size >= limit { return none }
+  if not plan.references.all(reference => stays_in_group(reference, plan.varied)) { return none }
+  leads =
+    plan.references.map(reference => Lead { item: reference.item, tags: reference.named_tags() })
+  prove every group: Tags, figure: Figure, at: Size {
+    if is_due(group, plan, submission)
+        and at < leads.size
+        and belongs(figure, plan.references[at], submission, group) {
+      is_led_to(group, leads, plan, submission)
+    }
+  } by {
+    brackets_lead_to(group, figure, plan.references[at], leads[at], plan, submission)
+  }
+
+  leads
 }
 
 fn work(leads: [Lead], submission: Submission) -> Int {
