@@ -1,7 +1,7 @@
 // Finds the groups of figures that a check applies to, and evaluates it on each.
 part pairing_conditions, pairing_finder, pairing_groups, pairing_lemmas, pairing_reported
 
-import ./checks { Check, Override, Reference, Span }
+import ./checks { Check, Choice, Override, Reference, Span }
 import ./conditions { Finding, Test, Truth }
 import ./expression { Outcome, Outline, Relation, Verdict }
 import ./figures { Figure, Submission }

@@ -13,12 +13,36 @@ type Finder { common: List<Size>, rare: Set<Size>, indexes: List<Index> }
 // each figure of theirs has apart from those that they set.
 type Index { pattern: Reference, positions: List<Size>, by_rest: Map<Tags, List<Size>> }
 
+// The reference has something to say in this group, other than that its figure is missing.
+spec fn matters(reference: Reference, submission: Submission, group: Tags) -> Bool {
+  opaque
+  (any figure: Figure { belongs(figure, reference, submission, group) })
+    or not reaches_periods(reference, group)
+}
+
+spec fn reaches_periods(reference: Reference, group: Tags) -> Bool {
+  every override in reference.overrides {
+    override.choice is not :earlier(_) or period_reached(override, group) is not none
+  }
+}
+
+spec fn Finder.is_for(self, plan: Plan, submission: Submission) -> Bool {
+  (every index in @indexes { index.is_for(plan, submission) })
+    and every at in 0..plan.references.size {
+      @common.has(at) or any index in @indexes { index.positions.has(at) }
+    }
+}
+
 fn Finder.new(plan: Plan, submission: Submission, group_count: Size) -> Finder {
+  claim result.is_for(plan, submission)
+
   all = List.filled_by(plan.references.size, at => Size(at))
   if group_count <= rarity { return Finder { common: all, rare: Set(), indexes: [] } }
 
   var indexes = List<Index>()
-  for pattern, positions in all.group_by(at => pattern_of(plan.references[at])) {
+  for pattern, positions in by_pattern(plan.references) {
+    invariant every index in indexes { index.is_for(plan, submission) }
+
     // An index goes through all of the item's figures, which a small check can't afford.
     if positions.size > 1
         and positions.size * group_count > rarity * submission.count(pattern.item) {
@@ -30,19 +54,86 @@ fn Finder.new(plan: Plan, submission: Submission, group_count: Size) -> Finder {
   Finder { common: all.filter(at => not rare.has(at)), rare, indexes }
 }
 
-// Returns the position of each reference that finds a figure in this group or steps back to no
-// period, and perhaps of others.
+// Returns the position of each reference that matters in this group, and perhaps of others.
 fn Finder.positions_in(self, group: Tags) -> List<Size> {
+  claim every plan: Plan, submission: Submission, at: Size {
+    if @is_for(plan, submission)
+        and plan.references.get(at) is some(reference)
+        and matters(reference, submission, group) {
+      result.has(at)
+    }
+  }
+
   @common + @indexes.flat_map(index => index.positions_in(group))
+}
+
+spec fn is_pattern_of(pattern: Reference, reference: Reference) -> Bool {
+  opaque
+  pattern.item == reference.item
+    and pattern.overrides.size == reference.overrides.size
+    and every at, own in reference.overrides {
+      pattern.overrides[at].dimension == own.dimension
+        and pattern.overrides[at].choice
+          == if own.choice is :earlier(_) { own.choice } else { Choice.absent }
+    }
+}
+
+spec fn have_pattern(positions: [Size], references: [Reference], pattern: Reference) -> Bool {
+  every at in positions {
+    references.get(at) is some(reference) and is_pattern_of(pattern, reference)
+  }
+}
+
+fn by_pattern(references: [Reference]) -> Map<Reference, List<Size>> {
+  claim every pattern, positions in result { have_pattern(positions, references, pattern) }
+
+  var all = Map<Reference, List<Size>>()
+  for at, reference in references {
+    invariant every pattern, positions in all { have_pattern(positions, references, pattern) }
+
+    all.get_or_insert(pattern_of(reference), []).push(at)
+  }
+
+  all
 }
 
 // The reference without the values that it sets, which the members of an `over` have in common.
 fn pattern_of(reference: Reference) -> Reference {
+  claim is_pattern_of(result, reference)
+
   overrides = reference.overrides.map(override => {
     if override.choice is :earlier(_) { override } else { Override { ..override, choice: :absent } }
   })
 
   Reference { item: reference.item, overrides }
+}
+
+spec fn Index.is_for(self, plan: Plan, submission: Submission) -> Bool {
+  have_pattern(@positions, plan.references, @pattern) and every at in @positions {
+    any rests: List<Tags> {
+      are_rests(rests, plan.references[at], @pattern, submission)
+        and every rest in rests { has_entry(@by_rest, rest, at) }
+    }
+  }
+}
+
+// Wherever the reference finds a figure, its pattern names one of these.
+spec fn are_rests(
+  rests: [Tags],
+  reference: Reference,
+  pattern: Reference,
+  submission: Submission,
+) -> Bool {
+  opaque
+  every figure: Figure, group: Tags {
+    if belongs(figure, reference, submission, group) {
+      any rest in rests { obeys(rest, pattern.overrides, group) }
+    }
+  }
+}
+
+spec fn has_entry(by_rest: Map<Tags, List<Size>>, rest: Tags, at: Size) -> Bool {
+  by_rest.get(rest) is some(positions) and positions.has(at)
 }
 
 // Takes those of the references at `positions` that are rare.
@@ -53,26 +144,125 @@ fn Index.new(
   submission: Submission,
   group_count: Size,
 ) -> Index {
-  set = pattern.overrides.filter(o => o.choice == :absent).map(o => o.dimension)
-  by_cell = submission.tags_of(pattern.item).group_by(tags => tags.only(set))
+  proved require have_pattern(positions, plan.references, pattern)
+  claim result.is_for(plan, submission)
+
+  set = set_by(pattern)
+  by_cell = rests_by_cell(pattern.item, set, submission)
   var index = Index { pattern, positions: [], by_rest: Map() }
   for at in positions {
-    figures = by_cell.get(cell_of(plan.references[at])) else []
-    if figures.size * rarity >= group_count { continue }
+    invariant index.pattern == pattern and index.is_for(plan, submission)
+
+    reference = plan.references[at]
+    cell = cell_of(reference)
+    rests = by_cell.get(cell) else []
+    if rests.size * rarity >= group_count { continue }
+
+    proof cell_has_rests(rests, reference, pattern, set, cell, by_cell, submission)
     index.positions.push(at)
-    for tags in figures { index.by_rest.get_or_insert(tags.without(set), []).push(at) }
+    file_under(edit index.by_rest, rests, at)
   }
 
   index
 }
 
+fn set_by(pattern: Reference) -> List<Text> {
+  claim are_set_by(result, pattern)
+
+  pattern.overrides.filter(o => o.choice == :absent).map(o => o.dimension)
+}
+
+spec fn are_set_by(set: [Text], pattern: Reference) -> Bool {
+  every dimension: Text {
+    set.has(dimension)
+      == any o in pattern.overrides { o.dimension == dimension and o.choice == :absent }
+  }
+}
+
+// A figure's cell is its tags for the dimensions in `set`, and its rest is its other tags.
+fn rests_by_cell(item: Str, set: [Text], submission: Submission) -> Map<Tags, List<Tags>> {
+  claim every tags: Tags {
+    if submission.find(item, tags) is not none { is_split(tags, set, result) }
+  }
+
+  var by_cell = Map<Tags, List<Tags>>()
+  all = submission.tags_of(item)
+  for at, tags in all {
+    invariant every done in all[..at] { is_split(done, set, by_cell) }
+
+    by_cell.get_or_insert(tags.only(set), []).push(tags.without(set))
+  }
+
+  by_cell
+}
+
+spec fn is_split(tags: Tags, set: [Text], by_cell: Map<Tags, List<Tags>>) -> Bool {
+  tags.only(set) returns _
+    and tags.without(set) returns _
+    and by_cell.get(tags.only(set)) is some(rests)
+    and rests.has(tags.without(set))
+}
+
+// The cell has just the values that the overrides set.
+spec fn is_cell_of(cell: Tags, overrides: [Override]) -> Bool {
+  every tag: Tag {
+    cell.list.has(tag) == any o in overrides {
+      o.dimension == tag.dimension and o.choice == :value(tag.value)
+    }
+  }
+}
+
 fn cell_of(reference: Reference) -> Tags {
+  claim is_cell_of(result, reference.overrides)
+
   var cell = Tags.new()
-  for tag in reference.named_tags() { cell = cell.setting(tag.dimension, tag.value) }
+  for at, override in reference.overrides {
+    invariant is_cell_of(cell, reference.overrides[..at])
+
+    if override.choice is :value(value) { cell = cell.setting(override.dimension, value) }
+  }
+
   cell
 }
 
+fn file_under(edit by_rest: Map<Tags, List<Size>>, rests: [Tags], position: Size) {
+  claim every rest: Tags, at: Size {
+    has_entry(by_rest, rest, at)
+      == (has_entry(old by_rest, rest, at) or (at == position and rests.has(rest)))
+  }
+
+  for done, added in rests {
+    invariant every rest: Tags, at: Size {
+      has_entry(by_rest, rest, at)
+        == (has_entry(old by_rest, rest, at) or (at == position and rests[..done].has(rest)))
+    }
+
+    by_rest.get_or_insert(added, []).push(position)
+  }
+}
+
 fn Index.positions_in(self, group: Tags) -> List<Size> {
+  claim every plan: Plan, submission: Submission, at: Size {
+    if @is_for(plan, submission)
+        and @positions.has(at)
+        and plan.references.get(at) is some(reference)
+        and matters(reference, submission, group) {
+      result.has(at)
+    }
+  }
+
   rest = tags_named(@pattern, group) else return @positions
+  prove every reference: Reference {
+    if is_pattern_of(@pattern, reference) { reaches_periods(reference, group) }
+  }
+
+  prove every rests: List<Tags>, reference: Reference, submission: Submission {
+    if is_pattern_of(@pattern, reference)
+        and are_rests(rests, reference, @pattern, submission)
+        and matters(reference, submission, group) {
+      rests.has(rest)
+    }
+  }
+
   @by_rest.get(rest) else []
 }

@@ -126,12 +126,20 @@ pub fn groups(
     tags.equal_if_they_agree(result[i], result[j])
   }
 
-  var found = candidates(plan, submission, edit surveys).into_list()
-  found.retain(group => stays(group, only_period) and plan.scope.all(span => span.admits(group)))
-  finder = Finder(plan, submission, found.size)
-  found.retain(group => finds_figure(plan, submission, group, finder))
-  found.sort()
-  found
+  var found = candidates(plan, submission, edit surveys).keys()
+  found.retain(group => stays(group, only_period) and is_in_scope(group, plan))
+  prove every group: Tags {
+    (found.has(group) and has_figure(group, plan, submission))
+      == (is_due(group, plan, submission) and not is_left_out(group, only_period))
+  }
+
+  with_figures(found, plan, submission).sorted()
+}
+
+fn is_in_scope(group: Tags, plan: Plan) -> Bool {
+  claim result == every span in plan.scope { span.covers(group) }
+
+  plan.scope.all(span => span.admits(group))
 }
 
 fn stays(group: Tags, only_period: Text?) -> Bool {
@@ -291,7 +299,19 @@ fn moved_to(
   openings.map(group => group.setting(period.dimension, later))
 }
 
+fn with_figures(all: [Tags], plan: Plan, submission: Submission) -> List<Tags> {
+  claim every group: Tags {
+    result.has(group) == (all.has(group) and has_figure(group, plan, submission))
+  }
+
+  claim if all.all_distinct(group => group) { result.all_distinct(group => group) }
+
+  finder = Finder(plan, submission, all.size)
+  all.filter(group => finds_figure(plan, submission, group, finder))
+}
+
 fn finds_figure(plan: Plan, submission: Submission, group: Tags, finder: Finder) -> Bool {
+  proved require finder.is_for(plan, submission)
   claim result == has_figure(group, plan, submission)
 
   finder.positions_in(group).any(at => find(plan.references[at], submission, group) is not none)
