@@ -44,7 +44,7 @@ pub spec fn are_without_rounding(exact: [Range?], inputs: [Range?]) -> Bool {
 // Takes each input as exactly the number that was submitted.
 pub fn as_submitted(inputs: Inputs) -> Inputs {
   proved require expression.are_exact(inputs.usual.value)
-  claim are_without_rounding(result.list(), inputs.list())
+  claim are_without_rounding(result.list(), inputs.list()) and result.usual == inputs.usual
 
   var found = Map<Size, Range?>()
   for at, input in inputs.found {
@@ -98,6 +98,8 @@ pub fn weigh(
   outline: read Outline? = none,
 ) -> Finding {
   proved require are_without_rounding(exact.list(), inputs.list())
+  proved require exact.usual == inputs.usual
+  proved require if outline is some(own) { own.suits(relation, inputs.usual.value) }
   claim result.is_of(relation, inputs.list()) and result.is_safe(relation, inputs.list())
 
   rounded = relation.judge(inputs, outline)

@@ -1,5 +1,5 @@
 // The arithmetic of a check, once each figure in it has been given a position in a list of inputs.
-part expression_lemmas, expression_outline
+part expression_lemmas, expression_outline, expression_outline_lemmas
 
 import ./fraction { Fraction }
 import ./inputs { Inputs }
@@ -340,6 +340,7 @@ pub data Verdict { outcome: Outcome, left: Range?, right: Range? }
 
 // An outline only makes it quicker.
 pub fn Relation.judge(self, inputs: Inputs, outline: read Outline? = none) -> Verdict {
+  proved require if outline is some(own) { own.suits(self, inputs.usual.value) }
   spec ranges = inputs.list()
 
   // Rounding alone never fails a check.
@@ -370,6 +371,8 @@ pub fn Relation.judge(self, inputs: Inputs, outline: read Outline? = none) -> Ve
   claim result.outcome != :not_applicable
 
   (left, right) = @sides(inputs, outline)
+  proof range_is_bound(@left, left, ranges)
+  proof range_is_bound(@right, right, ranges)
   outcome: Outcome = if left is some(a) and right is some(b) {
     if @comparison.could_hold(a, b) { :passed } else { :failed }
   } else {
@@ -380,6 +383,9 @@ pub fn Relation.judge(self, inputs: Inputs, outline: read Outline? = none) -> Ve
 }
 
 fn Relation.sides(self, inputs: Inputs, outline: read Outline?) -> (Range?, Range?) {
+  proved require if outline is some(own) { own.suits(self, inputs.usual.value) }
+  claim @left.has_range(result.0, inputs.list()) and @right.has_range(result.1, inputs.list())
+
   // There's little to skip if a group has as many figures as there are rare inputs.
   if outline is some(own) and inputs.found.size < own.places.size { return own.sides(inputs) }
 

@@ -8,9 +8,13 @@ pub type Outline {
   left: Branch,
   right: Branch,
   shared: Map<Size, Branch>,  // one for each of the relation's shared parts, the inner ones first
-  places: Map<Size, List<Size>>,
+  places: Places,
   parts: ProofOnly<SharedParts>,
 }
+  claim @left.is_ready(@places, @parts) and @right.is_ready(@places, @parts)
+  claim are_ready(@shared, @places, @parts)
+
+type Places = Map<Size, List<Size>>
 
 // The uses of rare inputs in it are numbered within `start..end`. If they're all 0, the stand-in
 // has the same range as the whole.
@@ -22,8 +26,22 @@ type Fork =
   | unary(Unary, Branch)
   | binary(Operator, Branch, Branch)
 
-// `rare` are inputs that are usually 0.
+pub spec fn is_zero(inputs: [Range?], at: Size) -> Bool {
+  inputs.get(at) is some(some(range)) and every x: Ratio { range.holds(x) == (x.top == 0) }
+}
+
+// It's an outline of the relation, and each of its rare inputs is usually 0.
+pub spec fn Outline.suits(self, relation: Relation, usual: [Range?]) -> Bool {
+  @left.whole() == relation.left
+    and @right.whole() == relation.right
+    and every at, _ in @places { is_zero(usual, at) }
+}
+
 pub fn Outline.new(relation: Relation, rare: Set<Size>) -> Outline {
+  claim every usual: List<Range?> {
+    if every at in rare { is_zero(usual, at) } { result.suits(relation, usual) }
+  }
+
   var outliner = Outliner { rare, stand_ins: StandIns { parts: relation.parts } }
   left = outliner.branch(relation.left)
   right = outliner.branch(relation.right)
@@ -38,13 +56,21 @@ pub fn Outline.new(relation: Relation, rare: Set<Size>) -> Outline {
 
 // Returns the ranges of the left side and the right.
 fn Outline.sides(self, inputs: Inputs) -> (Range?, Range?) {
-  var found = List<Size>()
-  for at, _ in inputs.found { found.extend(@places.get(at) else continue) }
-  found.sort()
+  proved require every at, _ in @places { is_zero(inputs.usual.value, at) }
+  claim @left.whole().has_range(result.0, inputs.list())
+  claim @right.whole().has_range(result.1, inputs.list())
+
+  found = places_found(@places, inputs)
+  prove every at: Size, place: Size {
+    if has_place(@places, at, place) { found.has(place) or is_zero(inputs.list(), at) }
+  }
 
   var worked: Worked = Map()
   for at, branch in @shared {
+    invariant is_right(worked, @parts, inputs.list())
+
     range = branch.range(inputs, found, @parts, edit worked)
+    proof range_is_bound(branch.whole(), range, inputs.list())
     worked[at] = range
   }
 
@@ -52,7 +78,26 @@ fn Outline.sides(self, inputs: Inputs) -> (Range?, Range?) {
   (left, @right.range(inputs, found, @parts, edit worked))
 }
 
-// `found` has, in order, each use of a rare input that may not be 0.
+// Returns, in order, each use of a rare input that may not be 0.
+fn places_found(places: Places, inputs: Inputs) -> List<Size> {
+  claim result.is_sorted()
+  claim every at: Size, place: Size {
+    if has_place(places, at, place) and inputs.found.has(at) { result.has(place) }
+  }
+
+  var found = List<Size>()
+  for at, _ in inputs.found { found.extend(places.get(at) else continue) }
+  found.sort()
+  found
+}
+
+fn has_any_within(found: [Size], start: Size, end: Size) -> Bool {
+  proved require found.is_sorted()
+  claim result or every place in found { place < start or place >= end }
+
+  found.get(found.partition_point(place => place < start)) is some(next) and next < end
+}
+
 fn Branch.range(
   self,
   inputs: Inputs,
@@ -60,11 +105,16 @@ fn Branch.range(
   parts: ProofOnly<SharedParts>,
   edit worked: Worked,
 ) -> Range? {
-  next = found.partition_point(place => place < @start)
-  if next == found.size or found[next] >= @end {
+  proved require @is_sound() and @draws_on(parts) and is_right(worked, parts, inputs.list())
+  proved require found.is_sorted() and @is_zero_but(found, inputs.list())
+  claim @whole().has_range(result, inputs.list()) and is_right(worked, parts, inputs.list())
+
+  if not has_any_within(found, @start, @end) {
+    proof stands_in(self, inputs.list())
     return @stand_in.range(inputs, parts, edit worked)
   }
 
+  proof can_be_by_operands(@whole(), inputs.list())
   match @fork {
     :plain => @stand_in.range(inputs, parts, edit worked)
     :rare(at) => inputs.range(at)
@@ -80,11 +130,16 @@ type Outliner {
   rare: read Set<Size>,
   stand_ins: StandIns,
   count: Size = 0,  // how many uses of rare inputs have been numbered
-  places: Map<Size, List<Size>> = Map(),
+  places: Places = Map(),
   shared: Map<Size, Branch> = Map(),
 }
 
 fn Outliner.branch(edit self, whole: Expression) -> Branch {
+  proved require @is_right() and whole.draws_on(@stand_ins.parts)
+  claim @is_right() and @extends(old self)
+  claim result.whole() == whole and result.is_ready(@places, @stand_ins.parts)
+  claim result.start == old @count and result.end == @count
+
   start = @count
   (stand_in, fork): (Expression, Fork) = match whole {
     :input(at) if @rare.has(at) => {
@@ -127,6 +182,8 @@ type Form =
   | shared(Size)
 
 fn Expression.form(self) -> Form {
+  claim is_form_of(result, self)
+
   match self {
     :constant(number) => :constant(number)
     :input(at) => :input(at)
@@ -138,7 +195,14 @@ fn Expression.form(self) -> Form {
 
 // Returns a constant or a shared part that has the same range.
 fn StandIns.shortened(edit self, expression: Expression) -> Expression {
-  if expression.folded() is some(number) { return :constant(number) }
+  proved require @is_right() and expression.draws_on(@parts)
+  claim @is_right() and @extends(old self)
+  claim is_short_for(result, expression) and result.draws_on(@parts)
+
+  if expression.folded() is some(range) {
+    proof is_constant(expression, range)
+    return :constant(range.low)
+  }
 
   form = expression.form()
   if not @numbers.has(form) {
@@ -147,15 +211,29 @@ fn StandIns.shortened(edit self, expression: Expression) -> Expression {
   }
 
   at = @numbers[form]
+  proof form_is_enough(form, expression, @parts[at].value, @parts)
+  proof sharing_changes_nothing(at, @parts[at])
   :shared(at, @parts[at])
 }
 
-// Returns what one operation on constants comes to.
-fn Expression.folded(self) -> Fraction? {
+// Returns the range of one operation on constants.
+fn Expression.folded(self) -> Range? {
+  claim every inputs: List<Range?> { result is none or @has_range(result, inputs) } by {
+    can_be_by_operands(self, inputs)
+    match self {
+      :unary(_, a) => can_be_by_operands(a, inputs)
+      :binary(_, a, b) => {
+        can_be_by_operands(a, inputs)
+        can_be_by_operands(b, inputs)
+      }
+      else => {}
+    }
+  }
+
   match self {
-    :unary(unary, :constant(x)) => unary.apply(Range.exactly(x))?.low
+    :unary(unary, :constant(x)) => unary.apply(Range.exactly(x))
     :binary(operator, :constant(x), :constant(y)) =>
-      operator.apply(Range.exactly(x), Range.exactly(y)).low
+      operator.apply(Range.exactly(x), Range.exactly(y))
     else => none
   }
 }

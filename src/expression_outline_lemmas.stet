@@ -1,0 +1,253 @@
+// Why an outline gives the same ranges as its relation, for the proofs in expression_outline.stet.
+part of expression
+
+spec fn are_alike(a: Expression, b: Expression, inputs: [Range?]) -> Bool {
+  a.needs_missing(inputs) == b.needs_missing(inputs)
+    and a.can_divide_by_zero(inputs) == b.can_divide_by_zero(inputs)
+    and every z: Ratio { a.can_be(z, inputs) == b.can_be(z, inputs) }
+}
+
+spec fn is_short_for(short: Expression, long: Expression) -> Bool {
+  opaque
+  every inputs: List<Range?> { are_alike(short, long, inputs) }
+}
+
+// The expression that the branch was made from.
+spec fn Branch.whole(self) -> Expression {
+  match @fork {
+    :plain => @stand_in
+    :rare(at) => :input(at)
+    :unary(unary, operand) => :unary(unary, operand.whole())
+    :binary(operator, a, b) => :binary(operator, a.whole(), b.whole())
+  }
+}
+
+// The branch has a use of this rare input, with this number.
+spec fn Branch.has_use(self, at: Size, place: Size) -> Bool {
+  match @fork {
+    :plain => false
+    :rare(own) => own == at and place == @start
+    :unary(_, operand) => operand.has_use(at, place)
+    :binary(_, a, b) => a.has_use(at, place) or b.has_use(at, place)
+  }
+}
+
+spec fn Branch.shares(self, at: Size, part: Frozen<Expression>) -> Bool {
+  @stand_in.shares(at, part) or match @fork {
+    :plain | :rare(_) => false
+    :unary(_, operand) => operand.shares(at, part)
+    :binary(_, a, b) => a.shares(at, part) or b.shares(at, part)
+  }
+}
+
+spec fn Branch.draws_on(self, parts: [Frozen<Expression>]) -> Bool {
+  every at: Size, part: Frozen<Expression> {
+    if @shares(at, part) { parts.get(at) == part }
+  }
+}
+
+spec fn Branch.is_sound(self) -> Bool {
+  (every at: Size, place: Size {
+    if @has_use(at, place) { @start <= place < @end }
+  })
+    and match @fork {
+      :plain => true
+      :rare(_) => @stand_in is :constant(zero) and zero.value().top == 0
+      :unary(unary, a) => a.is_sound() and is_short_for(@stand_in, :unary(unary, a.stand_in))
+      :binary(operator, a, b) => a.is_sound()
+        and b.is_sound()
+        and is_short_for(@stand_in, :binary(operator, a.stand_in, b.stand_in))
+    }
+}
+
+spec fn has_place(places: Places, at: Size, place: Size) -> Bool {
+  places.get(at) is some(own) and own.has(place)
+}
+
+spec fn Branch.is_ready(self, places: Places, parts: [Frozen<Expression>]) -> Bool {
+  @is_sound() and @draws_on(parts) and every at: Size, place: Size {
+    if @has_use(at, place) { has_place(places, at, place) }
+  }
+}
+
+spec fn are_ready(shared: Map<Size, Branch>, places: Places, parts: [Frozen<Expression>]) -> Bool {
+  every at, branch in shared {
+    branch.is_ready(places, parts) and parts.get(at) is some(part) and part.value == branch.whole()
+  }
+}
+
+// Each of the branch's uses is among those found, or else is 0.
+spec fn Branch.is_zero_but(self, found: [Size], inputs: [Range?]) -> Bool {
+  every at: Size, place: Size {
+    if @has_use(at, place) { found.has(place) or is_zero(inputs, at) }
+  }
+}
+
+spec fn Outliner.is_right(self) -> Bool {
+  @stand_ins.is_right()
+    and are_ready(@shared, @places, @stand_ins.parts)
+    and every at, _ in @places { @rare.has(at) }
+}
+
+spec fn Outliner.extends(self, before: Outliner) -> Bool {
+  identical(@rare, before.rare)
+    and @count >= before.count
+    and @stand_ins.extends(before.stand_ins)
+    and every at: Size, place: Size {
+      if has_place(before.places, at, place) { has_place(@places, at, place) }
+    }
+}
+
+spec fn StandIns.is_right(self) -> Bool {
+  every form, at in @numbers {
+    @parts.get(at) is some(part) and part.draws_on(@parts) and is_form_of(form, part.value)
+  }
+}
+
+spec fn StandIns.extends(self, before: StandIns) -> Bool {
+  every at, part in before.parts { @parts.get(at) == part }
+}
+
+spec fn is_form_of(form: Form, expression: Expression) -> Bool {
+  match expression {
+    :constant(number) => form == :constant(number)
+    :input(at) => form == :input(at)
+    :unary(unary, operand) => form is :unary(own, x) and own == unary and is_form_of(x, operand)
+    :binary(operator, a, b) =>
+      form is :binary(own, x, y) and own == operator and is_form_of(x, a) and is_form_of(y, b)
+    :shared(at, _) => form == :shared(at)
+  }
+}
+
+proof fn form_is_enough(form: Form, a: Expression, b: Expression, parts: [Frozen<Expression>]) {
+  require is_form_of(form, a), is_form_of(form, b), a.draws_on(parts), b.draws_on(parts)
+  claim a == b
+
+  match (form, a, b) {
+    (:unary(_, x), :unary(_, p), :unary(_, q)) => form_is_enough(x, p, q, parts)
+    (:binary(_, x, y), :binary(_, p, r), :binary(_, q, s)) => {
+      form_is_enough(x, p, q, parts)
+      form_is_enough(y, r, s, parts)
+    }
+    (_, :shared(i, p), :shared(j, q)) => { prove a.shares(i, p) and b.shares(j, q) }
+    else => {}
+  }
+}
+
+proof fn sharing_changes_nothing(at: Size, part: Frozen<Expression>) {
+  claim is_short_for(:shared(at, part), part.value)
+
+  prove every inputs: List<Range?> { are_alike(:shared(at, part), part.value, inputs) } by {
+    can_be_by_operands(:shared(at, part), inputs)
+  }
+}
+
+proof fn is_constant(expression: Expression, range: Range) {
+  require every inputs: List<Range?> { expression.has_range(range, inputs) }
+  claim is_short_for(:constant(range.low), expression)
+
+  stays_exact(expression, range, [])
+  prove range.holds(range.low.value())
+  prove every z: Ratio { range.holds(z) == z.equals(range.low.value()) } by {
+    range.holds_equal(range.low.value(), z)
+  }
+
+  prove every inputs: List<Range?> { are_alike(:constant(range.low), expression, inputs) } by {
+    can_be_by_operands(:constant(range.low), inputs)
+    prove expression.has_range(range, inputs)
+  }
+}
+
+proof fn stands_in(branch: Branch, inputs: [Range?]) {
+  require branch.is_sound(), branch.is_zero_but([], inputs)
+  claim are_alike(branch.stand_in, branch.whole(), inputs)
+
+  can_be_by_operands(branch.whole(), inputs)
+  match branch.fork {
+    :plain => {}
+    :rare(at) => {
+      prove branch.has_use(at, branch.start)
+      can_be_by_operands(branch.stand_in, inputs)
+    }
+    :unary(unary, a) => {
+      stands_in(a, inputs)
+      can_be_by_operands(:unary(unary, a.stand_in), inputs)
+      prove are_alike(branch.stand_in, :unary(unary, a.stand_in), inputs)
+    }
+    :binary(operator, a, b) => {
+      stands_in(a, inputs)
+      stands_in(b, inputs)
+      can_be_by_operands(:binary(operator, a.stand_in, b.stand_in), inputs)
+      prove are_alike(branch.stand_in, :binary(operator, a.stand_in, b.stand_in), inputs)
+    }
+  }
+}
+
+// So a range that holds just what an expression can be holds its true value.
+proof fn range_is_bound(expression: Expression, range: Range?, inputs: [Range?]) {
+  require expression.has_range(range, inputs)
+  claim expression.is_bounded_by(range, inputs)
+
+  prove every truths: List<Ratio> {
+    if are_possible(truths, inputs) and range is not none {
+      expression.true_value(truths) is some(x) and expression.can_be(x, inputs)
+    }
+  } by {
+    if are_possible(truths, inputs) and range is not none {
+      can_be_true_value(expression, truths, inputs)
+    }
+  }
+}
+
+proof fn can_be_true_value(expression: Expression, truths: [Ratio], inputs: [Range?]) {
+  require are_possible(truths, inputs)
+  require not expression.needs_missing(inputs), not expression.can_divide_by_zero(inputs)
+  claim expression.true_value(truths) is some(x) and expression.can_be(x, inputs)
+
+  can_be_by_operands(expression, inputs)
+  match expression {
+    :constant(_) | :input(_) => {}
+    :unary(unary, operand) => {
+      can_be_true_value(operand, truths, inputs)
+      if operand.true_value(truths) is some(x) {
+        can_be_equal(operand, x, Ratio { top: 0, bottom: 1 }, inputs)
+        prove unary.true_value(x) is some(y) and unary.gives(x, y)
+      }
+    }
+    :binary(operator, a, b) => {
+      can_be_true_value(a, truths, inputs)
+      can_be_true_value(b, truths, inputs)
+      if a.true_value(truths) is some(x) and b.true_value(truths) is some(y) {
+        prove operator.gives(x, y, operator.true_value(x, y))
+      }
+    }
+    :shared(_, part) => can_be_true_value(part.value, truths, inputs)
+  }
+}
+
+proof fn can_be_equal(expression: Expression, x: Ratio, z: Ratio, inputs: [Range?]) {
+  claim if expression.can_be(x, inputs) and x.equals(z) { expression.can_be(z, inputs) }
+
+  can_be_by_operands(expression, inputs)
+  prove every y: Ratio {
+    if y.equals(x) and x.equals(z) { y.equals(z) }
+  } by {
+    ratio.equality_is_transitive(y, x, z)
+  }
+
+  match expression {
+    :constant(_) => {}
+    :input(at) => if inputs.get(at) is some(some(range)) { range.holds_equal(x, z) }
+    :unary(unary, _) => {
+      prove every y: Ratio {
+        if unary.gives(y, x) and x.equals(z) { unary.gives(y, z) }
+      }
+    }
+    :binary(operator, _, _) => {
+      prove every a: Ratio, b: Ratio {
+        if operator.gives(a, b, x) and x.equals(z) { operator.gives(a, b, z) }
+      }
+    }
+    :shared(_, part) => can_be_equal(part.value, x, z, inputs)
+  }
+}
