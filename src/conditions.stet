@@ -48,10 +48,46 @@ pub fn as_submitted(inputs: Inputs) -> Inputs {
 
   var found = Map<Size, Range?>()
   for at, input in inputs.found {
-    found[at] = input.map(range => Range.exactly(range.middle()))
+    invariant every own: Size {
+      found.has(own) == (inputs.found.has(own) and not _rest.has(own))
+    }
+
+    invariant every own, exact in found { is_without_rounding(exact, inputs.found[own]) }
+
+    found[at] = without_rounding(input)
   }
 
-  Inputs { usual: inputs.usual, found }
+  exact = Inputs { usual: inputs.usual, found }
+  prove every at in 0..inputs.usual.size {
+    is_without_rounding(exact.list()[at], inputs.list()[at])
+  } by {
+    if inputs.usual[at] is some(range) { exact_has_its_middle(range) }
+  }
+
+  exact
+}
+
+spec fn is_without_rounding(exact: Range?, input: Range?) -> Bool {
+  opaque
+  match (exact, input) {
+    (some(own), some(range)) => own.is_exact() and every x: Ratio {
+      if range.is_centered_on(x) { own.holds(x) }
+    }
+    (none, _) => input is none
+    (some(_), none) => false
+  }
+}
+
+fn without_rounding(input: Range?) -> Range? {
+  claim is_without_rounding(result, input)
+
+  input.map(range => Range.exactly(range.middle()))
+}
+
+proof fn exact_has_its_middle(range: Range) {
+  claim if range.is_exact() { is_without_rounding(range, range) }
+
+  prove range.holds(range.low.value()) and range.holds(range.high.value())
 }
 
 pub spec fn lacks_data(relation: Relation, inputs: [Range?]) -> Bool {

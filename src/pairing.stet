@@ -128,53 +128,17 @@ fn input(reference: Reference, submission: Submission, group: Tags) -> Input {
   Input { figure, range: if reference.has_bad_step(group) { none } else { if_missing(reference) } }
 }
 
+spec fn is_usual(range: Range?, reference: Reference) -> Bool {
+  (range is not none) == reference.is_zero_if_missing
+    and if range is some(zero) {
+      every x: Ratio { zero.holds(x) == (x.top == 0) }
+    }
+}
+
 fn if_missing(reference: Reference) -> Range? {
+  claim is_usual(result, reference)
+
   if reference.is_zero_if_missing { Range.exactly(Fraction.whole(0)) } else { none }
-}
-
-// Evaluates one plan in any group, in a time that goes by the figures that the group has.
-pub type Evaluator {
-  pub readonly plan: read Plan,
-  pub readonly submission: read Submission,
-  finder: Finder,
-  usual: Frozen<List<Range?>>,    // what each reference stands for where it finds nothing
-  test_outlines: List<Outline?>,  // one for each of the plan's tests
-  outline: Outline?,
-}
-
-// `group_count` only decides which shortcuts are worth taking.
-pub fn Evaluator.new(plan: Plan, submission: Submission, group_count: Size) -> Evaluator {
-  finder = Finder(plan, submission, group_count)
-  zeros = finder.rare.filter(at => plan.references[at].is_zero_if_missing)
-  Evaluator {
-    plan,
-    submission,
-    finder,
-    usual: Frozen.of(plan.references.map(reference => if_missing(reference))),
-    test_outlines: plan.tests.map(planned => match planned {
-      :compared(relation) => outline_of(relation, zeros)
-      :reported(_) => none
-    }),
-    outline: outline_of(plan.relation, zeros),
-  }
-}
-
-fn outline_of(relation: Relation, zeros: Set<Size>) -> Outline? {
-  if zeros.is_empty() { none } else { Outline(relation, zeros) }
-}
-
-fn Evaluator.look_up(self, group: Tags) -> Used {
-  positions = @finder.positions_in(group)
-  var used = Used { figures: Map(), ranges: Inputs { usual: @usual, found: Map() } }
-  used.figures.reserve(positions.size)
-  used.ranges.found.reserve(positions.size)
-  for at in positions {
-    Input { figure, range } = input(@plan.references[at], @submission, group)
-    if figure is some(found) { used.figures[at] = found }
-    used.ranges.found[at] = range
-  }
-
-  used
 }
 
 // What each of a plan's references stands for in one group, by its position.
@@ -192,8 +156,108 @@ pub spec fn Used.list(self) -> List<Input> {
     .map(at => Input { figure: @figures.get(at), range: @ranges.list()[at] })
 }
 
+proof fn Used.has_its_ranges(self) { claim ranges_of(@list()) == @ranges.list() }
+
 pub fn Used.input(self, at: Size) -> Input {
+  claim result == @list()[at]
+
   Input { figure: @figures.get(at), range: @ranges.range(at) }
+}
+
+// Evaluates one plan in any group, in a time that goes by the figures that the group has.
+pub type Evaluator {
+  pub readonly plan: read Plan,
+  pub readonly submission: read Submission,
+  finder: Finder,
+  usual: Frozen<List<Range?>>,    // what each reference stands for where it finds nothing
+  test_outlines: List<Outline?>,  // one for each of the plan's tests
+  outline: Outline?,
+}
+  claim @finder.is_for(@plan, @submission)
+  claim are_usual(@usual.value, @plan.references)
+  claim suits(@outline, @plan.relation, @usual.value)
+  claim @test_outlines.size == @plan.tests.size and every at, planned in @plan.tests {
+    if planned is :compared(relation) { suits(@test_outlines[at], relation, @usual.value) }
+  }
+
+spec fn are_usual(ranges: [Range?], references: [Reference]) -> Bool {
+  ranges.size == references.size and every at, range in ranges { is_usual(range, references[at]) }
+}
+
+spec fn suits(outline: Outline?, relation: Relation, usual: [Range?]) -> Bool {
+  if outline is some(own) { own.suits(relation, usual) }
+}
+
+// `group_count` only decides which shortcuts are worth taking.
+pub fn Evaluator.new(plan: Plan, submission: Submission, group_count: Size) -> Evaluator {
+  claim identical(result.plan, plan) and identical(result.submission, submission)
+
+  finder = Finder(plan, submission, group_count)
+  zeros = finder.rare.filter(at => plan.references[at].is_zero_if_missing)
+  usual = plan.references.map(reference => if_missing(reference))
+  prove every at in zeros { expression.is_zero(usual, at) }
+  Evaluator {
+    plan,
+    submission,
+    finder,
+    usual: Frozen.of(usual),
+    test_outlines: plan.tests.map(planned => match planned {
+      :compared(relation) => outline_of(relation, zeros)
+      :reported(_) => none
+    }),
+    outline: outline_of(plan.relation, zeros),
+  }
+}
+
+fn outline_of(relation: Relation, zeros: Set<Size>) -> Outline? {
+  claim every usual: List<Range?> {
+    if every at in zeros { expression.is_zero(usual, at) } { suits(result, relation, usual) }
+  }
+
+  if zeros.is_empty() { none } else { Outline(relation, zeros) }
+}
+
+fn Evaluator.look_up(self, group: Tags) -> Used {
+  claim result.ranges.usual == @usual
+  claim every at, used in result.list() {
+    used.is_faithful(@plan.references[at], @submission, group)
+  }
+
+  positions = @finder.positions_in(group)
+  var used = Used { figures: Map(), ranges: Inputs { usual: @usual, found: Map() } }
+  used.figures.reserve(positions.size)
+  used.ranges.found.reserve(positions.size)
+  for done, at in positions {
+    invariant used.ranges.usual == @usual
+    invariant every own: Size { used.ranges.found.has(own) == positions[..done].has(own) }
+    invariant every own, _ in used.figures { used.ranges.found.has(own) }
+    invariant every own, range in used.ranges.found {
+      @plan.references.get(own) is some(reference)
+        and Input { figure: used.figures.get(own), range }.is_faithful(
+          reference, @submission, group,
+        )
+    }
+
+    Input { figure, range } = input(@plan.references[at], @submission, group)
+    if figure is some(found) { used.figures[at] = found }
+    used.ranges.found[at] = range
+  }
+
+  prove every at, reference in @plan.references {
+    used.ranges.found.has(at) or not matters(reference, @submission, group)
+  }
+
+  prove every at, reference in @plan.references {
+    used.list()[at].is_faithful(reference, @submission, group)
+  } by {
+    if used.ranges.found.get(at) is some(range) {
+      prove identical(used.list()[at], Input { figure: used.figures.get(at), range })
+    } else {
+      missing_is_faithful(used.list()[at], reference, @submission, group)
+    }
+  }
+
+  used
 }
 
 pub data Evaluation {
@@ -211,6 +275,7 @@ pub fn Evaluator.evaluate(self, group: Tags) -> Evaluation {
     used.is_faithful(plan.references[at], @submission, group)
   }
 
+  claim result.inputs.ranges.list() == ranges_of(result.inputs.list())
   claim result.verdict == plan.relation.judge(result.inputs.ranges, @outline)
   claim are_findings(result.findings, plan, group, result.inputs.list())
   claim result.outcome == conditions.outcome(result.findings, result.verdict.outcome)
@@ -235,6 +300,7 @@ pub fn Evaluator.evaluate(self, group: Tags) -> Evaluation {
   }
 
   inputs = @look_up(group)
+  proof inputs.has_its_ranges()
   findings = @test_conditions(group, inputs)
   verdict = @plan.relation.judge(inputs.ranges, @outline)
   outcome = conditions.outcome(findings, verdict.outcome)

@@ -49,7 +49,7 @@ pub spec fn is_finding(
 }
 
 fn Evaluator.test_conditions(self, group: Tags, inputs: Used) -> List<Finding> {
-  proved require inputs.ranges.usual == @usual
+  proved require inputs.ranges.usual == @usual and ranges_of(inputs.list()) == inputs.ranges.list()
   claim are_findings(result, @plan, group, inputs.list())
 
   // A check without conditions has no use for the numbers as submitted.
