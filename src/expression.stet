@@ -371,8 +371,10 @@ pub fn Relation.judge(self, inputs: Inputs, outline: read Outline? = none) -> Ve
   claim result.outcome != :not_applicable
 
   (left, right) = @sides(inputs, outline)
+
+  // A range that holds just what a side can be holds its true value.
   proof range_is_bound(@left, left, ranges)
-  proof range_is_bound(@right, right, ranges)
+  proof range_is_bound(@right, right, ranges)  // So does the other side's.
   outcome: Outcome = if left is some(a) and right is some(b) {
     if @comparison.could_hold(a, b) { :passed } else { :failed }
   } else {

@@ -129,17 +129,12 @@ proof fn form_is_enough(form: Form, a: Expression, b: Expression, parts: [Frozen
       form_is_enough(x, p, q, parts)
       form_is_enough(y, r, s, parts)
     }
-    (_, :shared(i, p), :shared(j, q)) => { prove a.shares(i, p) and b.shares(j, q) }
     else => {}
   }
 }
 
 proof fn sharing_changes_nothing(at: Size, part: Frozen<Expression>) {
   claim is_short_for(:shared(at, part), part.value)
-
-  prove every inputs: List<Range?> { are_alike(:shared(at, part), part.value, inputs) } by {
-    can_be_by_operands(:shared(at, part), inputs)
-  }
 }
 
 proof fn is_constant(expression: Expression, range: Range) {
@@ -147,15 +142,6 @@ proof fn is_constant(expression: Expression, range: Range) {
   claim is_short_for(:constant(range.low), expression)
 
   stays_exact(expression, range, [])
-  prove range.holds(range.low.value())
-  prove every z: Ratio { range.holds(z) == z.equals(range.low.value()) } by {
-    range.holds_equal(range.low.value(), z)
-  }
-
-  prove every inputs: List<Range?> { are_alike(:constant(range.low), expression, inputs) } by {
-    can_be_by_operands(:constant(range.low), inputs)
-    prove expression.has_range(range, inputs)
-  }
 }
 
 proof fn stands_in(branch: Branch, inputs: [Range?]) {
@@ -165,20 +151,15 @@ proof fn stands_in(branch: Branch, inputs: [Range?]) {
   can_be_by_operands(branch.whole(), inputs)
   match branch.fork {
     :plain => {}
-    :rare(at) => {
-      prove branch.has_use(at, branch.start)
-      can_be_by_operands(branch.stand_in, inputs)
-    }
+    :rare(at) => can_be_by_operands(branch.stand_in, inputs)
     :unary(unary, a) => {
       stands_in(a, inputs)
       can_be_by_operands(:unary(unary, a.stand_in), inputs)
-      prove are_alike(branch.stand_in, :unary(unary, a.stand_in), inputs)
     }
     :binary(operator, a, b) => {
       stands_in(a, inputs)
       stands_in(b, inputs)
       can_be_by_operands(:binary(operator, a.stand_in, b.stand_in), inputs)
-      prove are_alike(branch.stand_in, :binary(operator, a.stand_in, b.stand_in), inputs)
     }
   }
 }
@@ -211,15 +192,11 @@ proof fn can_be_true_value(expression: Expression, truths: [Ratio], inputs: [Ran
       can_be_true_value(operand, truths, inputs)
       if operand.true_value(truths) is some(x) {
         can_be_equal(operand, x, Ratio { top: 0, bottom: 1 }, inputs)
-        prove unary.true_value(x) is some(y) and unary.gives(x, y)
       }
     }
     :binary(operator, a, b) => {
       can_be_true_value(a, truths, inputs)
       can_be_true_value(b, truths, inputs)
-      if a.true_value(truths) is some(x) and b.true_value(truths) is some(y) {
-        prove operator.gives(x, y, operator.true_value(x, y))
-      }
     }
     :shared(_, part) => can_be_true_value(part.value, truths, inputs)
   }
@@ -229,25 +206,10 @@ proof fn can_be_equal(expression: Expression, x: Ratio, z: Ratio, inputs: [Range
   claim if expression.can_be(x, inputs) and x.equals(z) { expression.can_be(z, inputs) }
 
   can_be_by_operands(expression, inputs)
-  prove every y: Ratio {
-    if y.equals(x) and x.equals(z) { y.equals(z) }
-  } by {
-    ratio.equality_is_transitive(y, x, z)
-  }
 
   match expression {
-    :constant(_) => {}
+    :constant(_) | :unary(_, _) | :binary(_, _, _) => {}
     :input(at) => if inputs.get(at) is some(some(range)) { range.holds_equal(x, z) }
-    :unary(unary, _) => {
-      prove every y: Ratio {
-        if unary.gives(y, x) and x.equals(z) { unary.gives(y, z) }
-      }
-    }
-    :binary(operator, _, _) => {
-      prove every a: Ratio, b: Ratio {
-        if operator.gives(a, b, x) and x.equals(z) { operator.gives(a, b, z) }
-      }
-    }
     :shared(_, part) => can_be_equal(part.value, x, z, inputs)
   }
 }

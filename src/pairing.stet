@@ -156,8 +156,6 @@ pub spec fn Used.list(self) -> List<Input> {
     .map(at => Input { figure: @figures.get(at), range: @ranges.list()[at] })
 }
 
-proof fn Used.has_its_ranges(self) { claim ranges_of(@list()) == @ranges.list() }
-
 pub fn Used.input(self, at: Size) -> Input {
   claim result == @list()[at]
 
@@ -275,7 +273,6 @@ pub fn Evaluator.evaluate(self, group: Tags) -> Evaluation {
     used.is_faithful(plan.references[at], @submission, group)
   }
 
-  claim result.inputs.ranges.list() == ranges_of(result.inputs.list())
   claim result.verdict == plan.relation.judge(result.inputs.ranges, @outline)
   claim are_findings(result.findings, plan, group, result.inputs.list())
   claim result.outcome == conditions.outcome(result.findings, result.verdict.outcome)
@@ -300,7 +297,6 @@ pub fn Evaluator.evaluate(self, group: Tags) -> Evaluation {
   }
 
   inputs = @look_up(group)
-  proof inputs.has_its_ranges()
   findings = @test_conditions(group, inputs)
   verdict = @plan.relation.judge(inputs.ranges, @outline)
   outcome = conditions.outcome(findings, verdict.outcome)

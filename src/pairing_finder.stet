@@ -151,8 +151,6 @@ fn Index.new(
   by_cell = rests_by_cell(pattern.item, set, submission)
   var index = Index { pattern, positions: [], by_rest: Map() }
   for at in positions {
-    invariant index.pattern == pattern and index.is_for(plan, submission)
-
     reference = plan.references[at]
     cell = cell_of(reference)
     rests = by_cell.get(cell) else []

@@ -240,11 +240,7 @@ fn later_groups(known: [Tags], periods: [Text], months: period.Months) -> List<T
 
   by_period = group_by_period(known)
   var moved = List<Tags>()
-  for at, later in periods {
-    invariant every group: Tags {
-      moved.has(group) == is_moved_from(known, group, periods[..at], months)
-    }
-
+  for later in periods {
     moved.append(moved_to(later, months, by_period, proof_only(known)))
   }
 

@@ -9,14 +9,6 @@ proof fn period_is_reported(group: Tags, plan: Plan, submission: Submission) {
   }
 }
 
-proof fn tag_leads_to(group: Tags, lead: Lead, tag: Tag, varied: [Text], submission: Submission) {
-  claim if lead.tags == [tag]
-      and group.get(tag.dimension) == tag.value
-      and is_reported_for(lead.item, group, varied, submission) {
-    lead.leads_to(group, varied, submission)
-  }
-}
-
 proof fn brackets_lead_to(
   group: Tags,
   figure: Figure,
@@ -43,11 +35,7 @@ proof fn brackets_lead_to(
   }
 
   opening = figure.tags.without(plan.varied)
-  prove is_group_of(opening, figure.tags, plan.varied)
   prove lead.leads_to(opening, plan.varied, submission)
-  prove every dimension: Text {
-    dimension == period.dimension or group.get(dimension) == opening.get(dimension)
-  }
 
   prove every override in reference.overrides {
     if override.dimension == period.dimension and override.choice is :earlier(months) {
@@ -56,7 +44,6 @@ proof fn brackets_lead_to(
   }
 
   tags.equal_if_they_agree(group, opening)
-  prove comes_from(group, opening, plan)
 }
 
 proof fn splits_by_pattern(
@@ -71,15 +58,6 @@ proof fn splits_by_pattern(
   require are_set_by(set, pattern), is_cell_of(cell, reference.overrides)
   claim figure_tags.only(set) == cell
   claim obeys(figure_tags.without(set), pattern.overrides, group)
-
-  prove every dimension: Text {
-    set.has(dimension)
-      == any o in reference.overrides { o.dimension == dimension and o.choice is not :earlier(_) }
-  }
-
-  prove every tag: Tag {
-    figure_tags.list.has(tag) == (figure_tags.get(tag.dimension) == tag.value)
-  }
 
   is_only(cell, figure_tags, set)
 }

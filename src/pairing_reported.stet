@@ -144,10 +144,6 @@ fn Surveys.of(edit self, plan: Plan, submission: Submission) -> List<Frozen<Surv
     all.push(@made[key])
   }
 
-  prove every item: Text {
-    items.has(item) == any reference in plan.references { reference.item == item }
-  }
-
   all
 }
 
@@ -295,16 +291,6 @@ fn leads_by_list(
   leads = leads_for(items, span.dimension, values)
   prove every item: Text {
     items.has(item) == any reference in plan.references { reference.item == item }
-  }
-
-  prove every opening: Tags, lead: Lead, value: Text {
-    if lead.tags == [Tag { dimension: span.dimension, value }]
-        and opening.get(span.dimension) == value
-        and is_reported_for(lead.item, opening, plan.varied, submission) {
-      lead.leads_to(opening, plan.varied, submission)
-    }
-  } by {
-    tag_leads_to(opening, lead, Tag { dimension: span.dimension, value }, plan.varied, submission)
   }
 
   prove every opening: Tags, item: Text, value: Text {
