@@ -46,6 +46,7 @@ done <<'END'
 100000 for each row in (ODD): amount <= amount[row = EVEN]
 90000 for each currency except (C1), row in (EVEN): amount >= amount[period - 1 year] or 0
 10000 : sum(amount[row = ODD] over currency) <= sum(amount over row in (ODD, EVEN), currency)
+10000 : amount[row = ODD, currency = C1] <= sum(amount[row = none] over currency)
 END
 
 # And it holds if another part of the return gives the item 50,000 more groups.
@@ -53,5 +54,10 @@ awk 'BEGIN {
   print "item,period,counterparty,row,value"
   for (n = 1; n <= 50000; n++) print "amount,2026,c" n ",open,1"
 }' > open.csv
-expect_passes 50000 ': amount[row = ODD] <= amount[row = EVEN]' cells.csv open.csv
-expect_passes 50000 ': amount[row = EVEN] >= amount[row = ODD, period - 1 year] or 0' cells.csv open.csv
+while read -r count check; do
+  expect_passes "$count" "$check" cells.csv more.csv open.csv
+done <<'END'
+100000 : amount[row = ODD] <= amount[row = EVEN]
+100000 : amount[row = ODD] <= amount
+100000 : amount[row = EVEN] >= amount[row = ODD, period - 1 year] or 0
+END
