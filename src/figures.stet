@@ -28,9 +28,21 @@ pub type Submission {
     every tags, figure in own.by_tags { figure.item == item and figure.tags == tags }
   }
 
-// `by_tag` has the positions in `by_tags` of the figures that have each tag.
-// `common` has the dimensions that all of them have.
-type ItemFigures { by_tags: Map<Tags, Figure>, by_tag: Map<Tag, List<Size>>, common: List<Text> }
+// `by_tag` has the positions in `by_tags` of the figures that have each tag, and `by_dimensions` of
+// those that have just each list of dimensions. `common` has the dimensions that all of them have.
+type ItemFigures {
+  by_tags: Map<Tags, Figure> = Map(),
+  by_tag: Map<Tag, List<Size>> = Map(),
+  by_dimensions: Map<List<Text>, List<Size>> = Map(),
+  common: List<Text> = [],
+}
+  claim every at in 0..@by_tags.size {
+    any dimensions: List<Text> {
+      are_dimensions_of(dimensions, @by_tags.key_at(at))
+        and is_filed(@by_dimensions, dimensions, at)
+    }
+  }
+
   claim every dimension: Text {
     @common.has(dimension)
       == (not @by_tags.is_empty() and every tags, _ in @by_tags { tags.get(dimension) is not none })
@@ -44,13 +56,41 @@ spec fn is_indexed(by_tag: Map<Tag, List<Size>>, tag: Tag, at: Int) -> Bool {
   by_tag.get(tag) is some(positions) and positions.has(at)
 }
 
-fn ItemFigures.new() -> ItemFigures { ItemFigures { by_tags: Map(), by_tag: Map(), common: [] } }
+spec fn are_dimensions_of(dimensions: [Text], tags: Tags) -> Bool {
+  opaque
+  every dimension: Text {
+    dimensions.has(dimension) == (tags.get(dimension) is not none)
+  }
+}
+
+spec fn is_filed(
+  by_dimensions: Map<List<Text>, List<Size>>,
+  dimensions: List<Text>,
+  at: Int,
+) -> Bool {
+  by_dimensions.get(dimensions) is some(positions) and positions.has(at)
+}
 
 fn ItemFigures.put(edit self, take figure: Figure) {
-  if @by_tags.is_empty() { @common = figure.tags.list.map(tag => tag.dimension) }
-  @common.retain(dimension => figure.tags.get(dimension) is not none)
-  if not @by_tags.has(figure.tags) { add_to_index(edit @by_tag, figure.tags.list, @by_tags.size) }
+  if not @by_tags.has(figure.tags) {
+    dimensions = figure.tags.list.map(tag => tag.dimension)
+    prove are_dimensions_of(dimensions, figure.tags)
+    if @by_tags.is_empty() { @common = dimensions }
+    @common.retain(dimension => dimensions.has(dimension))
+    add_to_index(edit @by_tag, figure.tags.list, @by_tags.size)
+    add_to_file(edit @by_dimensions, dimensions, @by_tags.size)
+  }
+
   @by_tags.put(figure.tags, figure)
+}
+
+fn add_to_file(edit by_dimensions: Map<List<Text>, List<Size>>, own: List<Text>, position: Size) {
+  claim every dimensions: List<Text>, at: Size {
+    is_filed(by_dimensions, dimensions, at)
+      == (is_filed(old by_dimensions, dimensions, at) or (at == position and dimensions == own))
+  }
+
+  by_dimensions.get_or_insert(own, []).push(position)
 }
 
 fn add_to_index(edit by_tag: Map<Tag, List<Size>>, tags: [Tag], position: Size) {
@@ -126,7 +166,7 @@ pub fn Submission.add(edit self, take figure: Figure) {
     @undated[figure.item] = figure.source
   }
 
-  @dimensions.extend(figure.tags.list.map(tag => tag.dimension))
+  for tag in figure.tags.list { @dimensions.add(tag.dimension) }
   @all_tags.extend(figure.tags.list)
   if @find(figure.item, figure.tags) is some(earlier) and earlier.amount is some(known) {
     if figure.amount is some(amount) and not amount.range.is_same(known.range) {
@@ -136,7 +176,7 @@ pub fn Submission.add(edit self, take figure: Figure) {
     return
   }
 
-  @by_item.get_or_insert(figure.item, ItemFigures.new()).put(figure)
+  @by_item.get_or_insert(figure.item, ItemFigures {}).put(figure)
 }
 
 pub fn Submission.find(self, item: Str, tags: Tags) -> read Figure? {
@@ -190,32 +230,98 @@ pub fn Submission.tags_of(self, item: Str) -> List<Tags> {
   own.by_tags.keys()
 }
 
-// Returns how many figures `tags_having` would look at.
-pub fn Submission.search_size(self, item: Str, wanted: [Tag]) -> Size {
-  own = @by_item.get(item) else return 0
-  wanted.map(tag => own.by_tag.get(tag)?.size else 0).min() else own.by_tags.size
+// Asks for the item's figures that have all of `tags`, some value for each dimension in `having`,
+// and none for those in `lacking`.
+pub data Query { item: Text, tags: List<Tag>, having: List<Text> = [], lacking: List<Text> = [] }
+
+pub spec fn Query.fits(self, tags: Tags) -> Bool {
+  (every tag in @tags { tags.list.has(tag) })
+    and (every dimension in @having { tags.get(dimension) is not none })
+    and every dimension in @lacking { tags.get(dimension) is none }
 }
 
-// Returns the tags of each of the item's figures that has all of `wanted`. It looks only at those
-// that have the rarest of them.
-pub fn Submission.tags_having(self, item: Str, wanted: [Tag]) -> List<Tags> {
+pub fn Query.with_tag(self, tag: Tag) -> Query {
+  claim result.item == @item
+  claim every tags: Tags { result.fits(tags) == (@fits(tags) and tags.list.has(tag)) }
+
+  Query { ..self, tags: @tags + [tag] }
+}
+
+fn Query.admits(self, tags: Tags) -> Bool {
+  claim result == @fits(tags)
+
+  @tags.all(tag => tags.list.has(tag))
+    and @having.all(dimension => tags.get(dimension) is not none)
+    and @lacking.all(dimension => tags.get(dimension) is none)
+}
+
+fn Query.allows(self, dimensions: [Text]) -> Bool {
   claim every tags: Tags {
-    result.has(tags)
-      == (@find(item, tags) is not none and every tag in wanted { tags.list.has(tag) })
+    if are_dimensions_of(dimensions, tags) and @fits(tags) { result }
   }
 
-  own = @by_item.get(item) else return []
-  rarest = wanted.min_by(tag => own.by_tag.get(tag)?.size else 0) else return own.by_tags.keys()
+  @having.all(dimension => dimensions.has(dimension))
+    and not @lacking.any(dimension => dimensions.has(dimension))
+}
+
+// Returns how many figures `search` would look at.
+pub fn Submission.search_size(self, query: Query) -> Int {
+  own = @by_item.get(query.item) else return 0
+  if own.best_tag(query) is some(tag) { own.count_with(tag) } else { own.count_allowed(query) }
+}
+
+// Returns the tags of each figure that fits the query.
+pub fn Submission.search(self, query: Query) -> List<Tags> {
+  claim every tags: Tags {
+    result.has(tags) == (@find(query.item, tags) is not none and query.fits(tags))
+  }
+
+  own = @by_item.get(query.item) else return []
+  positions = own.positions_near(query)
   prove every tags: Tags {
-    if own.by_tags.has(tags) and tags.list.has(rarest) {
+    if own.by_tags.has(tags) and query.fits(tags) {
       own.by_tags.position(tags) is some(at)
         and own.by_tags.key_at(at) == tags
-        and is_indexed(own.by_tag, rarest, at)
+        and positions.has(at)
     }
   }
 
-  positions = own.by_tag.get(rarest) else return []
-  positions
-    .filter(at => wanted.all(tag => own.by_tags.key_at(at).list.has(tag)))
-    .map(at => own.by_tags.key_at(at))
+  positions.filter(at => query.admits(own.by_tags.key_at(at))).map(at => own.by_tags.key_at(at))
+}
+
+fn ItemFigures.positions_near(self, query: Query) -> List<Size> {
+  claim every at in 0..@by_tags.size {
+    if query.fits(@by_tags.key_at(at)) { result.has(at) }
+  }
+
+  if @best_tag(query) is some(tag) { return @by_tag.get(tag) else [] }
+  var found = List<Size>()
+  for dimensions, positions in @by_dimensions {
+    if query.allows(dimensions) { found.extend(positions) }
+  }
+
+  found
+}
+
+// Returns the query's rarest tag, unless fewer figures have the dimensions that it asks for.
+fn ItemFigures.best_tag(self, query: Query) -> read Tag? {
+  from query
+  claim if result is some(tag) { query.tags.has(tag) }
+
+  rarest = query.tags[try query.tags.find_min_by(tag => @count_with(tag))]
+  count = @count_with(rarest)
+
+  // Counting those others mustn't take longer than the search itself.
+  if count <= @by_dimensions.size or count <= @count_allowed(query) { rarest } else { none }
+}
+
+fn ItemFigures.count_with(self, tag: Tag) -> Size { @by_tag.get(tag)?.size else 0 }
+
+fn ItemFigures.count_allowed(self, query: Query) -> Int {
+  var count = 0
+  for dimensions, positions in @by_dimensions {
+    if query.allows(dimensions) { count += positions.size }
+  }
+
+  count
 }

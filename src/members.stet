@@ -1,6 +1,6 @@
 // Finds what an `over` runs through.
 import ./checks { Formula, Override, Reference, Span }
-import ./figures { Submission }
+import ./figures { Query, Submission }
 import ./tags { Tag, Tags }
 
 // A member has a value for each of the spans, and nothing else. Its values for those without a list
@@ -243,46 +243,50 @@ fn within_reach(reference: Reference, spans: [Span], submission: Submission) -> 
     if could_pick(reference, tags, spans, submission) { result.has(tags) }
   }
 
-  named = reference.named_tags()
+  query = Query {
+    item: reference.item,
+    tags: reference.named_tags(),
+    having: spans.map(span => span.dimension),
+    lacking: reference.overrides.filter(o => o.choice == :absent).map(o => o.dimension),
+  }
+
   prove every tags: Tags {
-    if could_pick(reference, tags, spans, submission) {
-      every tag in named { tags.list.has(tag) }
-    }
+    if could_pick(reference, tags, spans, submission) { query.fits(tags) }
   }
 
-  if spans.first_where(span => is_narrower(span, reference.item, named, submission)) is some(span)
+  if spans.first_where(span => is_narrower(span, query, submission)) is some(span)
       and span.values is :listed(values) {
-    return with_any_value(reference.item, named, span.dimension, values, submission)
+    return with_any_value(query, span.dimension, values, submission)
   }
 
-  submission.tags_having(reference.item, named)
+  submission.search(query)
 }
 
-// Returns whether the span has a list that leads to fewer figures than the tags do.
-fn is_narrower(span: Span, item: Str, named: [Tag], submission: Submission) -> Bool {
+// Returns whether the span has a list that leads to fewer figures than the query alone does.
+fn is_narrower(span: Span, query: Query, submission: Submission) -> Bool {
   :listed(values) = span.values else return false
-  limit = submission.search_size(item, named)
+  limit = submission.search_size(query)
   values.size < limit
-    and limit > values.sum(value => {
-      submission.search_size(item, [Tag { dimension: span.dimension, value }])
-    })
+    and limit > values.sum(value => submission.search_size(query.with_tag(Tag {
+      dimension: span.dimension,
+      value,
+    })))
 }
 
 fn with_any_value(
-  item: Str,
-  named: [Tag],
+  query: Query,
   dimension: Str,
   values: [Text],
   submission: Submission,
 ) -> List<Tags> {
   claim every tags: Tags {
     result.has(tags)
-      == (submission.find(item, tags) is not none
-        and (every tag in named { tags.list.has(tag) })
+      == (submission.find(query.item, tags) is not none
+        and query.fits(tags)
         and any value in values { tags.list.has(Tag { dimension, value }) })
   }
 
-  values.flat_map(value => submission.tags_having(item, [Tag { dimension, value }] + copy named))
+  values.flat_map(value => submission.search(query.with_tag(Tag { dimension, value })))
 }
 
 fn stem_of(reported: Tags, unlisted: [Text]) -> Tags {

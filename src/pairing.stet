@@ -4,7 +4,7 @@ part pairing_conditions, pairing_finder, pairing_groups, pairing_lemmas, pairing
 import ./checks { Check, Choice, Override, Reference, Span }
 import ./conditions { Finding, Test, Truth }
 import ./expression { Outcome, Outline, Relation, Verdict }
-import ./figures { Figure, Submission }
+import ./figures { Figure, Query, Submission }
 import ./fraction { Fraction }
 import ./inputs { Inputs }
 import ./period

@@ -13,21 +13,15 @@ proof fn brackets_lead_to(
   group: Tags,
   figure: Figure,
   reference: Reference,
-  lead: Lead,
+  lead: Query,
   plan: Plan,
   submission: Submission,
 ) {
   require is_due(group, plan, submission), belongs(figure, reference, submission, group)
   require plan.references.has(reference), stays_in_group(reference, plan.varied)
-  require lead.item == reference.item
-  require every tag in lead.tags {
-    any override in reference.overrides {
-      override.dimension == tag.dimension and override.choice == :value(tag.value)
-    }
-  }
-
+  require is_lead_of(lead, reference, plan.varied)
   claim any opening: Tags {
-    lead.leads_to(opening, plan.varied, submission) and comes_from(group, opening, plan)
+    leads_to(lead, opening, plan.varied, submission) and comes_from(group, opening, plan)
   }
 
   prove every dimension: Text {
@@ -35,7 +29,7 @@ proof fn brackets_lead_to(
   }
 
   opening = figure.tags.without(plan.varied)
-  prove lead.leads_to(opening, plan.varied, submission)
+  prove leads_to(lead, opening, plan.varied, submission)
 
   prove every override in reference.overrides {
     if override.dimension == period.dimension and override.choice is :earlier(months) {

@@ -210,30 +210,30 @@ fn surveyed_groups(plan: Plan, submission: Submission, all: [Frozen<Survey>]) ->
   found
 }
 
-// Leads to those of the item's figures that have all of the tags.
-type Lead { item: Text, tags: List<Tag> }
-
-spec fn Lead.leads_to(self, group: Tags, varied: [Text], submission: Submission) -> Bool {
+// A lead is a query whose figures' groups are worth looking at.
+spec fn leads_to(lead: Query, group: Tags, varied: [Text], submission: Submission) -> Bool {
   opaque
   any tags: Tags {
-    submission.find(@item, tags) is not none
-      and (every tag in @tags { tags.list.has(tag) })
+    submission.find(lead.item, tags) is not none
+      and lead.fits(tags)
       and is_group_of(group, tags, varied)
   }
 }
 
-fn Lead.groups(self, varied: [Text], submission: Submission) -> List<Tags> {
-  claim every group: Tags { result.has(group) == @leads_to(group, varied, submission) }
-
-  submission.tags_having(@item, @tags).map(tags => group_of(tags, varied))
-}
-
-fn groups_led_to(leads: [Lead], varied: [Text], submission: Submission) -> List<Tags> {
+fn groups_of(lead: Query, varied: [Text], submission: Submission) -> List<Tags> {
   claim every group: Tags {
-    result.has(group) == any lead in leads { lead.leads_to(group, varied, submission) }
+    result.has(group) == leads_to(lead, group, varied, submission)
   }
 
-  leads.flat_map(lead => lead.groups(varied, submission))
+  submission.search(lead).map(tags => group_of(tags, varied))
+}
+
+fn groups_led_to(leads: [Query], varied: [Text], submission: Submission) -> List<Tags> {
+  claim every group: Tags {
+    result.has(group) == any lead in leads { leads_to(lead, group, varied, submission) }
+  }
+
+  leads.flat_map(lead => groups_of(lead, varied, submission))
 }
 
 // The group is the opening itself, or one of the check's steps back from it reaches that.
@@ -243,7 +243,7 @@ spec fn comes_from(group: Tags, opening: Tags, plan: Plan) -> Bool {
 }
 
 // They're for the check's items, and each group that's due comes from one that they lead to.
-spec fn are_enough(leads: [Lead], plan: Plan, submission: Submission) -> Bool {
+spec fn are_enough(leads: [Query], plan: Plan, submission: Submission) -> Bool {
   opaque
   (every lead in leads {
     any reference in plan.references { reference.item == lead.item }
@@ -253,16 +253,16 @@ spec fn are_enough(leads: [Lead], plan: Plan, submission: Submission) -> Bool {
     }
 }
 
-spec fn is_led_to(group: Tags, leads: [Lead], plan: Plan, submission: Submission) -> Bool {
+spec fn is_led_to(group: Tags, leads: [Query], plan: Plan, submission: Submission) -> Bool {
   any lead in leads {
     any opening: Tags {
-      lead.leads_to(opening, plan.varied, submission) and comes_from(group, opening, plan)
+      leads_to(lead, opening, plan.varied, submission) and comes_from(group, opening, plan)
     }
   }
 }
 
 // Returns the leads that take the least work to follow, if that's less than `limit`.
-fn shortcut(plan: Plan, submission: Submission, limit: Int) -> List<Lead>? {
+fn shortcut(plan: Plan, submission: Submission, limit: Int) -> List<Query>? {
   claim if result is some(leads) { are_enough(leads, plan, submission) }
 
   figures: ProofOnly<Submission> = proof_only(submission)
@@ -279,7 +279,7 @@ fn leads_by_list(
   plan: Plan,
   submission: ProofOnly<Submission>,
   limit: Int,
-) -> List<Lead>? {
+) -> List<Query>? {
   proved require plan.scope.has(span)
   claim if result is some(leads) { are_enough(leads, plan, submission) }
 
@@ -298,13 +298,13 @@ fn leads_by_list(
         and values.has(value)
         and opening.get(span.dimension) == value
         and is_reported_for(item, opening, plan.varied, submission) {
-      any lead in leads { lead.leads_to(opening, plan.varied, submission) }
+      any lead in leads { leads_to(lead, opening, plan.varied, submission) }
     }
   }
 
   prove every opening: Tags {
     if is_reported(opening, plan, submission) and span.covers(opening) {
-      any lead in leads { lead.leads_to(opening, plan.varied, submission) }
+      any lead in leads { leads_to(lead, opening, plan.varied, submission) }
     }
   }
 
@@ -321,27 +321,24 @@ fn leads_by_list(
   leads
 }
 
-fn leads_for(items: [Text], dimension: Str, values: [Text]) -> List<Lead> {
+fn leads_for(items: [Text], dimension: Str, values: [Text]) -> List<Query> {
   claim every lead in result { items.has(lead.item) }
   claim every item: Text, value: Text {
     if items.has(item) and values.has(value) {
-      any lead in result {
-        lead.item == item and lead.tags == [Tag { dimension, value }]
-      }
+      any lead in result { lead == Query { item, tags: [Tag { dimension, value }] } }
     }
   }
 
-  items.flat_map(item => values.map(value => Lead { item, tags: [Tag { dimension, value }] }))
+  items.flat_map(item => values.map(value => Query { item, tags: [Tag { dimension, value }] }))
 }
 
 // In each group, some reference finds a figure that has what it asks for.
-fn leads_by_brackets(plan: Plan, submission: ProofOnly<Submission>, limit: Int) -> List<Lead>? {
+fn leads_by_brackets(plan: Plan, submission: ProofOnly<Submission>, limit: Int) -> List<Query>? {
   claim if result is some(leads) { are_enough(leads, plan, submission) }
 
   if plan.references.size >= limit { return none }
   if not plan.references.all(reference => stays_in_group(reference, plan.varied)) { return none }
-  leads =
-    plan.references.map(reference => Lead { item: reference.item, tags: reference.named_tags() })
+  leads = plan.references.map(reference => lead_of(reference, plan.varied))
   prove every group: Tags, figure: Figure, at: Size {
     if is_due(group, plan, submission)
         and at < leads.size
@@ -355,8 +352,27 @@ fn leads_by_brackets(plan: Plan, submission: ProofOnly<Submission>, limit: Int) 
   leads
 }
 
-fn work(leads: [Lead], submission: Submission) -> Int {
-  leads.sum(lead => submission.search_size(lead.item, lead.tags))
+// An item that gives no value for a varied dimension means the figure without it.
+fn lead_of(reference: Reference, varied: [Text]) -> Query {
+  claim is_lead_of(result, reference, varied)
+
+  lacking = varied.filter(dimension => {
+    reference.overrides.all(o => o.dimension != dimension or o.choice == :absent)
+  })
+
+  Query { item: reference.item, tags: reference.named_tags(), lacking }
+}
+
+spec fn is_lead_of(lead: Query, reference: Reference, varied: [Text]) -> Bool {
+  lead.item == reference.item and every tags: Tags, group: Tags {
+    if obeys(tags, reference.overrides, group) and every own in varied { group.get(own) is none } {
+      lead.fits(tags)
+    }
+  }
+}
+
+fn work(leads: [Query], submission: Submission) -> Int {
+  leads.sum(lead => submission.search_size(lead))
 }
 
 // Its figure is in the group itself, or a step before it, unlike `capital[counterparty = none]`
