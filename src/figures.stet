@@ -286,7 +286,18 @@ pub fn Submission.search(self, query: Query) -> List<Tags> {
     }
   }
 
-  positions.filter(at => query.admits(own.by_tags.key_at(at))).map(at => own.by_tags.key_at(at))
+  var found = List<Tags>()
+  for done, at in positions {
+    invariant every tags in found { own.by_tags.has(tags) and query.fits(tags) }
+    invariant every earlier in positions[..done] {
+      0 <= earlier < own.by_tags.size
+        and (found.has(own.by_tags.key_at(earlier)) or not query.fits(own.by_tags.key_at(earlier)))
+    }
+
+    if query.admits(own.by_tags.key_at(at)) { found.push(own.by_tags.key_at(at)) }
+  }
+
+  found
 }
 
 fn ItemFigures.positions_near(self, query: Query) -> List<Size> {
@@ -297,6 +308,12 @@ fn ItemFigures.positions_near(self, query: Query) -> List<Size> {
   if @best_tag(query) is some(tag) { return @by_tag.get(tag) else [] }
   var found = List<Size>()
   for dimensions, positions in @by_dimensions {
+    invariant every done: List<Text>, at: Size {
+      if is_filed(@by_dimensions, done, at) and not _rest.has(done) and query.allows(done) {
+        found.has(at)
+      }
+    }
+
     if query.allows(dimensions) { found.extend(positions) }
   }
 
