@@ -114,7 +114,7 @@ Items and the values of dimensions are compared as text, and their case matters.
 - **Steps back** are in months, quarters or years, from periods such as `2026-12-31`, `2026-12`, `2026-Q4` or `2026`. The end of a month steps back to the end of a month.
 - **Outcomes.** A check fails only if no values in the two sides' ranges satisfy it. It lacks data if a figure is missing, or a divisor could be zero. Its conditions can change that, as below.
 
-200 checks on 100,000 figures take a few seconds, and a total inside an `over` is added up only once. The work grows with the number of groups times the figures in each, so with `for each` on thousands of values, compare with a reported total and not with a sum over those same values.
+200 checks on 100,000 figures take a few seconds, and so do 5,000 small ones on cells that share one item. A total inside an `over` is added up only once. The members of an `over` that a group doesn't have take next to no time, unless its evaluation is printed, which lists them all. So use `--problems` if each of thousands of groups has its own members. The work grows with the number of groups times the figures in each, so with `for each` on thousands of values, compare with a reported total and not with a sum over those same values.
 
 ## Conditions
 
@@ -168,7 +168,7 @@ These are proved of every run that finishes without a crash. The proofs start fr
 - **An item without its dimension.** The program finds just the items and dimensions for which the check varies the dimension, some use of the item gets no value for it, and the item has rows that all have it. It finds each pair once. That a step back gives each use its period is part of reading checks, which is only tested.
 
 The rest is only tested:
-- reading checks, and reading a row into its tags and its range, whose middle is the row's number
+- reading checks, including which numbers are refused, and reading a row into its tags and its range, whose middle is the row's number
 - which period a step back reaches, which is compared with a plain calendar
 - that the command evaluates every group that was found, and its report, its exit code and the rest of its totals
 - that `--period` changes no warning and nothing in an evaluation that stays, and when it's refused
@@ -176,6 +176,6 @@ The rest is only tested:
 - that the order of rows and columns doesn't matter
 - how long it takes
 
-Three tests compare the whole program with a slow, separate model: the groups, outcomes, conditions, ranges, figures, warnings and exit code. They draw every operation, with an `over` up to three deep and up to three conditions, on small whole numbers in four dimensions whose periods are years. One of them runs with `--period`, and compares that with the report on all periods too.
+Four tests compare the whole program with a slow, separate model: the groups, outcomes, conditions, ranges, figures, warnings and exit code. They draw every operation, with an `over` up to three deep and up to three conditions, on small whole numbers in four dimensions whose periods are years. One of them runs with `--period`, and compares that with the report on all periods too. Another scatters the figures, so that each group has few of an `over`'s members.
 
-Checked on every call, and not proved: that a common divisor of two denominators divides both, that a condition whose sides have ranges also has a value as submitted, and that no dimension is set twice for one figure or named twice in one `over`.
+Checked on every call, and not proved: that a common divisor of two denominators divides both, that a condition whose sides have ranges also has a value as submitted, that each position in an index has a figure or a reference, and that no dimension is set twice for one figure or named twice in one `over`.
