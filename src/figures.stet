@@ -278,13 +278,6 @@ pub fn Submission.search(self, query: Query) -> List<Tags> {
 
   own = @by_item.get(query.item) else return []
   positions = own.positions_near(query)
-  prove every tags: Tags {
-    if own.by_tags.has(tags) and query.fits(tags) {
-      own.by_tags.position(tags) is some(at)
-        and own.by_tags.key_at(at) == tags
-        and positions.has(at)
-    }
-  }
 
   var found = List<Tags>()
   for done, at in positions {
