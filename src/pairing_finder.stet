@@ -91,6 +91,7 @@ fn by_pattern(references: [Reference]) -> Map<Reference, List<Size>> {
   for at, reference in references {
     invariant every pattern, positions in all { have_pattern(positions, references, pattern) }
 
+    if reference.overrides.is_empty() { continue }  // It's no member of an `over`.
     all.get_or_insert(pattern_of(reference), []).push(at)
   }
 

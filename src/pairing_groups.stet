@@ -126,14 +126,16 @@ pub fn groups(
     tags.equal_if_they_agree(result[i], result[j])
   }
 
-  var found = candidates(plan, submission, edit surveys).keys()
+  var found = candidates(plan, submission, edit surveys).into_list()
   found.retain(group => stays(group, only_period) and is_in_scope(group, plan))
   prove every group: Tags {
     (found.has(group) and has_figure(group, plan, submission))
       == (is_due(group, plan, submission) and not is_left_out(group, only_period))
   }
 
-  with_figures(found, plan, submission).sorted()
+  keep_those_with_figures(edit found, plan, submission)
+  found.sort()
+  found
 }
 
 fn is_in_scope(group: Tags, plan: Plan) -> Bool {
@@ -295,15 +297,15 @@ fn moved_to(
   openings.map(group => group.setting(period.dimension, later))
 }
 
-fn with_figures(all: [Tags], plan: Plan, submission: Submission) -> List<Tags> {
+fn keep_those_with_figures(edit all: List<Tags>, plan: Plan, submission: Submission) {
   claim every group: Tags {
-    result.has(group) == (all.has(group) and has_figure(group, plan, submission))
+    all.has(group) == ((old all).has(group) and has_figure(group, plan, submission))
   }
 
-  claim if all.all_distinct(group => group) { result.all_distinct(group => group) }
+  claim if (old all).all_distinct(group => group) { all.all_distinct(group => group) }
 
   finder = Finder(plan, submission, all.size)
-  all.filter(group => finds_figure(plan, submission, group, finder))
+  all.retain(group => finds_figure(plan, submission, group, finder))
 }
 
 fn finds_figure(plan: Plan, submission: Submission, group: Tags, finder: Finder) -> Bool {
