@@ -165,7 +165,7 @@ These are proved of every run that finishes without a crash. The proofs start fr
 - **Listed values.** If the totals count nothing as lacking data, each value that a `for each` lists is in at least one of that check's groups that `--period` keeps, unless it's a period that `--period` leaves out. It needn't be in every period.
 - **Over.** An `over` counts each of its values, or combinations of values, exactly once. With a list, it runs through just the listed values, and leaves out any other that's reported. Without one, it runs through just those that its figures are reported with and that aren't excepted. Inside another `over`, that's only those reported with the outer one's value, unless it's a total that ignores that value. It doesn't run through a row that lacks one of its dimensions. If there's nothing to run through, its figures are missing.
 - **Unknown names.** The program finds just the dimensions and values that a check names and that no row of any item has. An unknown dimension stands for its values too. Printing the warnings is only tested.
-- **An item without its dimension.** The program finds just the items and dimensions for which the check varies the dimension, some use of the item gets no value for it, and the item has rows that all have it. It finds each pair once. That a step back gives each use its period is part of reading checks, which is only tested.
+- **An item without its dimension.** The program finds just the items and dimensions for which the check varies the dimension, some use of the item gets no value for it, and the item has rows that all have it. It finds each pair once. Printing that warning is only tested, and so is that a step back gives each use its period.
 
 The rest is only tested:
 - reading checks, including which numbers are refused, and reading a row into its tags and its range, whose middle is the row's number
