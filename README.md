@@ -60,7 +60,7 @@ An evaluation whose group has any other period is left out of the report, the to
 - A check that's left with no evaluation lacks data, as one that no figures match.
 - So does a value that a `for each` lists, if none of the evaluations that stay has it, such as a currency that only last quarter reported. But any other period that it lists gets no entry, whether or not it has figures.
 - The period is compared as text, so `2026-Q4` isn't `2026-12-31`. If no row of any item has it, the run is refused with exit 2. A row with a blank `value` counts.
-- Giving the option twice is refused with exit 2.
+- Giving the option twice is refused with exit 2. So is a bad row, even in a period that's left out.
 
 ## Figures
 
@@ -154,7 +154,7 @@ In JSON, that outcome is `not_applicable`, and `conditions` is `[{"result":"fals
 
 These are proved of every run that finishes without a crash. The proofs start from checks and rows that have been read, and most end at each group's evaluation, before anything is printed.
 - **Rounding alone never fails a check.** If true values within the figures' ranges satisfy its comparison or break one of its conditions, it isn't failed. The arithmetic is exact.
-- **A side's range is no wider than it need be.** It holds just the values that the side can come to, if each use of a figure may take any value in that figure's range. A figure that's used twice is taken twice, so `a - a` isn't exactly 0, and a check that uses one twice can pass though no true values satisfy it.
+- **A side's range is no wider than it need be.** It holds just the values that the side can come to, if each use of a figure may take any value in that figure's range. A figure that's used twice is taken twice, even across the two sides. So if `a` is rounded, `a - a` isn't exactly 0, `a > a` passes and the condition `a = a` is in doubt.
 - **Outcomes.** A check's comparison lacks data just when a divisor could be zero, or a figure that it needs is missing and doesn't count as 0. Otherwise it passes exactly when some value of each side satisfies it, so an equality fails exactly when the ranges don't overlap.
 - **Conditions.** Each condition's result, its sides as submitted, and the outcome that they lead to, are as [Conditions](#conditions) gives them. So an evaluation is not applicable just when a condition that isn't unknown is false as submitted, and a condition that compares a missing figure with no `or 0` is unknown. The number as submitted is taken to be the middle of the figure's range.
 - **A submitted figure is found.** Once a row has been read, no later row loses or changes its number. A second number for it is refused just when the range differs.
