@@ -1223,3 +1223,228 @@ test "with --period, an over still expects a sector that only another period has
     expect result.stdout.ends_with("0 passed, 0 failed, 1 lacking data\n")
   })
 }
+
+test "ranges that only touch satisfy an equality, but not a strict inequality" with scenarios {
+  checks = """
+    check touch: a = b
+    check strict: a > b
+    """
+  figures = """
+    item,value
+    a,100
+    b,101
+    """
+  stdout = """
+    touch: a = b
+
+      PASSED
+        a           100  99.5 to 100.5   a.csv:2
+        b           101  100.5 to 101.5  a.csv:3
+        left side        99.5 to 100.5
+        right side       100.5 to 101.5
+
+    strict: a > b
+
+      FAILED
+        a           100  99.5 to 100.5   a.csv:2
+        b           101  100.5 to 101.5  a.csv:3
+        left side        99.5 to 100.5
+        right side       100.5 to 101.5
+        At best, the sides are equal.
+
+    1 passed, 1 failed, 0 lacking data
+
+    """
+  with_files(checks, figures, () => {
+    expect run_command("checks a.csv") == CommandResult { exit_code: 1, stdout }
+  })
+}
+
+test "an item that's broken down in two separate ways is totaled by each" with scenarios {
+  checks = """
+    check by_sector: loans[country = none] = sum(loans[country = none] over sector)
+    check by_country: loans[sector = none] = sum(loans[sector = none] over country)
+    """
+  figures = """
+    item,sector,country,value
+    loans,,,100
+    loans,firms,,60
+    loans,homes,,40
+    loans,,DE,70
+    loans,,FR,20
+    """
+  stdout = """
+    by_country: loans[sector = none] = sum(loans[sector = none] over country)
+
+      FAILED
+        loans[sector = none, country = none]  100  99.5 to 100.5  a.csv:2
+        loans[sector = none, country = DE]     70  69.5 to 70.5   a.csv:5
+        loans[sector = none, country = FR]     20  19.5 to 20.5   a.csv:6
+        left side                                  99.5 to 100.5
+        right side                                 89 to 91
+        The sides are at least 8.5 apart.
+
+    1 passed, 1 failed, 0 lacking data
+
+    """
+  with_files(checks, figures, () => {
+    expect run_command("--problems checks a.csv") == CommandResult { exit_code: 1, stdout }
+  })
+}
+
+test "a group's few members are found among those of many other groups" with scenarios {
+  checks = """
+    check within: sum(drawn or 0 over facility) <= limit
+    check spread: if limit < 30 then max(drawn or 0 / limit[facility = none] over facility) <= 100%
+    """
+  figures = """
+    item,counterparty,facility,value,rounding
+    limit,c1,,20,exact
+    limit,c2,,20,exact
+    limit,c3,,20,exact
+    limit,c4,,20,exact
+    limit,c5,,20,exact
+    limit,c6,,20,exact
+    drawn,c1,f1,20,
+    drawn,c2,f2,5,
+    drawn,c3,f3,,
+    drawn,c4,f4,19,
+    drawn,c5,f5,12,
+    drawn,c5,f6,10,
+    """
+  stdout = """
+    within: sum(drawn or 0 over facility) <= limit
+
+      FAILED  counterparty = c5
+        drawn[facility = f1]    missing  taken as 0
+        drawn[facility = f2]    missing  taken as 0
+        drawn[facility = f3]    missing  taken as 0
+        drawn[facility = f4]    missing  taken as 0
+        drawn[facility = f5]         12  11.5 to 12.5  a.csv:12
+        drawn[facility = f6]         10  9.5 to 10.5   a.csv:13
+        limit[facility = none]       20  exactly 20    a.csv:6
+        left side                        21 to 23
+        right side                       exactly 20
+        The sides are at least 1 apart.
+
+    11 passed, 1 failed, 0 lacking data
+
+    """
+  with_files(checks, figures, () => {
+    expect run_command("--problems checks a.csv") == CommandResult { exit_code: 1, stdout }
+  })
+}
+
+test "with --period, a currency that has dropped out is checked against its opening balance"
+    with scenarios {
+  check = "check roll: stock or 0 = stock[period - 1 quarter] + flow or 0"
+  figures = """
+    item,period,currency,value
+    stock,2026-03-31,EUR,100
+    stock,2026-03-31,USD,40
+    stock,2026-06-30,EUR,130
+    flow,2026-06-30,EUR,30
+    """
+  stdout = """
+    roll: stock or 0 = stock[period - 1 quarter] + flow or 0
+
+      FAILED  period = 2026-06-30, currency = USD
+        stock                       missing  taken as 0
+        stock[period = 2026-03-31]       40  39.5 to 40.5  a.csv:3
+        flow                        missing  taken as 0
+        left side                            exactly 0
+        right side                           39.5 to 40.5
+        The sides are at least 39.5 apart.
+
+    1 passed, 1 failed, 0 lacking data
+
+    """
+  with_files(check, figures, () => {
+    expect run_command("--problems --period 2026-06-30 checks a.csv")
+      == CommandResult { exit_code: 1, stdout }
+  })
+}
+
+test "a figure that's in two files counts once, and a number replaces a blank" with scenarios {
+  check = "check total: loans = sum(loans over sector)"
+  figures = """
+    item,sector,value
+    loans,,30
+    loans,firms,10
+    loans,homes,
+    """
+  stdout = """
+    total: loans = sum(loans over sector)
+
+      PASSED
+        loans[sector = none]   30  29.5 to 30.5  a.csv:2
+        loans[sector = firms]  10  9.5 to 10.5   a.csv:3
+        loans[sector = homes]  20  19.5 to 20.5  b.csv:3
+        left side                  29.5 to 30.5
+        right side                 29 to 31
+
+    1 passed, 0 failed, 0 lacking data
+
+    """
+  with_files(check, figures, () => {
+    write_file("b.csv", "Value,Rounding,Sector,Item\n10.0,1,firms,loans\n20,,homes,loans\n")
+    expect run_command("checks a.csv b.csv") == CommandResult { stdout }
+  })
+}
+
+test "a share of a grand total lists each figure once" with scenarios {
+  check = "check largest: max(sum(loans over country) / sum(loans over sector, country) over sector) <= 50%"
+  figures = """
+    item,sector,country,value,rounding
+    loans,firms,FR,10,exact
+    loans,homes,DE,15,exact
+    loans,homes,FR,5,exact
+    """
+  stdout = """
+    largest: max(sum(loans over country) / sum(loans over sector, country) over sector) <= 50%
+
+      FAILED
+        loans[country = FR, sector = firms]  10  exactly 10                 a.csv:2
+        loans[country = DE, sector = homes]  15  exactly 15                 a.csv:3
+        loans[country = FR, sector = homes]   5  exactly 5                  a.csv:4
+        left side                                exactly 0.666666666666...
+        right side                               exactly 0.5
+        The sides are at least 0.166666666666... apart.
+
+    0 passed, 1 failed, 0 lacking data
+
+    """
+  with_files(check, figures, () => {
+    expect run_command("checks a.csv") == CommandResult { exit_code: 1, stdout }
+  })
+}
+
+test "--json names a step that lands on no period, and an over with no members" with scenarios {
+  checks = """
+    check step: a >= a[period - 1 month] or 0
+    check parts: a = sum(a over sector)
+    """
+  stdout = `{"check":"step","outcome":"lacking_data","group":{"period":"2026-Q4"},`
+    + `"left":{"low":"4.5","high":"5.5"},"figures":[`
+    + `{"item":"a","varied":{},"value":"5","range":{"low":"4.5","high":"5.5"},"source":"a.csv:2"},`
+    + `{"item":"a","varied":{"period":"1 month earlier"}}],`
+    + `"reason":"The check can't step back by that much from a period of this form."}`
+    + "\n"
+    + `{"check":"parts","outcome":"lacking_data","group":{"period":"2026-Q4"},`
+    + `"left":{"low":"4.5","high":"5.5"},"figures":[`
+    + `{"item":"a","varied":{},"value":"5","range":{"low":"4.5","high":"5.5"},"source":"a.csv:2"},`
+    + `{"item":"a","varied":{"sector":"*"}}],"reason":"1 figure is missing."}`
+    + "\n"
+  stderr = warned([`check parts names the dimension "sector", which no row has`])
+  with_files(checks, "item,period,value\na,2026-Q4,5\n", () => {
+    expect run_command("--json checks a.csv") == CommandResult { exit_code: 3, stdout, stderr }
+  })
+}
+
+test "the same number with another last digit is refused" with scenarios {
+  with_files("check positive: loans > 0", "item,value\nloans,10\n", () => {
+    write_file("b.csv", "item,value\nloans,10.0\n")
+    expect run_command("checks a.csv b.csv")
+      == refused("b.csv:2: this figure has another value or rounding at a.csv:2")
+  })
+}
