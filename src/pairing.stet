@@ -1,5 +1,6 @@
 // Finds the groups of figures that a check applies to, and evaluates it on each.
-part pairing_conditions, pairing_finder, pairing_groups, pairing_lemmas, pairing_reported
+part pairing_conditions, pairing_groups
+part pairing_surveys, pairing_leads, pairing_finder, pairing_finder_lemmas
 
 import ./checks { Check, Choice, Override, Reference, Span }
 import ./conditions { Finding, Test, Truth }

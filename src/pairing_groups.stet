@@ -215,6 +215,49 @@ fn candidates(plan: Plan, submission: Submission, edit surveys: Surveys) -> Set<
   found
 }
 
+proof fn period_is_reported(group: Tags, plan: Plan, submission: Submission) {
+  claim if is_due(group, plan, submission) {
+    any current: Tags {
+      is_reported(current, plan, submission) and have_same_period(current, group)
+    }
+  }
+}
+
+// The group is one of those that are known, or a step back from it reaches one.
+spec fn is_reached(group: Tags, known: [Tags], plan: Plan) -> Bool {
+  known.has(group) or any months: period.Months {
+    steps_back(plan, months) and follows_any(group, known, months)
+  }
+}
+
+// Returns enough of the reported groups to reach each one that's due. They come from the leads if
+// that's quicker, and otherwise from the surveys.
+fn reported_groups(plan: Plan, submission: Submission, all: [Frozen<Survey>]) -> List<Tags> {
+  proved require are_for(all, plan, submission)
+  claim every group in result { is_reported(group, plan, submission) }
+  claim every group: Tags {
+    if is_due(group, plan, submission) { is_reached(group, result, plan) }
+  }
+
+  surveyed_count = all.sum(survey => survey.samples.size)
+  if cheapest_leads(plan, submission, surveyed_count) is some(leads) {
+    return groups_led_to(leads, plan.varied, submission)
+  }
+
+  surveyed_groups(plan, submission, all)
+}
+
+fn group_of(figure_tags: Tags, varied: [Text]) -> Tags {
+  claim is_group_of(result, figure_tags, varied)
+  claim every group: Tags {
+    if is_group_of(group, figure_tags, varied) { group == result }
+  } by {
+    tags.equal_if_they_agree(group, result)
+  }
+
+  figure_tags.without(varied)
+}
+
 fn steps(plan: Plan) -> List<period.Months> {
   claim every months: period.Months { result.has(months) == steps_back(plan, months) }
 

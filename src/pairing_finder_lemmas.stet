@@ -1,44 +1,5 @@
-// Facts that the claims on a check's groups rest on.
+// Why a Finder misses no figure, for the proofs in pairing_finder.stet and of `Evaluator.look_up`.
 part of pairing
-
-proof fn period_is_reported(group: Tags, plan: Plan, submission: Submission) {
-  claim if is_due(group, plan, submission) {
-    any current: Tags {
-      is_reported(current, plan, submission) and have_same_period(current, group)
-    }
-  }
-}
-
-proof fn brackets_lead_to(
-  group: Tags,
-  figure: Figure,
-  reference: Reference,
-  lead: Query,
-  plan: Plan,
-  submission: Submission,
-) {
-  require is_due(group, plan, submission), belongs(figure, reference, submission, group)
-  require plan.references.has(reference), stays_in_group(reference, plan.varied)
-  require is_lead_of(lead, reference, plan.varied)
-  claim any opening: Tags {
-    leads_to(lead, opening, plan.varied, submission) and comes_from(group, opening, plan)
-  }
-
-  prove every dimension: Text {
-    if plan.varied.has(dimension) { group.get(dimension) is none }
-  }
-
-  opening = figure.tags.without(plan.varied)
-  prove leads_to(lead, opening, plan.varied, submission)
-
-  prove every override in reference.overrides {
-    if override.dimension == period.dimension and override.choice is :earlier(months) {
-      steps_back(plan, months) and follows(group, opening, months)
-    }
-  }
-
-  tags.equal_if_they_agree(group, opening)
-}
 
 proof fn splits_by_pattern(
   figure_tags: Tags,
