@@ -1,4 +1,5 @@
-// Finds the groups of figures that a check applies to, and evaluates it on each.
+// Finds the groups of figures that a check applies to, and evaluates it on each. SHORTCUTS.md says
+// how the surveys, the leads and the Finder fit together.
 part pairing_conditions, pairing_groups
 part pairing_surveys, pairing_leads, pairing_finder, pairing_finder_lemmas
 
@@ -191,6 +192,9 @@ spec fn suits(outline: Outline?, relation: Relation, usual: [Range?]) -> Bool {
 pub fn Evaluator.new(plan: Plan, submission: Submission, group_count: Size) -> Evaluator {
   claim identical(result.plan, plan) and identical(result.submission, submission)
 
+  // What's rare depends on the number of groups, so this isn't the Finder that sifted the
+  // candidates. If few of those stayed, that one would call for outlines that cost more than they
+  // save.
   finder = Finder(plan, submission, group_count)
   zeros = finder.rare.filter(at => plan.references[at].is_zero_if_missing)
   usual = plan.references.map(reference => if_missing(reference))

@@ -347,6 +347,7 @@ fn keep_those_with_figures(edit all: List<Tags>, plan: Plan, submission: Submiss
 
   claim if (old all).all_distinct(group => group) { all.all_distinct(group => group) }
 
+  // This one is sized for the candidates. `Evaluator.new` makes its own, for the groups that stay.
   finder = Finder(plan, submission, all.size)
   all.retain(group => finds_figure(plan, submission, group, finder))
 }
