@@ -2,6 +2,7 @@
 part expression_lemmas, expression_outline, expression_outline_lemmas
 
 import ./fraction { Fraction }
+import ./index { Index }
 import ./inputs { Inputs }
 import ./range { Comparison, Range }
 import ./ratio { Ratio }
@@ -389,7 +390,9 @@ fn Relation.sides(self, inputs: Inputs, outline: read Outline?) -> (Range?, Rang
   claim @left.has_range(result.0, inputs.list()) and @right.has_range(result.1, inputs.list())
 
   // There's little to skip if a group has as many figures as there are rare inputs.
-  if outline is some(own) and inputs.found.size < own.places.size { return own.sides(inputs) }
+  if outline is some(own) and inputs.found.size < own.places.by_key.size {
+    return own.sides(inputs)
+  }
 
   var worked: Worked = Map()
   left = @left.range(inputs, proof_only(@parts), edit worked)

@@ -14,7 +14,7 @@ pub type Outline {
   claim @left.is_ready(@places, @parts) and @right.is_ready(@places, @parts)
   claim are_ready(@shared, @places, @parts)
 
-type Places = Map<Size, List<Size>>
+type Places = Index<Size>
 
 // The uses of rare inputs in it are numbered within `start..end`. If they're all 0, the stand-in
 // has the same range as the whole.
@@ -34,7 +34,7 @@ pub spec fn is_zero(inputs: [Range?], at: Size) -> Bool {
 pub spec fn Outline.suits(self, relation: Relation, usual: [Range?]) -> Bool {
   @left.whole() == relation.left
     and @right.whole() == relation.right
-    and every at, _ in @places { is_zero(usual, at) }
+    and every at, _ in @places.by_key { is_zero(usual, at) }
 }
 
 pub fn Outline.new(relation: Relation, rare: Set<Size>) -> Outline {
@@ -56,13 +56,13 @@ pub fn Outline.new(relation: Relation, rare: Set<Size>) -> Outline {
 
 // Returns the ranges of the left side and the right.
 fn Outline.sides(self, inputs: Inputs) -> (Range?, Range?) {
-  proved require every at, _ in @places { is_zero(inputs.usual.value, at) }
+  proved require every at, _ in @places.by_key { is_zero(inputs.usual.value, at) }
   claim @left.whole().has_range(result.0, inputs.list())
   claim @right.whole().has_range(result.1, inputs.list())
 
   found = places_found(@places, inputs)
   prove every at: Size, place: Size {
-    if has_place(@places, at, place) { found.has(place) or is_zero(inputs.list(), at) }
+    if @places.has(at, place) { found.has(place) or is_zero(inputs.list(), at) }
   }
 
   var worked: Worked = Map()
@@ -82,11 +82,11 @@ fn Outline.sides(self, inputs: Inputs) -> (Range?, Range?) {
 fn places_found(places: Places, inputs: Inputs) -> List<Size> {
   claim result.is_sorted()
   claim every at: Size, place: Size {
-    if has_place(places, at, place) and inputs.found.has(at) { result.has(place) }
+    if places.has(at, place) and inputs.found.has(at) { result.has(place) }
   }
 
   var found = List<Size>()
-  for at, _ in inputs.found { found.extend(places.get(at) else continue) }
+  for at, _ in inputs.found { found.extend(places.under(at)) }
   found.sort()
   found
 }
@@ -130,7 +130,7 @@ type Outliner {
   rare: read Set<Size>,
   stand_ins: StandIns,
   count: Size = 0,  // how many uses of rare inputs have been numbered
-  places: Places = Map(),
+  places: Places = Index {},
   shared: Map<Size, Branch> = Map(),
 }
 
@@ -143,7 +143,7 @@ fn Outliner.branch(edit self, whole: Expression) -> Branch {
   start = @count
   (stand_in, fork): (Expression, Fork) = match whole {
     :input(at) if @rare.has(at) => {
-      @places.get_or_insert(at, []).push(start)
+      @places.add(at, start)
       @count += 1
       (:constant(Fraction.whole(0)), :rare(at))
     }

@@ -60,13 +60,9 @@ spec fn Branch.is_sound(self) -> Bool {
     }
 }
 
-spec fn has_place(places: Places, at: Size, place: Size) -> Bool {
-  places.get(at) is some(own) and own.has(place)
-}
-
 spec fn Branch.is_ready(self, places: Places, parts: [Frozen<Expression>]) -> Bool {
   @is_sound() and @draws_on(parts) and every at: Size, place: Size {
-    if @has_use(at, place) { has_place(places, at, place) }
+    if @has_use(at, place) { places.has(at, place) }
   }
 }
 
@@ -86,7 +82,7 @@ spec fn Branch.is_zero_but(self, found: [Size], inputs: [Range?]) -> Bool {
 spec fn Outliner.is_right(self) -> Bool {
   @stand_ins.is_right()
     and are_ready(@shared, @places, @stand_ins.parts)
-    and every at, _ in @places { @rare.has(at) }
+    and every at, _ in @places.by_key { @rare.has(at) }
 }
 
 spec fn Outliner.extends(self, before: Outliner) -> Bool {
@@ -94,7 +90,7 @@ spec fn Outliner.extends(self, before: Outliner) -> Bool {
     and @count >= before.count
     and @stand_ins.extends(before.stand_ins)
     and every at: Size, place: Size {
-      if has_place(before.places, at, place) { has_place(@places, at, place) }
+      if before.places.has(at, place) { @places.has(at, place) }
     }
 }
 

@@ -1,4 +1,5 @@
 // The figures that a team submits.
+import ./index { Index }
 import ./period
 import ./range { Range }
 import ./tags { Tag, Tags }
@@ -32,14 +33,13 @@ pub type Submission {
 // those that have just each list of dimensions. `common` has the dimensions that all of them have.
 type ItemFigures {
   by_tags: Map<Tags, Figure> = Map(),
-  by_tag: Map<Tag, List<Size>> = Map(),
-  by_dimensions: Map<List<Text>, List<Size>> = Map(),
+  by_tag: Index<Tag> = Index {},
+  by_dimensions: Index<List<Text>> = Index {},
   common: List<Text> = [],
 }
   claim every at in 0..@by_tags.size {
     any dimensions: List<Text> {
-      are_dimensions_of(dimensions, @by_tags.key_at(at))
-        and is_filed(@by_dimensions, dimensions, at)
+      are_dimensions_of(dimensions, @by_tags.key_at(at)) and @by_dimensions.has(dimensions, at)
     }
   }
 
@@ -49,12 +49,8 @@ type ItemFigures {
   }
 
   claim every at in 0..@by_tags.size {
-    every tag in @by_tags.key_at(at).list { is_indexed(@by_tag, tag, at) }
+    every tag in @by_tags.key_at(at).list { @by_tag.has(tag, at) }
   }
-
-spec fn is_indexed(by_tag: Map<Tag, List<Size>>, tag: Tag, at: Int) -> Bool {
-  by_tag.get(tag) is some(positions) and positions.has(at)
-}
 
 spec fn are_dimensions_of(dimensions: [Text], tags: Tags) -> Bool {
   opaque
@@ -63,50 +59,17 @@ spec fn are_dimensions_of(dimensions: [Text], tags: Tags) -> Bool {
   }
 }
 
-spec fn is_filed(
-  by_dimensions: Map<List<Text>, List<Size>>,
-  dimensions: List<Text>,
-  at: Int,
-) -> Bool {
-  by_dimensions.get(dimensions) is some(positions) and positions.has(at)
-}
-
 fn ItemFigures.put(edit self, take figure: Figure) {
   if not @by_tags.has(figure.tags) {
     dimensions = figure.tags.list.map(tag => tag.dimension)
     prove are_dimensions_of(dimensions, figure.tags)
     if @by_tags.is_empty() { @common = dimensions }
     @common.retain(dimension => dimensions.has(dimension))
-    add_to_index(edit @by_tag, figure.tags.list, @by_tags.size)
-    add_to_file(edit @by_dimensions, dimensions, @by_tags.size)
+    @by_tag.add_under_each(figure.tags.list, @by_tags.size)
+    @by_dimensions.add(dimensions, @by_tags.size)
   }
 
   @by_tags.put(figure.tags, figure)
-}
-
-fn add_to_file(edit by_dimensions: Map<List<Text>, List<Size>>, own: List<Text>, position: Size) {
-  claim every dimensions: List<Text>, at: Size {
-    is_filed(by_dimensions, dimensions, at)
-      == (is_filed(old by_dimensions, dimensions, at) or (at == position and dimensions == own))
-  }
-
-  by_dimensions.get_or_insert(own, []).push(position)
-}
-
-fn add_to_index(edit by_tag: Map<Tag, List<Size>>, tags: [Tag], position: Size) {
-  claim every tag: Tag, at: Size {
-    is_indexed(by_tag, tag, at)
-      == (is_indexed(old by_tag, tag, at) or (at == position and tags.has(tag)))
-  }
-
-  for done, added in tags {
-    invariant every tag: Tag, at: Size {
-      is_indexed(by_tag, tag, at)
-        == (is_indexed(old by_tag, tag, at) or (at == position and tags[..done].has(tag)))
-    }
-
-    by_tag.get_or_insert(added, []).push(position)
-  }
 }
 
 pub spec fn Submission.holds(self, figure: Figure) -> Bool {
@@ -298,11 +261,11 @@ fn ItemFigures.positions_near(self, query: Query) -> List<Size> {
     if query.fits(@by_tags.key_at(at)) { result.has(at) }
   }
 
-  if @best_tag(query) is some(tag) { return @by_tag.get(tag) else [] }
+  if @best_tag(query) is some(tag) { return @by_tag.under(tag) }
   var found = List<Size>()
-  for dimensions, positions in @by_dimensions {
+  for dimensions, positions in @by_dimensions.by_key {
     invariant every done: List<Text>, at: Size {
-      if is_filed(@by_dimensions, done, at) and not _rest.has(done) and query.allows(done) {
+      if @by_dimensions.has(done, at) and not _rest.has(done) and query.allows(done) {
         found.has(at)
       }
     }
@@ -322,14 +285,14 @@ fn ItemFigures.best_tag(self, query: Query) -> read Tag? {
   count = @count_with(rarest)
 
   // Counting those others mustn't take longer than the search itself.
-  if count <= @by_dimensions.size or count <= @count_allowed(query) { rarest } else { none }
+  if count <= @by_dimensions.by_key.size or count <= @count_allowed(query) { rarest } else { none }
 }
 
-fn ItemFigures.count_with(self, tag: Tag) -> Size { @by_tag.get(tag)?.size else 0 }
+fn ItemFigures.count_with(self, tag: Tag) -> Size { @by_tag.under(tag).size }
 
 fn ItemFigures.count_allowed(self, query: Query) -> Int {
   var count = 0
-  for dimensions, positions in @by_dimensions {
+  for dimensions, positions in @by_dimensions.by_key {
     if query.allows(dimensions) { count += positions.size }
   }
 

@@ -8,6 +8,7 @@ import ./conditions { Finding, Test, Truth }
 import ./expression { Outcome, Outline, Relation, Verdict }
 import ./figures { Figure, Query, Submission }
 import ./fraction { Fraction }
+import ./index { Index }
 import ./inputs { Inputs }
 import ./period
 import ./plan { Plan }

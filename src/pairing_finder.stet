@@ -7,11 +7,11 @@ part of pairing
 const rarity = 4
 
 // `common` and `rare` are positions in the plan's references, and each is in one of them.
-type Finder { common: List<Size>, rare: Set<Size>, indexes: List<Index> }
+type Finder { common: List<Size>, rare: Set<Size>, indexes: List<PatternIndex> }
 
 // Some rare references that have the same pattern. `by_rest` has their positions, by the tags that
 // each figure of theirs has apart from those that they set.
-type Index { pattern: Reference, positions: List<Size>, by_rest: Map<Tags, List<Size>> }
+type PatternIndex { pattern: Reference, positions: List<Size>, by_rest: Index<Tags> }
 
 // The reference has something to say in this group, other than that its figure is missing.
 spec fn matters(reference: Reference, submission: Submission, group: Tags) -> Bool {
@@ -39,14 +39,14 @@ fn Finder.new(plan: Plan, submission: Submission, group_count: Size) -> Finder {
   all = List.filled_by(plan.references.size, at => Size(at))
   if group_count <= rarity { return Finder { common: all, rare: Set(), indexes: [] } }
 
-  var indexes = List<Index>()
+  var indexes = List<PatternIndex>()
   for pattern, positions in by_pattern(plan.references) {
     invariant every index in indexes { index.is_for(plan, submission) }
 
     // An index goes through all of the item's figures, which a small check can't afford.
     if positions.size > 1
         and positions.size * group_count > rarity * submission.count(pattern.item) {
-      indexes.push(Index(pattern, positions, plan, submission, group_count))
+      indexes.push(PatternIndex(pattern, positions, plan, submission, group_count))
     }
   }
 
@@ -109,11 +109,11 @@ fn pattern_of(reference: Reference) -> Reference {
   Reference { item: reference.item, overrides }
 }
 
-spec fn Index.is_for(self, plan: Plan, submission: Submission) -> Bool {
+spec fn PatternIndex.is_for(self, plan: Plan, submission: Submission) -> Bool {
   have_pattern(@positions, plan.references, @pattern) and every at in @positions {
     any rests: List<Tags> {
       are_rests(rests, plan.references[at], @pattern, submission)
-        and every rest in rests { has_entry(@by_rest, rest, at) }
+        and every rest in rests { @by_rest.has(rest, at) }
     }
   }
 }
@@ -133,24 +133,20 @@ spec fn are_rests(
   }
 }
 
-spec fn has_entry(by_rest: Map<Tags, List<Size>>, rest: Tags, at: Size) -> Bool {
-  by_rest.get(rest) is some(positions) and positions.has(at)
-}
-
 // Takes those of the references at `positions` that are rare.
-fn Index.new(
+fn PatternIndex.new(
   pattern: Reference,
   positions: [Size],
   plan: Plan,
   submission: Submission,
   group_count: Size,
-) -> Index {
+) -> PatternIndex {
   proved require have_pattern(positions, plan.references, pattern)
   claim result.is_for(plan, submission)
 
   set = set_by(pattern)
   by_cell = rests_by_cell(pattern.item, set, submission)
-  var index = Index { pattern, positions: [], by_rest: Map() }
+  var index = PatternIndex { pattern, positions: [], by_rest: Index {} }
   for at in positions {
     reference = plan.references[at]
     cell = cell_of(reference)
@@ -159,7 +155,7 @@ fn Index.new(
 
     proof cell_has_rests(rests, reference, pattern, set, cell, by_cell, submission)
     index.positions.push(at)
-    file_under(edit index.by_rest, rests, at)
+    index.by_rest.add_under_each(rests, at)
   }
 
   index
@@ -224,23 +220,7 @@ fn cell_of(reference: Reference) -> Tags {
   cell
 }
 
-fn file_under(edit by_rest: Map<Tags, List<Size>>, rests: [Tags], position: Size) {
-  claim every rest: Tags, at: Size {
-    has_entry(by_rest, rest, at)
-      == (has_entry(old by_rest, rest, at) or (at == position and rests.has(rest)))
-  }
-
-  for done, added in rests {
-    invariant every rest: Tags, at: Size {
-      has_entry(by_rest, rest, at)
-        == (has_entry(old by_rest, rest, at) or (at == position and rests[..done].has(rest)))
-    }
-
-    by_rest.get_or_insert(added, []).push(position)
-  }
-}
-
-fn Index.positions_in(self, group: Tags) -> List<Size> {
+fn PatternIndex.positions_in(self, group: Tags) -> List<Size> {
   claim every plan: Plan, submission: Submission, at: Size {
     if @is_for(plan, submission)
         and @positions.has(at)
@@ -263,5 +243,5 @@ fn Index.positions_in(self, group: Tags) -> List<Size> {
     }
   }
 
-  @by_rest.get(rest) else []
+  @by_rest.under(rest)
 }
