@@ -1,7 +1,7 @@
 // The conditions after a check's `if`, which decide whether it applies to a group.
 import ./expression { Outcome, Outline, Relation }
 import ./fraction { Fraction }
-import ./inputs { Inputs }
+import ./input_ranges { InputRanges }
 import ./range { Range }
 import ./ratio { Ratio }
 
@@ -29,59 +29,59 @@ pub data Submitted { left: Fraction, right: Fraction }
 pub data Finding { truth: Truth, submitted: Submitted? = none }
 
 // Each known input has the number that was submitted, which is the middle of its range.
-pub spec fn are_submitted(numbers: [Ratio], inputs: [Range?]) -> Bool {
-  numbers.size == inputs.size and every at in 0..inputs.size {
-    if inputs[at] is some(range) { range.is_centered_on(numbers[at]) }
+pub spec fn are_submitted(numbers: [Ratio], ranges: [Range?]) -> Bool {
+  numbers.size == ranges.size and every at in 0..ranges.size {
+    if ranges[at] is some(range) { range.is_centered_on(numbers[at]) }
   }
 }
 
-pub spec fn are_without_rounding(exact: [Range?], inputs: [Range?]) -> Bool {
+pub spec fn are_without_rounding(exact: [Range?], ranges: [Range?]) -> Bool {
   expression.are_exact(exact) and every numbers: List<Ratio> {
-    if are_submitted(numbers, inputs) { expression.are_possible(numbers, exact) }
+    if are_submitted(numbers, ranges) { expression.are_possible(numbers, exact) }
   }
 }
 
 // Takes each input as exactly the number that was submitted.
-pub fn as_submitted(inputs: Inputs) -> Inputs {
-  proved require expression.are_exact(inputs.usual.value)
-  claim are_without_rounding(result.list(), inputs.list()) and result.usual == inputs.usual
+pub fn as_submitted(ranges: InputRanges) -> InputRanges {
+  proved require expression.are_exact(ranges.usual.value)
+  claim are_without_rounding(result.list(), ranges.list()) and result.usual == ranges.usual
 
   var found = Map<Size, Range?>()
-  for at, input in inputs.found {
+  for at, rounded in ranges.found {
     invariant every own: Size {
-      found.has(own) == (inputs.found.has(own) and not _rest.has(own))
+      found.has(own) == (ranges.found.has(own) and not _rest.has(own))
     }
 
-    invariant every own, exact in found { is_without_rounding(exact, inputs.found[own]) }
+    invariant every own, exact in found { is_without_rounding(exact, ranges.found[own]) }
 
-    found[at] = without_rounding(input)
+    found[at] = without_rounding(rounded)
   }
 
-  exact = Inputs { usual: inputs.usual, found }
-  prove every at in 0..inputs.usual.size {
-    is_without_rounding(exact.list()[at], inputs.list()[at])
+  exact = InputRanges { usual: ranges.usual, found }
+  prove every at in 0..ranges.usual.size {
+    is_without_rounding(exact.list()[at], ranges.list()[at])
   } by {
-    if inputs.usual[at] is some(range) { exact_has_its_middle(range) }
+    if ranges.usual[at] is some(range) { exact_has_its_middle(range) }
   }
 
   exact
 }
 
-spec fn is_without_rounding(exact: Range?, input: Range?) -> Bool {
+spec fn is_without_rounding(exact: Range?, rounded: Range?) -> Bool {
   opaque
-  match (exact, input) {
+  match (exact, rounded) {
     (some(own), some(range)) => own.is_exact() and every x: Ratio {
       if range.is_centered_on(x) { own.holds(x) }
     }
-    (none, _) => input is none
+    (none, _) => rounded is none
     (some(_), none) => false
   }
 }
 
-fn without_rounding(input: Range?) -> Range? {
-  claim is_without_rounding(result, input)
+fn without_rounding(rounded: Range?) -> Range? {
+  claim is_without_rounding(result, rounded)
 
-  input.map(range => Range.exactly(range.middle()))
+  rounded.map(range => Range.exactly(range.middle()))
 }
 
 proof fn exact_has_its_middle(range: Range) {
@@ -90,25 +90,25 @@ proof fn exact_has_its_middle(range: Range) {
   prove range.holds(range.low.value()) and range.holds(range.high.value())
 }
 
-pub spec fn lacks_data(relation: Relation, inputs: [Range?]) -> Bool {
-  relation.needs_missing(inputs)
-    or relation.left.can_divide_by_zero(inputs)
-    or relation.right.can_divide_by_zero(inputs)
+pub spec fn lacks_data(relation: Relation, ranges: [Range?]) -> Bool {
+  relation.needs_missing(ranges)
+    or relation.left.can_divide_by_zero(ranges)
+    or relation.right.can_divide_by_zero(ranges)
 }
 
 // The result is the first that fits of unknown, false as submitted, in doubt and true.
-pub spec fn Finding.is_of(self, relation: Relation, inputs: [Range?]) -> Bool {
-  if lacks_data(relation, inputs) { return @truth == :unknown and @submitted is none }
+pub spec fn Finding.is_of(self, relation: Relation, ranges: [Range?]) -> Bool {
+  if lacks_data(relation, ranges) { return @truth == :unknown and @submitted is none }
 
   could_break = any x: Ratio, y: Ratio {
-    relation.left.can_be(x, inputs)
-      and relation.right.can_be(y, inputs)
+    relation.left.can_be(x, ranges)
+      and relation.right.can_be(y, ranges)
       and not relation.comparison.holds(x, y)
   }
 
   (@truth == :broken or @truth == if could_break { Truth.in_doubt } else { Truth.holds })
     and every numbers: List<Ratio> {
-      if are_submitted(numbers, inputs) {
+      if are_submitted(numbers, ranges) {
         (@truth == :broken) != relation.is_true(numbers)
           and @submitted is some(sides)
           and relation.left.true_value(numbers) is some(x)
@@ -120,25 +120,25 @@ pub spec fn Finding.is_of(self, relation: Relation, inputs: [Range?]) -> Bool {
 }
 
 // A condition that's called true is so whatever the figures truly are.
-pub spec fn Finding.is_safe(self, relation: Relation, inputs: [Range?]) -> Bool {
+pub spec fn Finding.is_safe(self, relation: Relation, ranges: [Range?]) -> Bool {
   every truths: List<Ratio> {
-    if @truth == :holds and expression.are_possible(truths, inputs) { relation.is_true(truths) }
+    if @truth == :holds and expression.are_possible(truths, ranges) { relation.is_true(truths) }
   }
 }
 
-// `exact` is the inputs as submitted.
+// `exact` is the ranges as submitted.
 pub fn weigh(
   relation: Relation,
-  inputs: Inputs,
-  exact: Inputs,
+  ranges: InputRanges,
+  exact: InputRanges,
   outline: read Outline? = none,
 ) -> Finding {
-  proved require are_without_rounding(exact.list(), inputs.list())
-  proved require exact.usual == inputs.usual
-  proved require if outline is some(own) { own.suits(relation, inputs.usual.value) }
-  claim result.is_of(relation, inputs.list()) and result.is_safe(relation, inputs.list())
+  proved require are_without_rounding(exact.list(), ranges.list())
+  proved require exact.usual == ranges.usual
+  proved require if outline is some(own) { own.suits(relation, ranges.usual.value) }
+  claim result.is_of(relation, ranges.list()) and result.is_safe(relation, ranges.list())
 
-  rounded = relation.judge(inputs, outline)
+  rounded = relation.judge(ranges, outline)
   (some(left), some(right)) = (rounded.left, rounded.right) else return Finding { truth: :unknown }
 
   verdict = relation.judge(exact, outline)
@@ -147,7 +147,7 @@ pub fn weigh(
   proof expression.stays_exact(relation.left, exact_left, exact.list())
   proof expression.stays_exact(relation.right, exact_right, exact.list())
   prove every numbers: List<Ratio> {
-    if are_submitted(numbers, inputs.list()) {
+    if are_submitted(numbers, ranges.list()) {
       (verdict.outcome == :failed) != relation.is_true(numbers)
     }
   } by {

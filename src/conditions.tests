@@ -7,9 +7,9 @@ fn about(n: Int) -> Range? { Range.rounded(Fraction.whole(n), Fraction.whole(1))
 fn exactly(n: Int) -> Range? { Range.exactly(Fraction.whole(n)) }
 
 // Compares `left` with the second input.
-fn weighed(left: Expression, comparison: Comparison, ranges: [Range?]) -> Text {
-  inputs = looked_up(ranges)
-  finding = weigh(Relation(left, comparison, :input(1), []), inputs, as_submitted(inputs))
+fn weighed(left: Expression, comparison: Comparison, all_ranges: [Range?]) -> Text {
+  ranges = looked_up(all_ranges)
+  finding = weigh(Relation(left, comparison, :input(1), []), ranges, as_submitted(ranges))
   sides = finding.submitted else return finding.truth.words
   "{finding.truth.words}: {sides.left.exact_text()} {sides.right.exact_text()}"
 }

@@ -3,7 +3,7 @@ part expression_lemmas, expression_outline, expression_outline_lemmas
 
 import ./fraction { Fraction }
 import ./index { Index }
-import ./inputs { Inputs }
+import ./input_ranges { InputRanges }
 import ./range { Comparison, Range }
 import ./ratio { Ratio }
 
@@ -47,25 +47,25 @@ pub spec fn Operator.true_value(self, x: Ratio, y: Ratio) -> Ratio {
 }
 
 // Each known input's range holds its true value.
-pub spec fn are_possible(truths: [Ratio], inputs: [Range?]) -> Bool {
-  truths.size == inputs.size and every at in 0..inputs.size {
-    if inputs[at] is some(range) { range.holds(truths[at]) }
+pub spec fn are_possible(truths: [Ratio], ranges: [Range?]) -> Bool {
+  truths.size == ranges.size and every at in 0..ranges.size {
+    if ranges[at] is some(range) { range.holds(truths[at]) }
   }
 }
 
-pub spec fn are_exact(inputs: [Range?]) -> Bool {
-  every input in inputs {
+pub spec fn are_exact(ranges: [Range?]) -> Bool {
+  every input in ranges {
     if input is some(range) { range.is_exact() }
   }
 }
 
-pub spec fn Expression.needs_missing(self, inputs: [Range?]) -> Bool {
+pub spec fn Expression.needs_missing(self, ranges: [Range?]) -> Bool {
   match self {
     :constant(_) => false
-    :input(at) => inputs.get(at) is not some(some(_))
-    :unary(_, operand) => operand.needs_missing(inputs)
-    :binary(_, a, b) => a.needs_missing(inputs) or b.needs_missing(inputs)
-    :shared(_, part) => part.needs_missing(inputs)
+    :input(at) => ranges.get(at) is not some(some(_))
+    :unary(_, operand) => operand.needs_missing(ranges)
+    :binary(_, a, b) => a.needs_missing(ranges) or b.needs_missing(ranges)
+    :shared(_, part) => part.needs_missing(ranges)
   }
 }
 
@@ -73,23 +73,23 @@ pub spec fn Expression.needs_missing(self, inputs: [Range?]) -> Bool {
 pub spec data Working { value: Ratio, operands: List<Working> }
 
 // Each use of an input has some value in that input's range, and the arithmetic is right.
-pub spec fn Expression.allows(self, working: Working, inputs: [Range?]) -> Bool {
+pub spec fn Expression.allows(self, working: Working, ranges: [Range?]) -> Bool {
   match self {
     :constant(number) => working.value.equals(number.value())
-    :input(at) => inputs.get(at) is some(some(range)) and range.holds(working.value)
+    :input(at) => ranges.get(at) is some(some(range)) and range.holds(working.value)
     :unary(unary, operand) =>
-      working.operands is [x] and operand.allows(x, inputs) and unary.gives(x.value, working.value)
+      working.operands is [x] and operand.allows(x, ranges) and unary.gives(x.value, working.value)
     :binary(operator, a, b) => working.operands is [x, y]
-      and a.allows(x, inputs)
-      and b.allows(y, inputs)
+      and a.allows(x, ranges)
+      and b.allows(y, ranges)
       and operator.gives(x.value, y.value, working.value)
-    :shared(_, part) => part.allows(working, inputs)
+    :shared(_, part) => part.allows(working, ranges)
   }
 }
 
-pub spec fn Expression.can_be(self, z: Ratio, inputs: [Range?]) -> Bool {
+pub spec fn Expression.can_be(self, z: Ratio, ranges: [Range?]) -> Bool {
   opaque
-  any working: Working { working.value == z and @allows(working, inputs) }
+  any working: Working { working.value == z and @allows(working, ranges) }
 }
 
 pub spec fn Unary.gives(self, x: Ratio, z: Ratio) -> Bool {
@@ -102,22 +102,22 @@ pub spec fn Operator.gives(self, x: Ratio, y: Ratio, z: Ratio) -> Bool {
   @true_value(x, y).equals(z)
 }
 
-pub spec fn Expression.can_divide_by_zero(self, inputs: [Range?]) -> Bool {
+pub spec fn Expression.can_divide_by_zero(self, ranges: [Range?]) -> Bool {
   match self {
     :constant(_) | :input(_) => false
-    :unary(unary, operand) => operand.can_divide_by_zero(inputs)
-      or (unary == :reciprocal and operand.can_be(Ratio { top: 0, bottom: 1 }, inputs))
-    :binary(_, a, b) => a.can_divide_by_zero(inputs) or b.can_divide_by_zero(inputs)
-    :shared(_, part) => part.can_divide_by_zero(inputs)
+    :unary(unary, operand) => operand.can_divide_by_zero(ranges)
+      or (unary == :reciprocal and operand.can_be(Ratio { top: 0, bottom: 1 }, ranges))
+    :binary(_, a, b) => a.can_divide_by_zero(ranges) or b.can_divide_by_zero(ranges)
+    :shared(_, part) => part.can_divide_by_zero(ranges)
   }
 }
 
 // The range holds just the values that the expression can be. It's unknown just if an input is
 // missing or a divisor could be zero.
-pub spec fn Expression.has_range(self, range: Range?, inputs: [Range?]) -> Bool {
-  (range is none) == (@needs_missing(inputs) or @can_divide_by_zero(inputs))
+pub spec fn Expression.has_range(self, range: Range?, ranges: [Range?]) -> Bool {
+  (range is none) == (@needs_missing(ranges) or @can_divide_by_zero(ranges))
     and if range is some(known) {
-      every z: Ratio { known.holds(z) == @can_be(z, inputs) }
+      every z: Ratio { known.holds(z) == @can_be(z, ranges) }
     }
 }
 
@@ -176,9 +176,9 @@ pub fn combine(operator: Operator, operands: [Expression]) -> Expression {
   :binary(operator, combine(operator, operands[..half]), combine(operator, operands[half..]))
 }
 
-pub spec fn Expression.is_bounded_by(self, bounds: Range?, inputs: [Range?]) -> Bool {
+pub spec fn Expression.is_bounded_by(self, bounds: Range?, ranges: [Range?]) -> Bool {
   every truths: List<Ratio> {
-    if are_possible(truths, inputs) and bounds is some(range) {
+    if are_possible(truths, ranges) and bounds is some(range) {
       @true_value(truths) is some(x) and range.holds(x)
     }
   }
@@ -187,38 +187,38 @@ pub spec fn Expression.is_bounded_by(self, bounds: Range?, inputs: [Range?]) -> 
 // The range of each shared part that has been worked out, by its number.
 type Worked = Map<Size, Range?>
 
-spec fn is_right(worked: Worked, parts: [Frozen<Expression>], inputs: [Range?]) -> Bool {
+spec fn is_right(worked: Worked, parts: [Frozen<Expression>], ranges: [Range?]) -> Bool {
   every at, range in worked {
     parts.get(at) is some(part)
-      and part.is_bounded_by(range, inputs)
-      and part.has_range(range, inputs)
+      and part.is_bounded_by(range, ranges)
+      and part.has_range(range, ranges)
   }
 }
 
 // Returns none if an input that it needs is missing, or a divisor could be zero.
 fn Expression.range(
   self,
-  inputs: Inputs,
+  ranges: InputRanges,
   parts: ProofOnly<SharedParts>,
   edit worked: Worked,
 ) -> Range? {
-  proved require @draws_on(parts) and is_right(worked, parts, inputs.list())
-  claim @is_bounded_by(result, inputs.list()) and @has_range(result, inputs.list())
-  claim is_right(worked, parts, inputs.list())
+  proved require @draws_on(parts) and is_right(worked, parts, ranges.list())
+  claim @is_bounded_by(result, ranges.list()) and @has_range(result, ranges.list())
+  claim is_right(worked, parts, ranges.list())
 
-  proof can_be_by_operands(self, inputs.list())
+  proof can_be_by_operands(self, ranges.list())
 
   match self {
     :constant(number) => Range.exactly(number)
-    :input(at) => inputs.range(at)
-    :unary(unary, operand) => unary.apply(try operand.range(inputs, parts, edit worked))
+    :input(at) => ranges.of_input(at)
+    :unary(unary, operand) => unary.apply(try operand.range(ranges, parts, edit worked))
     :binary(operator, a, b) => {
-      first = try a.range(inputs, parts, edit worked)
-      operator.apply(first, try b.range(inputs, parts, edit worked))
+      first = try a.range(ranges, parts, edit worked)
+      operator.apply(first, try b.range(ranges, parts, edit worked))
     }
     :shared(at, part) => {
       if worked.get(at) is some(earlier) { return earlier }
-      range = part.range(inputs, parts, edit worked)
+      range = part.range(ranges, parts, edit worked)
       worked[at] = range
       range
     }
@@ -331,8 +331,8 @@ pub spec fn Relation.has_input(self, at: Int) -> Bool {
   @left.has_input(at) or @right.has_input(at)
 }
 
-pub spec fn Relation.needs_missing(self, inputs: [Range?]) -> Bool {
-  @left.needs_missing(inputs) or @right.needs_missing(inputs)
+pub spec fn Relation.needs_missing(self, ranges: [Range?]) -> Bool {
+  @left.needs_missing(ranges) or @right.needs_missing(ranges)
 }
 
 pub type Outcome = passed | failed | lacking_data | not_applicable
@@ -340,19 +340,20 @@ pub type Outcome = passed | failed | lacking_data | not_applicable
 pub data Verdict { outcome: Outcome, left: Range?, right: Range? }
 
 // An outline only makes it quicker.
-pub fn Relation.judge(self, inputs: Inputs, outline: read Outline? = none) -> Verdict {
-  proved require if outline is some(own) { own.suits(self, inputs.usual.value) }
-  spec ranges = inputs.list()
+pub fn Relation.judge(self, ranges: InputRanges, outline: read Outline? = none) -> Verdict {
+  proved require if outline is some(own) { own.suits(self, ranges.usual.value) }
+  spec all_ranges = ranges.list()
 
   // Rounding alone never fails a check.
   claim every truths: List<Ratio> {
-    if are_possible(truths, ranges) and @is_true(truths) { result.outcome != :failed }
+    if are_possible(truths, all_ranges) and @is_true(truths) { result.outcome != :failed }
   }
 
-  claim @left.is_bounded_by(result.left, ranges) and @right.is_bounded_by(result.right, ranges)
+  claim @left.is_bounded_by(result.left, all_ranges)
+    and @right.is_bounded_by(result.right, all_ranges)
 
   // Each side's range is exact, so it's no wider than it need be.
-  claim @left.has_range(result.left, ranges) and @right.has_range(result.right, ranges)
+  claim @left.has_range(result.left, all_ranges) and @right.has_range(result.right, all_ranges)
 
   // A check passes exactly when some value of each side satisfies it. For an equality, that's when
   // the sides overlap.
@@ -363,19 +364,21 @@ pub fn Relation.judge(self, inputs: Inputs, outline: read Outline? = none) -> Ve
 
   // It lacks data if an input is missing, and otherwise only if a divisor could be zero.
   claim (result.outcome == :lacking_data) == (result.left is none or result.right is none)
-  claim if @needs_missing(ranges) { result.outcome == :lacking_data }
+  claim if @needs_missing(all_ranges) { result.outcome == :lacking_data }
   claim if result.outcome == :lacking_data {
-    @needs_missing(ranges) or @left.can_divide_by_zero(ranges) or @right.can_divide_by_zero(ranges)
+    @needs_missing(all_ranges)
+      or @left.can_divide_by_zero(all_ranges)
+      or @right.can_divide_by_zero(all_ranges)
   }
 
   // Only a check's conditions can make it not applicable.
   claim result.outcome != :not_applicable
 
-  (left, right) = @sides(inputs, outline)
+  (left, right) = @sides(ranges, outline)
 
   // A range that holds just what a side can be holds its true value.
-  proof range_is_bound(@left, left, ranges)
-  proof range_is_bound(@right, right, ranges)  // So does the other side's.
+  proof range_is_bound(@left, left, all_ranges)
+  proof range_is_bound(@right, right, all_ranges)  // So does the other side's.
   outcome: Outcome = if left is some(a) and right is some(b) {
     if @comparison.could_hold(a, b) { :passed } else { :failed }
   } else {
@@ -385,16 +388,16 @@ pub fn Relation.judge(self, inputs: Inputs, outline: read Outline? = none) -> Ve
   Verdict { outcome, left, right }
 }
 
-fn Relation.sides(self, inputs: Inputs, outline: read Outline?) -> (Range?, Range?) {
-  proved require if outline is some(own) { own.suits(self, inputs.usual.value) }
-  claim @left.has_range(result.0, inputs.list()) and @right.has_range(result.1, inputs.list())
+fn Relation.sides(self, ranges: InputRanges, outline: read Outline?) -> (Range?, Range?) {
+  proved require if outline is some(own) { own.suits(self, ranges.usual.value) }
+  claim @left.has_range(result.0, ranges.list()) and @right.has_range(result.1, ranges.list())
 
   // There's little to skip if a group has as many figures as there are rare inputs.
-  if outline is some(own) and inputs.found.size < own.places.by_key.size {
-    return own.sides(inputs)
+  if outline is some(own) and ranges.found.size < own.places.by_key.size {
+    return own.sides(ranges)
   }
 
   var worked: Worked = Map()
-  left = @left.range(inputs, proof_only(@parts), edit worked)
-  (left, @right.range(inputs, proof_only(@parts), edit worked))
+  left = @left.range(ranges, proof_only(@parts), edit worked)
+  (left, @right.range(ranges, proof_only(@parts), edit worked))
 }

@@ -4,9 +4,9 @@ import ./helpers { looked_up }
 fn about(n: Int) -> Range? { Range.rounded(Fraction.whole(n), Fraction.whole(1)) }
 
 // The first input equals the sum of the others.
-fn adds_up(inputs: [Range?]) -> Verdict {
-  parts = List.filled_by(inputs.size - 1, at => Expression.input(at + 1))
-  Relation(:input(0), :equal, combine(:sum, parts), []).judge(looked_up(inputs))
+fn adds_up(ranges: [Range?]) -> Verdict {
+  parts = List.filled_by(ranges.size - 1, at => Expression.input(at + 1))
+  Relation(:input(0), :equal, combine(:sum, parts), []).judge(looked_up(ranges))
 }
 
 test "each part of a sum adds its own uncertainty" {
@@ -64,13 +64,13 @@ test "an outline changes no side's range" (seed: u64) {
   outline = Outline(relation, Set.of(List.filled_by(6, at => Size(at))))
   usual = Frozen.of(List<Range?>.filled(8, Range.exactly(Fraction.whole(0))))
   for _ in 0..20 {
-    var inputs = Inputs { usual, found: Map() }
+    var ranges = InputRanges { usual, found: Map() }
     for _ in 0..rng.below(5) {
-      inputs.found[rng.below(8)] = if rng.chance(0.1) { none } else { about(rng.between(-3, 3)) }
+      ranges.found[rng.below(8)] = if rng.chance(0.1) { none } else { about(rng.between(-3, 3)) }
     }
 
-    plain = relation.judge(inputs)
-    (quick_left, quick_right) = outline.sides(inputs)
+    plain = relation.judge(ranges)
+    (quick_left, quick_right) = outline.sides(ranges)
     expect text_of(quick_left) == text_of(plain.left)
       and text_of(quick_right) == text_of(plain.right)
   }

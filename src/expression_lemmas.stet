@@ -1,29 +1,29 @@
 // Facts that the claims in expression.stet rest on.
 part of expression
 
-proof fn can_be_by_operands(expression: Expression, inputs: [Range?]) {
+proof fn can_be_by_operands(expression: Expression, ranges: [Range?]) {
   claim every z: Ratio {
-    expression.can_be(z, inputs) == can_be_given_operands(expression, z, inputs)
+    expression.can_be(z, ranges) == can_be_given_operands(expression, z, ranges)
   } by {
     match expression {
       :constant(_) | :input(_) => {
-        prove expression.allows(Working { value: z, operands: [] }, inputs)
-          == can_be_given_operands(expression, z, inputs)
+        prove expression.allows(Working { value: z, operands: [] }, ranges)
+          == can_be_given_operands(expression, z, ranges)
       }
       :unary(unary, operand) => {
         prove every x: Working {
-          if operand.allows(x, inputs) and unary.gives(x.value, z) { expression.can_be(z, inputs) }
+          if operand.allows(x, ranges) and unary.gives(x.value, z) { expression.can_be(z, ranges) }
         } by {
-          prove expression.allows(Working { value: z, operands: [x] }, inputs)
+          prove expression.allows(Working { value: z, operands: [x] }, ranges)
         }
       }
       :binary(operator, a, b) => {
         prove every x: Working, y: Working {
-          if a.allows(x, inputs) and b.allows(y, inputs) and operator.gives(x.value, y.value, z) {
-            expression.can_be(z, inputs)
+          if a.allows(x, ranges) and b.allows(y, ranges) and operator.gives(x.value, y.value, z) {
+            expression.can_be(z, ranges)
           }
         } by {
-          prove expression.allows(Working { value: z, operands: [x, y] }, inputs)
+          prove expression.allows(Working { value: z, operands: [x, y] }, ranges)
         }
       }
       :shared(_, _) => {}
@@ -31,46 +31,46 @@ proof fn can_be_by_operands(expression: Expression, inputs: [Range?]) {
   }
 }
 
-spec fn can_be_given_operands(expression: Expression, z: Ratio, inputs: [Range?]) -> Bool {
+spec fn can_be_given_operands(expression: Expression, z: Ratio, ranges: [Range?]) -> Bool {
   match expression {
     :constant(number) => z.equals(number.value())
-    :input(at) => inputs.get(at) is some(some(range)) and range.holds(z)
-    :unary(unary, operand) => any x: Ratio { operand.can_be(x, inputs) and unary.gives(x, z) }
+    :input(at) => ranges.get(at) is some(some(range)) and range.holds(z)
+    :unary(unary, operand) => any x: Ratio { operand.can_be(x, ranges) and unary.gives(x, z) }
     :binary(operator, a, b) => any x: Ratio, y: Ratio {
-      a.can_be(x, inputs) and b.can_be(y, inputs) and operator.gives(x, y, z)
+      a.can_be(x, ranges) and b.can_be(y, ranges) and operator.gives(x, y, z)
     }
-    :shared(_, part) => part.can_be(z, inputs)
+    :shared(_, part) => part.can_be(z, ranges)
   }
 }
 
 // With no rounding, an expression comes to just one number.
-pub proof fn stays_exact(expression: Expression, range: Range, inputs: [Range?]) {
-  require are_exact(inputs), expression.has_range(range, inputs)
+pub proof fn stays_exact(expression: Expression, range: Range, ranges: [Range?]) {
+  require are_exact(ranges), expression.has_range(range, ranges)
   claim range.is_exact()
 
   prove every a: Working, b: Working {
-    if expression.allows(a, inputs) and expression.allows(b, inputs) { a.value.equals(b.value) }
+    if expression.allows(a, ranges) and expression.allows(b, ranges) { a.value.equals(b.value) }
   } by {
-    workings_agree(expression, a, b, inputs)
+    workings_agree(expression, a, b, ranges)
   }
 }
 
-proof fn workings_agree(expression: Expression, a: Working, b: Working, inputs: [Range?]) {
-  require are_exact(inputs), expression.allows(a, inputs), expression.allows(b, inputs)
+proof fn workings_agree(expression: Expression, a: Working, b: Working, ranges: [Range?]) {
+  require are_exact(ranges), expression.allows(a, ranges), expression.allows(b, ranges)
   claim a.value.equals(b.value)
 
   match expression {
     :constant(_) | :input(_) => {}
     :unary(unary, operand) => if (a.operands, b.operands) is ([x], [y]) {
-      workings_agree(operand, x, y, inputs)
+      workings_agree(operand, x, y, ranges)
       unary_gives_one(unary, x.value, y.value, a.value, b.value)
     }
     :binary(operator, first, second) => if (a.operands, b.operands) is ([w, x], [y, z]) {
-      workings_agree(first, w, y, inputs)
-      workings_agree(second, x, z, inputs)
+      workings_agree(first, w, y, ranges)
+      workings_agree(second, x, z, ranges)
       operator_gives_one(operator, w.value, x.value, y.value, z.value, a.value, b.value)
     }
-    :shared(_, part) => workings_agree(part.value, a, b, inputs)
+    :shared(_, part) => workings_agree(part.value, a, b, ranges)
   }
 }
 

@@ -26,8 +26,8 @@ type Fork =
   | unary(Unary, Branch)
   | binary(Operator, Branch, Branch)
 
-pub spec fn is_zero(inputs: [Range?], at: Size) -> Bool {
-  inputs.get(at) is some(some(range)) and every x: Ratio { range.holds(x) == (x.top == 0) }
+pub spec fn is_zero(ranges: [Range?], at: Size) -> Bool {
+  ranges.get(at) is some(some(range)) and every x: Ratio { range.holds(x) == (x.top == 0) }
 }
 
 // It's an outline of the relation, and each of its rare inputs is usually 0.
@@ -55,38 +55,38 @@ pub fn Outline.new(relation: Relation, rare: Set<Size>) -> Outline {
 }
 
 // Returns the ranges of the left side and the right.
-fn Outline.sides(self, inputs: Inputs) -> (Range?, Range?) {
-  proved require every at, _ in @places.by_key { is_zero(inputs.usual.value, at) }
-  claim @left.whole().has_range(result.0, inputs.list())
-  claim @right.whole().has_range(result.1, inputs.list())
+fn Outline.sides(self, ranges: InputRanges) -> (Range?, Range?) {
+  proved require every at, _ in @places.by_key { is_zero(ranges.usual.value, at) }
+  claim @left.whole().has_range(result.0, ranges.list())
+  claim @right.whole().has_range(result.1, ranges.list())
 
-  found = places_found(@places, inputs)
+  found = places_found(@places, ranges)
   prove every at: Size, place: Size {
-    if @places.has(at, place) { found.has(place) or is_zero(inputs.list(), at) }
+    if @places.has(at, place) { found.has(place) or is_zero(ranges.list(), at) }
   }
 
   var worked: Worked = Map()
   for at, branch in @shared {
-    invariant is_right(worked, @parts, inputs.list())
+    invariant is_right(worked, @parts, ranges.list())
 
-    range = branch.range(inputs, found, @parts, edit worked)
-    proof range_is_bound(branch.whole(), range, inputs.list())
+    range = branch.range(ranges, found, @parts, edit worked)
+    proof range_is_bound(branch.whole(), range, ranges.list())
     worked[at] = range
   }
 
-  left = @left.range(inputs, found, @parts, edit worked)
-  (left, @right.range(inputs, found, @parts, edit worked))
+  left = @left.range(ranges, found, @parts, edit worked)
+  (left, @right.range(ranges, found, @parts, edit worked))
 }
 
 // Returns, in order, each use of a rare input that may not be 0.
-fn places_found(places: Places, inputs: Inputs) -> List<Size> {
+fn places_found(places: Places, ranges: InputRanges) -> List<Size> {
   claim result.is_sorted()
   claim every at: Size, place: Size {
-    if places.has(at, place) and inputs.found.has(at) { result.has(place) }
+    if places.has(at, place) and ranges.found.has(at) { result.has(place) }
   }
 
   var found = List<Size>()
-  for at, _ in inputs.found { found.extend(places.under(at)) }
+  for at, _ in ranges.found { found.extend(places.under(at)) }
   found.sort()
   found
 }
@@ -100,28 +100,28 @@ fn has_any_within(found: [Size], start: Size, end: Size) -> Bool {
 
 fn Branch.range(
   self,
-  inputs: Inputs,
+  ranges: InputRanges,
   found: [Size],
   parts: ProofOnly<SharedParts>,
   edit worked: Worked,
 ) -> Range? {
-  proved require @is_sound() and @draws_on(parts) and is_right(worked, parts, inputs.list())
-  proved require found.is_sorted() and @is_zero_but(found, inputs.list())
-  claim @whole().has_range(result, inputs.list()) and is_right(worked, parts, inputs.list())
+  proved require @is_sound() and @draws_on(parts) and is_right(worked, parts, ranges.list())
+  proved require found.is_sorted() and @is_zero_but(found, ranges.list())
+  claim @whole().has_range(result, ranges.list()) and is_right(worked, parts, ranges.list())
 
   if not has_any_within(found, @start, @end) {
-    proof stands_in(self, inputs.list())
-    return @stand_in.range(inputs, parts, edit worked)
+    proof stands_in(self, ranges.list())
+    return @stand_in.range(ranges, parts, edit worked)
   }
 
-  proof can_be_by_operands(@whole(), inputs.list())
+  proof can_be_by_operands(@whole(), ranges.list())
   match @fork {
-    :plain => @stand_in.range(inputs, parts, edit worked)
-    :rare(at) => inputs.range(at)
-    :unary(unary, operand) => unary.apply(try operand.range(inputs, found, parts, edit worked))
+    :plain => @stand_in.range(ranges, parts, edit worked)
+    :rare(at) => ranges.of_input(at)
+    :unary(unary, operand) => unary.apply(try operand.range(ranges, found, parts, edit worked))
     :binary(operator, a, b) => {
-      first = try a.range(inputs, found, parts, edit worked)
-      operator.apply(first, try b.range(inputs, found, parts, edit worked))
+      first = try a.range(ranges, found, parts, edit worked)
+      operator.apply(first, try b.range(ranges, found, parts, edit worked))
     }
   }
 }
@@ -218,13 +218,13 @@ fn StandIns.shortened(edit self, expression: Expression) -> Expression {
 
 // Returns the range of one operation on constants.
 fn Expression.folded(self) -> Range? {
-  claim every inputs: List<Range?> { result is none or @has_range(result, inputs) } by {
-    can_be_by_operands(self, inputs)
+  claim every ranges: List<Range?> { result is none or @has_range(result, ranges) } by {
+    can_be_by_operands(self, ranges)
     match self {
-      :unary(_, a) => can_be_by_operands(a, inputs)
+      :unary(_, a) => can_be_by_operands(a, ranges)
       :binary(_, a, b) => {
-        can_be_by_operands(a, inputs)
-        can_be_by_operands(b, inputs)
+        can_be_by_operands(a, ranges)
+        can_be_by_operands(b, ranges)
       }
       else => {}
     }

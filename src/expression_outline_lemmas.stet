@@ -1,15 +1,15 @@
 // Why an outline gives the same ranges as its relation, for the proofs in expression_outline.stet.
 part of expression
 
-spec fn are_alike(a: Expression, b: Expression, inputs: [Range?]) -> Bool {
-  a.needs_missing(inputs) == b.needs_missing(inputs)
-    and a.can_divide_by_zero(inputs) == b.can_divide_by_zero(inputs)
-    and every z: Ratio { a.can_be(z, inputs) == b.can_be(z, inputs) }
+spec fn are_alike(a: Expression, b: Expression, ranges: [Range?]) -> Bool {
+  a.needs_missing(ranges) == b.needs_missing(ranges)
+    and a.can_divide_by_zero(ranges) == b.can_divide_by_zero(ranges)
+    and every z: Ratio { a.can_be(z, ranges) == b.can_be(z, ranges) }
 }
 
 spec fn is_short_for(short: Expression, long: Expression) -> Bool {
   opaque
-  every inputs: List<Range?> { are_alike(short, long, inputs) }
+  every ranges: List<Range?> { are_alike(short, long, ranges) }
 }
 
 // The expression that the branch was made from.
@@ -73,9 +73,9 @@ spec fn are_ready(shared: Map<Size, Branch>, places: Places, parts: [Frozen<Expr
 }
 
 // Each of the branch's uses is among those found, or else is 0.
-spec fn Branch.is_zero_but(self, found: [Size], inputs: [Range?]) -> Bool {
+spec fn Branch.is_zero_but(self, found: [Size], ranges: [Range?]) -> Bool {
   every at: Size, place: Size {
-    if @has_use(at, place) { found.has(place) or is_zero(inputs, at) }
+    if @has_use(at, place) { found.has(place) or is_zero(ranges, at) }
   }
 }
 
@@ -134,78 +134,78 @@ proof fn sharing_changes_nothing(at: Size, part: Frozen<Expression>) {
 }
 
 proof fn is_constant(expression: Expression, range: Range) {
-  require every inputs: List<Range?> { expression.has_range(range, inputs) }
+  require every ranges: List<Range?> { expression.has_range(range, ranges) }
   claim is_short_for(:constant(range.low), expression)
 
   stays_exact(expression, range, [])
 }
 
-proof fn stands_in(branch: Branch, inputs: [Range?]) {
-  require branch.is_sound(), branch.is_zero_but([], inputs)
-  claim are_alike(branch.stand_in, branch.whole(), inputs)
+proof fn stands_in(branch: Branch, ranges: [Range?]) {
+  require branch.is_sound(), branch.is_zero_but([], ranges)
+  claim are_alike(branch.stand_in, branch.whole(), ranges)
 
-  can_be_by_operands(branch.whole(), inputs)
+  can_be_by_operands(branch.whole(), ranges)
   match branch.fork {
     :plain => {}
-    :rare(at) => can_be_by_operands(branch.stand_in, inputs)
+    :rare(at) => can_be_by_operands(branch.stand_in, ranges)
     :unary(unary, a) => {
-      stands_in(a, inputs)
-      can_be_by_operands(:unary(unary, a.stand_in), inputs)
+      stands_in(a, ranges)
+      can_be_by_operands(:unary(unary, a.stand_in), ranges)
     }
     :binary(operator, a, b) => {
-      stands_in(a, inputs)
-      stands_in(b, inputs)
-      can_be_by_operands(:binary(operator, a.stand_in, b.stand_in), inputs)
+      stands_in(a, ranges)
+      stands_in(b, ranges)
+      can_be_by_operands(:binary(operator, a.stand_in, b.stand_in), ranges)
     }
   }
 }
 
 // So a range that holds just what an expression can be holds its true value.
-proof fn range_is_bound(expression: Expression, range: Range?, inputs: [Range?]) {
-  require expression.has_range(range, inputs)
-  claim expression.is_bounded_by(range, inputs)
+proof fn range_is_bound(expression: Expression, range: Range?, ranges: [Range?]) {
+  require expression.has_range(range, ranges)
+  claim expression.is_bounded_by(range, ranges)
 
   prove every truths: List<Ratio> {
-    if are_possible(truths, inputs) and range is not none {
-      expression.true_value(truths) is some(x) and expression.can_be(x, inputs)
+    if are_possible(truths, ranges) and range is not none {
+      expression.true_value(truths) is some(x) and expression.can_be(x, ranges)
     }
   } by {
-    if are_possible(truths, inputs) and range is not none {
-      can_be_true_value(expression, truths, inputs)
+    if are_possible(truths, ranges) and range is not none {
+      can_be_true_value(expression, truths, ranges)
     }
   }
 }
 
-proof fn can_be_true_value(expression: Expression, truths: [Ratio], inputs: [Range?]) {
-  require are_possible(truths, inputs)
-  require not expression.needs_missing(inputs), not expression.can_divide_by_zero(inputs)
-  claim expression.true_value(truths) is some(x) and expression.can_be(x, inputs)
+proof fn can_be_true_value(expression: Expression, truths: [Ratio], ranges: [Range?]) {
+  require are_possible(truths, ranges)
+  require not expression.needs_missing(ranges), not expression.can_divide_by_zero(ranges)
+  claim expression.true_value(truths) is some(x) and expression.can_be(x, ranges)
 
-  can_be_by_operands(expression, inputs)
+  can_be_by_operands(expression, ranges)
   match expression {
     :constant(_) | :input(_) => {}
     :unary(unary, operand) => {
-      can_be_true_value(operand, truths, inputs)
+      can_be_true_value(operand, truths, ranges)
       if operand.true_value(truths) is some(x) {
-        can_be_equal(operand, x, Ratio { top: 0, bottom: 1 }, inputs)
+        can_be_equal(operand, x, Ratio { top: 0, bottom: 1 }, ranges)
       }
     }
     :binary(operator, a, b) => {
-      can_be_true_value(a, truths, inputs)
-      can_be_true_value(b, truths, inputs)
+      can_be_true_value(a, truths, ranges)
+      can_be_true_value(b, truths, ranges)
     }
-    :shared(_, part) => can_be_true_value(part.value, truths, inputs)
+    :shared(_, part) => can_be_true_value(part.value, truths, ranges)
   }
 }
 
-proof fn can_be_equal(expression: Expression, x: Ratio, z: Ratio, inputs: [Range?]) {
-  claim if expression.can_be(x, inputs) and x.equals(z) { expression.can_be(z, inputs) }
+proof fn can_be_equal(expression: Expression, x: Ratio, z: Ratio, ranges: [Range?]) {
+  claim if expression.can_be(x, ranges) and x.equals(z) { expression.can_be(z, ranges) }
 
-  can_be_by_operands(expression, inputs)
+  can_be_by_operands(expression, ranges)
 
   match expression {
     :constant(_) | :unary(_, _) | :binary(_, _, _) => {}
-    :input(at) => if inputs.get(at) is some(some(range)) { range.holds_equal(x, z) }
-    :shared(_, part) => can_be_equal(part.value, x, z, inputs)
+    :input(at) => if ranges.get(at) is some(some(range)) { range.holds_equal(x, z) }
+    :shared(_, part) => can_be_equal(part.value, x, z, ranges)
   }
 }

@@ -9,7 +9,7 @@ import ./expression { Outcome, Outline, Relation, Verdict }
 import ./figures { Figure, Query, Submission }
 import ./fraction { Fraction }
 import ./index { Index }
-import ./inputs { Inputs }
+import ./input_ranges { InputRanges }
 import ./period
 import ./plan { Plan }
 import ./range { Range }
@@ -145,7 +145,7 @@ fn if_missing(reference: Reference) -> Range? {
 }
 
 // What each of a plan's references stands for in one group, by its position.
-pub data Used { figures: Map<Size, read Figure>, ranges: Inputs }
+pub data Used { figures: Map<Size, read Figure>, ranges: InputRanges }
 
 pub spec fn Used.list(self) -> List<Input> {
   opaque
@@ -162,7 +162,7 @@ pub spec fn Used.list(self) -> List<Input> {
 pub fn Used.input(self, at: Size) -> Input {
   claim result == @list()[at]
 
-  Input { figure: @figures.get(at), range: @ranges.range(at) }
+  Input { figure: @figures.get(at), range: @ranges.of_input(at) }
 }
 
 // Evaluates one plan in any group, in a time that goes by the figures that the group has.
@@ -228,7 +228,7 @@ fn Evaluator.look_up(self, group: Tags) -> Used {
   }
 
   positions = @finder.positions_in(group)
-  var used = Used { figures: Map(), ranges: Inputs { usual: @usual, found: Map() } }
+  var used = Used { figures: Map(), ranges: InputRanges { usual: @usual, found: Map() } }
   used.figures.reserve(positions.size)
   used.ranges.found.reserve(positions.size)
   for done, at in positions {

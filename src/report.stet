@@ -101,7 +101,7 @@ pub fn explanation(plan: Plan, evaluation: Evaluation) -> Text? {
   }
 
   missing =
-    listing.positions(plan, evaluation).count(at => evaluation.inputs.ranges.range(at) is none)
+    listing.positions(plan, evaluation).count(at => evaluation.inputs.ranges.of_input(at) is none)
   if missing == 0 { return "A divisor could be zero." }
   "{missing.with_noun("figure is", "figures are")} missing."
 }

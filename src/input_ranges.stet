@@ -4,9 +4,9 @@ import ./fraction { Fraction }
 import ./range { Range }
 
 // A range is none if it's unknown. `usual` has one for every input, and `found` overrules it.
-pub data Inputs { usual: Frozen<List<Range?>>, found: Map<Size, Range?> }
+pub data InputRanges { usual: Frozen<List<Range?>>, found: Map<Size, Range?> }
 
-pub spec fn Inputs.list(self) -> List<Range?> {
+pub spec fn InputRanges.list(self) -> List<Range?> {
   opaque
 
   claim result.size == @usual.size
@@ -15,7 +15,7 @@ pub spec fn Inputs.list(self) -> List<Range?> {
   range_list(0, @usual.size).map(at => @found.get(at) else @usual[at])
 }
 
-pub fn Inputs.range(self, at: Size) -> read Range? {
+pub fn InputRanges.of_input(self, at: Size) -> read Range? {
   from self
   require at < @usual.size
   claim result == @list()[at]
@@ -25,6 +25,6 @@ pub fn Inputs.range(self, at: Size) -> read Range? {
 
 test "an input that's found to be unknown doesn't get its usual range" {
   zero: Range? = Range.exactly(Fraction.whole(0))
-  inputs = Inputs { usual: Frozen.of([zero, zero]), found: Map.of_pairs([(1, none)]) }
-  expect inputs.range(0) == zero and inputs.range(1) is none
+  ranges = InputRanges { usual: Frozen.of([zero, zero]), found: Map.of_pairs([(1, none)]) }
+  expect ranges.of_input(0) == zero and ranges.of_input(1) is none
 }
