@@ -8,10 +8,10 @@ import ./tags { Tags }
 // figure is taken as 0 in only some of its uses, it's one of the others.
 pub fn positions(plan: Plan, evaluation: Evaluation) -> List<Size> {
   var chosen = Map<Identity, Size>()
-  ranges = evaluation.inputs.ranges
+  inputs = evaluation.inputs
   for at, reference in plan.references {
     edit position = chosen.get_or_insert(identity(reference, evaluation.group), at)
-    if ranges.of_input(at) is none and ranges.of_input(position) is not none { position = at }
+    if inputs.is_unknown(at) and not inputs.is_unknown(position) { position = at }
   }
 
   chosen.values()

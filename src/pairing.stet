@@ -52,6 +52,13 @@ pub spec fn period_reached(override: Override, group: Tags) -> Text? {
   period.earlier(try group.get(override.dimension), months)
 }
 
+// Each of the reference's steps back lands on a period.
+pub spec fn reaches_periods(reference: Reference, group: Tags) -> Bool {
+  every override in reference.overrides {
+    override.choice is not :earlier(_) or period_reached(override, group) is not none
+  }
+}
+
 fn find(reference: Reference, submission: Submission, group: Tags) -> read Figure? {
   from submission
   claim if result is some(figure) { belongs(figure, reference, submission, group) }
@@ -104,9 +111,7 @@ pub spec fn Input.is_faithful(
   submission: Submission,
   group: Tags,
 ) -> Bool {
-  is_zero = reference.is_zero_if_missing and every override in reference.overrides {
-    override.choice is not :earlier(_) or period_reached(override, group) is not none
-  }
+  is_zero = reference.is_zero_if_missing and reaches_periods(reference, group)
 
   (every figure: Figure {
     (@figure == figure) == belongs(figure, reference, submission, group)
@@ -118,7 +123,7 @@ pub spec fn Input.is_faithful(
     }
 }
 
-fn input(reference: Reference, submission: Submission, group: Tags) -> Input {
+fn input_for(reference: Reference, submission: Submission, group: Tags) -> Input {
   from submission
   claim result.is_faithful(reference, submission, group)
 
@@ -145,25 +150,27 @@ fn if_missing(reference: Reference) -> Range? {
 }
 
 // What each of a plan's references stands for in one group, by its position.
-pub data Used { figures: Map<Size, read Figure>, ranges: InputRanges }
+pub data Inputs { figures: Map<Size, read Figure>, ranges: InputRanges }
 
-pub spec fn Used.list(self) -> List<Input> {
+pub spec fn Inputs.list(self) -> List<Input> {
   opaque
 
   claim result.size == @ranges.list().size
-  claim every at, used in result {
-    used.figure == @figures.get(at) and used.range == @ranges.list()[at]
+  claim every at, input in result {
+    input.figure == @figures.get(at) and input.range == @ranges.list()[at]
   }
 
   range_list(0, @ranges.list().size)
     .map(at => Input { figure: @figures.get(at), range: @ranges.list()[at] })
 }
 
-pub fn Used.input(self, at: Size) -> Input {
+pub fn Inputs.get(self, at: Size) -> Input {
   claim result == @list()[at]
 
   Input { figure: @figures.get(at), range: @ranges.of_input(at) }
 }
+
+pub fn Inputs.is_unknown(self, at: Size) -> Bool { @ranges.of_input(at) is none }
 
 // Evaluates one plan in any group, in a time that goes by the figures that the group has.
 pub type Evaluator {
@@ -221,52 +228,52 @@ fn outline_of(relation: Relation, zeros: Set<Size>) -> Outline? {
   if zeros.is_empty() { none } else { Outline(relation, zeros) }
 }
 
-fn Evaluator.look_up(self, group: Tags) -> Used {
+fn Evaluator.look_up(self, group: Tags) -> Inputs {
   claim result.ranges.usual == @usual
-  claim every at, used in result.list() {
-    used.is_faithful(@plan.references[at], @submission, group)
+  claim every at, input in result.list() {
+    input.is_faithful(@plan.references[at], @submission, group)
   }
 
   positions = @finder.positions_in(group)
-  var used = Used { figures: Map(), ranges: InputRanges { usual: @usual, found: Map() } }
-  used.figures.reserve(positions.size)
-  used.ranges.found.reserve(positions.size)
+  var inputs = Inputs { figures: Map(), ranges: InputRanges { usual: @usual, found: Map() } }
+  inputs.figures.reserve(positions.size)
+  inputs.ranges.found.reserve(positions.size)
   for done, at in positions {
-    invariant used.ranges.usual == @usual
-    invariant every own: Size { used.ranges.found.has(own) == positions[..done].has(own) }
-    invariant every own, _ in used.figures { used.ranges.found.has(own) }
-    invariant every own, range in used.ranges.found {
+    invariant inputs.ranges.usual == @usual
+    invariant every own: Size { inputs.ranges.found.has(own) == positions[..done].has(own) }
+    invariant every own, _ in inputs.figures { inputs.ranges.found.has(own) }
+    invariant every own, range in inputs.ranges.found {
       @plan.references.get(own) is some(reference)
-        and Input { figure: used.figures.get(own), range }.is_faithful(
+        and Input { figure: inputs.figures.get(own), range }.is_faithful(
           reference, @submission, group,
         )
     }
 
-    Input { figure, range } = input(@plan.references[at], @submission, group)
-    if figure is some(found) { used.figures[at] = found }
-    used.ranges.found[at] = range
+    Input { figure, range } = input_for(@plan.references[at], @submission, group)
+    if figure is some(found) { inputs.figures[at] = found }
+    inputs.ranges.found[at] = range
   }
 
   prove every at, reference in @plan.references {
-    used.ranges.found.has(at) or not matters(reference, @submission, group)
+    inputs.ranges.found.has(at) or not matters(reference, @submission, group)
   }
 
   prove every at, reference in @plan.references {
-    used.list()[at].is_faithful(reference, @submission, group)
+    inputs.list()[at].is_faithful(reference, @submission, group)
   } by {
-    if used.ranges.found.get(at) is some(range) {
-      prove identical(used.list()[at], Input { figure: used.figures.get(at), range })
+    if inputs.ranges.found.get(at) is some(range) {
+      prove identical(inputs.list()[at], Input { figure: inputs.figures.get(at), range })
     } else {
-      missing_is_faithful(used.list()[at], reference, @submission, group)
+      missing_is_faithful(inputs.list()[at], reference, @submission, group)
     }
   }
 
-  used
+  inputs
 }
 
 pub data Evaluation {
   group: Tags,
-  inputs: Used,             // in the order of the plan's references
+  inputs: Inputs,           // in the order of the plan's references
   findings: List<Finding>,  // one for each condition
   verdict: Verdict,         // on the comparison alone, whatever the conditions say
   outcome: Outcome,
@@ -275,8 +282,8 @@ pub data Evaluation {
 pub fn Evaluator.evaluate(self, group: Tags) -> Evaluation {
   spec plan = @plan
   claim result.group == group and result.inputs.list().size == plan.references.size
-  claim every at, used in result.inputs.list() {
-    used.is_faithful(plan.references[at], @submission, group)
+  claim every at, input in result.inputs.list() {
+    input.is_faithful(plan.references[at], @submission, group)
   }
 
   claim result.verdict == plan.relation.judge(result.inputs.ranges, @outline)
@@ -321,8 +328,8 @@ pub proof fn paired_figures_agree(
   require not check.varies(dimension)
   claim if Plan(check, submission) returns plan {
     if Evaluator(plan, submission, group_count).evaluate(group) returns evaluation {
-      every used in evaluation.inputs.list() {
-        if used.figure is some(figure) { figure.tags.get(dimension) == group.get(dimension) }
+      every input in evaluation.inputs.list() {
+        if input.figure is some(figure) { figure.tags.get(dimension) == group.get(dimension) }
       }
     }
   }

@@ -1,10 +1,10 @@
 // Tests a check's conditions on the figures of one group.
 part of pairing
 
-pub spec fn ranges_of(inputs: [Input]) -> List<Range?> { inputs.map(used => used.range) }
+pub spec fn ranges_of(inputs: [Input]) -> List<Range?> { inputs.map(input => input.range) }
 
 pub spec fn has_number(inputs: [Input], at: Int) -> Bool {
-  inputs.get(at) is some(used) and used.figure is some(figure) and figure.amount is not none
+  inputs.get(at) is some(input) and input.figure is some(figure) and figure.amount is not none
 }
 
 // The condition holds if the figures have these values.
@@ -20,9 +20,7 @@ pub spec fn is_known(planned: Test, plan: Plan, group: Tags, inputs: [Input]) ->
   match planned {
     :compared(relation) => not conditions.lacks_data(relation, ranges_of(inputs))
     :reported(at) => has_number(inputs, at)
-      or plan.references.get(at) is some(reference) and every override in reference.overrides {
-        override.choice is not :earlier(_) or period_reached(override, group) is not none
-      }
+      or plan.references.get(at) is some(reference) and reaches_periods(reference, group)
   }
 }
 
@@ -48,7 +46,7 @@ pub spec fn is_finding(
   }
 }
 
-fn Evaluator.test_conditions(self, group: Tags, inputs: Used) -> List<Finding> {
+fn Evaluator.test_conditions(self, group: Tags, inputs: Inputs) -> List<Finding> {
   proved require inputs.ranges.usual == @usual and ranges_of(inputs.list()) == inputs.ranges.list()
   claim are_findings(result, @plan, group, inputs.list())
 

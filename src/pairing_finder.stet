@@ -20,12 +20,6 @@ spec fn matters(reference: Reference, submission: Submission, group: Tags) -> Bo
     or not reaches_periods(reference, group)
 }
 
-spec fn reaches_periods(reference: Reference, group: Tags) -> Bool {
-  every override in reference.overrides {
-    override.choice is not :earlier(_) or period_reached(override, group) is not none
-  }
-}
-
 spec fn Finder.is_for(self, plan: Plan, submission: Submission) -> Bool {
   (every index in @indexes { index.is_for(plan, submission) })
     and every at in 0..plan.references.size {

@@ -64,12 +64,12 @@ proof fn cell_has_rests(
 }
 
 proof fn missing_is_faithful(
-  used: Input,
+  input: Input,
   reference: Reference,
   submission: Submission,
   group: Tags,
 ) {
   require not matters(reference, submission, group)
-  require used.figure is none, is_usual(used.range, reference)
-  claim used.is_faithful(reference, submission, group)
+  require input.figure is none, is_usual(input.range, reference)
+  claim input.is_faithful(reference, submission, group)
 }

@@ -34,7 +34,7 @@ pub fn entry(plan: Plan, evaluation: Evaluation) -> Text {
   var rows = List<List<Text>>()
   for at in listing.positions(plan, evaluation) {
     name = figure_name(plan, plan.references[at], evaluation.group)
-    rows.push([name] + input_cells(evaluation.inputs.input(at)))
+    rows.push([name] + input_cells(evaluation.inputs.get(at)))
   }
 
   rows.push(["left side", "", side(evaluation.verdict.left)])
@@ -100,8 +100,7 @@ pub fn explanation(plan: Plan, evaluation: Evaluation) -> Text? {
     return "The check can't step back by that much from a period of this form."
   }
 
-  missing =
-    listing.positions(plan, evaluation).count(at => evaluation.inputs.ranges.of_input(at) is none)
+  missing = listing.positions(plan, evaluation).count(at => evaluation.inputs.is_unknown(at))
   if missing == 0 { return "A divisor could be zero." }
   "{missing.with_noun("figure is", "figures are")} missing."
 }

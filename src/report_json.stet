@@ -58,7 +58,7 @@ fn without_figures(check: Check, group: Map<Text, Text>?, reason: Str) -> Text {
 
 pub fn entry(check: Check, plan: Plan, evaluation: Evaluation) -> Text {
   figures = listing.positions(plan, evaluation).map(at => {
-    used_figure(plan.references[at], evaluation.group, evaluation.inputs.input(at))
+    used_figure(plan.references[at], evaluation.group, evaluation.inputs.get(at))
   })
 
   line(Entry {
