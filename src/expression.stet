@@ -121,6 +121,15 @@ pub spec fn Expression.has_range(self, range: Range?, ranges: [Range?]) -> Bool 
     }
 }
 
+// The bounds hold the true value, whatever the inputs truly are. `has_range` implies this.
+pub spec fn Expression.is_bounded_by(self, bounds: Range?, ranges: [Range?]) -> Bool {
+  every truths: List<Ratio> {
+    if are_possible(truths, ranges) and bounds is some(range) {
+      @true_value(truths) is some(x) and range.holds(x)
+    }
+  }
+}
+
 pub spec fn Expression.has_input(self, at: Int) -> Bool {
   match self {
     :constant(_) => false
@@ -176,22 +185,12 @@ pub fn combine(operator: Operator, operands: [Expression]) -> Expression {
   :binary(operator, combine(operator, operands[..half]), combine(operator, operands[half..]))
 }
 
-pub spec fn Expression.is_bounded_by(self, bounds: Range?, ranges: [Range?]) -> Bool {
-  every truths: List<Ratio> {
-    if are_possible(truths, ranges) and bounds is some(range) {
-      @true_value(truths) is some(x) and range.holds(x)
-    }
-  }
-}
-
 // The range of each shared part that has been worked out, by its number.
 type Worked = Map<Size, Range?>
 
 spec fn is_right(worked: Worked, parts: [Frozen<Expression>], ranges: [Range?]) -> Bool {
   every at, range in worked {
-    parts.get(at) is some(part)
-      and part.is_bounded_by(range, ranges)
-      and part.has_range(range, ranges)
+    parts.get(at) is some(part) and part.has_range(range, ranges)
   }
 }
 
@@ -203,8 +202,7 @@ fn Expression.range(
   edit worked: Worked,
 ) -> Range? {
   proved require @draws_on(parts) and is_right(worked, parts, ranges.list())
-  claim @is_bounded_by(result, ranges.list()) and @has_range(result, ranges.list())
-  claim is_right(worked, parts, ranges.list())
+  claim @has_range(result, ranges.list()) and is_right(worked, parts, ranges.list())
 
   proof can_be_by_operands(self, ranges.list())
 

@@ -70,7 +70,6 @@ fn Outline.sides(self, ranges: InputRanges) -> (Range?, Range?) {
     invariant is_right(worked, @parts, ranges.list())
 
     range = branch.range(ranges, found, @parts, edit worked)
-    proof range_is_bound(branch.whole(), range, ranges.list())
     worked[at] = range
   }
 

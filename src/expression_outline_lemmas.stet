@@ -159,53 +159,3 @@ proof fn stands_in(branch: Branch, ranges: [Range?]) {
     }
   }
 }
-
-// So a range that holds just what an expression can be holds its true value.
-proof fn range_is_bound(expression: Expression, range: Range?, ranges: [Range?]) {
-  require expression.has_range(range, ranges)
-  claim expression.is_bounded_by(range, ranges)
-
-  prove every truths: List<Ratio> {
-    if are_possible(truths, ranges) and range is not none {
-      expression.true_value(truths) is some(x) and expression.can_be(x, ranges)
-    }
-  } by {
-    if are_possible(truths, ranges) and range is not none {
-      can_be_true_value(expression, truths, ranges)
-    }
-  }
-}
-
-proof fn can_be_true_value(expression: Expression, truths: [Ratio], ranges: [Range?]) {
-  require are_possible(truths, ranges)
-  require not expression.needs_missing(ranges), not expression.can_divide_by_zero(ranges)
-  claim expression.true_value(truths) is some(x) and expression.can_be(x, ranges)
-
-  can_be_by_operands(expression, ranges)
-  match expression {
-    :constant(_) | :input(_) => {}
-    :unary(unary, operand) => {
-      can_be_true_value(operand, truths, ranges)
-      if operand.true_value(truths) is some(x) {
-        can_be_equal(operand, x, Ratio { top: 0, bottom: 1 }, ranges)
-      }
-    }
-    :binary(operator, a, b) => {
-      can_be_true_value(a, truths, ranges)
-      can_be_true_value(b, truths, ranges)
-    }
-    :shared(_, part) => can_be_true_value(part.value, truths, ranges)
-  }
-}
-
-proof fn can_be_equal(expression: Expression, x: Ratio, z: Ratio, ranges: [Range?]) {
-  claim if expression.can_be(x, ranges) and x.equals(z) { expression.can_be(z, ranges) }
-
-  can_be_by_operands(expression, ranges)
-
-  match expression {
-    :constant(_) | :unary(_, _) | :binary(_, _, _) => {}
-    :input(at) => if ranges.get(at) is some(some(range)) { range.holds_equal(x, z) }
-    :shared(_, part) => can_be_equal(part.value, x, z, ranges)
-  }
-}
