@@ -12,6 +12,35 @@ import ./model_reports {
   cited, evaluation_blocks, evaluation_lines, exit_code, expected, seen, summary, to_cite,
 }
 
+// Runs the scene on a machine that has the figures in f0 and f1.
+fn with_figures(files: [Text], scene: fn()) {
+  scenarios.run(main.main, autostart: false, files: [("f0", files[0]), ("f1", files[1])], scene)
+}
+
+data Reports { json: CommandResult, plain: CommandResult }
+
+// `year` is the one that --period gives.
+fn reports_of(rule: Rule, year: Int? = none) -> Reports {
+  Log.line("{rule_text(rule)}")  // A failure shows this.
+  write_file("c", rule_text(rule))
+  option = year.map(own => "--period {own} ") else ""
+  Reports { json: run_command("{option}--json c f0 f1"), plain: run_command("{option}c f0 f1") }
+}
+
+fn expect_as_modeled(reports: Reports, rule: Rule, rows: [Row], year: Int? = none) {
+  Reports { json, plain } = reports
+  entries = model.entries(rule, rows, year)
+  expect json.stdout.lines().map(line => seen(line)) == entries.map(entry => expected(entry))
+  expect json.exit_code == exit_code(entries)
+  expect json.stderr.lines().map(line => copy line).sorted()
+    == model.warnings(rule, rows).map(warning => "crosscheck: warning: check c {warning}")
+
+  expect cited(plain.stdout) == entries.map(entry => to_cite(entry))
+  expect plain.stdout.lines().last() == summary(entries)
+  expect plain.exit_code == exit_code(entries)
+  expect plain.stderr == json.stderr
+}
+
 fn compare_with_model(
   seed: u64,
   draw: fn(edit Rng, [Dimension]) -> Rule,
@@ -25,26 +54,37 @@ fn compare_with_model(
     draw_figures(edit rng, dimensions)
   }
 
-  scenarios.run(main.main, autostart: false, files: [("f0", files[0]), ("f1", files[1])], () => {
+  with_figures(files, () => {
     // The last two checks may name dimensions that no row has.
     for round in 0..12 {
       rule = if round < 10 { draw(edit rng, dimensions) } else { draw(edit rng, Dimension.all) }
-      write_file("c", rule_text(rule))
-      result = run_command("--json c f0 f1")
-      entries = model.entries(rule, rows)
-      Log.line("{rule_text(rule)}")  // A failure shows this.
-      expect result.stdout.lines().map(line => seen(line)) == entries.map(entry => expected(entry))
-      expect result.exit_code == exit_code(entries)
-      expect result.stderr.lines().map(line => copy line).sorted()
-        == model.warnings(rule, rows).map(warning => "crosscheck: warning: check c {warning}")
-
-      plain = run_command("c f0 f1")
-      expect cited(plain.stdout) == entries.map(entry => to_cite(entry))
-      expect plain.stdout.lines().last() == summary(entries)
-      expect plain.exit_code == exit_code(entries)
-      expect plain.stderr == result.stderr
+      expect_as_modeled(reports_of(rule), rule, rows)
     }
   })
+}
+
+fn compare_one_period(rule: Rule, rows: [Row], year: Int) {
+  one = reports_of(rule, year)
+  if rows.all(row => row.place.get(:period) != year) {
+    stderr = "crosscheck: no row has the period \"{year}\"\n"
+    expect one.json == CommandResult { exit_code: 2, stderr }
+    return
+  }
+
+  expect_as_modeled(one, rule, rows, year)
+
+  // What stays is word for word as it is without the option.
+  whole = reports_of(rule)
+  expect evaluation_lines(one.json.stdout) == evaluation_lines(whole.json.stdout).filter(line => {
+    line.contains("\"group\":\{\"period\":\"{year}\"") or not line.contains(`"group":{"period"`)
+  })
+
+  expect evaluation_blocks(one.plain.stdout)
+    == evaluation_blocks(whole.plain.stdout).filter(block => {
+      block.contains("  period = {year}") or not block.contains("  period = ")
+    })
+
+  expect one.json.stderr == whole.json.stderr
 }
 
 test "the groups, outcomes, ranges, figures and warnings match the model" (seed: u64)
@@ -68,7 +108,7 @@ test "a check is reported the same, whatever checks come before it" (seed: u64) 
     rule_text(draw_rule(edit rng, dimensions)).replace("check c", "check c{at}")
   })
 
-  scenarios.run(main.main, autostart: false, files: [("f0", files[0]), ("f1", files[1])], () => {
+  with_figures(files, () => {
     apart = checks.map(check => {
       write_file("c", check)
       run_command("--json c f0 f1")
@@ -81,43 +121,12 @@ test "a check is reported the same, whatever checks come before it" (seed: u64) 
   })
 }
 
-fn compare_one_period(rule: Rule, rows: [Row], year: Int) {
-  result = run_command("--period {year} --json c f0 f1")
-  if rows.all(row => row.place.get(:period) != year) {
-    stderr = "crosscheck: no row has the period \"{year}\"\n"
-    expect result == CommandResult { exit_code: 2, stderr }
-    return
-  }
-
-  entries = model.entries(rule, rows, year)
-  expect result.stdout.lines().map(line => seen(line)) == entries.map(entry => expected(entry))
-  expect result.exit_code == exit_code(entries)
-
-  plain = run_command("--period {year} c f0 f1")
-  expect cited(plain.stdout) == entries.map(entry => to_cite(entry))
-  expect plain.stdout.lines().last() == summary(entries)
-  expect plain.exit_code == exit_code(entries)
-
-  // What stays is word for word as it is without the option.
-  whole = run_command("--json c f0 f1")
-  expect evaluation_lines(result.stdout) == evaluation_lines(whole.stdout).filter(line => {
-    line.contains("\"group\":\{\"period\":\"{year}\"") or not line.contains(`"group":{"period"`)
-  })
-
-  whole_plain = run_command("c f0 f1")
-  expect evaluation_blocks(plain.stdout) == evaluation_blocks(whole_plain.stdout).filter(block => {
-    block.contains("  period = {year}") or not block.contains("  period = ")
-  })
-
-  expect result.stderr == whole.stderr and plain.stderr == whole.stderr
-}
-
 test "one period alone matches the model, and the report on all periods" (seed: u64)
     with scenarios {
   var rng = random.new(seed)
   dimensions = [Dimension.period] + some_of(edit rng, Dimension.all.filter(d => d != :period), 0, 2)
   (rows, files) = draw_figures(edit rng, dimensions)
-  scenarios.run(main.main, autostart: false, files: [("f0", files[0]), ("f1", files[1])], () => {
+  with_figures(files, () => {
     for round in 0..8 {
       rule = if round < 6 {
         draw_rule(edit rng, dimensions)
@@ -125,10 +134,7 @@ test "one period alone matches the model, and the report on all periods" (seed: 
         draw_conditional_rule(edit rng, dimensions)
       }
 
-      year = one_of(edit rng, Dimension.period.values())
-      write_file("c", rule_text(rule))
-      Log.line("{rule_text(rule)}")  // A failure shows this.
-      compare_one_period(rule, rows, year)
+      compare_one_period(rule, rows, one_of(edit rng, Dimension.period.values()))
     }
   })
 }
