@@ -1,8 +1,6 @@
 import ./expression { Expression }
-import ./helpers { looked_up }
+import ./helpers { about, looked_up }
 import ./range { Comparison }
-
-fn about(n: Int) -> Range? { Range.rounded(Fraction.whole(n), Fraction.whole(1)) }
 
 fn exactly(n: Int) -> Range? { Range.exactly(Fraction.whole(n)) }
 

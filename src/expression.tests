@@ -1,7 +1,5 @@
 import random
-import ./helpers { looked_up }
-
-fn about(n: Int) -> Range? { Range.rounded(Fraction.whole(n), Fraction.whole(1)) }
+import ./helpers { about, looked_up }
 
 // The first input equals the sum of the others.
 fn adds_up(ranges: [Range?]) -> Verdict {

@@ -1,4 +1,4 @@
-fn number(text: Str) -> Fraction { (parse(text) else panic("that's a number")).number }
+import ./helpers { number }
 
 test "a decimal is read and written exactly" {
   expect number("1200").text() == "1200"

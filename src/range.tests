@@ -1,6 +1,4 @@
-import ./fraction
-
-fn number(text: Str) -> Fraction { (fraction.parse(text) else panic("that's a number")).number }
+import ./helpers { number }
 
 fn between(low: Int, high: Int) -> Range {
   Range { low: Fraction.whole(low), high: Fraction.whole(high) }
