@@ -2,6 +2,8 @@
 # Each way of nesting an `over` has to take seconds on 100,000 figures. Work that grew with the
 # square of the 25,000 counterparties would take minutes.
 set -eu
+. "$(dirname "$0")/helpers.sh"
+time_limit=30
 
 # Counterparty n has an exposure of n of each of four kinds, and shares a parent with four others.
 awk 'BEGIN {
@@ -12,24 +14,16 @@ awk 'BEGIN {
 }' > parents.csv
 cut -d , -f 1,2,4- parents.csv > figures.csv
 
-expect_pass() {
-  echo "check c: $2" > checks
-  summary=$(timeout 30 "$PROGRAM" --problems checks "$1") || true
-  if [ "$summary" != '1 passed, 0 failed, 0 lacking data' ]; then
-    echo "$2: this took over 30 s, or didn't pass"
-    exit 1
-  fi
-}
-
-expect_pass figures.csv 'max(sum(exposure over kind) over counterparty) = 100000'
-expect_pass figures.csv 'sum(max(exposure over counterparty) over kind) = 100000'
-expect_pass figures.csv 'max(sum(exposure over kind except (k1)) over counterparty) = 75000'
-expect_pass figures.csv 'max(sum(exposure[period = 2026] over kind) over counterparty) = 100000'
-expect_pass figures.csv 'max(min(sum(exposure over kind) over period) over counterparty) = 100000'
-expect_pass figures.csv 'max(max(sum(exposure over kind) over counterparty) over period) = 100000'
-expect_pass figures.csv 'max(sum(exposure over period) over counterparty, kind) = 25000'
-expect_pass parents.csv 'max(sum(exposure over counterparty, kind) over parent) = 499960'
-expect_pass parents.csv 'max(max(sum(exposure over kind) over counterparty) over parent) = 100000'
+# Each check has just one group.
+expect_passes 1 'check c: max(sum(exposure over kind) over counterparty) = 100000' figures.csv
+expect_passes 1 'check c: sum(max(exposure over counterparty) over kind) = 100000' figures.csv
+expect_passes 1 'check c: max(sum(exposure over kind except (k1)) over counterparty) = 75000' figures.csv
+expect_passes 1 'check c: max(sum(exposure[period = 2026] over kind) over counterparty) = 100000' figures.csv
+expect_passes 1 'check c: max(min(sum(exposure over kind) over period) over counterparty) = 100000' figures.csv
+expect_passes 1 'check c: max(max(sum(exposure over kind) over counterparty) over period) = 100000' figures.csv
+expect_passes 1 'check c: max(sum(exposure over period) over counterparty, kind) = 25000' figures.csv
+expect_passes 1 'check c: max(sum(exposure over counterparty, kind) over parent) = 499960' parents.csv
+expect_passes 1 'check c: max(max(sum(exposure over kind) over counterparty) over parent) = 100000' parents.csv
 
 # A total inside an `over` is the same for each member, however it's written.
 own='sum(exposure over kind)'
@@ -39,18 +33,18 @@ for total in \
   'sum(sum(exposure over counterparty) over kind)' \
   'sum(4 * exposure[kind = k1] over counterparty)'
 do
-  expect_pass figures.csv "sum($own / $total over counterparty) = 1"
+  expect_passes 1 "check c: sum($own / $total over counterparty) = 1" figures.csv
 done
 
 # That holds in a condition too, both for its range and for its value as submitted.
-expect_pass figures.csv "if sum($own / sum($own over counterparty) over counterparty) = 1 then 1 = 1"
+expect_passes 1 "check c: if sum($own / sum($own over counterparty) over counterparty) = 1 then 1 = 1" figures.csv
 
 # A subtotal is the same for some of the members, and not for others.
-expect_pass figures.csv 'sum(exposure / sum(exposure over counterparty) over counterparty, kind) = 4'
-expect_pass figures.csv 'sum(sum(exposure / sum(exposure over counterparty) over kind) over counterparty) = 4'
+expect_passes 1 'check c: sum(exposure / sum(exposure over counterparty) over counterparty, kind) = 4' figures.csv
+expect_passes 1 'check c: sum(sum(exposure / sum(exposure over counterparty) over kind) over counterparty) = 4' figures.csv
 
 # An inner `over` gets members from a figure that's the same for each outer member.
 { cat figures.csv; for k in 1 2 3 4; do echo "exposure,2026,,k$k,312512500,exact"; done; } > totals.csv
 share='exposure / exposure[counterparty = none]'
-expect_pass totals.csv "sum(sum($share over kind) over counterparty) = 4"
-expect_pass totals.csv "sum(sum(sum($share over kind) over counterparty) over period) = 4"
+expect_passes 1 "check c: sum(sum($share over kind) over counterparty) = 4" totals.csv
+expect_passes 1 "check c: sum(sum(sum($share over kind) over counterparty) over period) = 4" totals.csv

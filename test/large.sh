@@ -1,6 +1,8 @@
 #!/bin/sh
-# Runs a large submission through the built program: 100,000 figures, and 200 checks.
+# Runs inputs that are large in each way through the built program: 200 checks on 100,000 figures,
+# an `over` of 50,000 members, 5,000 conditions, formulas 1,000 deep and a list of 5,000 values.
 set -eu
+. "$(dirname "$0")/helpers.sh"
 
 # 100 items, each in 10 periods and 10 currencies, with a total and 9 sectors. Each item has one
 # total that's too far out, and one sector that's left out.
@@ -23,11 +25,9 @@ awk 'BEGIN {
   }
 }' > checks
 
-code=0
-"$PROGRAM" checks figures.csv > out || code=$?
-test "$code" = 1
-test "$(tail -n 1 out)" = '99700 passed, 100 failed, 100 lacking data'
-test "$("$PROGRAM" --json --problems checks figures.csv | wc -l)" -eq 200
+expect_totals 1 '99700 passed, 100 failed, 100 lacking data' "$PROGRAM" checks figures.csv
+expect_exit 1 "$PROGRAM" --json --problems checks figures.csv
+expect_lines 200 out
 
 # The same figures, with conditions. The totals of the first year have none before them.
 awk 'BEGIN {
@@ -37,18 +37,13 @@ awk 'BEGIN {
     print "check share" item " for each sector: if " i " > 0 and " i "[sector = none] > 0 then " i " / " i "[sector = none] < 50%"
   }
 }' > checks
-code=0
-"$PROGRAM" checks figures.csv > out || code=$?
-test "$code" = 1
-test "$(tail -n 1 out)" = '98700 passed, 100 failed, 100 lacking data, 1000 not applicable'
+expect_totals 1 '98700 passed, 100 failed, 100 lacking data, 1000 not applicable' \
+  "$PROGRAM" checks figures.csv
 
 # One period of those. The failures are all in 2026, and the missing sectors in 2025.
-code=0
-"$PROGRAM" --period 2026 checks figures.csv > out || code=$?
-test "$code" = 1
-test "$(tail -n 1 out)" = '9900 passed, 100 failed, 0 lacking data'
-"$PROGRAM" --period 2024 checks figures.csv > out
-test "$(tail -n 1 out)" = '10000 passed, 0 failed, 0 lacking data'
+expect_totals 1 '9900 passed, 100 failed, 0 lacking data' \
+  "$PROGRAM" --period 2026 checks figures.csv
+expect_totals 0 '10000 passed, 0 failed, 0 lacking data' "$PROGRAM" --period 2024 checks figures.csv
 
 # One group with 50,000 members, and one whose sum has 2,000 different denominators.
 awk 'BEGIN {
@@ -61,8 +56,7 @@ cat > checks <<'END'
 check total: exposure = sum(exposure over counterparty)
 check ratios: sum(1 / limit over counterparty) < 0.002
 END
-"$PROGRAM" checks wide.csv > out
-test "$(tail -n 1 out)" = '2 passed, 0 failed, 0 lacking data'
+expect_totals 0 '2 passed, 0 failed, 0 lacking data' "$PROGRAM" checks wide.csv
 
 # The same sums as conditions, and a check with 5,000 conditions.
 cat > checks <<'END'
@@ -74,8 +68,7 @@ awk 'BEGIN {
   for (n = 1; n < 5000; n++) printf " and exposure[counterparty = c%d] > 6", n
   print " then exposure > 0"
 }' >> checks
-"$PROGRAM" checks wide.csv > out
-test "$(tail -n 1 out)" = '2 passed, 0 failed, 0 lacking data, 1 not applicable'
+expect_totals 0 '2 passed, 0 failed, 0 lacking data, 1 not applicable' "$PROGRAM" checks wide.csv
 
 # Formulas that nest almost as deep as they may.
 printf 'item,s,value,rounding\na,,1,exact\na,x,1,exact\n' > deep.csv
@@ -85,8 +78,7 @@ BEGIN {
   print "check sums: " repeat("(1 + ", 998) "a[s = x]" repeat(")", 998) " = 999"
   print "check overs: " repeat("sum(a + ", 998) "a" repeat(" over s)", 998) " = 999"
 }' > checks
-"$PROGRAM" checks deep.csv > out
-test "$(tail -n 1 out)" = '3 passed, 0 failed, 0 lacking data'
+expect_totals 0 '3 passed, 0 failed, 0 lacking data' "$PROGRAM" checks deep.csv
 
 # A list of 5,000 values, of which half have no row, in a check that steps back past 50,000 rows
 # with no period.
@@ -100,9 +92,6 @@ awk 'BEGIN {
   for (n = 1; n <= 2500; n++) printf ", x%d", n
   print ")\ncheck c for each counterparty in named: exposure >= limit[period - 1 year] or 0"
 }' > checks
-code=0
-"$PROGRAM" --problems checks listed.csv > out 2> err || code=$?
-test "$code" = 3
-test "$(tail -n 1 out)" = '2500 passed, 0 failed, 2500 lacking data'
-test "$(grep -c 'which no row has$' err)" -eq 2500
-test "$(grep -c 'with no period, at listed.csv:3$' err)" -eq 1
+expect_totals 3 '2500 passed, 0 failed, 2500 lacking data' "$PROGRAM" --problems checks listed.csv
+expect_lines 2500 err 'which no row has$'
+expect_lines 1 err 'with no period, at listed.csv:3$'

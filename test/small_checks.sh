@@ -2,6 +2,8 @@
 # 5,000 small checks have to take seconds when 100,000 cells share one item. Going through all of
 # the cells for each check would take minutes.
 set -eu
+. "$(dirname "$0")/helpers.sh"
+time_limit=20
 
 # Each cell holds its row's number.
 awk 'BEGIN {
@@ -9,26 +11,19 @@ awk 'BEGIN {
   for (c = 1; c <= 10; c++) for (r = 1; r <= 10000; r++) print "amount,2026,C" c ",r" r "," r
 }' > cells.csv
 
-# The check is written once for each pair of rows, which it calls ODD and EVEN.
-expect_passes() {
-  count=$1 check=$2
-  shift 2
-  awk -v check="$check" 'BEGIN {
+# Prints the check once for each pair of rows, which it calls ODD and EVEN.
+for_each_pair() {
+  awk -v check="$1" 'BEGIN {
     for (r = 1; r < 10000; r += 2) {
       text = check
       gsub(/ODD/, "r" r, text)
       gsub(/EVEN/, "r" r + 1, text)
       print "check v" r " " text
     }
-  }' > checks
-  summary=$(timeout 20 "$PROGRAM" --problems checks "$@") || true
-  if [ "$summary" != "$count passed, 0 failed, 0 lacking data" ]; then
-    echo "$check: this took over 20 s, or didn't pass"
-    exit 1
-  fi
+  }'
 }
 
-expect_passes 50000 ': amount[row = ODD] <= amount[row = EVEN]' cells.csv
+expect_passes 50000 "$(for_each_pair ': amount[row = ODD] <= amount[row = EVEN]')" cells.csv
 
 # That holds however a check picks its cells. These are 2025's, and the totals of all rows.
 {
@@ -37,7 +32,7 @@ expect_passes 50000 ': amount[row = ODD] <= amount[row = EVEN]' cells.csv
 } > more.csv
 
 while read -r count check; do
-  expect_passes "$count" "$check" cells.csv more.csv
+  expect_passes "$count" "$(for_each_pair "$check")" cells.csv more.csv
 done <<'END'
 100000 : amount[row = ODD] <= amount
 100000 : if amount[row = ODD] > 0 then sum(amount over row in (ODD, EVEN)) > 0
@@ -55,7 +50,7 @@ awk 'BEGIN {
   for (n = 1; n <= 50000; n++) print "amount,2026,c" n ",open,1"
 }' > open.csv
 while read -r count check; do
-  expect_passes "$count" "$check" cells.csv more.csv open.csv
+  expect_passes "$count" "$(for_each_pair "$check")" cells.csv more.csv open.csv
 done <<'END'
 100000 : amount[row = ODD] <= amount[row = EVEN]
 100000 : amount[row = ODD] <= amount

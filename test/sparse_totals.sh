@@ -2,6 +2,8 @@
 # A total with `or 0` has to take seconds when each of 10,000 groups has its own few members. Going
 # through all of the members for each group would take minutes.
 set -eu
+. "$(dirname "$0")/helpers.sh"
+time_limit=20
 
 awk 'BEGIN {
   print "item,counterparty,facility,value"
@@ -11,20 +13,11 @@ awk 'BEGIN {
   }
 }' > figures.csv
 
-expect_passes() {
-  echo "check c $2" > checks
-  summary=$(timeout 20 "$PROGRAM" --problems checks "$1") || true
-  if [ "$summary" != "${3:-10000} passed, 0 failed, 0 lacking data${4:-}" ]; then
-    echo "$2: this took over 20 s, or didn't pass"
-    exit 1
-  fi
-}
-
-expect_passes figures.csv ': exposure = sum(exposure or 0 over facility)'
+expect_passes 10000 'check c: exposure = sum(exposure or 0 over facility)' figures.csv
 
 # That holds wherever the `over` is, and whatever is in it.
 own='sum(exposure or 0 over facility)'
-while read -r check; do expect_passes figures.csv "$check"; done <<END
+while read -r check; do expect_passes 10000 "check c $check" figures.csv; done <<END
 : $own = exposure
 : if $own > 20 then max(exposure or 0 over facility) = 10 + min(exposure or 0 over facility)
 : $own + 30000 = sum(abs(-exposure or 0) + 1 over facility)
@@ -34,8 +27,8 @@ while read -r check; do expect_passes figures.csv "$check"; done <<END
 : max(exposure or 0 / $own over facility) < 40%
 for each counterparty: exposure = $own
 END
-expect_passes figures.csv ': if exposure < 0 then exposure = sum(exposure over facility)' \
-  0 ', 10000 not applicable'
+expect_in_time '0 passed, 0 failed, 0 lacking data, 10000 not applicable' \
+  'check c: if exposure < 0 then exposure = sum(exposure over facility)' figures.csv
 
 # Here each facility has from one to four tranches, in two years.
 awk 'BEGIN {
@@ -46,7 +39,7 @@ awk 'BEGIN {
     for (t = 1; t <= tranches[c]; t++) print "exposure," year ",c" c ",f" c ",t" t ",10"
   }
 }' > tranches.csv
-while read -r check; do expect_passes tranches.csv "$check" 20000; done <<'END'
+while read -r check; do expect_passes 20000 "check c $check" tranches.csv; done <<'END'
 : exposure = sum(exposure or 0 over facility, tranche)
 : exposure = sum(sum(exposure or 0 over tranche) over facility)
 : exposure >= sum(exposure[period - 1 year] or 0 over facility, tranche)
@@ -62,4 +55,4 @@ awk 'BEGIN {
     print "exposure,c" int(n / 3) "," values "10"
   }
 }' > combinations.csv
-expect_passes combinations.csv ': exposure = sum(exposure or 0 over a, b, c, d, e)'
+expect_passes 10000 'check c: exposure = sum(exposure or 0 over a, b, c, d, e)' combinations.csv
