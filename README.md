@@ -1,11 +1,32 @@
 # crosscheck
 
-Checks the figures in regulatory returns against rules such as "the total equals the sum of its sectors". It finds each group of figures that a rule applies to, treats each rounded number as a range of true values, and lists each evaluation as passed, failed, lacking data or not applicable, with the figures that it used.
+crosscheck is a command that checks the figures in a bank's regulatory returns before they're submitted. You write a rule once, such as "the total equals the sum of its sectors", and it applies that rule to every period, currency or other group of figures that it fits. It treats each rounded number as a range of possible true values, so rounding alone never fails a check. It lists each evaluation as passed, failed, lacking data or not applicable, with the figures that it used.
+
+## A first example
+
+The figures are in a CSV file, one to a row. In example/figures.csv, loans are reported in three currencies and rounded to the nearest 1000. A row with no sector is a total.
+
+    item,period,currency,sector,value,rounding
+    loans,2026-12-31,EUR,,121000,1000
+    loans,2026-12-31,EUR,households,70000,1000
+    loans,2026-12-31,EUR,companies,50000,1000
+    loans,2026-12-31,GBP,,9000,1000
+    loans,2026-12-31,GBP,households,9000,1000
+    loans,2026-12-31,USD,,48000,1000
+    loans,2026-12-31,USD,households,30000,1000
+    loans,2026-12-31,USD,companies,15000,1000
+
+The checks are in a text file. The one in example/checks.txt says that the total equals the sum of its sectors. It doesn't mention periods or currencies, so it's evaluated separately for each of them.
+
+    check loans_by_sector:
+      loans = sum(loans over sector)
+
+Build the program and run it from this folder:
 
     stet build    # writes tmp/main
     tmp/main example/checks.txt example/figures.csv
 
-The example's one check is evaluated for three currencies:
+It prints this report, and exits with 1 because an evaluation failed:
 
     loans_by_sector: loans = sum(loans over sector)
 
@@ -34,33 +55,7 @@ The example's one check is evaluated for three currencies:
 
     1 passed, 1 failed, 1 lacking data
 
-## Running it
-
-    crosscheck [--problems] [--json] [--period PERIOD] CHECKS FIGURES...
-
-- `--problems` leaves out the evaluations that passed or aren't applicable.
-- `--json` prints a line for each evaluation, with `check`, `outcome`, `group`, `conditions`, `left`, `right`, `figures` and `reason`. What's unknown is left out. Numbers are exact strings, such as `"2.95"` or `"19/6"`.
-- `--period` reports on [one period alone](#one-period-alone).
-
-It exits with 0 if everything passed or wasn't applicable, 1 if anything failed, 3 if nothing failed but something lacked data, and 2 for bad input or a report that couldn't be written. If its reader goes away, as with `| head`, it exits with 141.
-
-Warnings go to standard error, and change neither the report nor the exit code. Each check warns once of each of these:
-- An item that it names and no file has.
-- A dimension that it names anywhere, and that no row has.
-- A value that it names, in brackets or after `in` or `except`, and that no row of any item has for that dimension. A row with a blank `value` counts. An unknown dimension's values get no warning of their own, and nor does a bare `none` or a period that a step back reaches.
-- If it steps back, an item of its own that has a row with no period, since that row is left out. The warning gives the file and line of the first such row. There's none if the check asks for that item with `period = none` anywhere.
-- An item that it names without a dimension that it varies, if the item has rows and all of them have that dimension. Such a use finds no figure, as `position` doesn't in `position or 0 <= 2% * capital[currency = none]`, where `for each currency` was forgotten. A use gets its value from its brackets, even as `none`, from an `over` around it or from a `for each`, and has its period if the check steps back. A row with a blank `value` counts, and so does one of a period that `--period` leaves out.
-
-## One period alone
-
-    crosscheck --period 2026-12-31 checks.txt q3.csv q4.csv
-
-An evaluation whose group has any other period is left out of the report, the totals and the exit code. One whose group has no period stays, as with figures that have none or a check that varies the period. What stays is reported just as it is without the option, so a step back or an `over` still uses the figures of other periods. The warnings are the same too.
-
-- A check that's left with no evaluation lacks data, as one that no figures match.
-- So does a value that a `for each` lists, if none of the evaluations that stay has it, such as a currency that only last quarter reported. But any other period that it lists gets no entry, whether or not it has figures.
-- The period is compared as text, so `2026-Q4` isn't `2026-12-31`. If no row of any item has it, the run is refused with exit 2. A row with a blank `value` counts.
-- Giving the option twice is refused with exit 2. So is a bad row, even in a period that's left out.
+The euros pass although their sectors add up to 120000, because rounding could explain the difference. The pounds lack data, because a missing figure isn't taken as zero. The dollars fail, because the two sides' ranges don't overlap.
 
 ## Figures
 
@@ -76,6 +71,8 @@ Figures come in UTF-8 CSV files, which may have different columns. The first row
 Items and the values of dimensions are compared as text, and their case matters. Leave out columns of notes or row numbers, since they'd count as dimensions. A figure that's submitted twice counts once, and is refused if the two rows give different ranges. To compare what two returns say of one figure, add a `return` column.
 
 ## Checks
+
+A check has a name, a colon and a comparison of two formulas. These examples show most of the language:
 
     # Figures pair on every dimension that a check doesn't mention.
     check balance: assets = liabilities + equity
@@ -116,6 +113,40 @@ Items and the values of dimensions are compared as text, and their case matters.
 
 200 checks on 100,000 figures take a few seconds, and so do 5,000 small ones on cells that share one item. A total inside an `over` is added up only once. The members of an `over` that a group doesn't have take next to no time, unless its evaluation is printed, which lists them all. So use `--problems` if each of thousands of groups has its own members. The work grows with the number of groups times the figures in each, so with `for each` on thousands of values, compare with a reported total and not with a sum over those same values.
 
+## An item with two separate breakdowns
+
+In example/breakdowns.csv, loans are broken down by sector and, separately, by country:
+
+    item,sector,country,value
+    loans,,,100
+    loans,firms,,60
+    loans,homes,,40
+    loans,,DE,70
+    loans,,FR,20
+
+A plain `loans = sum(loans over sector)` would make a group of each country, and those would lack data since they have no sectors. So each check in example/breakdowns.txt uses `= none` to leave out the other breakdown:
+
+    check by_sector: loans[country = none] = sum(loans[country = none] over sector)
+    check by_country: loans[sector = none] = sum(loans[sector = none] over country)
+
+Run them with `--problems`, which shows only what needs attention:
+
+    tmp/main --problems example/breakdowns.txt example/breakdowns.csv
+
+The sectors add up, and the countries don't:
+
+    by_country: loans[sector = none] = sum(loans[sector = none] over country)
+
+      FAILED
+        loans[sector = none, country = none]  100  99.5 to 100.5  example/breakdowns.csv:2
+        loans[sector = none, country = DE]     70  69.5 to 70.5   example/breakdowns.csv:5
+        loans[sector = none, country = FR]     20  19.5 to 20.5   example/breakdowns.csv:6
+        left side                                  99.5 to 100.5
+        right side                                 89 to 91
+        The sides are at least 8.5 apart.
+
+    1 passed, 1 failed, 0 lacking data
+
 ## Conditions
 
 Between its colon and its comparison, a check may have `if`, conditions joined by `and`, and `then`. A condition compares two formulas, or is one item, with any brackets but no `or 0`, followed by `is reported`. Its figures make groups, pair, vary dimensions, step back and bring warnings just as those of the two sides do.
@@ -150,9 +181,41 @@ The report gives each condition a line, with what its sides come to as submitted
 
 In JSON, that outcome is `not_applicable`, and `conditions` is `[{"result":"false","left":"0","right":"0"}]`. The other results are `true`, `in_doubt` and `unknown`. One that's unknown, or an `is reported`, has no numbers.
 
+## Options and exit codes
+
+    crosscheck [--problems] [--json] [--period PERIOD] CHECKS FIGURES...
+
+Here `crosscheck` stands for the built program, such as tmp/main. Give it one file of checks, and one or more files of figures.
+
+- `--problems` leaves out the evaluations that passed or aren't applicable.
+- `--json` prints a line for each evaluation, with `check`, `outcome`, `group`, `conditions`, `left`, `right`, `figures` and `reason`. What's unknown is left out. Numbers are exact strings, such as `"2.95"` or `"19/6"`.
+- `--period` reports on [one period alone](#one-period-alone).
+
+It exits with 0 if everything passed or wasn't applicable, 1 if anything failed, 3 if nothing failed but something lacked data, and 2 for bad input or a report that couldn't be written. If its reader goes away, as with `| head`, it exits with 141.
+
+### One period alone
+
+    crosscheck --period 2026-12-31 checks.txt q3.csv q4.csv
+
+An evaluation whose group has any other period is left out of the report, the totals and the exit code. One whose group has no period stays, as with figures that have none or a check that varies the period. What stays is reported just as it is without the option, so a step back or an `over` still uses the figures of other periods. The warnings are the same too.
+
+- A check that's left with no evaluation lacks data, as one that no figures match.
+- So does a value that a `for each` lists, if none of the evaluations that stay has it, such as a currency that only last quarter reported. But any other period that it lists gets no entry, whether or not it has figures.
+- The period is compared as text, so `2026-Q4` isn't `2026-12-31`. If no row of any item has it, the run is refused with exit 2. A row with a blank `value` counts.
+- Giving the option twice is refused with exit 2. So is a bad row, even in a period that's left out.
+
+### Warnings
+
+Warnings go to standard error, and change neither the report nor the exit code. Each check warns once of each of these slips.
+- It names an item that no file has.
+- It names a dimension, anywhere, that no row has.
+- It names a value, in brackets or after `in` or `except`, that no row of any item has for that dimension. A row with a blank `value` counts. An unknown dimension's values get no warning of their own, and nor does a bare `none` or a period that a step back reaches.
+- It steps back, and one of its items has a row with no period, which is left out. The warning gives the file and line of the first such row. There's none if the check asks for that item with `period = none` anywhere.
+- It names an item without a dimension that it varies, and the item has rows that all have that dimension. Such a use finds no figure, as `position` doesn't in `position or 0 <= 2% * capital[currency = none]`, where `for each currency` was forgotten. A use gets its value from its brackets, even as `none`, from an `over` around it or from a `for each`, and has its period if the check steps back. A row with a blank `value` counts, and so does one of a period that `--period` leaves out.
+
 ## What's proved, and what's tested
 
-These are proved of every run that finishes without a crash. The proofs start from checks and rows that have been read, and most end at each group's evaluation, before anything is printed.
+A proof covers every input, while a test covers only the inputs that it tries. The rules in this first list are proved of every run that finishes without a crash. The proofs start from checks and rows that have been read, and most end at each group's evaluation, before anything is printed.
 - **Rounding alone never fails a check.** If true values within the figures' ranges satisfy its comparison or break one of its conditions, it isn't failed. The arithmetic is exact.
 - **A side's range is no wider than it need be.** It holds just the values that the side can come to, if each use of a figure may take any value in that figure's range. A figure that's used twice is taken twice, even across the two sides. So if `a` is rounded, `a - a` isn't exactly 0, `a > a` passes and the condition `a = a` is in doubt.
 - **Outcomes.** A check's comparison lacks data just when a divisor could be zero, or a figure that it needs is missing and doesn't count as 0. Otherwise it passes exactly when some value of each side satisfies it, so an equality fails exactly when the ranges don't overlap.
@@ -167,15 +230,18 @@ These are proved of every run that finishes without a crash. The proofs start fr
 - **Unknown names.** The program finds just the dimensions and values that a check names and that no row of any item has. An unknown dimension stands for its values too. Printing the warnings is only tested.
 - **An item without its dimension.** The program finds just the items and dimensions for which the check varies the dimension, some use of the item gets no value for it, and the item has rows that all have it. It finds each pair once. Printing that warning is only tested, and so is that a step back gives each use its period.
 
-The rest is only tested:
-- reading checks, including which numbers are refused, and reading a row into its tags and its range, whose middle is the row's number
-- which period a step back reaches, which is compared with a plain calendar
-- that the command evaluates every group that was found, and its report, its exit code and the rest of its totals
-- that `--period` changes no warning and nothing in an evaluation that stays, and when it's refused
-- the warnings of an unknown item and of a row with no period
-- that the order of rows and columns doesn't matter
-- how long it takes
+The rest is only tested.
+- **Reading.** Tests cover reading checks, including which numbers are refused, and reading a row into its tags and its range, whose middle is the row's number. They also show that the order of rows and columns doesn't matter.
+- **Steps back.** The period that a step reaches is compared with a plain calendar.
+- **The report.** Tests show that the command evaluates every group that was found, and they check its report, its exit code and the rest of its totals.
+- **One period.** Tests show when `--period` is refused, and that it changes no warning and nothing in an evaluation that stays.
+- **Warnings.** Those of an unknown item and of a row with no period have tests and no proof.
+- **Speed.** The scripts in test/ run large inputs, most of them against a time limit.
 
 Four tests compare the whole program with a slow, separate model: the groups, outcomes, conditions, ranges, figures, warnings and exit code. They draw every operation, with an `over` up to three deep and up to three conditions, on small whole numbers in four dimensions whose periods are years. One of them runs with `--period`, and compares that with the report on all periods too. Another scatters the figures, so that each group has few of an `over`'s members.
 
-Checked on every call, and not proved: that a common divisor of two denominators divides both, that a condition whose sides have ranges also has a value as submitted, that each position in an index has a figure or a reference, and that no dimension is set twice for one figure or named twice in one `over`.
+A few facts aren't proved, but are checked on every call: that a common divisor of two denominators divides both, that a condition whose sides have ranges also has a value as submitted, that each position in an index has a figure or a reference, and that no dimension is set twice for one figure or named twice in one `over`.
+
+## Working on the program
+
+`stet prove --thorough` checks the proofs, and `stet test --thorough --scripts` runs the tests. [NOTES.md](NOTES.md) has the rules that must always hold and some finer ones, and [SHORTCUTS.md](SHORTCUTS.md) says how a check is evaluated and what keeps large runs quick.
