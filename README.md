@@ -111,8 +111,6 @@ A check has a name, a colon and a comparison of two formulas. These examples sho
 - **Steps back** are in months, quarters or years, from periods such as `2026-12-31`, `2026-12`, `2026-Q4` or `2026`. The end of a month steps back to the end of a month.
 - **Outcomes.** A check fails only if no values in the two sides' ranges satisfy it. It lacks data if a figure is missing, or a divisor could be zero. Its conditions can change that, as below.
 
-200 checks on 100,000 figures take a few seconds, and so do 5,000 small ones on cells that share one item. A total inside an `over` is added up only once. The members of an `over` that a group doesn't have take next to no time, unless its evaluation is printed, which lists them all. So use `--problems` if each of thousands of groups has its own members. The work grows with the number of groups times the figures in each, so with `for each` on thousands of values, compare with a reported total and not with a sum over those same values.
-
 ## An item with two separate breakdowns
 
 In example/breakdowns.csv, loans are broken down by sector and, separately, by country:
@@ -212,6 +210,42 @@ Warnings go to standard error, and change neither the report nor the exit code. 
 - It names a value, in brackets or after `in` or `except`, that no row of any item has for that dimension. A row with a blank `value` counts. An unknown dimension's values get no warning of their own, and nor does a bare `none` or a period that a step back reaches.
 - It steps back, and one of its items has a row with no period, which is left out. The warning gives the file and line of the first such row. There's none if the check asks for that item with `period = none` anywhere.
 - It names an item without a dimension that it varies, and the item has rows that all have that dimension. Such a use finds no figure, as `position` doesn't in `position or 0 <= 2% * capital[currency = none]`, where `for each currency` was forgotten. A use gets its value from its brackets, even as `none`, from an `over` around it or from a `for each`, and has its period if the check steps back. A row with a blank `value` counts, and so does one of a period that `--period` leaves out.
+
+## Limits
+
+### Slips that can pass with no warning
+
+In each of these cases, a return that's wrong can exit with 0.
+
+| The slip | A way around it |
+|-|-|
+| An `over` leaves out a row that lacks one of its dimensions. So `sum(e over sector, country)` misses a row whose country is blank. | Write a value such as `unknown` in place of the blank, or compare the sum with a reported total. |
+| An `over` with a list leaves out a reported value that isn't in the list. | Check the sum without the list too. |
+| `sum(e over sector) <= 100` isn't evaluated for a currency that has a total and no sectors. | Add `e = sum(e over sector)`, which lacks data there. |
+| A period that's written in two ways, such as `2026-12-31` and `2026-Q4`, counts as two. So `--period` or a step back misses the figures of the other. | Write every period in the same form. |
+| A step back misses a quarter that's dated by its last working day. From `2024-06-28` it looks for `2024-03-28`, and not `2024-03-29`, so a check that asks `is reported` isn't applicable. | Write the last day of the month, or `2024-Q2`. |
+| Last quarter can stand in for this one, since a value that a `for each` lists need only be in some period. Even with `--period`, a row with no period can stand in. | Run with `--period`, and add `for each period` to leave out the rows with none. |
+| A value that a `for each` lists is asked for in only one group. So `for each sector in (banks, firms)` passes if banks are reported in EUR and not in USD, even with `or 0`. | Use an `over` with that list, as in `min(loans over sector in (banks, firms)) >= 10% * loans`. |
+| A `for each` leaves out a row whose dimension is blank. With `in (EUR)`, it leaves out `eur` too. | Fill in the blanks. To take in every spelling, use `except` or no list. |
+| A slip in a row's item, such as `Loans` or an invisible byte-order mark from joining two exports, drops that row. | Compare the sum with a reported total, or list the values that it needs. Pass each export as its own file. |
+| Two equal rows count once, though they could be two loans. | Add a column such as `loan`, and sum over that too. |
+| A figure that's used twice can pass a false check. `a / (a + b) >= 60%` passes for 1 and 2, rounded to 1, though the share is at most 50%. | Use each figure once, as in `40% * a >= 60% * b`. |
+| `is reported` switches off a check whose figures never pair, such as a `limit` with no currency and a `position` in USD. | Look into a check that's applicable nowhere. Pair those two by `for each currency` and `limit[currency = none]`. |
+| A spreadsheet that drops trailing zeros widens a range. `ratio >= 4.5%` fails for `0.0400`, and passes for `0.04`. | Fill in the `rounding` column. |
+
+One more slip hides a failure behind exit 3. Under `--period`, an `over` still expects a sector that only another period has, so a wrong total lacks data where it would have failed. List this period's sectors, or write `or 0`.
+
+### Runs that are slow
+
+Most runs are quick. 200 checks on 100,000 figures take a few seconds, and so do 5,000 small ones on cells that share one item. But the time depends on how a check is written, and these are known to be slow.
+
+| The slow run | A way around it |
+|-|-|
+| The largest subtotal over many dimensions, as in `max(sum(exposure over stage) over currency, country, sector, maturity, rating)`, takes over two minutes on 300,000 rows. | List the inner values, as in `over stage in (s0, s1, s2)`, which takes a few seconds. |
+| Comparing each ratio with the average or the total of the ratios, as in `max(a / b - sum(a / b over counterparty) / 20000 over counterparty)`, takes about two minutes or more on 20,000 counterparties. | Move the sum outside: `max(a / b over counterparty) - sum(a / b over counterparty) / 20000` takes under a second. |
+| `max(exposure or 0 - sum(exposure or 0 over tranche) over facility, tranche) <= 0` takes 10 s on 2,000 counterparties, each with its own facility of three tranches. | Let each facility be a group: `max(exposure or 0 over tranche) <= sum(exposure or 0 over tranche)` takes under a second. |
+| A `for each` on thousands of values, with a sum over those same values, adds up that sum for each of them. | Compare with a reported total. |
+| A printed evaluation lists every member of its `over`, including those that only other groups have. | Use `--problems` if each of thousands of groups has its own members. |
 
 ## What's proved, and what's tested
 
