@@ -54,8 +54,8 @@ pub spec fn are_possible(truths: [Ratio], ranges: [Range?]) -> Bool {
 }
 
 pub spec fn are_exact(ranges: [Range?]) -> Bool {
-  every input in ranges {
-    if input is some(range) { range.is_exact() }
+  every own in ranges {
+    if own is some(range) { range.is_exact() }
   }
 }
 
