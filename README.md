@@ -108,7 +108,7 @@ A check has a name, a colon and a comparison of two formulas. These examples sho
 - **Groups.** A check is evaluated once for each combination of the other dimensions in which it finds at least one figure. If there's none, it's listed once, as lacking data. A `for each` leaves out a row that lacks its dimension, with no warning, since such a row is usually a total.
 - **Listed values.** Otherwise, each value that its `for each` lists with `in`, and that none of its evaluations has, gets an entry of its own: `LACKING DATA  no figures match currency = UDS`. Each value is taken alone, so two lists don't ask for every combination.
 - **Over.** `sum`, `min` and `max` can run over dimensions. Without a list, they expect every value, or combination of values, that their items are reported with in any group.
-- **Steps back** are in months, quarters or years, from periods such as `2026-12-31`, `2026-12`, `2026-Q4` or `2026`. The end of a month steps back to the end of a month.
+- **Steps back** are in months, quarters or years, from periods such as `2026-12-31`, `2026-12`, `2026-Q4` or `2026`. The end of a month steps back to the end of a month. A step that lands on no period, such as a month before `2026-Q4`, is unknown even with `or 0`.
 - **Outcomes.** A check fails only if no values in the two sides' ranges satisfy it. It lacks data if a figure is missing, or a divisor could be zero. Its conditions can change that, as below.
 
 ## An item with two separate breakdowns
