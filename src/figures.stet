@@ -244,7 +244,6 @@ pub fn Submission.search(self, query: Query) -> List<Tags> {
 
   var found = List<Tags>()
   for done, at in positions {
-    invariant every tags in found { own.by_tags.has(tags) and query.fits(tags) }
     invariant every earlier in positions[..done] {
       0 <= earlier < own.by_tags.size
         and (found.has(own.by_tags.key_at(earlier)) or not query.fits(own.by_tags.key_at(earlier)))

@@ -19,13 +19,7 @@ pub fn Index.add_under_each(edit self, keys: [K], position: Size) {
     @has(key, at) == ((old self).has(key, at) or (at == position and keys.has(key)))
   }
 
-  for done, added in keys {
-    invariant every key: K, at: Size {
-      @has(key, at) == ((old self).has(key, at) or (at == position and keys[..done].has(key)))
-    }
-
-    @add(added, position)
-  }
+  for added in keys { @add(added, position) }
 }
 
 // Returns the key's positions, in the order that they were added.

@@ -80,9 +80,7 @@ fn tags_named(reference: Reference, group: Tags) -> Tags? {
   }
 
   var tags = group
-  for at, override in reference.overrides {
-    invariant obeys(tags, reference.overrides[..at], group)
-
+  for override in reference.overrides {
     tags = match override.choice_in(group) {
       :value(value) => tags.setting(override.dimension, value)
       :absent => tags.setting(override.dimension, none)

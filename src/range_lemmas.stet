@@ -109,6 +109,8 @@ proof fn ends_are_centered(range: Range, x: Ratio, reach: Ratio) {
   half = Ratio { top: 1, bottom: 2 }
   ends = range.low.value().plus(range.high.value())
   twice = x.plus(reach.negated()).plus(x.plus(reach))
+
+  // The ends add up to twice x.
   ratio.equals_are_alike(
     range.low.value(),
     x.plus(reach.negated()),
@@ -117,5 +119,5 @@ proof fn ends_are_centered(range: Range, x: Ratio, reach: Ratio) {
   )
   ratio.equals_are_alike(ends, twice, half, half)
   prove x.equals(twice.times(half))
-  ratio.equality_is_transitive(x, twice.times(half), ends.times(half))
+  ratio.equality_is_transitive(x, twice.times(half), ends.times(half))  // So x is half their sum.
 }
